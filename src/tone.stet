@@ -1,0 +1,67 @@
+// Tones that fit a whole number of cycles into a window of samples, so that no part of a cycle
+// leaks into a measurement.
+
+import math { tau }
+
+// A tone with a shorter period is repeated until it fills this many samples.
+pub const shortest_window = 256
+
+// A cosine that makes exactly `cycles` cycles in `window` samples. At 0 Hz it's a constant.
+pub type Tone { pub readonly hz: F64, pub readonly cycles: Size, pub readonly window: Size }
+  claim @window > 0 and 2 * @cycles <= @window
+
+// Returns the tone from `low_hz` to `high_hz` that has the shortest period, or none if no tone
+// there repeats within `longest_period` samples.
+pub fn Tone.between(low_hz: F64, high_hz: F64, sample_rate: F64, longest_period: Size) -> Tone? {
+  claim if result is some(tone) { low_hz <= tone.hz <= high_hz }
+
+  nyquist = sample_rate / 2.0
+  if low_hz <= 0.0 <= high_hz { return repeated(0.0, 0, 1) }
+  if low_hz <= nyquist <= high_hz { return repeated(nyquist, 1, 2) }
+
+  // This walks down the Stern-Brocot tree. The simplest fraction between two neighbors there is the
+  // sum of their numerators over the sum of their denominators.
+  var below_cycles = 0, below_period = 1, above_cycles = 1, above_period = 2
+  while below_period + above_period <= longest_period {
+    cycles = below_cycles + above_cycles
+    period = below_period + above_period
+    hz = sample_rate * F64(cycles) / F64(period)
+    if low_hz <= hz <= high_hz { return repeated(hz, cycles, period) }
+    if hz < low_hz {
+      (below_cycles, below_period) = (cycles, period)
+    } else {
+      (above_cycles, above_period) = (cycles, period)
+    }
+  }
+
+  none
+}
+
+fn repeated(hz: F64, cycles: Size, period: Size) -> Tone {
+  require period > 0, 2 * cycles <= period
+
+  repeats = shortest_window.ceil_div(period)
+  Tone { hz, cycles: cycles * repeats, window: period * repeats }
+}
+
+pub fn Tone.is_constant(self) -> Bool { @cycles == 0 }
+
+// At half the sample rate, the samples only alternate in sign.
+pub fn Tone.is_nyquist(self) -> Bool { 2 * @cycles == @window }
+
+// Returns the phase at sample `n`, in radians. The whole cycles are dropped in integers, so the
+// tone repeats exactly however long it plays.
+pub fn Tone.phase_at(self, n: Size) -> F64 { tau * F64(i128(@cycles) * n % @window) / F64(@window) }
+
+// Returns one window of the tone, at an amplitude of 1.
+pub fn Tone.cosines(self) -> List<F64> {
+  claim result.size == @window
+
+  List.filled_by(@window, n => @phase_at(n).cos())
+}
+
+pub fn Tone.sines(self) -> List<F64> {
+  claim result.size == @window
+
+  List.filled_by(@window, n => @phase_at(n).sin())
+}
