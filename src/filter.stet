@@ -1,0 +1,34 @@
+// The only module that can reach a filter's state or call its step function. Everything else has to
+// go through `Filter.start`, so no trial can carry on from another.
+
+pub type Filter<State: Owned + Copy> { initial: State, step: fn(edit State, F64) -> F64 }
+
+// One run of a filter, which has its own copy of the state.
+pub type Trial<State: Owned + Copy> { state: State, step: fn(edit State, F64) -> F64 }
+
+pub fn Filter.new(take initial: State, take step: fn(edit State, F64) -> F64) -> Filter<State> {
+  claim identical(result.initial, old initial)
+
+  Filter { initial, step }
+}
+
+pub fn Filter.start(self) -> Trial<State> {
+  claim identical(result.state, @initial)
+
+  Trial { state: @initial, step: @step }
+}
+
+// Returns the output of a new trial.
+pub fn Filter.respond(self, input: [F64]) -> List<F64> {
+  claim result.size == input.size
+
+  var trial = @start(), output = List.filled(input.size, 0.0)
+  trial.feed(input, edit output)
+  output
+}
+
+pub fn Trial.feed(edit self, input: [F64], edit output: [F64]) {
+  require output.size == input.size
+
+  for n, x in input { output[n] = @step(edit @state, x) }
+}

@@ -1,0 +1,19 @@
+import ./tone { Tone }
+
+// An input that a filter is tried with. A step jumps from 0 to its amplitude and stays there.
+pub type Signal = impulse | step | tone(Tone)
+
+pub fn Signal.samples(self, amplitude: F64, length: Size) -> List<F64> {
+  claim result.size == length
+
+  match self {
+    :impulse => List.filled_by(length, n => if n == 0 { amplitude } else { 0.0 })
+    :step => List.filled(length, amplitude)
+    :tone(tone) => {
+      cosines = tone.cosines()
+      List.filled_by(length, n => amplitude * cosines[n % cosines.size])
+    }
+  }
+}
+
+pub fn silence(length: Size) -> List<F64> { List.filled(length, 0.0) }
