@@ -1,0 +1,170 @@
+// What the developer asks for, and the check that it can be measured.
+
+import ./tone { Tone }
+
+// The limits from `low_hz` to `high_hz`, both included. A limit that's left out isn't checked.
+pub data Band {
+  low_hz: F64,
+  high_hz: F64,
+  min_gain_db: F64? = none,
+  max_gain_db: F64? = none,
+  min_delay: F64? = none,  // A group delay, in seconds.
+  max_delay: F64? = none,
+  max_distortion: F64? = none,  // A fraction, so 0.01 is 1%.
+}
+
+pub type Limit = min_gain_db | max_gain_db | min_delay | max_delay | max_distortion
+
+pub fn Band.covers(self, hz: F64) -> Bool { @low_hz <= hz <= @high_hz }
+
+pub fn Band.bound(self, limit: Limit) -> F64? {
+  match limit {
+    :min_gain_db => @min_gain_db
+    :max_gain_db => @max_gain_db
+    :min_delay => @min_delay
+    :max_delay => @max_delay
+    :max_distortion => @max_distortion
+  }
+}
+
+pub data Plan {
+  sample_rate: F64,
+  bands: List<Band>,
+  // The peak sizes of the test signals.
+  amplitudes: List<F64> = [0.01, 0.1, 1.0],
+  // How hard the search for clipping may drive the filter. The default is the largest amplitude.
+  max_amplitude: F64? = none,
+  points_per_octave: Int = 6,
+  // The longest that any trial runs. A response has to settle in the first half of it.
+  max_samples: Int = 1_000_000,
+  // Two outputs count as the same if they differ by no more than this fraction of their size.
+  tolerance: F64 = 1e-3,
+  // Output that's this far below the test signal is put down to rounding.
+  noise_floor_db: F64 = -120.0,
+}
+
+const fewest_samples = 4096
+
+pub table Flaw      | message: Str {
+  sample_rate       | "sample_rate has to be a positive number"
+  no_bands          | "there has to be at least one band"
+  amplitudes        | "amplitudes has to have at least one number, and only positive ones"
+  max_amplitude     | "max_amplitude has to be a number that's no less than any of the amplitudes"
+  points_per_octave | "points_per_octave has to be at least 1"
+  max_samples       | "max_samples has to be at least 4096"
+  tolerance         | "tolerance has to be between 0 and 1"
+  noise_floor       | "noise_floor_db has to be a negative number"
+  edges             | "the edges have to be in order, from 0 Hz to half the sample rate"
+  limits            | "each limit has to be a finite number, with no minimum above its maximum"
+  below_noise_floor | "a gain limit can't be below noise_floor_db"
+  edge_out_of_reach | "no tone at its edge has a short enough period, so raise max_samples"
+}
+
+// `band` is a position in the plan's bands, if the flaw is in one of them.
+pub data PlanError { flaw: Flaw, band: Int? = none }
+
+PlanError is Shown {
+  fn text(self) -> Text {
+    if @band is some(band) { "bands[{band}]: {@flaw.message}" } else { @flaw.message }
+  }
+}
+
+// A plan that has passed its checks.
+pub type Settings {
+  pub readonly plan: Plan,
+  pub readonly amplitudes: List<F64>,  // These rise, and have no repeats.
+  pub readonly edges: List<Tone>,      // A tone just inside each edge of each band.
+} where not amplitudes.is_empty() and plan.max_samples >= fewest_samples
+
+pub fn Settings.new(plan: Plan) -> Settings fails PlanError {
+  claim if succeeds { identical(result.plan, plan) }
+  claim if succeeds {
+    every amplitude in plan.amplitudes { result.amplitudes.has(amplitude) }
+  }
+
+  if plan.flaw() is some(flaw) { fail PlanError { flaw } }
+
+  var edges = List<Tone>()
+  for at, band in plan.bands {
+    if band.flaw(plan) is some(flaw) { fail PlanError { flaw, band: at } }
+    for edge_hz in [band.low_hz, band.high_hz] {
+      tone = plan.tone_at_edge(band, edge_hz)
+        else fail PlanError { flaw: :edge_out_of_reach, band: at }
+      edges.push(tone)
+    }
+  }
+
+  var amplitudes = List<F64>()
+  for amplitude in plan.amplitudes.sorted() { amplitudes.push_unique(amplitude) }
+  Settings { plan, amplitudes, edges }
+}
+
+pub fn Settings.loudest(self) -> F64 { @amplitudes[@amplitudes.size - 1] }
+
+// The noise floor, as a fraction of a test signal's amplitude.
+pub fn Settings.noise_floor(self) -> F64 { (10.0).pow(@plan.noise_floor_db / 20.0) }
+
+// Returns how far two outputs of this size may differ and still count as the same.
+pub fn Settings.allowance(self, output_size: F64, amplitude: F64) -> F64 {
+  @plan.tolerance * output_size + @noise_floor() * amplitude.abs()
+}
+
+// A trial has to have room for several periods, to see whether they repeat.
+pub fn Plan.longest_period(self) -> Int { @max_samples / 8 }
+
+pub fn Plan.tone_between(self, low_hz: F64, high_hz: F64) -> Tone? {
+  Tone.between(low_hz, high_hz, @sample_rate, @longest_period())
+}
+
+// Tries the edge itself first, and then moves into the band by as little as it can.
+fn Plan.tone_at_edge(self, band: Band, edge_hz: F64) -> Tone? {
+  for slack in [0.0, 1e-6, 1e-5, 1e-4, 1e-3] {
+    low_hz = max(band.low_hz, edge_hz * (1.0 - slack))
+    high_hz = min(band.high_hz, edge_hz * (1.0 + slack))
+    if @tone_between(low_hz, high_hz) is some(tone) { return tone }
+  }
+
+  none
+}
+
+fn is_positive(x: F64) -> Bool { x.is_finite() and x > 0.0 }
+
+fn Plan.flaw(self) -> Flaw? {
+  if not is_positive(@sample_rate) { return :sample_rate }
+  if @bands.is_empty() { return :no_bands }
+  if @amplitudes.is_empty() or not @amplitudes.all(is_positive) { return :amplitudes }
+  if @max_amplitude is some(top) and not (top.is_finite() and @amplitudes.all(a => a <= top)) {
+    return :max_amplitude
+  }
+
+  if @points_per_octave < 1 { return :points_per_octave }
+  if @max_samples < fewest_samples { return :max_samples }
+  if not (0.0 < @tolerance < 1.0) { return :tolerance }
+  if not is_positive(-@noise_floor_db) { return :noise_floor }
+  none
+}
+
+fn Band.flaw(self, plan: Plan) -> Flaw? {
+  if not (0.0 <= @low_hz <= @high_hz <= plan.sample_rate / 2.0) { return :edges }
+  if Limit.all.any(limit => @bound(limit) is some(bound) and not bound.is_finite()) {
+    return :limits
+  }
+
+  if are_crossed(@min_gain_db, @max_gain_db)
+      or are_crossed(@min_delay, @max_delay)
+      or are_crossed(0.0, @max_distortion) {
+    return :limits
+  }
+
+  // Such a limit would be met or broken by what the other measurements ignore.
+  if are_crossed(plan.noise_floor_db, @min_gain_db)
+      or are_crossed(plan.noise_floor_db, @max_gain_db) {
+    return :below_noise_floor
+  }
+
+  none
+}
+
+fn are_crossed(lower: F64?, upper: F64?) -> Bool {
+  lower is some(low) and upper is some(high) and low > high
+}
