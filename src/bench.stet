@@ -1,0 +1,26 @@
+import ./filter { Filter }
+import ./plan { Settings }
+import ./signal { Signal, silence }
+
+// A filter, and the settings that it's measured with.
+pub type Bench<State: Owned + Copy> {
+  pub readonly filter: Filter<State>,
+  pub readonly settings: Settings,
+  // What the filter puts out from its initial state with no input, in the longest trial.
+  pub readonly idle: List<F64>,
+} where idle.size == settings.plan.max_samples
+
+pub fn Bench.new(take filter: Filter<State>, take settings: Settings) -> Bench<State> {
+  idle = filter.respond(silence(settings.plan.max_samples))
+  Bench { filter, settings, idle }
+}
+
+// Returns the difference that a signal makes to the output. That leaves out an offset, and whatever
+// the initial state still held.
+pub fn Bench.effect_of(self, signal: Signal, amplitude: F64, length: Size) -> List<F64> {
+  require length <= @idle.size
+
+  var output = @filter.respond(signal.samples(amplitude, length))
+  for n in 0..length { output[n] -= @idle[n] }
+  output
+}

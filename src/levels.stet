@@ -1,0 +1,35 @@
+// Sizes of a stretch of samples.
+
+import math
+
+pub fn are_finite(samples: [F64]) -> Bool { samples.all(x => x.is_finite()) }
+
+// Each sample is divided first, since their plain sum could overflow.
+pub fn mean(samples: [F64]) -> F64 { math.sum_of(samples, x => x / F64(samples.size)) }
+
+pub fn peak(samples: [F64]) -> F64 {
+  var largest = 0.0
+  for x in samples { largest = max(largest, x.abs()) }
+  largest
+}
+
+pub data Range { lowest: F64, highest: F64 }
+
+pub fn range(samples: [F64]) -> Range {
+  require not samples.is_empty()
+
+  var lowest = samples[0], highest = samples[0]
+  for x in samples {
+    lowest = min(lowest, x)
+    highest = max(highest, x)
+  }
+
+  Range { lowest, highest }
+}
+
+// Half the distance from the lowest sample to the highest, which for a tone is its amplitude.
+pub fn Range.swing(self) -> F64 { @highest / 2.0 - @lowest / 2.0 }
+
+pub fn second_quarter(samples: [F64]) -> [F64] { samples[samples.size / 4..samples.size / 2] }
+pub fn second_half(samples: [F64]) -> [F64] { samples[samples.size / 2..] }
+pub fn last_quarter(samples: [F64]) -> [F64] { samples[samples.size - samples.size / 4..] }

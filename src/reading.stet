@@ -1,0 +1,15 @@
+// Why a measurement gave no result.
+pub table Doubt | message: Str {
+  unsettled     | "the output didn't settle"
+  not_finite    | "the output stopped being finite"
+}
+
+// A measurement only has a value once the output has settled.
+pub type Reading<T> = settled(T) | inconclusive(Doubt)
+
+pub fn Reading.value<T: Copy>(self) -> T? {
+  match self {
+    :settled(value) => value
+    :inconclusive(_) => none
+  }
+}

@@ -1,0 +1,86 @@
+// The first look at a filter: an impulse and a step, each followed for the longest trial. They show
+// how long a tone has to wait, which the tone can't tell by itself, since the output looks steady
+// until a delayed copy of the input arrives.
+
+import ./bench { Bench }
+import ./levels { are_finite, last_quarter, mean, peak, range, second_half, second_quarter }
+import ./plan { Settings }
+import ./reading { Reading }
+
+pub data Impulse {
+  // The response to an impulse, divided by its amplitude. It stays at the last sample's level.
+  samples: List<F64>,
+  // The time from the impulse to the largest sample, in seconds.
+  peak_delay: F64,
+}
+
+pub data Survey {
+  amplitude: F64,
+  // For how many samples a change in the input goes on changing the output.
+  memory: Size,
+  impulse: Reading<Impulse>,
+}
+
+pub fn survey<State: Owned + Copy>(bench: Bench<State>, amplitude: F64) -> Survey {
+  claim identical(result.amplitude, amplitude)
+
+  settings = bench.settings
+  length = settings.plan.max_samples
+  impulse = bench.effect_of(:impulse, amplitude, length)
+  step = bench.effect_of(:step, amplitude, length)
+
+  // The step matters for a filter that swallows an impulse, as a median or a debouncer does.
+  noise = settings.noise_floor() * amplitude
+  impulse_memory = memory_of(impulse, noise)
+  Survey {
+    amplitude,
+    memory: max(impulse_memory, memory_of(changes(step), noise)),
+    impulse: read_impulse(impulse, impulse_memory, amplitude, settings),
+  }
+}
+
+fn changes(samples: [F64]) -> List<F64> {
+  List.filled_by(samples.size, n => if n == 0 { samples[0] } else { samples[n] - samples[n - 1] })
+}
+
+// Returns the length after which all that's left of an impulse response adds up to no more than
+// `noise`. It's the sum that counts, because a faint ring that lasts long makes a tall peak.
+fn memory_of(response: [F64], noise: F64) -> Size {
+  if not are_finite(response) { return response.size }
+
+  // If the response grows toward the end, there's no telling when it's over.
+  tail = last_quarter(response)
+  ripple = range(tail).swing()
+  if ripple > 2.0 * range(second_quarter(response)).swing() + noise { return response.size }
+
+  // An integrator never returns to 0, and a limit cycle never dies away, so neither is waited for.
+  rest = tail[tail.size - 1]
+  var remaining = 0.0
+  for n, x in reverse response {
+    remaining += max(0.0, (x - rest).abs() - 3.0 * ripple)
+    if remaining > noise { return n + 1 }
+  }
+
+  0
+}
+
+fn read_impulse(
+  response: [F64],
+  memory: Size,
+  amplitude: F64,
+  settings: Settings,
+) -> Reading<Impulse> {
+  if not are_finite(response) { return :inconclusive(:not_finite) }
+  if not is_steady(response, amplitude, settings) { return :inconclusive(:unsettled) }
+
+  samples = response.first_items(memory + 1).map(x => x / amplitude)
+  height = peak(samples)
+  peak_at = samples.find_where(x => x.abs() == height) else panic("a sample is the largest")
+  :settled(Impulse { samples, peak_delay: F64(peak_at) / settings.plan.sample_rate })
+}
+
+// Whether the output holds one level through the second half of a trial.
+fn is_steady(output: [F64], amplitude: F64, settings: Settings) -> Bool {
+  half = second_half(output)
+  2.0 * range(half).swing() <= settings.allowance(mean(half).abs(), amplitude)
+}
