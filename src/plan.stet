@@ -112,6 +112,10 @@ pub fn Settings.allowance(self, output_size: F64, amplitude: F64) -> F64 {
 // A trial has to have room for several periods, to see whether they repeat.
 pub fn Plan.longest_period(self) -> Int { @max_samples / 8 }
 
+// A tone plays for this long even in a filter with no memory, so that a slow drift has time to
+// show.
+pub fn Plan.shortest_trial(self) -> Int { @max_samples / 16 }
+
 pub fn Plan.tone_between(self, low_hz: F64, high_hz: F64) -> Tone? {
   Tone.between(low_hz, high_hz, @sample_rate, @longest_period())
 }

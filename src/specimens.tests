@@ -3,6 +3,7 @@
 import ./bench { Bench }
 import ./filter { Filter }
 import ./plan { Band, Plan, Settings }
+import ./tone { Tone }
 
 // At this rate, a millisecond is one sample.
 pub const rate = 1000.0
@@ -52,3 +53,5 @@ pub fn debounce(edit held: Int, x: F64) -> F64 {
   held = if x == 0.0 { 0 } else { held + 1 }
   if held > 3000 { x } else { 0.0 }
 }
+
+pub fn tone_at(hz: F64) -> Tone { small_plan().tone_between(hz, hz) else panic("no such tone") }

@@ -1,0 +1,51 @@
+import ./bench { Bench }
+import ./levels { are_finite, range }
+import ./reading { Reading }
+import ./signal { Signal }
+import ./tone { Tone }
+
+// Plays a tone in a new trial until the output settles, and returns the last window of that output.
+//
+// It has settled once it has repeated itself through the whole second half of the trial so far, and
+// the trial has outlasted the filter's memory. Comparing each window with just the one before it
+// would miss a slow drift.
+pub fn settled_window<State: Owned + Copy>(
+  bench: Bench<State>,
+  tone: Tone,
+  amplitude: F64,
+  memory: Size,
+) -> Reading<List<F64>> {
+  claim if result is :settled(output) { output.size == tone.window and are_finite(output) }
+
+  most_windows = bench.settings.plan.max_samples / tone.window
+  wait = max(memory, bench.settings.plan.shortest_trial())
+  fewest_windows = min(wait.ceil_div(tone.window) + 1, most_windows)
+  input = Signal.tone(tone).samples(amplitude, tone.window)
+
+  var trial = bench.filter.start(), output = List.filled(tone.window, 0.0)
+  var pattern = List.filled(tone.window, 0.0), pattern_at = 0, allowance = 0.0
+  for count in 1..=most_windows {
+    trial.feed(input, edit output)
+    if not are_finite(output) { return :inconclusive(:not_finite) }
+
+    if count == 1 or not matches(output, pattern, allowance) {
+      pattern.copy_from(output)
+      pattern_at = count
+      allowance = bench.settings.allowance(range(output).swing(), amplitude)
+    } else if count >= max(2 * pattern_at, fewest_windows) {
+      return :settled(output)
+    }
+  }
+
+  :inconclusive(:unsettled)
+}
+
+fn matches(output: [F64], pattern: [F64], allowance: F64) -> Bool {
+  require output.size == pattern.size
+
+  for n, x in output {
+    if not x.is_near(pattern[n], allowance) { return false }
+  }
+
+  true
+}
