@@ -1,5 +1,6 @@
 // Filters with known responses, and a small plan, for the other tests to share.
 
+import math { tau }
 import ./bench { Bench }
 import ./filter { Filter }
 import ./plan { Band, Plan, Settings }
@@ -55,3 +56,42 @@ pub fn debounce(edit held: Int, x: F64) -> F64 {
 }
 
 pub fn tone_at(hz: F64) -> Tone { small_plan().tone_between(hz, hz) else panic("no such tone") }
+
+// A filter with two poles and two zeros.
+pub data Biquad { b0: F64, b1: F64, b2: F64, a1: F64, a2: F64, s1: F64 = 0.0, s2: F64 = 0.0 }
+
+// Its poles are at the given radius and frequency, and so are its zeros.
+pub fn Biquad.new(pole_radius: F64, pole_hz: F64, zero_radius: F64, zero_hz: F64) -> Biquad {
+  Biquad {
+    b0: 1.0,
+    b1: -2.0 * zero_radius * (tau * zero_hz / rate).cos(),
+    b2: zero_radius * zero_radius,
+    a1: -2.0 * pole_radius * (tau * pole_hz / rate).cos(),
+    a2: pole_radius * pole_radius,
+  }
+}
+
+pub fn Biquad.step(edit self, x: F64) -> F64 {
+  y = @b0 * x + @s1
+  @s1 = @b1 * x - @a1 * y + @s2
+  @s2 = @b2 * x - @a2 * y
+  y
+}
+
+// The textbook response, worked out from the coefficients with no simulation.
+pub data Exact { gain: F64, phase: F64 }
+
+pub fn Biquad.exact(self, hz: F64) -> Exact {
+  zeros = polynomial_at(@b0, @b1, @b2, tau * hz / rate)
+  poles = polynomial_at(1.0, @a1, @a2, tau * hz / rate)
+  Exact { gain: zeros.gain / poles.gain, phase: zeros.phase - poles.phase }
+}
+
+fn polynomial_at(c0: F64, c1: F64, c2: F64, angle: F64) -> Exact {
+  real = c0 + c1 * angle.cos() + c2 * (2.0 * angle).cos()
+  imaginary = -c1 * angle.sin() - c2 * (2.0 * angle).sin()
+  Exact { gain: real.hypot(imaginary), phase: imaginary.atan2(real) }
+}
+
+// A filter with no state, which applies a function to each sample.
+pub fn shape(edit curve: fn(F64) -> F64, x: F64) -> F64 { curve(x) }

@@ -6,6 +6,7 @@ import ./bench { Bench }
 import ./levels { are_finite, last_quarter, mean, peak, range, second_half, second_quarter }
 import ./plan { Settings }
 import ./reading { Reading }
+import ./response { Response }
 
 pub data Impulse {
   // The response to an impulse, divided by its amplitude. It stays at the last sample's level.
@@ -19,6 +20,8 @@ pub data Survey {
   // For how many samples a change in the input goes on changing the output.
   memory: Size,
   impulse: Reading<Impulse>,
+  // The response at 0 Hz, which is where the step ends up.
+  constant: Reading<Response>,
 }
 
 pub fn survey<State: Owned + Copy>(bench: Bench<State>, amplitude: F64) -> Survey {
@@ -36,6 +39,7 @@ pub fn survey<State: Owned + Copy>(bench: Bench<State>, amplitude: F64) -> Surve
     amplitude,
     memory: max(impulse_memory, memory_of(changes(step), noise)),
     impulse: read_impulse(impulse, impulse_memory, amplitude, settings),
+    constant: read_step(step, amplitude, settings),
   }
 }
 
@@ -77,6 +81,14 @@ fn read_impulse(
   height = peak(samples)
   peak_at = samples.find_where(x => x.abs() == height) else panic("a sample is the largest")
   :settled(Impulse { samples, peak_delay: F64(peak_at) / settings.plan.sample_rate })
+}
+
+fn read_step(response: [F64], amplitude: F64, settings: Settings) -> Reading<Response> {
+  if not are_finite(response) { return :inconclusive(:not_finite) }
+  if not is_steady(response, amplitude, settings) { return :inconclusive(:unsettled) }
+
+  level = mean(last_quarter(response))
+  :settled(Response.to_constant(level / amplitude, settings.noise_floor()))
 }
 
 // Whether the output holds one level through the second half of a trial.

@@ -1,0 +1,60 @@
+import math { pi }
+import ./specimens { Biquad, Echo, bench_of, integrate, shape, smooth, tone_at }
+import ./survey { survey }
+
+fn reading_at<State: Owned + Copy>(bench: Bench<State>, hz: F64) -> Reading<Response> {
+  measure(bench, survey(bench, 1.0), tone_at(hz)).response
+}
+
+fn response_at<State: Owned + Copy>(bench: Bench<State>, hz: F64) -> Response {
+  reading_at(bench, hz).value() else panic("inconclusive at {hz} Hz")
+}
+
+fn shaped(take curve: fn(F64) -> F64, hz: F64) -> Response {
+  response_at(bench_of<fn(F64) -> F64>(curve, shape), hz)
+}
+
+type Hz = Int where 0 <= it <= 500
+type Percent = Int where 0 <= it <= 97
+
+test "a biquad measures as the textbook says" (poles: (Percent, Hz), zeros: (Percent, Hz), hz: Hz) {
+  biquad = Biquad.new(F64(poles.0) / 100.0, F64(poles.1), F64(zeros.0) / 100.0, F64(zeros.1))
+  found = response_at(bench_of(biquad, Biquad.step), F64(hz))
+  exact = biquad.exact(F64(hz))
+  expect found.gain.is_near(exact.gain, 1e-9 * exact.gain)
+  expect found.gain_db.is_near(20.0 * exact.gain.log10(), 1e-4)
+  expect found.phase is some(phase) and ((phase - exact.phase) / 2.0).sin().abs() < 1e-9
+  expect found.distortion == 0.0
+}
+
+fn cubic(x: F64) -> F64 { x + 0.1 * x * x * x }
+fn affine(x: F64, slope: F64, offset: F64) -> F64 { slope * x + offset }
+
+test "a cubic's third harmonic is its distortion" {
+  // The cube of cos(t) is (3 cos(t) + cos(3t)) / 4. At 410 Hz the harmonic folds back to 230 Hz.
+  found = shaped(cubic, each(10.0, 410.0))
+  expect found.gain.is_near(1.075, 1e-12) and found.distortion.is_near(0.025 / 1.075, 1e-12)
+}
+
+test "an offset is neither gain nor distortion" {
+  found = shaped(affine(_, -1.0, 40.0), each(0.0, 7.0, 500.0))
+  expect found.gain_db == 0.0 and found.distortion == 0.0
+  expect found.phase is some(phase) and phase.abs().is_near(pi, 1e-12)
+}
+
+test "a huge gain doesn't overflow" {
+  expect shaped(affine(_, 1e300, 0.0), each(0.0, 7.0)).gain_db == 6000.0
+}
+
+test "where nothing gets through, there's no phase and no distortion" {
+  notched = response_at(bench_of(Echo.new(5, 1.0, 1.0), Echo.step), 100.0)
+  expect notched.gain < 1e-12 and notched.phase is none and notched.distortion == 0.0
+
+  mute = shaped(affine(_, 0.0, 0.0), each(0.0, 7.0))
+  expect mute.gain_db == -F64.infinity() and mute.phase is none and mute.distortion == 0.0
+}
+
+test "a constant is inconclusive if the output is still creeping, however slowly" {
+  expect reading_at(bench_of(0.0, integrate), 0.0) == :inconclusive(:unsettled)
+  expect reading_at(bench_of(0.0, smooth(_, _, 1e-9)), 0.0) == :inconclusive(:unsettled)
+}

@@ -1,0 +1,56 @@
+// The gain, phase and distortion at one frequency.
+
+import math { pi }
+import ./levels { mean, peak }
+import ./tone { Tone }
+
+pub data Response {
+  // The amplitude of the output at the tone's frequency, divided by that of the input.
+  gain: F64,
+  // The same in decibels. It's rounded to four places, so that a gain of 1 meets a limit of 0 dB.
+  gain_db: F64,
+  // In radians, from -pi to pi, and negative for a lag. It's none below the noise floor.
+  phase: F64?,
+  // The RMS of the rest of the output, apart from its offset, divided by the RMS of the tone in it.
+  // It's 0 if that rest is below the noise floor.
+  distortion: F64,
+}
+
+// Splits one window of settled output into an offset, the tone and the rest. The window holds whole
+// cycles, so none of the three leaks into another.
+pub fn Response.to_tone(tone: Tone, amplitude: F64, output: [F64], noise_floor: F64) -> Response {
+  proved require output.size == tone.window
+
+  // The samples are scaled to about 1, so that their squares can't overflow or vanish.
+  unit = max(peak(output), F64.smallest_normal())
+  offset = mean(output) / unit
+  wave = output.map(x => x / unit - offset)
+
+  cosines = tone.cosines()
+  sines = tone.sines()
+  mean_square = if tone.is_nyquist() { 1.0 } else { 0.5 }
+  energy = mean_square * F64(tone.window)
+  in_phase = math.dot(wave, cosines) / energy
+  leading = if tone.is_nyquist() { 0.0 } else { -math.dot(wave, sines) / energy }
+
+  rest = List.filled_by(wave.size, n => wave[n] - in_phase * cosines[n] + leading * sines[n])
+  rest_rms = (math.dot(rest, rest) / F64(rest.size)).sqrt()
+  size = in_phase.hypot(leading)
+  is_clean = rest_rms * unit <= noise_floor * amplitude
+  distortion = if is_clean { 0.0 } else { rest_rms / (size * mean_square.sqrt()) }
+  Response.of(size * unit / amplitude, leading.atan2(in_phase), distortion, noise_floor)
+}
+
+// `level` is how far a constant input of 1 moves the output.
+pub fn Response.to_constant(level: F64, noise_floor: F64) -> Response {
+  Response.of(level.abs(), if level < 0.0 { pi } else { 0.0 }, 0.0, noise_floor)
+}
+
+fn Response.of(gain: F64, phase: F64, distortion: F64, noise_floor: F64) -> Response {
+  Response {
+    gain,
+    gain_db: (20.0 * gain.log10()).round_to(4),
+    phase: if gain > noise_floor { phase } else { none },
+    distortion,
+  }
+}
