@@ -1,9 +1,10 @@
+import math { pi, tau }
 import ./bench { Bench }
 import ./reading { Reading }
 import ./response { Response }
 import ./settle { settled_window }
 import ./survey { Survey }
-import ./tone { Tone }
+import ./tone { Tone, shortest_window }
 
 pub data Point { tone: Tone, response: Reading<Response> }
 
@@ -15,12 +16,49 @@ pub fn measure<State: Owned + Copy>(bench: Bench<State>, survey: Survey, tone: T
   // followed one for the longest.
   if tone.is_constant() { return Point { tone, response: survey.constant } }
 
-  response: Reading<Response> = match settled_window(bench, tone, survey.amplitude, survey.memory) {
+  var response = play(bench, survey, tone)
+  if edit response is :settled(found) and found.phase is some(phase) {
+    if group_delay(bench, survey, Phase { hz: tone.hz, radians: phase }) is some(samples) {
+      found = found.with_delay(samples, bench.settings.plan.sample_rate)
+    }
+  }
+
+  Point { tone, response }
+}
+
+fn play<State: Owned + Copy>(bench: Bench<State>, survey: Survey, tone: Tone) -> Reading<Response> {
+  match settled_window(bench, tone, survey.amplitude, survey.memory) {
     :inconclusive(doubt) => :inconclusive(doubt)
     :settled(output) => {
       :settled(Response.to_tone(tone, survey.amplitude, output, bench.settings.noise_floor()))
     }
   }
+}
 
-  Point { tone, response }
+data Phase { hz: F64, radians: F64 }
+
+// Returns the slope of the phase between a tone on each side of the center, in samples. If one side
+// can't be measured, the center stands in for it.
+fn group_delay<State: Owned + Copy>(bench: Bench<State>, survey: Survey, center: Phase) -> F64? {
+  // A delay as long as the whole memory turns the phase by a sixth of a cycle across this gap. An
+  // integrator has no memory to go by, and its phase bends in proportion to the frequency.
+  rate = bench.settings.plan.sample_rate
+  gap = min(rate / (12.0 * F64(max(survey.memory, shortest_window))), 0.01 * center.hz)
+  below = phase_between(bench, survey, center.hz - gap, center.hz - 0.9 * gap) else center
+  above = phase_between(bench, survey, center.hz + 0.9 * gap, center.hz + gap) else center
+  if below.hz == above.hz { return none }
+
+  // Half cycles are dropped as well as whole ones, since the sign flips at a null in the gain.
+  turn = (above.radians - below.radians + pi / 2.0).floor_mod(pi) - pi / 2.0
+  -turn / (tau * (above.hz - below.hz) / rate)
+}
+
+fn phase_between<State: Owned + Copy>(
+  bench: Bench<State>,
+  survey: Survey,
+  low_hz: F64,
+  high_hz: F64,
+) -> Phase? {
+  tone = try bench.settings.plan.tone_between(low_hz, high_hz)
+  Phase { hz: tone.hz, radians: try play(bench, survey, tone).value()?.phase }
 }

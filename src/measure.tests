@@ -24,7 +24,28 @@ test "a biquad measures as the textbook says" (poles: (Percent, Hz), zeros: (Per
   expect found.gain.is_near(exact.gain, 1e-9 * exact.gain)
   expect found.gain_db.is_near(20.0 * exact.gain.log10(), 1e-4)
   expect found.phase is some(phase) and ((phase - exact.phase) / 2.0).sin().abs() < 1e-9
+  expect found.delay is some(delay) and delay.is_near(exact.delay, 0.01 * exact.delay.abs() + 5e-5)
   expect found.distortion == 0.0
+}
+
+test "a delay of many cycles is measured exactly" {
+  hz = each(0.0, 1.0, 123.0, 250.0, 499.0, 500.0)
+  expect response_at(bench_of(Echo.new(700, 0.0, 1.0), Echo.step), hz).delay == 0.7
+}
+
+test "a null beside the tone doesn't disturb its delay" {
+  bench = bench_of(Echo.new(5, 1.0, 1.0), Echo.step)
+  beside_null = bench.settings.plan.tone_between(100.05, 100.1) else panic("no tone")
+  expect measure(bench, survey(bench, 1.0), beside_null).response.value()?.delay == 0.0025
+}
+
+test "an integrator leads by half a sample" {
+  expect response_at(bench_of(0.0, integrate), each(1.0, 300.0)).delay == -0.0005
+}
+
+test "the delay is left out if the neighboring tones would be too long" {
+  found = response_at(bench_of(Echo.new(5000, 0.0, 1.0), Echo.step), 500.0)
+  expect found.gain_db == 0.0 and found.delay is none
 }
 
 fn cubic(x: F64) -> F64 { x + 0.1 * x * x * x }
@@ -48,7 +69,10 @@ test "a huge gain doesn't overflow" {
 
 test "where nothing gets through, there's no phase and no distortion" {
   notched = response_at(bench_of(Echo.new(5, 1.0, 1.0), Echo.step), 100.0)
-  expect notched.gain < 1e-12 and notched.phase is none and notched.distortion == 0.0
+  expect notched.gain < 1e-12
+    and notched.phase is none
+    and notched.delay is none
+    and notched.distortion == 0.0
 
   mute = shaped(affine(_, 0.0, 0.0), each(0.0, 7.0))
   expect mute.gain_db == -F64.infinity() and mute.phase is none and mute.distortion == 0.0

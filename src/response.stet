@@ -1,4 +1,4 @@
-// The gain, phase and distortion at one frequency.
+// The gain, phase, delay and distortion at one frequency.
 
 import math { pi }
 import ./levels { mean, peak }
@@ -11,6 +11,9 @@ pub data Response {
   gain_db: F64,
   // In radians, from -pi to pi, and negative for a lag. It's none below the noise floor.
   phase: F64?,
+  // The group delay in seconds, rounded to a thousandth of a sample. It's none below the noise
+  // floor, or if no neighboring tone could be measured.
+  delay: F64? = none,
   // The RMS of the rest of the output, apart from its offset, divided by the RMS of the tone in it.
   // It's 0 if that rest is below the noise floor.
   distortion: F64,
@@ -46,11 +49,20 @@ pub fn Response.to_constant(level: F64, noise_floor: F64) -> Response {
   Response.of(level.abs(), if level < 0.0 { pi } else { 0.0 }, 0.0, noise_floor)
 }
 
+pub fn Response.with_delay(self, samples: F64, sample_rate: F64) -> Response {
+  if @phase is none or not samples.is_finite() { return self }
+
+  Response { ..self, delay: rounded(samples, 3) / sample_rate }
+}
+
 fn Response.of(gain: F64, phase: F64, distortion: F64, noise_floor: F64) -> Response {
   Response {
     gain,
-    gain_db: (20.0 * gain.log10()).round_to(4),
+    gain_db: rounded(20.0 * gain.log10(), 4),
     phase: if gain > noise_floor { phase } else { none },
     distortion,
   }
 }
+
+// Adding 0 turns -0 into 0.
+fn rounded(x: F64, places: u8) -> F64 { x.round_to(places) + 0.0 }

@@ -79,18 +79,26 @@ pub fn Biquad.step(edit self, x: F64) -> F64 {
 }
 
 // The textbook response, worked out from the coefficients with no simulation.
-pub data Exact { gain: F64, phase: F64 }
+pub data Exact { gain: F64, phase: F64, delay: F64 }
 
 pub fn Biquad.exact(self, hz: F64) -> Exact {
   zeros = polynomial_at(@b0, @b1, @b2, tau * hz / rate)
   poles = polynomial_at(1.0, @a1, @a2, tau * hz / rate)
-  Exact { gain: zeros.gain / poles.gain, phase: zeros.phase - poles.phase }
+  Exact {
+    gain: zeros.gain / poles.gain,
+    phase: zeros.phase - poles.phase,
+    delay: zeros.delay - poles.delay,
+  }
 }
 
 fn polynomial_at(c0: F64, c1: F64, c2: F64, angle: F64) -> Exact {
   real = c0 + c1 * angle.cos() + c2 * (2.0 * angle).cos()
   imaginary = -c1 * angle.sin() - c2 * (2.0 * angle).sin()
-  Exact { gain: real.hypot(imaginary), phase: imaginary.atan2(real) }
+  ramp_real = c1 * angle.cos() + 2.0 * c2 * (2.0 * angle).cos()
+  ramp_imaginary = -c1 * angle.sin() - 2.0 * c2 * (2.0 * angle).sin()
+  gain = real.hypot(imaginary)
+  samples = (ramp_real * real + ramp_imaginary * imaginary) / (gain * gain)
+  Exact { gain, phase: imaginary.atan2(real), delay: samples / rate }
 }
 
 // A filter with no state, which applies a function to each sample.

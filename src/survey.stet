@@ -2,6 +2,7 @@
 // how long a tone has to wait, which the tone can't tell by itself, since the output looks steady
 // until a delayed copy of the input arrives.
 
+import math
 import ./bench { Bench }
 import ./levels { are_finite, last_quarter, mean, peak, range, second_half, second_quarter }
 import ./plan { Settings }
@@ -35,11 +36,12 @@ pub fn survey<State: Owned + Copy>(bench: Bench<State>, amplitude: F64) -> Surve
   // The step matters for a filter that swallows an impulse, as a median or a debouncer does.
   noise = settings.noise_floor() * amplitude
   impulse_memory = memory_of(impulse, noise)
+  step_memory = memory_of(changes(step), noise)
   Survey {
     amplitude,
-    memory: max(impulse_memory, memory_of(changes(step), noise)),
+    memory: max(impulse_memory, step_memory),
     impulse: read_impulse(impulse, impulse_memory, amplitude, settings),
-    constant: read_step(step, amplitude, settings),
+    constant: read_step(step, step_memory, amplitude, settings),
   }
 }
 
@@ -83,12 +85,20 @@ fn read_impulse(
   :settled(Impulse { samples, peak_delay: F64(peak_at) / settings.plan.sample_rate })
 }
 
-fn read_step(response: [F64], amplitude: F64, settings: Settings) -> Reading<Response> {
+fn read_step(
+  response: [F64],
+  memory: Size,
+  amplitude: F64,
+  settings: Settings,
+) -> Reading<Response> {
   if not are_finite(response) { return :inconclusive(:not_finite) }
   if not is_steady(response, amplitude, settings) { return :inconclusive(:unsettled) }
 
+  // The delay at 0 Hz is the area between the step response and its final level.
   level = mean(last_quarter(response))
-  :settled(Response.to_constant(level / amplitude, settings.noise_floor()))
+  lag = math.sum_of(response.first_items(memory), x => 1.0 - x / level)
+  constant = Response.to_constant(level / amplitude, settings.noise_floor())
+  :settled(constant.with_delay(lag, settings.plan.sample_rate))
 }
 
 // Whether the output holds one level through the second half of a trial.
