@@ -122,10 +122,15 @@ pub fn Plan.tone_between(self, low_hz: F64, high_hz: F64) -> Tone? {
 
 // Tries the edge itself first, and then moves into the band by as little as it can.
 fn Plan.tone_at_edge(self, band: Band, edge_hz: F64) -> Tone? {
-  for slack in [0.0, 1e-6, 1e-5, 1e-4, 1e-3] {
-    low_hz = max(band.low_hz, edge_hz * (1.0 - slack))
-    high_hz = min(band.high_hz, edge_hz * (1.0 + slack))
-    if @tone_between(low_hz, high_hz) is some(tone) { return tone }
+  @nearest_tone(edge_hz, band.low_hz, band.high_hz, [0.0, 1e-6, 1e-5, 1e-4, 1e-3])
+}
+
+// Returns a tone from `low_hz` to `high_hz` that misses `hz` by no more than the first slack that
+// allows one. Each slack is a fraction of `hz`.
+pub fn Plan.nearest_tone(self, hz: F64, low_hz: F64, high_hz: F64, slacks: [F64]) -> Tone? {
+  for slack in slacks {
+    found = @tone_between(max(low_hz, hz * (1.0 - slack)), min(high_hz, hz * (1.0 + slack)))
+    if found is not none { return found }
   }
 
   none

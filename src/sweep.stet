@@ -1,0 +1,74 @@
+// A response curve: tones across all the bands, at one amplitude.
+
+import ./bench { Bench }
+import ./measure { Point, measure }
+import ./plan { Plan, Settings }
+import ./reading { Reading }
+import ./survey { Impulse, Survey }
+import ./tone { Tone }
+
+pub data Curve {
+  amplitude: F64,
+  points: List<Point>,  // These rise in frequency.
+  impulse: Reading<Impulse>,
+}
+
+// Returns the point that's closest to a frequency. Each edge of a band has one.
+pub fn Curve.nearest(self, hz: F64) -> Point {
+  @points.min_by(point => (point.tone.hz - hz).abs()) else panic("a sweep has points")
+}
+
+pub fn sweep<State: Owned + Copy>(bench: Bench<State>, survey: Survey) -> Curve {
+  claim identical(result.amplitude, survey.amplitude)
+
+  tones = in_order(bench.settings.edges + grid(bench.settings, survey.memory))
+  points = tones.map(tone => measure(bench, survey, tone))
+  Curve { amplitude: survey.amplitude, points, impulse: survey.impulse }
+}
+
+fn in_order(tones: [Tone]) -> List<Tone> {
+  var sorted = tones.sorted_by(tone => tone.hz)
+  sorted.dedup_by(tone => tone.hz)
+  sorted
+}
+
+// Fills each space between two edges, including the spaces between bands.
+fn grid(settings: Settings, memory: Size) -> List<Tone> {
+  plan = settings.plan
+  edges = in_order(settings.edges)
+  var tones = List<Tone>()
+  for at in 1..edges.size {
+    high_hz = edges[at].hz
+    low_hz = if edges[at - 1].is_constant() {
+      lowest_of_interest(plan, high_hz, memory)
+    } else {
+      edges[at - 1].hz
+    }
+
+    tones.append(spread(plan, low_hz, high_hz))
+  }
+
+  tones
+}
+
+// Octaves never reach 0 Hz, so they stop where a cycle is much longer than the filter's memory, and
+// the response has flattened out.
+fn lowest_of_interest(plan: Plan, high_hz: F64, memory: Size) -> F64 {
+  flat_below = plan.sample_rate / F64(4 * memory + 1)
+  max(min(high_hz / 8.0, flat_below), plan.sample_rate / F64(plan.longest_period()))
+}
+
+// Returns tones that are evenly spaced in pitch. They're half a step off the edges, and aren't
+// moved to rounder frequencies, because a tone such as a third of the sample rate has so few
+// different samples that it hides distortion.
+fn spread(plan: Plan, low_hz: F64, high_hz: F64) -> List<Tone> {
+  octaves = (high_hz / low_hz).log2()
+  if octaves <= 0.0 { return [] }
+
+  count = (octaves * F64(plan.points_per_octave)).ceil().to_int(0, 1 << 48)
+    else panic("points_per_octave asks for more points than memory can hold")
+  List.filled_by(count, at => at).filter_map(at => {
+    hz = low_hz * (octaves * (F64(at) + 0.5) / F64(count)).exp2()
+    plan.nearest_tone(hz, low_hz, high_hz, [1e-4, 1e-3, 1e-2])
+  })
+}

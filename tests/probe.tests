@@ -1,0 +1,19 @@
+// The package as its users see it.
+
+import prober { Band, Plan, PlanError, probe }
+import ../src/specimens { small_plan, smooth }
+
+test "a smoother's curve runs from 0 Hz to half the sample rate" {
+  report = probe(0.0, smooth(_, _, 0.1), small_plan())
+  for curve in report.curves {
+    expect curve.nearest(0.0).response is :settled(slow)
+      and slow.gain_db == 0.0
+      and slow.delay == 0.009
+    expect curve.nearest(500.0).response is :settled(fast) and fast.gain.is_near(0.1 / 1.9, 1e-9)
+  }
+}
+
+test "a bad plan is refused" {
+  plan = Plan { sample_rate: 100.0, bands: [Band { low_hz: 0.0, high_hz: 60.0 }] }
+  expect probe(0.0, smooth(_, _, 0.1), plan) fails PlanError { flaw: :edges, band: 0 }
+}
