@@ -4,6 +4,7 @@
 pub module
 
 import ./src/bench { Bench }
+import ./src/envelope
 import ./src/filter { Filter }
 import ./src/measure
 import ./src/plan as plans
@@ -24,6 +25,9 @@ pub type Flaw = plans.Flaw
 
 // What was found.
 pub type Report = reports.Report
+pub type Verdict = reports.Verdict
+pub type Violation = envelope.Violation
+pub type Gap = envelope.Gap
 pub type Curve = sweep.Curve
 pub type Point = measure.Point
 pub type Tone = tone.Tone
@@ -42,7 +46,25 @@ pub fn probe<State: Owned + Copy>(
   take step: fn(edit State, F64) -> F64,
   plan: Plan,
 ) -> Report fails PlanError {
+  // A pass rests on settled readings in every band, and none of them breaks a limit.
+  claim if succeeds and result.verdict == :passed {
+    every curve in result.curves {
+      every band in plan.bands {
+        envelope.is_fully_read(curve, band) and envelope.is_never_broken(curve, band)
+      }
+    }
+  }
+
+  claim if succeeds {
+    every violation in result.violations {
+      any curve in result.curves { envelope.shows(curve, violation) }
+    }
+  }
+
   bench = Bench.new(Filter.new(initial, step), plans.Settings.new(plan))
   surveyed = bench.settings.amplitudes.map(amplitude => surveys.survey(bench, amplitude))
-  Report { curves: surveyed.map(survey => sweep.sweep(bench, survey)) }
+  curves = surveyed.map(survey => sweep.sweep(bench, survey))
+  violations = envelope.find_violations(curves, plan.bands)
+  gaps = envelope.find_gaps(curves, plan.bands)
+  Report { verdict: reports.verdict_on(violations, gaps), violations, gaps, curves }
 }

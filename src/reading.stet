@@ -2,6 +2,7 @@
 pub table Doubt | message: Str {
   unsettled     | "the output didn't settle"
   not_finite    | "the output stopped being finite"
+  no_delay      | "the delay couldn't be measured"
 }
 
 // A measurement only has a value once the output has settled.

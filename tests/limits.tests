@@ -1,0 +1,73 @@
+import prober { Band, Plan, Report, probe }
+import ../src/specimens { Echo, integrate, shape, small_plan, smooth }
+
+fn plan_of(bands: [Band]) -> Plan { Plan { ..small_plan(), bands, amplitudes: [1.0] } }
+fn smoother_in(band: Band) -> Report { probe(0.0, smooth(_, _, 0.1), plan_of([band])) }
+fn slow_band() -> Band { Band { low_hz: 0.0, high_hz: 10.0 } }
+
+test "a filter that's exactly on its limits passes" {
+  band = Band {
+    low_hz: 0.0,
+    high_hz: 500.0,
+    min_gain_db: 0.0,
+    max_gain_db: 0.0,
+    min_delay: 0.007,
+    max_delay: 0.007,
+    max_distortion: 0.0,
+  }
+
+  expect probe(Echo.new(7, 0.0, 1.0), Echo.step, plan_of([band])).verdict == :passed
+}
+
+test "each broken limit is reported once, at its worst point" {
+  // From 0 to 10 Hz the gain falls from 0 to -1.3 dB, and the delay from 9 to 6.5 ms.
+  report = smoother_in(Band {
+    ..slow_band(),
+    min_gain_db: -1.0,
+    max_gain_db: -0.5,
+    min_delay: 0.007,
+    max_delay: 0.008,
+  })
+
+  expect report.verdict == :failed
+  expect report.violations.map(found => (found.limit.name, found.hz, found.bound)) == [
+    ("min_gain_db", 10.0, -1.0),
+    ("max_gain_db", 0.0, -0.5),
+    ("min_delay", 10.0, 0.007),
+    ("max_delay", 0.0, 0.008),
+  ]
+
+  expect report.violations[0].measured.is_near(-1.32, 0.001)
+}
+
+test "a limit applies only inside its band" {
+  bands = [
+    Band { ..slow_band(), min_gain_db: -1.4 },
+    Band { low_hz: 100.0, high_hz: 500.0, max_gain_db: -15.0 },
+  ]
+  expect probe(0.0, smooth(_, _, 0.1), plan_of(bands)).verdict == :passed
+}
+
+fn cubic(x: F64) -> F64 { x + 0.1 * x * x * x }
+
+test "a violation names the amplitude that caused it" {
+  bands = [Band { low_hz: 50.0, high_hz: 100.0, max_distortion: 0.01 }]
+  report = probe<fn(F64) -> F64>(cubic, shape, Plan { ..small_plan(), bands })
+  expect report.violations.map(found => (found.limit.name, found.amplitude))
+    == [("max_distortion", 1.0)]
+}
+
+test "an unsettled point is neither a pass nor a violation" {
+  report = probe(0.0, integrate, plan_of([Band { ..slow_band(), min_gain_db: 0.0 }]))
+  expect report.verdict == :inconclusive and report.violations.is_empty()
+  expect report.gaps is [gap] and gap.hz == 0.0 and gap.doubt == :unsettled
+
+  expect probe(0.0, integrate, plan_of([Band { ..slow_band(), max_gain_db: 0.0 }])).verdict
+    == :failed
+}
+
+test "a delay limit isn't met by a delay that couldn't be measured" {
+  band = Band { low_hz: 100.0, high_hz: 100.0, max_delay: 1.0 }
+  report = probe(Echo.new(5, 1.0, 1.0), Echo.step, plan_of([band]))
+  expect report.verdict == :inconclusive and report.gaps is [gap] and gap.doubt == :no_delay
+}
