@@ -2,14 +2,17 @@
 
 import ./bench { Bench }
 import ./measure { Point, measure }
+import ./peaks { prominent_peaks }
 import ./plan { Plan, Settings }
 import ./reading { Reading }
+import ./refine { refine }
 import ./survey { Impulse, Survey }
 import ./tone { Tone }
 
 pub data Curve {
   amplitude: F64,
   points: List<Point>,  // These rise in frequency.
+  peaks: List<Point>,   // The points at which the gain has a maximum, apart from the two ends.
   impulse: Reading<Impulse>,
 }
 
@@ -22,8 +25,12 @@ pub fn sweep<State: Owned + Copy>(bench: Bench<State>, survey: Survey) -> Curve 
   claim identical(result.amplitude, survey.amplitude)
 
   tones = in_order(bench.settings.edges + grid(bench.settings, survey.memory))
-  points = tones.map(tone => measure(bench, survey, tone))
-  Curve { amplitude: survey.amplitude, points, impulse: survey.impulse }
+  var points = tones.map(tone => measure(bench, survey, tone))
+  refine(bench, survey, edit points)
+
+  gains = points.map(point => point.response.value()?.gain else F64.nan())
+  peaks = prominent_peaks(gains, gain => bench.settings.allowance(gain, 1.0)).map(at => points[at])
+  Curve { amplitude: survey.amplitude, points, peaks, impulse: survey.impulse }
 }
 
 fn in_order(tones: [Tone]) -> List<Tone> {

@@ -34,5 +34,9 @@ test "distortion shows in a band whose edges both hide it" {
   plan = Plan { ..small_plan(), bands: [Band { low_hz: 250.0, high_hz: 1000.0 / 3.0 }] }
   bench = bench_of<fn(F64) -> F64>(cubic, shape, plan)
   points = sweep(bench, survey(bench, 1.0)).points
-  expect points.map(point => point.response.value()?.distortion != 0.0) == [false, true, false]
+  expect points.size > 2
+  for at, point in points {
+    is_edge = at == 0 or at == points.size - 1
+    expect point.response is :settled(found) and (found.distortion == 0.0) == is_edge
+  }
 }

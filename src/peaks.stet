@@ -1,0 +1,21 @@
+// Returns the position of each value that the ones around it fall away from, on both sides, by more
+// than its margin. So a ripple on a slope or a plateau isn't a peak. A NaN is passed over.
+pub fn prominent_peaks(values: [F64], margin: fn(F64) -> F64) -> List<Size> {
+  var peaks = List<Size>(), valley = F64.infinity(), summit: Size? = none
+  for at, value in values {
+    if summit is some(top) {
+      if value > values[top] {
+        summit = at
+      } else if value < values[top] - margin(values[top]) {
+        peaks.push(top)
+        (valley, summit) = (value, none)
+      }
+    } else if value < valley {
+      valley = value
+    } else if value > valley + margin(value) {
+      summit = at
+    }
+  }
+
+  peaks
+}

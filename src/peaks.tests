@@ -1,0 +1,10 @@
+fn peaks_of(values: [F64]) -> List<Size> { prominent_peaks(values, _ => 1.0) }
+
+test peaks_of {
+  []                                    => []
+  [0.0, 5.0, 0.0, 3.0, 1.0]             => [1, 3]
+  [9.0, 5.0, 0.0, 3.0, 9.0]             => []
+  [5.0, 5.5, 5.0, 0.0]                  => []
+  [0.0, 5.0, 4.5, 5.2, 5.2, 0.0]        => [3]
+  [0.0, F64.nan(), 5.0, F64.nan(), 0.0] => [2]
+}
