@@ -2,6 +2,8 @@
 
 import math
 
+pub fn from_decibels(db: F64) -> F64 { (10.0).pow(db / 20.0) }
+
 pub fn are_finite(samples: [F64]) -> Bool { samples.all(x => x.is_finite()) }
 
 // Each sample is divided first, since their plain sum could overflow.
@@ -11,6 +13,11 @@ pub fn peak(samples: [F64]) -> F64 {
   var largest = 0.0
   for x in samples { largest = max(largest, x.abs()) }
   largest
+}
+
+// Returns how much each sample differs from the one before it, starting from 0.
+pub fn changes(samples: [F64]) -> List<F64> {
+  List.filled_by(samples.size, n => if n == 0 { samples[0] } else { samples[n] - samples[n - 1] })
 }
 
 pub data Range { lowest: F64, highest: F64 }

@@ -19,3 +19,12 @@ pub fn prominent_peaks(values: [F64], margin: fn(F64) -> F64) -> List<Size> {
 
   peaks
 }
+
+// Estimates the height of a peak whose top may lie between two values, by fitting a parabola.
+pub fn summit(values: [F64], at: Size) -> F64 {
+  require 0 < at < values.size - 1
+
+  slope = values[at + 1] - values[at - 1]
+  bend = 2.0 * values[at] - values[at - 1] - values[at + 1]
+  if bend > 0.0 { values[at] + slope * slope / (8.0 * bend) } else { values[at] }
+}

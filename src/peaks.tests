@@ -8,3 +8,7 @@ test peaks_of {
   [0.0, 5.0, 4.5, 5.2, 5.2, 0.0]        => [3]
   [0.0, F64.nan(), 5.0, F64.nan(), 0.0] => [2]
 }
+
+test "a parabola's summit is found from three points on it" {
+  expect summit([-1.0, 0.0, 1.0].map(x => 7.0 - (x - 0.25) * (x - 0.25)), 1) == 7.0
+}

@@ -1,5 +1,6 @@
 // What the developer asks for, and the check that it can be measured.
 
+import ./levels { from_decibels }
 import ./tone { Tone }
 
 // The limits from `low_hz` to `high_hz`, both included. A limit that's left out isn't checked.
@@ -102,7 +103,7 @@ pub fn Settings.new(plan: Plan) -> Settings fails PlanError {
 pub fn Settings.loudest(self) -> F64 { @amplitudes[@amplitudes.size - 1] }
 
 // The noise floor, as a fraction of a test signal's amplitude.
-pub fn Settings.noise_floor(self) -> F64 { (10.0).pow(@plan.noise_floor_db / 20.0) }
+pub fn Settings.noise_floor(self) -> F64 { from_decibels(@plan.noise_floor_db) }
 
 // Returns how far two outputs of this size may differ and still count as the same.
 pub fn Settings.allowance(self, output_size: F64, amplitude: F64) -> F64 {

@@ -3,6 +3,7 @@ pub table Doubt | message: Str {
   unsettled     | "the output didn't settle"
   not_finite    | "the output stopped being finite"
   no_delay      | "the delay couldn't be measured"
+  too_narrow    | "a peak near the limit is too narrow to find its top"
 }
 
 // A measurement only has a value once the output has settled.

@@ -1,29 +1,46 @@
 // Adds points to a curve around its peaks, and wherever it comes closest to a limit.
 
 import ./bench { Bench }
-import ./levels { range }
+import ./levels { changes, from_decibels, range }
 import ./measure { Point, measure }
-import ./plan { Limit, Settings }
+import ./peaks { prominent_peaks, summit }
+import ./plan { Limit, Plan, Settings }
+import ./spectrum { Spectrum, power_of_two_from }
 import ./survey { Survey }
 import ./tone { Tone }
 
+// A comb filter has thousands of peaks, so each search takes only the worst few from the spectrum.
+const most_suggestions = 16
+
 // A search for the points from `low_hz` to `high_hz` that are worst for one kind of limit.
-data Search { low_hz: F64, high_hz: F64, limit: Limit }
+data Search { low_hz: F64, high_hz: F64, limit: Limit, most_strain: F64? = none }
 
 // A point's strain is higher the nearer it comes to breaking the search's kind of limit.
 data Rated { hz: F64, strain: F64 }
 
 // `points` rise in frequency, and still do afterward.
 pub fn refine<State: Owned + Copy>(bench: Bench<State>, survey: Survey, edit points: List<Point>) {
+  // Eight bins to the narrowest feature are enough to rank the peaks.
+  size = power_of_two_from(min(8 * survey.ringing.size + 256, bench.settings.plan.max_samples))
+  spectrum = Spectrum.of_changes(changes(survey.ringing), size)
+
   for search in searches(bench.settings) {
+    for tone in suggestions(spectrum, search, bench.settings) {
+      _ = add_point(bench, survey, edit points, tone)
+    }
+
     for (end, next) in strained_ends(rate_all(points, search)) {
-      _ = try_between(bench, survey, edit points, end.hz, next.hz, 1.0 / 32.0)
+      tone = tone_toward(bench.settings.plan, end, next, 0.02, 0.04)
+        else tone_toward(bench.settings.plan, end, next, 0.04, 0.5)
+        else continue
+      _ = add_point(bench, survey, edit points, tone)
     }
 
     rated = rate_all(points, search)
     for at in 1..rated.size - 1 {
       if rated[at].strain >= max(rated[at - 1].strain, rated[at + 1].strain) {
-        climb(bench, survey, edit points, search.limit, (rated[at - 1], rated[at], rated[at + 1]))
+        bracket = Bracket { left: rated[at - 1], top: rated[at], right: rated[at + 1] }
+        climb(bench, survey, edit points, search, bracket)
       }
     }
   }
@@ -38,9 +55,15 @@ fn searches(settings: Settings) -> List<Search> {
   ]
   for band in settings.plan.bands {
     for limit in Limit.all {
-      if band.bound(limit) is not none {
-        all.push(Search { low_hz: band.low_hz, high_hz: band.high_hz, limit })
+      bound = band.bound(limit) else continue
+      most_strain = match limit {
+        :min_gain_db => -from_decibels(bound)
+        :max_gain_db => from_decibels(bound)
+        :min_delay => -bound
+        :max_delay | :max_distortion => bound
       }
+
+      all.push(Search { low_hz: band.low_hz, high_hz: band.high_hz, limit, most_strain })
     }
   }
 
@@ -74,6 +97,29 @@ fn margin(settings: Settings, limit: Limit, strain: F64) -> F64 {
   }
 }
 
+// Returns tones at the worst peaks in the spectrum, which shows those that are too narrow for the
+// grid to notice.
+fn suggestions(spectrum: Spectrum, search: Search, settings: Settings) -> List<Tone> {
+  plan = settings.plan
+  strains = match search.limit {
+    :min_gain_db => spectrum.gains.map(gain => -gain)
+    :max_gain_db => spectrum.gains
+    :min_delay => spectrum.delays.map(samples => -samples / plan.sample_rate)
+    :max_delay => spectrum.delays.map(samples => samples / plan.sample_rate)
+    :max_distortion => return []
+  }
+
+  bin_hz = plan.sample_rate / F64(2 * (strains.size - 1))
+  bins = prominent_peaks(strains, strain => margin(settings, search.limit, strain))
+  var peaks = bins.map(bin => Rated { hz: F64(bin) * bin_hz, strain: summit(strains, bin) })
+  peaks.retain(peak => search.low_hz <= peak.hz <= search.high_hz)
+  peaks.sort_by(peak => -peak.strain)
+  peaks.first_items(most_suggestions).filter_map(peak => {
+    slack = bin_hz / peak.hz
+    plan.nearest_tone(peak.hz, search.low_hz, search.high_hz, [slack / 4.0, slack, 4.0 * slack])
+  })
+}
+
 // Returns each end that's worse than the point next to it, with that point. A peak between the two
 // only shows if the curve is tried just inside the end.
 fn strained_ends(rated: [Rated]) -> List<(Rated, Rated)> {
@@ -83,45 +129,72 @@ fn strained_ends(rated: [Rated]) -> List<(Rated, Rated)> {
   ends.filter(((end, next)) => end.strain >= next.strain)
 }
 
-// A golden-section search, from three points of which the middle one is worst. It stops when
-// they're level, or no tone fits between them, or one gives no reading.
+// Three points, of which the middle one is worst.
+data Bracket { left: Rated, top: Rated, right: Rated }
+
+// Returns how much higher than `top` a rounded peak could be. On each side it stays under the line
+// that rises from the other side. Three level points aren't enough if one gap is far the wider.
+fn Bracket.headroom(self) -> F64 {
+  ratio = (@right.hz - @top.hz) / (@top.hz - @left.hz)
+  max((@top.strain - @left.strain) * ratio, (@top.strain - @right.strain) / ratio)
+}
+
+fn Bracket.narrow(edit self, inner: Rated) {
+  is_left = inner.hz < @top.hz
+  if inner.strain > @top.strain {
+    if is_left { @right = @top } else { @left = @top }
+    @top = inner
+  } else if is_left {
+    @left = inner
+  } else {
+    @right = inner
+  }
+}
+
+// Prefers the golden section of the wider side, but takes any tone inside when they grow scarce.
+fn Bracket.next_tone(self, plan: Plan) -> Tone? {
+  is_left_wider = @top.hz - @left.hz > @right.hz - @top.hz
+  (wide, slim) = if is_left_wider { (@left, @right) } else { (@right, @left) }
+  tone_toward(plan, @top, wide, 0.3, 0.46)
+    else tone_toward(plan, @top, wide, 0.05, 0.95)
+    else tone_toward(plan, @top, slim, 0.05, 0.95)
+}
+
+// Returns a tone that's between two fractions of the way from one point to another.
+fn tone_toward(plan: Plan, from: Rated, to: Rated, least: F64, most: F64) -> Tone? {
+  span = range([least, most].map(fraction => from.hz + fraction * (to.hz - from.hz)))
+  plan.tone_between(span.lowest, span.highest)
+}
+
+// Narrows a bracket until it has no headroom to speak of, or a tone in it gives no reading.
 fn climb<State: Owned + Copy>(
   bench: Bench<State>,
   survey: Survey,
   edit points: List<Point>,
-  limit: Limit,
-  start: (Rated, Rated, Rated),
+  search: Search,
+  start: Bracket,
 ) {
-  var left = start.0, top = start.1, right = start.2
-  while top.strain - min(left.strain, right.strain) > margin(bench.settings, limit, top.strain) {
-    goes_left = top.hz - left.hz > right.hz - top.hz
-    far_hz = if goes_left { left.hz } else { right.hz }
-    point = try_between(bench, survey, edit points, top.hz, far_hz, 0.382) else return
-    tried = rate(point, limit) else return
-    if tried.strain > top.strain {
-      if goes_left { right = top } else { left = top }
-      top = tried
-    } else if goes_left {
-      left = tried
-    } else {
-      right = tried
+  var bracket = start
+  while bracket.headroom() > margin(bench.settings, search.limit, bracket.top.strain) {
+    tone = bracket.next_tone(bench.settings.plan) else {
+      doubt_if_close(edit points, search, bracket)
+      return
     }
+
+    point = add_point(bench, survey, edit points, tone)
+    bracket.narrow(rate(point, search.limit) else return)
   }
 }
 
-// Adds a point about `fraction` of the way from one frequency to another, if a tone fits there.
-fn try_between<State: Owned + Copy>(
-  bench: Bench<State>,
-  survey: Survey,
-  edit points: List<Point>,
-  from_hz: F64,
-  to_hz: F64,
-  fraction: F64,
-) -> Point? {
-  step = fraction * (to_hz - from_hz)
-  span = range([from_hz + 0.75 * step, from_hz + 1.25 * step])
-  tone = try bench.settings.plan.tone_between(span.lowest, span.highest)
-  add_point(bench, survey, edit points, tone)
+// The tones have run out short of the very top. If the limit is within the bracket's headroom of
+// the best of them, the real peak may break it.
+fn doubt_if_close(edit points: List<Point>, search: Search, bracket: Bracket) {
+  top = bracket.top
+  if search.most_strain is some(most) and top.strain <= most < top.strain + bracket.headroom() {
+    for edit point in points {
+      if point.tone.hz == top.hz { point.response = :inconclusive(:too_narrow) }
+    }
+  }
 }
 
 // Returns the curve's point for a tone, measuring it if it isn't there yet.

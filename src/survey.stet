@@ -4,7 +4,9 @@
 
 import math
 import ./bench { Bench }
-import ./levels { are_finite, last_quarter, mean, peak, range, second_half, second_quarter }
+import ./levels {
+  are_finite, changes, last_quarter, mean, peak, range, second_half, second_quarter,
+}
 import ./plan { Settings }
 import ./reading { Reading }
 import ./response { Response }
@@ -21,6 +23,9 @@ pub data Survey {
   // For how many samples a change in the input goes on changing the output.
   memory: Size,
   impulse: Reading<Impulse>,
+  // The impulse response for as long as it changes at all, even if it hasn't settled, and divided
+  // by the amplitude. It's empty if it isn't finite.
+  ringing: List<F64>,
   // The response at 0 Hz, which is where the step ends up.
   constant: Reading<Response>,
 }
@@ -41,29 +46,33 @@ pub fn survey<State: Owned + Copy>(bench: Bench<State>, amplitude: F64) -> Surve
     amplitude,
     memory: max(impulse_memory, step_memory),
     impulse: read_impulse(impulse, impulse_memory, amplitude, settings),
+    ringing: ringing_of(impulse, noise).map(x => x / amplitude),
     constant: read_step(step, step_memory, amplitude, settings),
   }
 }
 
-fn changes(samples: [F64]) -> List<F64> {
-  List.filled_by(samples.size, n => if n == 0 { samples[0] } else { samples[n] - samples[n - 1] })
-}
-
-// Returns the length after which all that's left of an impulse response adds up to no more than
-// `noise`. It's the sum that counts, because a faint ring that lasts long makes a tall peak.
 fn memory_of(response: [F64], noise: F64) -> Size {
   if not are_finite(response) { return response.size }
 
   // If the response grows toward the end, there's no telling when it's over.
-  tail = last_quarter(response)
-  ripple = range(tail).swing()
+  ripple = range(last_quarter(response)).swing()
   if ripple > 2.0 * range(second_quarter(response)).swing() + noise { return response.size }
 
-  // An integrator never returns to 0, and a limit cycle never dies away, so neither is waited for.
-  rest = tail[tail.size - 1]
+  // A limit cycle never dies away, so it isn't waited for.
+  time_to_rest(response, noise, ignoring: 3.0 * ripple)
+}
+
+fn ringing_of(response: [F64], noise: F64) -> [F64] {
+  response.first_items(if are_finite(response) { time_to_rest(response, noise) + 1 } else { 0 })
+}
+
+// Returns the length after which a response's distances from its last level add up to no more than
+// `noise`. It's the sum that counts, because a faint ring that lasts long makes a tall peak.
+fn time_to_rest(response: [F64], noise: F64, ignoring: F64 = 0.0) -> Size {
+  rest = response[response.size - 1]
   var remaining = 0.0
   for n, x in reverse response {
-    remaining += max(0.0, (x - rest).abs() - 3.0 * ripple)
+    remaining += max(0.0, (x - rest).abs() - ignoring)
     if remaining > noise { return n + 1 }
   }
 

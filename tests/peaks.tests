@@ -52,3 +52,74 @@ test "the points are still in order, each over whole cycles" {
     expect (point.tone.hz * F64(point.tone.window) / 1000.0).is_near(F64(point.tone.cycles), 1e-9)
   }
 }
+
+// A narrow feature, followed by a smoother whose slope hides it from the grid.
+data Hidden { feature: Biquad, level: F64 = 0.0 }
+
+fn Hidden.step(edit self, x: F64) -> F64 { smooth(edit @level, @feature.step(x), 0.5) }
+
+fn hidden_in(feature: Biquad, band: Band) -> Report {
+  plan = Plan { ..small_plan(), bands: [band], amplitudes: [1.0], max_samples: 100_000 }
+  probe(Hidden { feature }, Hidden.step, plan)
+}
+
+type Centihertz = Int where 2000 <= it <= 48_000
+
+fn narrow_peak(hz: F64) -> Biquad { Biquad.new(0.999, hz, 0.995, hz) }
+
+fn narrow_peak_db(hz: F64) -> F64 {
+  smoother = Biquad { b0: 0.5, b1: 0.0, b2: 0.0, a1: -0.5, a2: 0.0 }
+  20.0 * (narrow_peak(hz).exact(hz).gain * smoother.exact(hz).gain).log10()
+}
+
+test "a peak that's a third of a hertz wide never passes a limit just under it" (at: Centihertz) {
+  hz = F64(at) / 100.0
+  band = Band { ..wide_band(), max_gain_db: narrow_peak_db(hz) - 0.01 }
+  report = hidden_in(narrow_peak(hz), band)
+  expect report.verdict != :passed
+  expect report.gaps.all(gap => gap.doubt == :too_narrow and gap.hz.is_near(hz, 0.02))
+  for violation in report.violations {
+    expect violation.hz.is_near(hz, 0.02) and violation.measured.is_near(narrow_peak_db(hz), 0.01)
+  }
+}
+
+test "beside a simple fraction of the sample rate, every tone that fits is tried" {
+  hz = each(199.99, 399.99)
+  report =
+    hidden_in(narrow_peak(hz), Band { ..wide_band(), max_gain_db: narrow_peak_db(hz) - 0.01 })
+  expect report.violations is [violation] and violation.measured.is_near(narrow_peak_db(hz), 0.01)
+}
+
+test "a peak whose top no tone fits is inconclusive only if it's near the limit" {
+  hz = 1000.0 / 3.0 + 0.013
+  close = hidden_in(narrow_peak(hz), Band { ..wide_band(), max_gain_db: narrow_peak_db(hz) - 0.01 })
+  expect close.verdict == :inconclusive and close.gaps is [gap] and gap.doubt == :too_narrow
+
+  clear = hidden_in(narrow_peak(hz), Band { ..wide_band(), max_gain_db: narrow_peak_db(hz) + 0.5 })
+  expect clear.verdict == :passed
+}
+
+test "a narrow notch is found" {
+  notch = Biquad.new(0.999, 137.77, 0.9999, 137.77)
+  report = hidden_in(notch, Band { ..wide_band(), min_gain_db: -10.0 })
+  expect report.violations is [violation] and violation.hz.is_near(137.77, 0.01)
+}
+
+test "a narrow peak in the delay is found, where the gain is flat" {
+  allpass = Biquad.new(0.999, 137.77, 1.0 / 0.999, 137.77)
+  [violation] = hidden_in(allpass, Band { ..wide_band(), max_delay: 0.01 }).violations
+    else panic("not one violation")
+  expect violation.hz.is_near(137.77, 0.01) and violation.measured.is_near(2.0, 0.01)
+}
+
+test "a faint resonance that's too slow to settle spoils a pass" {
+  report = hidden_in(Biquad.new(0.999999, 137.77, 0.999997, 137.77), Band {
+    ..wide_band(),
+    max_gain_db: 1.0,
+  })
+
+  expect report.verdict == :inconclusive and report.gaps is [gap] and gap.doubt == :unsettled
+
+  nearest = report.curves[0].nearest(137.77)
+  expect nearest.tone.hz.is_near(137.77, 0.01) and nearest.response == :inconclusive(:unsettled)
+}

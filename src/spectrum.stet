@@ -1,0 +1,73 @@
+// The Fourier transform of an impulse response. It's only right for a linear filter, so it's used
+// to suggest where to play a tone, and never as a result.
+
+import math { pi, tau }
+
+// The gain, and the group delay in samples, at even steps from 0 Hz to half the sample rate. A
+// value that the transform can't give is NaN.
+pub data Spectrum { gains: List<F64>, delays: List<F64> }
+
+// `changes` has the differences between successive samples of the impulse response. Unlike the
+// samples themselves, those come to an end in an integrator. `size` is a power of two.
+pub fn Spectrum.of_changes(changes: [F64], size: Size) -> Spectrum {
+  require changes.size <= size
+
+  plain = transform(changes, size)
+  ramped = transform(List.filled_by(changes.size, n => F64(n) * changes[n]), size)
+
+  // Taking differences multiplied the gain by 2 sin(angle / 2), and added half a sample of delay.
+  var spectrum = Spectrum { gains: [F64.nan()], delays: [F64.nan()] }
+  for bin in 1..=size / 2 {
+    length = plain[bin].real.hypot(plain[bin].imaginary)
+    spectrum.gains.push(length / (2.0 * (pi * F64(bin) / F64(size)).sin()))
+    overlap = ramped[bin].real * plain[bin].real + ramped[bin].imaginary * plain[bin].imaginary
+    spectrum.delays.push(overlap / (length * length) - 0.5)
+  }
+
+  spectrum
+}
+
+pub fn power_of_two_from(least: Size) -> Size {
+  var size = 1
+  while size < least { size *= 2 }
+  size
+}
+
+data Complex { real: F64, imaginary: F64 }
+Complex is vector
+
+fn Complex.times(self, other: Complex) -> Complex {
+  Complex {
+    real: @real * other.real - @imaginary * other.imaginary,
+    imaginary: @real * other.imaginary + @imaginary * other.real,
+  }
+}
+
+// A radix-2 FFT of the samples, padded with zeros to `size`. This is Stockham's form, which goes
+// back and forth between two lists and so never has to reorder one.
+fn transform(samples: [F64], size: Size) -> List<Complex> {
+  require samples.size <= size
+
+  zero = Complex { real: 0.0, imaginary: 0.0 }
+  var from = samples.map(x => Complex { real: x, imaginary: 0.0 }), to = List.filled(size, zero)
+  from.grow_to(size, zero)
+
+  half = size / 2
+  var stride = 1
+  while stride < size {
+    for group in 0..half / stride {
+      start = group * stride
+      angle = -tau * F64(start) / F64(size)
+      turn = Complex { real: angle.cos(), imaginary: angle.sin() }
+      for at in start..start + stride {
+        to[start + at] = from[at] + from[at + half]
+        to[start + at + stride] = (from[at] - from[at + half]) * turn
+      }
+    }
+
+    swap(edit from, edit to)
+    stride *= 2
+  }
+
+  from
+}
