@@ -16,11 +16,19 @@ pub fn Bench.new(take filter: Filter<State>, take settings: Settings) -> Bench<S
 }
 
 // Returns the difference that a signal makes to the output. That leaves out an offset, and whatever
-// the initial state still held.
-pub fn Bench.effect_of(self, signal: Signal, amplitude: F64, length: Size) -> List<F64> {
-  require length <= @idle.size
+// the initial state still held. The signal, and the result, begin after `delay` samples of silence.
+pub fn Bench.effect_of(
+  self,
+  signal: Signal,
+  amplitude: F64,
+  length: Size,
+  delay: Size = 0,
+) -> List<F64> {
+  require delay + length <= @idle.size
 
-  var output = @filter.respond(signal.samples(amplitude, length))
-  for n in 0..length { output[n] -= @idle[n] }
+  var trial = @filter.start()
+  _ = trial.respond(silence(delay))
+  var output = trial.respond(signal.samples(amplitude, length))
+  for n in 0..length { output[n] -= @idle[delay + n] }
   output
 }

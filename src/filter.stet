@@ -22,8 +22,15 @@ pub fn Filter.start(self) -> Trial<State> {
 pub fn Filter.respond(self, input: [F64]) -> List<F64> {
   claim result.size == input.size
 
-  var trial = @start(), output = List.filled(input.size, 0.0)
-  trial.feed(input, edit output)
+  var trial = @start()
+  trial.respond(input)
+}
+
+pub fn Trial.respond(edit self, input: [F64]) -> List<F64> {
+  claim result.size == input.size
+
+  var output = List.filled(input.size, 0.0)
+  @feed(input, edit output)
   output
 }
 
