@@ -6,11 +6,13 @@ pub module
 import ./src/bench { Bench }
 import ./src/envelope
 import ./src/filter { Filter }
+import ./src/linearity
 import ./src/measure
 import ./src/plan as plans
 import ./src/reading
 import ./src/report as reports
 import ./src/response
+import ./src/signal
 import ./src/survey as surveys
 import ./src/sweep
 import ./src/tone
@@ -33,6 +35,9 @@ pub type Point = measure.Point
 pub type Tone = tone.Tone
 pub type Response = response.Response
 pub type Impulse = surveys.Impulse
+pub type Check = linearity.Check
+pub type Mismatch = linearity.Mismatch
+pub type Signal = signal.Signal
 pub type Reading<T> = reading.Reading<T>
 pub type Doubt = reading.Doubt
 
@@ -48,11 +53,8 @@ pub fn probe<State: Owned + Copy>(
 ) -> Report fails PlanError {
   // A pass rests on settled readings in every band, and none of them breaks a limit.
   claim if succeeds and result.verdict == :passed {
-    every curve in result.curves {
-      every band in plan.bands {
-        envelope.is_fully_read(curve, band) and envelope.is_never_broken(curve, band)
-      }
-    }
+    not result.curves.is_empty()
+      and every curve in result.curves { envelope.is_clear(curve, plan.bands) }
   }
 
   claim if succeeds {
@@ -61,10 +63,25 @@ pub fn probe<State: Owned + Copy>(
     }
   }
 
+  claim if succeeds and result.scaling is not :holds {
+    every amplitude in plan.amplitudes {
+      any curve in result.curves { curve.amplitude == amplitude }
+    }
+  }
+
   bench = Bench.new(Filter.new(initial, step), plans.Settings.new(plan))
   surveyed = bench.settings.amplitudes.map(amplitude => surveys.survey(bench, amplitude))
-  curves = surveyed.map(survey => sweep.sweep(bench, survey))
+  swept = surveyed.map(survey => sweep.sweep(bench, survey))
+
+  // Scaling is checked at every tone, since a filter may clip only at its resonance.
+  loudest = swept[swept.size - 1]
+  memory = surveyed.map(survey => survey.memory).max() else panic("there's an amplitude")
+  scaling = linearity.check_scaling(bench, loudest.points.map(point => point.tone), memory)
+  delaying = linearity.check_delaying(bench, bench.settings.edges, memory)
+
+  curves = reports.curves_to_report(swept, scaling, plan.bands)
   violations = envelope.find_violations(curves, plan.bands)
   gaps = envelope.find_gaps(curves, plan.bands)
-  Report { verdict: reports.verdict_on(violations, gaps), violations, gaps, curves }
+  verdict = reports.verdict_on(violations, gaps)
+  Report { verdict, violations, gaps, curves, scaling, delaying }
 }

@@ -128,20 +128,24 @@ spec fn is_ordered(lower: F64?, upper: F64?) -> Bool {
   if lower is some(low) and upper is some(high) { low <= high } else { true }
 }
 
-pub spec fn is_never_broken(curve: Curve, band: Band) -> Bool {
+spec fn is_never_broken(curve: Curve, band: Band) -> Bool {
   every limit: Limit {
     every point in curve.points { keeps(point, band, limit) }
   }
 }
 
 // The band has points, they all settled, and each has a delay if the band limits it.
-pub spec fn is_fully_read(curve: Curve, band: Band) -> Bool {
+spec fn is_fully_read(curve: Curve, band: Band) -> Bool {
   (any point in curve.points { is_inside(point, band) }) and every point in curve.points {
     if is_inside(point, band) {
       point.response is :settled(response)
         and (response.delay is not none or (band.min_delay is none and band.max_delay is none))
     }
   }
+}
+
+pub spec fn is_clear(curve: Curve, bands: [Band]) -> Bool {
+  every band in bands { is_fully_read(curve, band) and is_never_broken(curve, band) }
 }
 
 // The violation is a settled reading on the curve, inside its band and outside its limit.

@@ -1,4 +1,7 @@
-import ./envelope { Gap, Violation }
+import ./envelope { Gap, Violation, find_gaps, find_violations, is_clear }
+import ./linearity { Check }
+import ./plan { Band, Limit }
+import ./reading { Doubt }
 import ./sweep { Curve }
 
 pub type Verdict = passed | failed | inconclusive
@@ -7,8 +10,42 @@ pub data Report {
   verdict: Verdict,
   violations: List<Violation>,
   gaps: List<Gap>,
-  // One for each amplitude, from the smallest up.
+  // One for each amplitude, from the smallest up. If scaling holds and they all have the same
+  // findings, there's only the one for the largest.
   curves: List<Curve>,
+  scaling: Check,
+  delaying: Check,
+}
+
+// Lets the loudest curve stand for the others, if that hides nothing. Scaling only holds to within
+// the tolerance, which leaves room for a quiet curve to break a tight limit by itself.
+pub fn curves_to_report(curves: [Curve], scaling: Check, bands: [Band]) -> List<Curve> {
+  claim if scaling is not :holds { identical(result[..], curves) }
+  claim result.is_empty() == curves.is_empty()
+
+  // No amplitude's violation or gap can turn into a pass by being left out.
+  claim if result.all(curve => is_clear(curve, bands)) {
+    curves.all(curve => is_clear(curve, bands))
+  }
+
+  loudest = curves.last() else return []
+  can_merge = scaling is :holds and curves.all(curve => have_same_findings(curve, loudest, bands))
+  if can_merge { [loudest] } else { curves }
+}
+
+fn have_same_findings(one: Curve, other: Curve, bands: [Band]) -> Bool {
+  claim if result { is_clear(one, bands) == is_clear(other, bands) }
+
+  broken_limits(one, bands) == broken_limits(other, bands)
+    and doubts(one, bands) == doubts(other, bands)
+}
+
+fn broken_limits(curve: Curve, bands: [Band]) -> List<(Band, Limit)> {
+  find_violations([curve], bands).map(violation => (violation.band, violation.limit))
+}
+
+fn doubts(curve: Curve, bands: [Band]) -> List<(Band, Doubt)> {
+  find_gaps([curve], bands).map(gap => (gap.band, gap.doubt))
 }
 
 // One sure fault fails a filter, however much else is in doubt.
