@@ -13,6 +13,7 @@ import ./src/reading
 import ./src/report as reports
 import ./src/response
 import ./src/signal
+import ./src/silence
 import ./src/survey as surveys
 import ./src/sweep
 import ./src/tone
@@ -38,6 +39,9 @@ pub type Impulse = surveys.Impulse
 pub type Check = linearity.Check
 pub type Mismatch = linearity.Mismatch
 pub type Signal = signal.Signal
+pub type Silence = silence.Silence
+pub type Ending = silence.Ending
+pub type Oscillation = silence.Oscillation
 pub type Reading<T> = reading.Reading<T>
 pub type Doubt = reading.Doubt
 
@@ -57,6 +61,12 @@ pub fn probe<State: Owned + Copy>(
       and every curve in result.curves { envelope.is_clear(curve, plan.bands) }
   }
 
+  claim if succeeds and result.verdict == :passed {
+    result.curves.all(curve => curve.impulse is :settled(_))
+      and result.silences.all(found => found.ending is :rests(_))
+  }
+
+  claim if succeeds and not result.violations.is_empty() { result.verdict == :failed }
   claim if succeeds {
     every violation in result.violations {
       any curve in result.curves { envelope.shows(curve, violation) }
@@ -82,6 +92,7 @@ pub fn probe<State: Owned + Copy>(
   curves = reports.curves_to_report(swept, scaling, plan.bands)
   violations = envelope.find_violations(curves, plan.bands)
   gaps = envelope.find_gaps(curves, plan.bands)
-  verdict = reports.verdict_on(violations, gaps)
-  Report { verdict, violations, gaps, curves, scaling, delaying }
+  silences = swept.map(curve => silence.listen(bench, curve))
+  verdict = reports.verdict_on(violations, gaps, curves, silences)
+  Report { verdict, violations, gaps, curves, scaling, delaying, silences }
 }

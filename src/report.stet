@@ -2,6 +2,7 @@ import ./envelope { Gap, Violation, find_gaps, find_violations, is_clear }
 import ./linearity { Check }
 import ./plan { Band, Limit }
 import ./reading { Doubt }
+import ./silence { Silence }
 import ./sweep { Curve }
 
 pub type Verdict = passed | failed | inconclusive
@@ -15,6 +16,7 @@ pub data Report {
   curves: List<Curve>,
   scaling: Check,
   delaying: Check,
+  silences: List<Silence>,  // One for each amplitude.
 }
 
 // Lets the loudest curve stand for the others, if that hides nothing. Scaling only holds to within
@@ -49,12 +51,17 @@ fn doubts(curve: Curve, bands: [Band]) -> List<(Band, Doubt)> {
 }
 
 // One sure fault fails a filter, however much else is in doubt.
-pub fn verdict_on(violations: [Violation], gaps: [Gap]) -> Verdict {
-  if not violations.is_empty() {
-    :failed
-  } else if not gaps.is_empty() {
-    :inconclusive
-  } else {
-    :passed
-  }
+pub fn verdict_on(
+  violations: [Violation],
+  gaps: [Gap],
+  curves: [Curve],
+  silences: [Silence],
+) -> Verdict {
+  is_at_fault = not violations.is_empty()
+    or silences.any(silence => silence.ending is :oscillates(_) | :not_finite)
+    or curves.any(curve => curve.points.any(point => point.response is :inconclusive(:not_finite)))
+  is_in_doubt = not gaps.is_empty()
+    or silences.any(silence => silence.ending is :unsettled)
+    or curves.any(curve => curve.impulse is :inconclusive(_))
+  if is_at_fault { :failed } else if is_in_doubt { :inconclusive } else { :passed }
 }

@@ -1,10 +1,12 @@
-// The Fourier transform of an impulse response. It's only right for a linear filter, so it's used
-// to suggest where to play a tone, and never as a result.
+// Fourier transforms.
 
 import math { pi, tau }
 
-// The gain, and the group delay in samples, at even steps from 0 Hz to half the sample rate. A
-// value that the transform can't give is NaN.
+// The transform of an impulse response. It's only right for a linear filter, so it's used to
+// suggest where to play a tone, and never as a result.
+//
+// It has the gain, and the group delay in samples, at even steps from 0 Hz to half the sample rate.
+// A value that the transform can't give is NaN.
 pub data Spectrum { gains: List<F64>, delays: List<F64> }
 
 // `changes` has the differences between successive samples of the impulse response. Unlike the
@@ -18,13 +20,21 @@ pub fn Spectrum.of_changes(changes: [F64], size: Size) -> Spectrum {
   // Taking differences multiplied the gain by 2 sin(angle / 2), and added half a sample of delay.
   var spectrum = Spectrum { gains: [F64.nan()], delays: [F64.nan()] }
   for bin in 1..=size / 2 {
-    length = plain[bin].real.hypot(plain[bin].imaginary)
+    length = plain[bin].length()
     spectrum.gains.push(length / (2.0 * (pi * F64(bin) / F64(size)).sin()))
     overlap = ramped[bin].real * plain[bin].real + ramped[bin].imaginary * plain[bin].imaginary
     spectrum.delays.push(overlap / (length * length) - 0.5)
   }
 
   spectrum
+}
+
+// Returns the frequency with the most energy, in cycles per sample.
+pub fn strongest_frequency(samples: [F64]) -> F64 {
+  size = power_of_two_from(samples.size)
+  bin = transform(samples, size)[..size / 2 + 1].find_max_by(value => value.length())
+    else panic("there's always a bin for 0 Hz")
+  F64(bin) / F64(size)
 }
 
 pub fn power_of_two_from(least: Size) -> Size {
@@ -35,6 +45,8 @@ pub fn power_of_two_from(least: Size) -> Size {
 
 data Complex { real: F64, imaginary: F64 }
 Complex is vector
+
+fn Complex.length(self) -> F64 { @real.hypot(@imaginary) }
 
 fn Complex.times(self, other: Complex) -> Complex {
   Complex {

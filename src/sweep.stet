@@ -21,6 +21,16 @@ pub fn Curve.nearest(self, hz: F64) -> Point {
   @points.min_by(point => (point.tone.hz - hz).abs()) else panic("a sweep has points")
 }
 
+// Returns the settled tone with the highest gain in a range, leaving out 0 Hz.
+internal fn Curve.strongest_tone(self, low_hz: F64 = 0.0, high_hz: F64 = F64.infinity()) -> Tone? {
+  gains = @points.filter_map(point => {
+    if point.tone.is_constant() or not (low_hz <= point.tone.hz <= high_hz) { return none }
+    (point.tone, try point.response.value()?.gain)
+  })
+
+  gains.max_by(((_, gain)) => gain)?.0
+}
+
 pub fn sweep<State: Owned + Copy>(bench: Bench<State>, survey: Survey) -> Curve {
   claim identical(result.amplitude, survey.amplitude)
 

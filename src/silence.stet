@@ -1,0 +1,95 @@
+// What the output does once the input has stopped.
+
+import ./bench { Bench }
+import ./levels { are_finite, last_quarter, mean, range, second_quarter }
+import ./plan { Settings }
+import ./signal { Signal, silence }
+import ./spectrum { strongest_frequency }
+import ./sweep { Curve }
+
+pub type Ending =
+  | rests(F64)  // It holds this level, which is 0 unless the filter integrates or has an offset.
+  | unsettled   // It's still dying away or drifting, which is inconclusive.
+  | oscillates(Oscillation)
+  | not_finite
+
+pub data Oscillation { amplitude: F64, hz: F64 }
+
+// The worst ending at one amplitude, and the signal that led to it.
+pub data Silence { amplitude: F64, after: Signal, ending: Ending }
+
+table severity(ending: Ending) -> Int {
+  :rests(_)      => 0
+  :unsettled     => 1
+  :oscillates(_) => 2
+  :not_finite    => 3
+}
+
+// Plays each of a few signals at the curve's amplitude, in a new trial, and then listens.
+pub fn listen<State: Owned + Copy>(bench: Bench<State>, curve: Curve) -> Silence {
+  plan = bench.settings.plan
+  burst_length = plan.max_samples / 4
+  outcomes = provocations(curve).map(signal => {
+    var trial = bench.filter.start()
+    burst = trial.respond(signal.samples(curve.amplitude, burst_length))
+    output = trial.respond(silence(plan.max_samples - burst_length))
+    ending = if are_finite(burst) {
+      ending_of(output, curve.amplitude, bench.settings)
+    } else {
+      Ending.not_finite
+    }
+
+    Silence { amplitude: curve.amplitude, after: signal, ending }
+  })
+
+  outcomes.max_by(outcome => severity(outcome.ending)) else panic("there's always an impulse")
+}
+
+// An overflow is likeliest to start at the strongest tone, or at one that has already misbehaved.
+fn provocations(curve: Curve) -> List<Signal> {
+  var signals: List<Signal> = [:impulse, :step]
+  if curve.strongest_tone() is some(tone) { signals.push(:tone(tone)) }
+
+  restless = curve.points.first_where(
+    point => not point.tone.is_constant() and point.response is :inconclusive(_)
+  )
+  if restless is some(point) { signals.push(:tone(point.tone)) }
+  signals
+}
+
+fn ending_of(output: [F64], amplitude: F64, settings: Settings) -> Ending {
+  if not are_finite(output) { return :not_finite }
+
+  tail = last_quarter(output)
+  swing = range(tail).swing()
+  if swing <= settings.noise_floor() * amplitude { return :rests(tail[tail.size - 1]) }
+
+  level = mean(tail)
+  wave = tail.map(x => x / swing - level / swing)
+  if is_dying_away(output, settings.plan.tolerance) or crossings(wave) < 4 { return :unsettled }
+
+  :oscillates(Oscillation {
+    amplitude: swing,
+    hz: strongest_frequency(wave) * settings.plan.sample_rate,
+  })
+}
+
+// A clear drop is enough. A slight one has to be steady, or it could be the ups and downs of noise.
+fn is_dying_away(output: [F64], tolerance: F64) -> Bool {
+  earlier = range(second_quarter(output)).swing()
+  later = range(last_quarter(output)).swing()
+  if later < 0.8 * earlier { return true }
+
+  eighth = output.size / 8
+  swings = List.filled_by(8, at => range(output[at * eighth..(at + 1) * eighth]).swing())
+  later < (1.0 - tolerance) * earlier and swings[2..].reversed().is_sorted()
+}
+
+fn crossings(wave: [F64]) -> Size {
+  var count = 0
+  for n in 1..wave.size {
+    if (wave[n - 1] < 0.0) != (wave[n] < 0.0) { count += 1 }
+  }
+
+  count
+}

@@ -1,0 +1,77 @@
+import prober { Band, Ending, Plan, Report, probe }
+import random
+import ../src/specimens { Biquad, integrate, shape, small_plan, smooth }
+
+fn plan_at(amplitudes: [F64]) -> Plan {
+  Plan { ..small_plan(), bands: [Band { low_hz: 20.0, high_hz: 200.0 }], amplitudes }
+}
+
+fn ending_of(report: Report) -> Ending {
+  [silence] = report.silences else panic("not one amplitude")
+  silence.ending
+}
+
+test "a stable filter comes to rest, and an integrator holds its level" {
+  stable = probe(Biquad.new(0.99, 100.0, 0.0, 0.0), Biquad.step, plan_at([1.0]))
+  expect stable.verdict == :passed and ending_of(stable) is :rests(level) and level.abs() < 1e-9
+
+  holding = probe(0.0, integrate, plan_at([1.0]))
+  expect holding.verdict == :passed and ending_of(holding) == :rests(1.0)
+}
+
+// Rounding to whole numbers keeps this filter swinging between 5 and -5.
+fn round_each_step(edit last: F64, x: F64) -> F64 {
+  last = x + (-0.9 * last).round()
+  last
+}
+
+test "a limit cycle from rounding fails the filter" {
+  report = probe(0.0, round_each_step, plan_at([100.0]))
+  expect report.verdict == :failed and report.violations.is_empty()
+  expect ending_of(report) is :oscillates(found) and found.amplitude == 5.0 and found.hz == 500.0
+}
+
+// A stable resonator whose sum wraps around, as a fixed-point one does.
+fn wrap_on_overflow(edit last: (F64, F64), x: F64) -> F64 {
+  y = (x + 1.5 * last.0 - 0.9 * last.1 + 1.0).floor_mod(2.0) - 1.0
+  last = (y, last.0)
+  y
+}
+
+test "an overflow oscillation is found at the amplitude that starts it" {
+  report = probe((0.0, 0.0), wrap_on_overflow, plan_at([0.01, 0.9]))
+  [quiet, loud] = report.silences else panic("not two amplitudes")
+  expect quiet.amplitude == 0.01 and quiet.ending is :rests(_)
+  expect loud.ending is :oscillates(found) and found.amplitude > 0.5
+  expect report.verdict == :failed
+}
+
+test "an undamped or growing ring is found, with its frequency" {
+  report = probe(Biquad.new(each(1.0, 1.0001), 123.4, 0.0, 0.0), Biquad.step, plan_at([1.0]))
+  expect report.verdict == :failed
+  expect ending_of(report) is :oscillates(found) and found.hz.is_near(123.4, 0.1)
+}
+
+fn hiss(edit rng: random.Rng, x: F64) -> F64 { x + 1e-4 * (rng.float() - 0.5) }
+
+test "noise counts as oscillation unless it's below the noise floor" {
+  expect ending_of(probe(random.new(1), hiss, plan_at([1.0]))) is :oscillates(_)
+  expect probe(random.new(1), hiss, Plan { ..plan_at([1.0]), noise_floor_db: -80.0 }).verdict
+    == :passed
+}
+
+test "a slow decay is inconclusive, and isn't called an oscillation" {
+  ringing = probe(Biquad.new(each(0.9999, 0.999999), 123.4, 0.0, 0.0), Biquad.step, plan_at([1.0]))
+  expect ringing.verdict == :inconclusive and ending_of(ringing) == :unsettled
+
+  sinking = probe(0.0, smooth(_, _, 1e-5), plan_at([1.0]))
+  expect sinking.verdict == :inconclusive and ending_of(sinking) == :unsettled
+}
+
+fn root(x: F64) -> F64 { x.sqrt() }
+
+test "output that stops being finite fails the filter" {
+  unstable = probe(0.0, smooth(_, _, 2.5), plan_at([1.0]))
+  expect unstable.verdict == :failed and ending_of(unstable) == :not_finite
+  expect probe<fn(F64) -> F64>(root, shape, plan_at([1.0])).verdict == :failed
+}
