@@ -4,6 +4,7 @@
 pub module
 
 import ./src/bench { Bench }
+import ./src/clipping as clips
 import ./src/envelope
 import ./src/filter { Filter }
 import ./src/linearity
@@ -39,6 +40,9 @@ pub type Impulse = surveys.Impulse
 pub type Check = linearity.Check
 pub type Mismatch = linearity.Mismatch
 pub type Signal = signal.Signal
+pub type Clipping = clips.Clipping
+pub type Headroom = clips.Headroom
+pub type Clip = clips.Clip
 pub type Silence = silence.Silence
 pub type Ending = silence.Ending
 pub type Oscillation = silence.Oscillation
@@ -92,7 +96,8 @@ pub fn probe<State: Owned + Copy>(
   curves = reports.curves_to_report(swept, scaling, plan.bands)
   violations = envelope.find_violations(curves, plan.bands)
   gaps = envelope.find_gaps(curves, plan.bands)
+  clipping = plan.bands.filter_map(band => clips.find_clipping(bench, swept[0], band, memory))
   silences = swept.map(curve => silence.listen(bench, curve))
   verdict = reports.verdict_on(violations, gaps, curves, silences)
-  Report { verdict, violations, gaps, curves, scaling, delaying, silences }
+  Report { verdict, violations, gaps, curves, scaling, delaying, clipping, silences }
 }

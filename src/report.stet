@@ -1,3 +1,4 @@
+import ./clipping { Clipping }
 import ./envelope { Gap, Violation, find_gaps, find_violations, is_clear }
 import ./linearity { Check }
 import ./plan { Band, Limit }
@@ -16,7 +17,8 @@ pub data Report {
   curves: List<Curve>,
   scaling: Check,
   delaying: Check,
-  silences: List<Silence>,  // One for each amplitude.
+  clipping: List<Clipping>,  // One for each band that has a settled tone above 0 Hz.
+  silences: List<Silence>,   // One for each amplitude.
 }
 
 // Lets the loudest curve stand for the others, if that hides nothing. Scaling only holds to within

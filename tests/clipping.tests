@@ -1,0 +1,74 @@
+import prober { Band, Clip, Headroom, Plan, Report, probe }
+import ../src/specimens { shape, small_plan, smooth }
+
+fn plan_up_to(max_amplitude: F64?) -> Plan {
+  bands = [Band { low_hz: 7.0, high_hz: 9.0 }]
+  Plan { ..small_plan(), bands, amplitudes: [0.01, 1.0], max_amplitude }
+}
+
+fn headroom_of(take curve: fn(F64) -> F64, max_amplitude: F64?) -> Headroom {
+  probe<fn(F64) -> F64>(curve, shape, plan_up_to(max_amplitude)).clipping[0].headroom
+}
+
+fn clip_of(take curve: fn(F64) -> F64, max_amplitude: F64?) -> Clip {
+  :clips(clip) = headroom_of(curve, max_amplitude) else panic("no clipping")
+  clip
+}
+
+fn amplify(x: F64, low: F64, high: F64) -> F64 { (2.0 * x).clamp(low, high) }
+
+test "a hard limit is found to about 1%, with its rails" {
+  rail = each(0.003, 0.5, 0.995, 1.7, 7.0)
+  clip = clip_of(amplify(_, -rail, rail), 8.0)
+  expect 1.01 <= clip.input / (rail / 2.0) <= 1.012
+  expect clip.lowest_output == -rail and clip.highest_output == rail
+}
+
+test "a limit on one side is found" {
+  clip = clip_of(amplify(_, -100.0, 1.0), none)
+  expect clip.input.is_near(0.51, 0.002) and clip.highest_output == 1.0
+}
+
+fn soften(x: F64) -> F64 { x.tanh() }
+fn relay(x: F64) -> F64 { x.sign() }
+fn dead_zone(x: F64) -> F64 { x - x.clamp(-0.1, 0.1) }
+fn quantize(x: F64) -> F64 { (x * 128.0).round() / 128.0 }
+
+test "a soft limit begins early, and a relay clips at every level" {
+  expect 0.17 < clip_of(soften, 10.0).input < 0.21
+  expect clip_of(relay, none).input == 0.0
+}
+
+test "a limit out of reach, a dead zone and rounding aren't clipping" {
+  expect headroom_of(amplify(_, -3.0, 3.0), none) == :clean_up_to(1.0)
+  expect headroom_of(dead_zone, 4.0) == :clean_up_to(4.0)
+  expect headroom_of(quantize, none) == :clean_up_to(1.0)
+}
+
+fn smooth_and_limit(edit level: F64, x: F64) -> F64 { smooth(edit level, x, 0.1).clamp(-0.5, 0.5) }
+
+test "each band has its own level" {
+  bands = [Band { low_hz: 0.0, high_hz: 2.0 }, Band { low_hz: 500.0, high_hz: 500.0 }]
+  [slow, fast] = probe(0.0, smooth_and_limit, Plan { ..plan_up_to(20.0), bands }).clipping
+    else panic("not two bands")
+  expect slow.headroom is :clips(early) and early.input.is_near(0.505, 0.002)
+  expect fast.hz == 500.0 and fast.headroom is :clips(late) and late.input.is_near(9.6, 0.02)
+}
+
+fn break_when_loud(x: F64) -> F64 {
+  if x > 2.0 { F64.nan() } else { x }
+}
+
+test "output that doesn't settle gives no level" {
+  expect headroom_of(break_when_loud, 4.0) == :inconclusive(:not_finite)
+}
+
+fn fragile(x: F64, most: F64) -> F64 {
+  if not (x.abs() <= most) { panic("driven to {x}") }
+  x.clamp(-0.7, 0.7)
+}
+
+test "the filter is never given a larger sample than the plan allows" {
+  expect headroom_of(fragile(_, 1.0), none) is :clips(_)
+  expect headroom_of(fragile(_, 1.3), 1.3) is :clips(_)
+}
