@@ -4,6 +4,7 @@ import ./linearity { Check }
 import ./plan { Band, Limit }
 import ./reading { Doubt }
 import ./silence { Silence }
+import ./summary { summarize }
 import ./sweep { Curve }
 
 pub type Verdict = passed | failed | inconclusive
@@ -19,6 +20,10 @@ pub data Report {
   delaying: Check,
   clipping: List<Clipping>,  // One for each band that has a settled tone above 0 Hz.
   silences: List<Silence>,   // One for each amplitude.
+}
+
+Report is Shown {
+  fn text(self) -> Text { summarize(self) }
 }
 
 // Lets the loudest curve stand for the others, if that hides nothing. Scaling only holds to within
