@@ -34,7 +34,7 @@ internal fn Curve.strongest_tone(self, low_hz: F64 = 0.0, high_hz: F64 = F64.inf
 pub fn sweep<State: Owned + Copy>(bench: Bench<State>, survey: Survey) -> Curve {
   claim identical(result.amplitude, survey.amplitude)
 
-  tones = in_order(bench.settings.edges + grid(bench.settings, survey.memory))
+  tones = in_order(bench.settings.edges + grid(bench.settings))
   var points = tones.map(tone => measure(bench, survey, tone))
   refine(bench, survey, edit points)
 
@@ -49,30 +49,18 @@ fn in_order(tones: [Tone]) -> List<Tone> {
   sorted
 }
 
-// Fills each space between two edges, including the spaces between bands.
-fn grid(settings: Settings, memory: Size) -> List<Tone> {
+// Fills each space between two edges, including the spaces between bands. Octaves never reach 0 Hz,
+// so they start from the slowest tone that fits a trial.
+fn grid(settings: Settings) -> List<Tone> {
   plan = settings.plan
+  slowest_hz = plan.sample_rate / F64(plan.longest_period())
   edges = in_order(settings.edges)
   var tones = List<Tone>()
   for at in 1..edges.size {
-    high_hz = edges[at].hz
-    low_hz = if edges[at - 1].is_constant() {
-      lowest_of_interest(plan, high_hz, memory)
-    } else {
-      edges[at - 1].hz
-    }
-
-    tones.append(spread(plan, low_hz, high_hz))
+    tones.append(spread(plan, max(edges[at - 1].hz, slowest_hz), edges[at].hz))
   }
 
   tones
-}
-
-// Octaves never reach 0 Hz, so they stop where a cycle is much longer than the filter's memory, and
-// the response has flattened out.
-fn lowest_of_interest(plan: Plan, high_hz: F64, memory: Size) -> F64 {
-  flat_below = plan.sample_rate / F64(4 * memory + 1)
-  max(min(high_hz / 8.0, flat_below), plan.sample_rate / F64(plan.longest_period()))
 }
 
 // Returns tones that are evenly spaced in pitch. They're half a step off the edges, and aren't

@@ -1,5 +1,5 @@
 import ./plan { Band }
-import ./specimens { bench_of, shape, small_plan, smooth }
+import ./specimens { bench_of, integrate, shape, small_plan, smooth }
 import ./survey { survey }
 
 fn smoother_curve(bands: [Band], weight: F64) -> Curve {
@@ -26,6 +26,11 @@ test "a band that starts at 0 Hz is followed down to where the response is flat"
   expect curve.points[0].response.value()?.gain_db == 0.0
   expect curve.points[1].response.value() is some(lowest) and lowest.gain_db > -0.1
   expect curve.nearest(499.0).tone.hz == 500.0
+}
+
+test "a controller's curve reaches the slowest tones, though it has no memory" {
+  bench = bench_of(0.0, integrate)
+  expect sweep(bench, survey(bench, 1.0)).points[1].tone.hz < 0.3
 }
 
 fn cubic(x: F64) -> F64 { x + 0.1 * x * x * x }
