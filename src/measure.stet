@@ -1,5 +1,6 @@
 import math { pi, tau }
 import ./bench { Bench }
+import ./plan { Settings }
 import ./reading { Reading }
 import ./response { Response }
 import ./settle { settled_window }
@@ -40,10 +41,8 @@ data Phase { hz: F64, radians: F64 }
 // Returns the slope of the phase between a tone on each side of the center, in samples. If one side
 // can't be measured, the center stands in for it.
 fn group_delay<State: Owned + Copy>(bench: Bench<State>, survey: Survey, center: Phase) -> F64? {
-  // A delay as long as the whole memory turns the phase by a sixth of a cycle across this gap. An
-  // integrator has no memory to go by, and its phase bends in proportion to the frequency.
   rate = bench.settings.plan.sample_rate
-  gap = min(rate / (12.0 * F64(max(survey.memory, shortest_window))), 0.01 * center.hz)
+  gap = aperture(center.hz, survey.memory, bench.settings)
   below = phase_between(bench, survey, center.hz - gap, center.hz - 0.9 * gap) else center
   above = phase_between(bench, survey, center.hz + 0.9 * gap, center.hz + gap) else center
   if below.hz == above.hz { return none }
@@ -51,6 +50,17 @@ fn group_delay<State: Owned + Copy>(bench: Bench<State>, survey: Survey, center:
   // Half cycles are dropped as well as whole ones, since the sign flips at a null in the gain.
   turn = (above.radians - below.radians + pi / 2.0).floor_mod(pi) - pi / 2.0
   -turn / (tau * (above.hz - below.hz) / rate)
+}
+
+// Returns how far to each side of a frequency its phase is compared, in hertz.
+fn aperture(hz: F64, memory: Size, settings: Settings) -> F64 {
+  // A delay as long as the whole memory turns the phase by a sixth of a cycle across both sides.
+  widest = settings.plan.sample_rate / (12.0 * F64(max(memory, shortest_window)))
+
+  // A controller has next to no memory, and its phase bends in proportion to the frequency. That
+  // calls for a small fraction, but a noisy phase needs a larger one to show its slope.
+  fraction = (10.0 * settings.noise_floor().sqrt()).clamp(0.01, 0.5)
+  min(widest, fraction * hz)
 }
 
 fn phase_between<State: Owned + Copy>(

@@ -1,5 +1,6 @@
 import math { pi }
-import ./specimens { Biquad, Echo, bench_of, integrate, shape, smooth, tone_at }
+import ./plan { Plan }
+import ./specimens { Biquad, Echo, bench_of, integrate, shape, small_plan, smooth, tone_at }
 import ./survey { survey }
 
 fn reading_at<State: Owned + Copy>(bench: Bench<State>, hz: F64) -> Reading<Response> {
@@ -81,4 +82,19 @@ test "where nothing gets through, there's no phase and no distortion" {
 test "a constant is inconclusive if the output is still creeping, however slowly" {
   expect reading_at(bench_of(0.0, integrate), 0.0) == :inconclusive(:unsettled)
   expect reading_at(bench_of(0.0, smooth(_, _, 1e-9)), 0.0) == :inconclusive(:unsettled)
+}
+
+fn smooth_in_16_bits(edit level: F64, x: F64) -> F64 {
+  level = (smooth(edit level, x, 0.5) * 32_768.0).round() / 32_768.0
+  level
+}
+
+test "above a raised noise floor, rounding doesn't swamp the delay of a slow tone" {
+  plan = Plan { ..small_plan(), noise_floor_db: -60.0 }
+  bench = bench_of(0.0, smooth_in_16_bits, plan)
+  tone = plan.tone_between(0.5, 0.51) else panic("no tone")
+  found = measure(bench, survey(bench, each(0.01, 0.02, 0.03)), tone).response.value()
+
+  // This floor allows a thousandth of a radian, which across the aperture is half a sample.
+  expect found?.delay is some(delay) and delay.is_near(0.001, 0.0005)
 }
