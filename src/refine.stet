@@ -176,6 +176,11 @@ fn climb<State: Owned + Copy>(
 ) {
   var bracket = start
   while bracket.headroom() > margin(bench.settings, search.limit, bracket.top.strain) {
+    // A null has no rounded bottom to find, and nothing is lower than the noise floor.
+    if search.limit == :min_gain_db and -bracket.top.strain <= bench.settings.noise_floor() {
+      return
+    }
+
     tone = bracket.next_tone(bench.settings.plan) else {
       doubt_if_close(edit points, search, bracket)
       return

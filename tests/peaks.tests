@@ -123,3 +123,11 @@ test "a faint resonance that's too slow to settle spoils a pass" {
   nearest = report.curves[0].nearest(137.77)
   expect nearest.tone.hz.is_near(137.77, 0.01) and nearest.response == :inconclusive(:unsettled)
 }
+
+test "the search for a dip stops at a null" {
+  null = Biquad.new(0.0, 0.0, 1.0, 250.0)
+  plain = biquad_in(null, wide_band())
+  limited = biquad_in(null, Band { ..wide_band(), min_gain_db: -100.0 })
+  expect limited.violations is [violation] and violation.hz == 250.0
+  expect limited.curves[0].points.size == plain.curves[0].points.size + 1
+}
