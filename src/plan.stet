@@ -47,7 +47,7 @@ pub data Plan {
 const fewest_samples = 4096
 
 pub table Flaw      | message: Str {
-  sample_rate       | "sample_rate has to be a positive number"
+  sample_rate       | "sample_rate has to be positive, and well within the range of a float"
   no_bands          | "there has to be at least one band"
   amplitudes        | "amplitudes has to have at least one number, and only positive ones"
   max_amplitude     | "max_amplitude has to be a number that's no less than any of the amplitudes"
@@ -140,7 +140,6 @@ pub fn Plan.nearest_tone(self, hz: F64, low_hz: F64, high_hz: F64, slacks: [F64]
 fn is_positive(x: F64) -> Bool { x.is_finite() and x > 0.0 }
 
 fn Plan.flaw(self) -> Flaw? {
-  if not is_positive(@sample_rate) { return :sample_rate }
   if @bands.is_empty() { return :no_bands }
   if @amplitudes.is_empty() or not @amplitudes.all(is_positive) { return :amplitudes }
   if @max_amplitude is some(top) and not (top.is_finite() and @amplitudes.all(a => a <= top)) {
@@ -149,6 +148,13 @@ fn Plan.flaw(self) -> Flaw? {
 
   if @points_per_octave < 1 { return :points_per_octave }
   if @max_samples < fewest_samples { return :max_samples }
+
+  // A tone's frequency is the rate times one count of samples and divided by another.
+  count = F64(@max_samples)
+  if not ((@sample_rate * count).is_finite() and @sample_rate / count >= F64.smallest_normal()) {
+    return :sample_rate
+  }
+
   if not (0.0 < @tolerance < 1.0) { return :tolerance }
   if not is_positive(-@noise_floor_db) { return :noise_floor }
   none

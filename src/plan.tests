@@ -30,6 +30,10 @@ test "a setting that makes no sense is refused" {
   expect flaw_of(Plan { ..good_plan(), noise_floor_db: -bad }) == :noise_floor
 }
 
+test "a sample rate whose tones would overflow or vanish is refused" {
+  expect flaw_of(Plan { ..good_plan(), sample_rate: each(1e-320, 1e308) }) == :sample_rate
+}
+
 test "a plan that would measure nothing is refused" {
   expect flaw_of(Plan { ..good_plan(), bands: [] }) == :no_bands
   expect flaw_of(Plan { ..good_plan(), amplitudes: [] }) == :amplitudes

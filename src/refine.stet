@@ -163,7 +163,10 @@ fn Bracket.next_tone(self, plan: Plan) -> Tone? {
 // Returns a tone that's between two fractions of the way from one point to another.
 fn tone_toward(plan: Plan, from: Rated, to: Rated, least: F64, most: F64) -> Tone? {
   span = range([least, most].map(fraction => from.hz + fraction * (to.hz - from.hz)))
-  plan.tone_between(span.lowest, span.highest)
+  tone = try plan.tone_between(span.lowest, span.highest)
+
+  // Rounding could give back one of the two points, and then a search would never move on.
+  if tone.hz == from.hz or tone.hz == to.hz { none } else { tone }
 }
 
 // Narrows a bracket until it has no headroom to speak of, or a tone in it gives no reading.
