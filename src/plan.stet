@@ -16,9 +16,9 @@ pub data Band {
 
 pub type Limit = min_gain_db | max_gain_db | min_delay | max_delay | max_distortion
 
-pub fn Band.covers(self, hz: F64) -> Bool { @low_hz <= hz <= @high_hz }
+internal fn Band.covers(self, hz: F64) -> Bool { @low_hz <= hz <= @high_hz }
 
-pub fn Band.bound(self, limit: Limit) -> F64? {
+internal fn Band.bound(self, limit: Limit) -> F64? {
   match limit {
     :min_gain_db => @min_gain_db
     :max_gain_db => @max_gain_db
@@ -111,13 +111,13 @@ pub fn Settings.allowance(self, output_size: F64, amplitude: F64) -> F64 {
 }
 
 // A trial has to have room for several periods, to see whether they repeat.
-pub fn Plan.longest_period(self) -> Int { @max_samples / 8 }
+internal fn Plan.longest_period(self) -> Int { @max_samples / 8 }
 
 // A tone plays for this long even in a filter with no memory, so that a slow drift has time to
 // show.
-pub fn Plan.shortest_trial(self) -> Int { @max_samples / 16 }
+internal fn Plan.shortest_trial(self) -> Int { @max_samples / 16 }
 
-pub fn Plan.tone_between(self, low_hz: F64, high_hz: F64) -> Tone? {
+internal fn Plan.tone_between(self, low_hz: F64, high_hz: F64) -> Tone? {
   Tone.between(low_hz, high_hz, @sample_rate, @longest_period())
 }
 
@@ -128,7 +128,7 @@ fn Plan.tone_at_edge(self, band: Band, edge_hz: F64) -> Tone? {
 
 // Returns a tone from `low_hz` to `high_hz` that misses `hz` by no more than the first slack that
 // allows one. Each slack is a fraction of `hz`.
-pub fn Plan.nearest_tone(self, hz: F64, low_hz: F64, high_hz: F64, slacks: [F64]) -> Tone? {
+internal fn Plan.nearest_tone(self, hz: F64, low_hz: F64, high_hz: F64, slacks: [F64]) -> Tone? {
   for slack in slacks {
     found = @tone_between(max(low_hz, hz * (1.0 - slack)), min(high_hz, hz * (1.0 + slack)))
     if found is not none { return found }

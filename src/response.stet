@@ -21,7 +21,12 @@ pub data Response {
 
 // Splits one window of settled output into an offset, the tone and the rest. The window holds whole
 // cycles, so none of the three leaks into another.
-pub fn Response.to_tone(tone: Tone, amplitude: F64, output: [F64], noise_floor: F64) -> Response {
+internal fn Response.to_tone(
+  tone: Tone,
+  amplitude: F64,
+  output: [F64],
+  noise_floor: F64,
+) -> Response {
   proved require output.size == tone.window
 
   // The samples are scaled to about 1, so that their squares can't overflow or vanish.
@@ -45,11 +50,11 @@ pub fn Response.to_tone(tone: Tone, amplitude: F64, output: [F64], noise_floor: 
 }
 
 // `level` is how far a constant input of 1 moves the output.
-pub fn Response.to_constant(level: F64, noise_floor: F64) -> Response {
+internal fn Response.to_constant(level: F64, noise_floor: F64) -> Response {
   Response.of(level.abs(), if level < 0.0 { pi } else { 0.0 }, 0.0, noise_floor)
 }
 
-pub fn Response.with_delay(self, samples: F64, sample_rate: F64) -> Response {
+internal fn Response.with_delay(self, samples: F64, sample_rate: F64) -> Response {
   if @phase is none or not samples.is_finite() { return self }
 
   Response { ..self, delay: rounded(samples, 3) / sample_rate }

@@ -3,7 +3,7 @@ import ./tone { Tone }
 // An input that a filter is tried with. A step jumps from 0 to its amplitude and stays there.
 pub type Signal = impulse | step | tone(Tone)
 
-pub fn Signal.samples(self, amplitude: F64, length: Size) -> List<F64> {
+internal fn Signal.samples(self, amplitude: F64, length: Size) -> List<F64> {
   claim result.size == length
 
   match self {

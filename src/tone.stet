@@ -12,7 +12,12 @@ pub type Tone { pub readonly hz: F64, pub readonly cycles: Size, pub readonly wi
 
 // Returns the tone from `low_hz` to `high_hz` that has the shortest period, or none if no tone
 // there repeats within `longest_period` samples.
-pub fn Tone.between(low_hz: F64, high_hz: F64, sample_rate: F64, longest_period: Size) -> Tone? {
+internal fn Tone.between(
+  low_hz: F64,
+  high_hz: F64,
+  sample_rate: F64,
+  longest_period: Size,
+) -> Tone? {
   claim if result is some(tone) { low_hz <= tone.hz <= high_hz }
 
   nyquist = sample_rate / 2.0
@@ -44,23 +49,25 @@ fn repeated(hz: F64, cycles: Size, period: Size) -> Tone {
   Tone { hz, cycles: cycles * repeats, window: period * repeats }
 }
 
-pub fn Tone.is_constant(self) -> Bool { @cycles == 0 }
+internal fn Tone.is_constant(self) -> Bool { @cycles == 0 }
 
 // At half the sample rate, the samples only alternate in sign.
-pub fn Tone.is_nyquist(self) -> Bool { 2 * @cycles == @window }
+internal fn Tone.is_nyquist(self) -> Bool { 2 * @cycles == @window }
 
 // Returns the phase at sample `n`, in radians. The whole cycles are dropped in integers, so the
 // tone repeats exactly however long it plays.
-pub fn Tone.phase_at(self, n: Size) -> F64 { tau * F64(i128(@cycles) * n % @window) / F64(@window) }
+internal fn Tone.phase_at(self, n: Size) -> F64 {
+  tau * F64(i128(@cycles) * n % @window) / F64(@window)
+}
 
 // Returns one window of the tone, at an amplitude of 1.
-pub fn Tone.cosines(self) -> List<F64> {
+internal fn Tone.cosines(self) -> List<F64> {
   claim result.size == @window
 
   List.filled_by(@window, n => @phase_at(n).cos())
 }
 
-pub fn Tone.sines(self) -> List<F64> {
+internal fn Tone.sines(self) -> List<F64> {
   claim result.size == @window
 
   List.filled_by(@window, n => @phase_at(n).sin())
