@@ -17,3 +17,15 @@ test "a bad plan is refused" {
   plan = Plan { sample_rate: 100.0, bands: [Band { low_hz: 0.0, high_hz: 60.0 }] }
   expect probe(0.0, smooth(_, _, 0.1), plan) fails PlanError { flaw: :edges, band: 0 }
 }
+
+// The longest trial fills its count, so it panics if any trial carries on from another.
+fn count_and_limit(edit count: Int, x: F64, most: Int) -> F64 {
+  count += 1
+  if count > most { panic("a trial didn't start afresh") }
+  x.clamp(-0.5, 0.5)
+}
+
+test "every kind of trial starts from the initial state, and ends within max_samples" {
+  report = probe(0, count_and_limit(_, _, small_plan().max_samples), small_plan())
+  expect report.curves.size == 3 and report.clipping[0].headroom is :clips(_)
+}
