@@ -19,11 +19,10 @@ import ./src/survey as surveys
 import ./src/sweep
 import ./src/tone
 
-pub type Limit = plans.Limit
-
 // What to measure.
 pub type Plan = plans.Plan
 pub type Band = plans.Band
+pub type Limit = plans.Limit
 pub type PlanError = plans.PlanError
 pub type Flaw = plans.Flaw
 
@@ -70,6 +69,13 @@ pub fn probe<State: Owned + Copy>(
       and result.silences.all(found => found.ending is :rests(_))
   }
 
+  // A reading outside a limit fails the filter, and each violation is such a reading.
+  claim if succeeds {
+    result.violations.is_empty() == every curve in result.curves {
+      every band in plan.bands { envelope.is_never_broken(curve, band) }
+    }
+  }
+
   claim if succeeds and not result.violations.is_empty() { result.verdict == :failed }
   claim if succeeds {
     every violation in result.violations {
@@ -77,6 +83,7 @@ pub fn probe<State: Owned + Copy>(
     }
   }
 
+  // Unless scaling holds, every amplitude has a curve of its own.
   claim if succeeds and result.scaling is not :holds {
     every amplitude in plan.amplitudes {
       any curve in result.curves { curve.amplitude == amplitude }

@@ -128,7 +128,7 @@ spec fn is_ordered(lower: F64?, upper: F64?) -> Bool {
   if lower is some(low) and upper is some(high) { low <= high } else { true }
 }
 
-spec fn is_never_broken(curve: Curve, band: Band) -> Bool {
+pub spec fn is_never_broken(curve: Curve, band: Band) -> Bool {
   every limit: Limit {
     every point in curve.points { keeps(point, band, limit) }
   }
