@@ -2,8 +2,9 @@
 
 ## Open questions about the spec
 - **What makes a filter fail?** The spec gives limits only for bands. Here a filter also fails if it
-  oscillates after silence or its output stops being finite. A broken scaling or delay check and a
-  clipping level are reported, but don't fail it, since a limiter is meant to behave that way.
+  oscillates after silence, or its output stops being finite at one of the plan's amplitudes. A
+  broken scaling or delay check and a clipping level are reported, but don't fail it, since a limiter
+  is meant to behave that way.
 - **Does an offset break scaling?** Here it doesn't. What the filter puts out from its initial state
   with no input is subtracted first, so a warm start or a controller's bias still counts as linear.
 
@@ -13,5 +14,27 @@
 3. A response that hasn't settled is marked inconclusive, and never gives me a number or a pass.
 4. When the scaling check fails, I get separate results for each amplitude.
 5. A pass means that every band was measured and kept its limits, and a violation is a real reading.
-6. A narrow peak doesn't slip between the frequencies that were measured.
+6. A linear filter doesn't pass because a narrow peak fell between the frequencies that were measured.
 7. My filter is never given a larger sample than I allowed.
+
+## Other rules that a user would notice
+- A tone has settled when its output has repeated, with the tone's own period, through the second
+  half of its trial. So most tones are inconclusive in a sample-and-hold or a tremolo.
+- An integrator is inconclusive at 0 Hz. Start its first band above that.
+- Limits include their bounds, and are compared with the reported numbers. Those are rounded to
+  0.0001 dB and 0.001 samples, so a gain of exactly 1 meets a limit of 0 dB.
+- A gain limit below the noise floor is refused. Below the floor there's no phase or delay, so a
+  delay limit is inconclusive at a null.
+- A curve runs from the lowest edge to the highest. An unsettled point between bands isn't a gap.
+- An edge is measured exactly if a tone fits it, or else at most 0.1% inside the band. If neither
+  fits, the plan is refused.
+- Peaks in the gain are always refined. Dips, and peaks in delay or distortion, are refined only in a
+  band that limits them. `peaks` may leave out lesser ones when there are more than 16.
+- If no tone fits the very top of a peak and the limit is within reach, that point is inconclusive.
+- Every amplitude is measured and judged even if scaling holds, and they're reported separately if
+  their findings differ.
+- The scaling check also turns the input upside down. With only one amplitude, it tries half of it.
+- The delay check begins its signal later in a trial, so a nonlinear filter that doesn't start at
+  rest can break it.
+- A band with no settled tone above 0 Hz has no clipping result. Any compression counts as clipping.
+- Lasting noise above the floor counts as oscillation. A ring that's still fading is inconclusive.

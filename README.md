@@ -1,3 +1,70 @@
 # prober
-Drives a sample-by-sample filter or controller with test signals, measures its gain, delay and
-distortion, and checks them against the limits that you give for each frequency band.
+A Stet package that drives a sample-by-sample filter or controller with impulses, steps and tones. It measures gain, delay and distortion, and checks them against the limits that you give for each frequency band.
+
+Add it with `stet add PATH_TO_THIS_FOLDER dsp/prober`, and give it an initial state, a step function and a plan:
+
+```stet
+import dsp/prober { Band, Plan }
+
+fn smooth(edit level: F64, x: F64) -> F64 {
+  level += 0.1 * (x - level)
+  level
+}
+
+fn main() {
+  slow = Band { low_hz: 0.0, high_hz: 5.0, min_gain_db: -1.0, max_delay: 0.010 }
+  fast = Band { low_hz: 100.0, high_hz: 500.0, max_gain_db: -20.0 }
+  report = prober.probe(0.0, smooth, Plan { sample_rate: 1000.0, bands: [slow, fast] })
+  Console.print("{report}")
+}
+```
+```text
+failed
+  100 to 500 Hz: gain is -15.4872 dB, above -20 dB, at 100 Hz and amplitude 1
+  scaling holds
+  delaying holds
+  0 to 5 Hz: at 0.0084741 Hz, no clipping up to amplitude 1
+  100 to 500 Hz: at 100 Hz, no clipping up to amplitude 1
+```
+In a test, write `expect report.verdict == :passed`. The state can be any type that can be copied, and the step is a named function, such as `smooth`, `Biquad.step` or `scale(_, _, 0.5)`. demo/main.stet probes an audio filter and prints its curve, and `stet build demo/main.stet` builds it.
+
+## The plan
+A `Band` has its two edges, and any of `min_gain_db`, `max_gain_db`, `min_delay` and `max_delay` (group delay, in seconds) and `max_distortion` (harmonics and noise, where 0.01 is 1%). Bands may overlap, or be a single frequency. A plan that can't be measured fails with a `PlanError`.
+
+| `Plan` field | Default | What it's for |
+|-|-|-|
+| `amplitudes` | 0.01, 0.1 and 1 | The sizes of the test signals. |
+| `max_amplitude` | The largest of those | How hard the search for clipping may drive the filter. No sample is ever larger. |
+| `points_per_octave` | 6 | The grid of tones, before it's refined. |
+| `max_samples` | 1,000,000 | The longest trial. A response has to settle in half of it, and a tone's period has to fit in an eighth. Raise it for a slow filter, or lower it to save time. |
+| `tolerance` | 0.001 | The relative difference within which two outputs count as the same. |
+| `noise_floor_db` | -120 | Output this far below the test signal is put down to rounding. Raise it for a fixed-point or dithered filter. |
+
+With the defaults, an audio biquad takes about half a second, and a 255-tap FIR about eight.
+
+## The report
+| `Report` field | What it holds |
+|-|-|
+| `verdict` | `:failed` if a limit is broken, or the output keeps oscillating or stops being finite. Otherwise `:inconclusive` if a band has a gap, or the output hadn't come to rest. Otherwise `:passed`. |
+| `violations` | The worst point for each broken limit of each band, on each curve. |
+| `gaps` | Where a band couldn't be judged, and why. |
+| `curves` | Each has an `amplitude`, `points`, `peaks`, the `impulse` response and `nearest(hz)`. A point's `response` is `:settled(…)`, with its gain, phase, delay and distortion, or `:inconclusive(why)`. There's normally one curve, and one for each amplitude if scaling doesn't hold. |
+| `scaling`, `delaying` | Whether scaling or delaying the input did the same to the output, or the first sample where it didn't. |
+| `clipping` | For each band, the input level at which its strongest tone falls 1% short, and how far the output gets. |
+| `silences` | For each amplitude, whether the output came to rest after the input stopped, or the size and frequency of its oscillation. |
+
+## What it can't see
+It's a measurement, so it only knows about the signals that it played. Narrow peaks are located from the impulse response, so in a nonlinear filter one may still fall between two tones. Anything that takes longer than `max_samples` to happen is missed. Rounding in a fixed-point filter blurs the delay of its slowest tones.
+
+## What's proved
+These are about how a report follows from its readings. The proofs are checked with the demo's state type.
+- If the verdict is a pass, then on each curve every point in a band has settled and keeps all of that band's limits. The impulse responses have settled too, and each reported silence came to rest. That each band has a point is checked on every call.
+- If a point in a band breaks a limit, there's a violation and the filter fails. Each violation is a settled point of a curve, inside its band and outside its limit.
+- Unless scaling holds, there's a curve for every amplitude in the plan.
+
+Three smaller facts are proved of the parts.
+- A new trial gets an exact copy of the initial state. That each measurement starts a new trial is only tested.
+- A tone is analyzed over exactly one window of finite output. That the window holds whole cycles is only tested.
+- Merging the curves into one never turns a violation or a gap into a clean result.
+
+The measurements themselves are only tested: the numbers, against textbook formulas for generated biquads and other known filters; the decision that an output has settled; finding peaks, clipping and oscillation; the scaling and delay checks; and staying within `max_amplitude`.
