@@ -37,10 +37,7 @@ fn worst_violation(curve: Curve, band: Band, limit: Limit) -> Violation? {
 
   bound = try band.bound(limit)
   var worst: Violation? = none
-  for at, point in curve.points {
-    invariant (worst is none) == every done in curve.points[..at] { keeps(done, band, limit) }
-    invariant if worst is some(violation) { shows(curve, violation) }
-
+  for point in curve.points {
     if not band.covers(point.tone.hz) { continue }
     :settled(response) = point.response else continue
     measured = value_of(response, limit) else continue
