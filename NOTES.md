@@ -1,13 +1,5 @@
 # Notes
 
-## Open questions about the spec
-- **What makes a filter fail?** The spec gives limits only for bands. Here a filter also fails if it
-  oscillates after silence, or its output stops being finite at one of the plan's amplitudes. A
-  broken scaling or delay check and a clipping level are reported, but don't fail it, since a limiter
-  is meant to behave that way.
-- **Does an offset break scaling?** Here it doesn't. What the filter puts out from its initial state
-  with no input is subtracted first, so a warm start or a controller's bias still counts as linear.
-
 ## Rules that must always hold
 1. Every trial starts from the initial state that I supplied.
 2. Each tone is measured over a whole number of cycles.
@@ -18,6 +10,10 @@
 7. My filter is never given a larger sample than I allowed.
 
 ## Other rules that a user would notice
+- A filter fails if it oscillates after silence, or its output stops being finite at one of the
+  plan's amplitudes. A clipping level and a broken scaling or delay check are only reported.
+- An offset or a warm start doesn't break scaling. What the filter puts out from its initial state
+  with no input is subtracted first.
 - A tone has settled when its output has repeated, with the tone's own period, through the second
   half of its trial. So most tones are inconclusive in a sample-and-hold or a tremolo.
 - An integrator is inconclusive at 0 Hz. Start its first band above that.
