@@ -1,7 +1,7 @@
 // The group delay of linear filters, above all in and around their notches.
 
 import prober { Band, Plan, Report, probe }
-import ../src/specimens { Biquad, rate }
+import ../src/specimens { Biquad, rate, small_plan }
 
 fn biquad_in(biquad: Biquad, bands: [Band]) -> Report {
   probe(biquad, Biquad.step, Plan { sample_rate: rate, bands })
@@ -65,4 +65,124 @@ test "an exact null has no delay, and doesn't disturb the delay beside it" {
   report = probe([0.0; 10], mean_of_ten, Plan { sample_rate: rate, bands })
   expect report.verdict == :passed
   expect report.curves[0].nearest(100.0).response is :settled(null) and null.delay is none
+}
+
+// Linear filters of every kind that has a sharp feature, against the textbook's delay.
+
+type Millihertz = Int where 0 <= it <= 500_000
+
+// A pair of poles and a pair of zeros. Each step of `ring` or `depth` halves their distance from
+// the unit circle, so this is anything from a resonance to a notch that's below the noise floor.
+data Section {
+  at: Millihertz,
+  is_beside_last: Bool,  // Then it's less than half a hertz above the section before it.
+  ring: Int where 0 <= it <= 8,
+  depth: Int where 1 <= it <= 30,
+  is_outside: Bool,  // Zeros outside the circle delay their frequency, and those inside advance it.
+}
+
+data Design {
+  first: Section,
+  rest: List<Section> where it.size <= 2,
+  gain_decades: Int where -3 <= it <= 3,
+  is_warm: Bool,  // It has an offset, and doesn't start at rest.
+}
+
+data Cascade { stages: List<Biquad>, centers: List<F64>, gain: F64, offset: F64 }
+
+fn Cascade.new(design: Design) -> Cascade {
+  offset = if design.is_warm { 0.3 } else { 0.0 }
+  var stages = List<Biquad>(), centers = List<F64>()
+  for section in [design.first].list() + design.rest {
+    hz = if section.is_beside_last and centers.last() is some(last) {
+      min(last + F64(section.at) / 1e6, 500.0)
+    } else {
+      F64(section.at) / 1000.0
+    }
+
+    distance = (0.5).powi(section.depth)
+    zero_radius = if section.is_outside { 1.0 + distance } else { 1.0 - distance }
+    stage = Biquad.new(1.0 - (0.5).powi(section.ring), hz, zero_radius, hz)
+    stages.push(Biquad { ..stage, s1: offset })
+    centers.push(hz)
+  }
+
+  Cascade { stages, centers, gain: (10.0).powi(design.gain_decades), offset }
+}
+
+fn Cascade.step(edit self, x: F64) -> F64 {
+  var y = x
+  for edit stage in @stages { y = stage.step(y) }
+  @gain * y + @offset
+}
+
+fn Cascade.delay_at(self, hz: F64) -> F64 { @stages.sum(stage => stage.exact(hz).delay) }
+
+fn Cascade.is_above_floor(self, hz: F64) -> Bool {
+  20.0 * (@gain.log10() + @stages.sum(stage => stage.exact(hz).gain.log10())) > -120.0
+}
+
+// The true delay at every tenth of a hertz, and at ever smaller distances from each center. A notch
+// whose bottom is below the noise floor may count as a null, so nothing near it is included.
+fn Cascade.delays(self) -> List<F64> {
+  var all = List.filled_by(5001, at => F64(at) / 10.0)
+  for center in @centers {
+    for step in 0..120 {
+      all.extend([-1.0, 1.0].map(side => center + side * (0.8).powi(step)))
+    }
+  }
+
+  nulls = @centers.filter(hz => not @is_above_floor(hz))
+  all.retain(hz => 0.0 <= hz <= 500.0 and nulls.all(null => not hz.is_near(null, 20.0)))
+  all.map(hz => @delay_at(hz))
+}
+
+fn Cascade.probed(self, min_delay: F64?, max_delay: F64?) -> Report {
+  bands = [Band { low_hz: 0.0, high_hz: 500.0, min_delay, max_delay }]
+  probe(self, Cascade.step, Plan { ..small_plan(), bands, amplitudes: [1.0] })
+}
+
+fn margin(delay: F64) -> F64 { max(0.01 * delay.abs(), 0.02 / rate) }
+
+test "every delay that's reported is the true one, and so is every violation" (design: Design) {
+  set_time_limit(120s)
+  cascade = Cascade.new(design)
+  lowest = cascade.delays().min() else panic("no delays")
+  highest = cascade.delays().max() else panic("no delays")
+  report = cascade.probed(lowest, highest)
+  for point in report.curves[0].points {
+    delay = point.response.value()?.delay else continue
+    truth = cascade.delay_at(point.tone.hz)
+    expect delay.is_near(truth, margin(truth))
+  }
+
+  expect report.violations.all(violation => {
+    truth = cascade.delay_at(violation.hz)
+    if violation.limit == :min_delay { truth < lowest } else { truth > highest }
+  })
+}
+
+test "a limit that the true delay clearly breaks never passes" (design: Design) {
+  set_time_limit(120s)
+  cascade = Cascade.new(design)
+  lowest = cascade.delays().min() else panic("no delays")
+  highest = cascade.delays().max() else panic("no delays")
+  expect cascade.probed(lowest + 1.01 * margin(lowest), none).verdict != :passed
+  expect cascade.probed(none, highest - 1.01 * margin(highest)).verdict != :passed
+}
+
+// Without this, the two tests above would be met by never giving a delay.
+type Depth = Int where 1 <= it <= 14
+
+test "an everyday notch passes limits that it clearly keeps" (
+  at: Millihertz,
+  depth: Depth,
+  is_outside: Bool,
+) {
+  set_time_limit(120s)
+  first = Section { at: 20_000 + at * 9 / 10, is_beside_last: false, ring: 4, depth, is_outside }
+  cascade = Cascade.new(Design { first, rest: [], gain_decades: 0, is_warm: false })
+  lowest = cascade.delays().min() else panic("no delays")
+  highest = cascade.delays().max() else panic("no delays")
+  expect cascade.probed(lowest - margin(lowest), highest + margin(highest)).verdict == :passed
 }
