@@ -29,6 +29,68 @@ pub fn Spectrum.of_changes(changes: [F64], size: Size) -> Spectrum {
   spectrum
 }
 
+// The transform of some samples, which can be read at any frequency, and is exact but for rounding.
+//
+// A reading is the mean of the nearby bins, weighted by a bell curve. That alone would fade the
+// samples toward both ends, so they're boosted by just as much before they're transformed.
+pub type Continuum {
+  bins: List<Complex>,  // From `reach` bins below 0 Hz to as many above half the sample rate.
+  pub readonly size: Size,
+  middle: Size,                // Time is counted from this sample, which keeps the boost small.
+  pub readonly rounding: F64,  // How far off a reading may be.
+}
+
+// The bell's variance, in square bins, and the number of bins in which it falls below rounding.
+const variance = 3.7
+const reach = 18
+
+// The transform at one frequency. `steepness` is how fast it changes, for each radian per sample.
+pub data Value { length: F64, phase: F64, delay: F64, steepness: F64 }
+
+// `size` is a power of two.
+pub fn Continuum.new(samples: [F64], size: Size) -> Continuum {
+  require 2 * samples.size <= size, size >= 2
+
+  middle = samples.size / 2
+  var boosted = List.filled(size, 0.0)
+  for n, x in samples {
+    angle = tau * F64(n - middle) / F64(size)
+    boosted[(n - middle).floor_mod(size)] = x * (variance * angle * angle / 2.0).exp()
+  }
+
+  all = transform(boosted, size)
+  Continuum {
+    bins: List.filled_by(size / 2 + 2 * reach + 1, at => all[(at - reach).floor_mod(size)]),
+    size,
+    middle,
+    rounding: 4.0 * F64.epsilon() * math.sum_of(boosted, x => x.abs()),
+  }
+}
+
+// `frequency` is in cycles per sample, from 0 to a half. The delay is in samples.
+pub fn Continuum.at(self, frequency: F64) -> Value {
+  position = frequency * F64(@size)
+  nearest = position.round().to_int(0, @size / 2) else panic("a frequency is out of range")
+
+  var sum = zero, slope = zero
+  for at, bin in @bins[nearest..=nearest + 2 * reach] {
+    distance = F64(nearest + at - reach) - position
+    weight = (-distance * distance / (2.0 * variance)).exp() / (tau * variance).sqrt()
+    sum += bin * weight
+    slope += bin * (weight * distance)
+  }
+
+  slope *= F64(@size) / (tau * variance)
+  length = sum.length()
+  lead = slope.imaginary * (sum.real / length) - slope.real * (sum.imaginary / length)
+  Value {
+    length,
+    phase: sum.imaginary.atan2(sum.real) - tau * frequency * F64(@middle),
+    delay: F64(@middle) - lead / length,
+    steepness: slope.length(),
+  }
+}
+
 // Returns the frequency with the most energy, in cycles per sample.
 pub fn strongest_frequency(samples: [F64]) -> F64 {
   size = power_of_two_from(samples.size)
@@ -46,6 +108,8 @@ pub fn power_of_two_from(least: Size) -> Size {
 data Complex { real: F64, imaginary: F64 }
 Complex is vector
 
+const zero = Complex { real: 0.0, imaginary: 0.0 }
+
 fn Complex.length(self) -> F64 { @real.hypot(@imaginary) }
 
 fn Complex.times(self, other: Complex) -> Complex {
@@ -60,7 +124,6 @@ fn Complex.times(self, other: Complex) -> Complex {
 fn transform(samples: [F64], size: Size) -> List<Complex> {
   require samples.size <= size
 
-  zero = Complex { real: 0.0, imaginary: 0.0 }
   var from = samples.map(x => Complex { real: x, imaginary: 0.0 }), to = List.filled(size, zero)
   from.grow_to(size, zero)
 

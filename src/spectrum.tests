@@ -27,3 +27,25 @@ test "a biquad's spectrum is the textbook's" {
     expect (spectrum.delays[bin] / rate).is_near(exact.delay, 1e-9)
   }
 }
+
+test "a continuum agrees with the plain sum between its bins" (values: List<i8>, step: u16) {
+  samples = values.map(x => F64(x))
+  continuum = Continuum.new(samples, power_of_two_from(max(2, 2 * samples.size)))
+  found = continuum.at(F64(step) / 131_070.0)
+
+  var plain = zero, ramped = zero
+  for n, x in samples {
+    angle = -tau * F64(step * n % 131_070) / 131_070.0
+    term = Complex { real: angle.cos(), imaginary: angle.sin() } * x
+    plain += term
+    ramped += term * F64(n)
+  }
+
+  expect found.length.is_near(plain.length(), 4.0 * continuum.rounding)
+  if plain.length() > 1.0 {
+    expect (found.length * found.phase.cos()).is_near(plain.real, 1e-8)
+    expect (found.length * found.phase.sin()).is_near(plain.imaginary, 1e-8)
+    overlap = ramped.real * plain.real + ramped.imaginary * plain.imaginary
+    expect found.delay.is_near(overlap / plain.length().powi(2), 1e-6)
+  }
+}
