@@ -1,11 +1,12 @@
 import math { pi, tau }
 import ./bench { Bench }
-import ./plan { Settings }
+import ./plan { Plan, Settings }
 import ./reading { Reading }
-import ./response { Response }
+import ./response { Response, rounded_seconds }
 import ./settle { settled_window }
 import ./survey { Survey }
 import ./tone { Tone, shortest_window }
+import ./transfer { Prediction }
 
 pub data Point { tone: Tone, response: Reading<Response> }
 
@@ -15,16 +16,35 @@ pub fn measure<State: Owned + Copy>(bench: Bench<State>, survey: Survey, tone: T
 
   // A constant can't be told from an offset or a slow drift in a short trial, but the survey has
   // followed one for the longest.
-  if tone.is_constant() { return Point { tone, response: survey.constant } }
-
-  var response = play(bench, survey, tone)
+  var response = if tone.is_constant() { survey.constant } else { play(bench, survey, tone) }
+  plan = bench.settings.plan
   if edit response is :settled(found) and found.phase is some(phase) {
-    if group_delay(bench, survey, Phase { hz: tone.hz, radians: phase }) is some(samples) {
-      found = found.with_delay(samples, bench.settings.plan.sample_rate)
+    if survey.transfer?.at(tone.hz) is some(linear) and linear.explains(found, bench.settings) {
+      found.delay = reported_delay(linear, tone.hz, plan)
+    } else if not tone.is_constant()
+        and group_delay(bench, survey, Phase { hz: tone.hz, radians: phase }) is some(samples) {
+      found = found.with_delay(samples, plan.sample_rate)
     }
   }
 
   Point { tone, response }
+}
+
+// Returns a linear filter's delay in seconds. If only its rounding or its error takes it past a
+// limit, it's reported as on that limit, so that a violation is always real.
+fn reported_delay(linear: Prediction, hz: F64, plan: Plan) -> F64? {
+  if not linear.is_accurate_for(linear.delay) { return none }
+
+  shortest = (linear.delay - linear.delay_error) / plan.sample_rate
+  longest = (linear.delay + linear.delay_error) / plan.sample_rate
+  var delay = rounded_seconds(linear.delay, plan.sample_rate)
+  for band in plan.bands {
+    if not band.covers(hz) { continue }
+    if band.min_delay is some(least) and least <= longest { delay = max(delay, least) }
+    if band.max_delay is some(most) and shortest <= most { delay = min(delay, most) }
+  }
+
+  delay
 }
 
 fn play<State: Owned + Copy>(bench: Bench<State>, survey: Survey, tone: Tone) -> Reading<Response> {
@@ -38,8 +58,8 @@ fn play<State: Owned + Copy>(bench: Bench<State>, survey: Survey, tone: Tone) ->
 
 data Phase { hz: F64, radians: F64 }
 
-// Returns the slope of the phase between a tone on each side of the center, in samples. If one side
-// can't be measured, the center stands in for it.
+// Returns the slope of the phase between a tone on each side of the center, in samples, which is
+// all there is to go by in a nonlinear filter. If one side can't be measured, the center stands in.
 fn group_delay<State: Owned + Copy>(bench: Bench<State>, survey: Survey, center: Phase) -> F64? {
   rate = bench.settings.plan.sample_rate
   gap = aperture(center.hz, survey.memory, bench.settings)

@@ -1,5 +1,5 @@
 import math { pi }
-import ./plan { Plan }
+import ./plan { Band, Plan }
 import ./specimens { Biquad, Echo, bench_of, integrate, shape, small_plan, smooth, tone_at }
 import ./survey { survey }
 
@@ -44,9 +44,46 @@ test "an integrator leads by half a sample" {
   expect response_at(bench_of(0.0, integrate), each(1.0, 300.0)).delay == -0.0005
 }
 
-test "the delay is left out if the neighboring tones would be too long" {
+fn Echo.step_and_limit(edit self, x: F64) -> F64 { @step(x).clamp(-0.5, 0.5) }
+
+test "a limiter's delay is left out if the neighboring tones would be too long" {
+  found = response_at(bench_of(Echo.new(5000, 0.0, 1.0), Echo.step_and_limit), 500.0)
+  expect found.gain_db == -6.0206 and found.delay is none
+}
+
+test "a linear filter's delay needs no neighboring tones" {
   found = response_at(bench_of(Echo.new(5000, 0.0, 1.0), Echo.step), 500.0)
-  expect found.gain_db == 0.0 and found.delay is none
+  expect found.gain_db == 0.0 and found.delay == 5.0
+}
+
+test "a limiter's delay of many cycles is measured exactly" {
+  hz = each(0.0, 1.0, 123.0, 250.0, 499.0, 500.0)
+  expect response_at(bench_of(Echo.new(700, 0.0, 1.0), Echo.step_and_limit), hz).delay == 0.7
+}
+
+test "a null beside the tone doesn't disturb a limiter's delay" {
+  bench = bench_of(Echo.new(5, 1.0, 1.0), Echo.step_and_limit)
+  beside_null = bench.settings.plan.tone_between(100.05, 100.1) else panic("no tone")
+  expect measure(bench, survey(bench, 1.0), beside_null).response.value()?.delay == 0.0025
+}
+
+// An impulse passes straight through, and a tone comes out a sample late.
+fn lag_when_busy(edit last: F64, x: F64) -> F64 {
+  y = if x != 0.0 and last != 0.0 { last } else { x }
+  last = x
+  y
+}
+
+test "the impulse response isn't trusted for a tone that it doesn't explain" {
+  bench = bench_of(0.0, lag_when_busy)
+  expect survey(bench, 1.0).transfer is not none and response_at(bench, 123.0).delay == 0.001
+}
+
+test "rounding doesn't take a delay past a limit that it keeps" {
+  // At 0 Hz the delay is two thirds of a sample.
+  (max_delay, reported) = each((0.0006668, 0.0006668), (0.0006666, 0.667 / 1000.0))
+  plan = Plan { ..small_plan(), bands: [Band { low_hz: 0.0, high_hz: 500.0, max_delay }] }
+  expect response_at(bench_of(0.0, smooth(_, _, 0.6), plan), 0.0).delay == reported
 }
 
 fn cubic(x: F64) -> F64 { x + 0.1 * x * x * x }

@@ -12,7 +12,7 @@ pub data Response {
   // In radians, from -pi to pi, and negative for a lag. It's none below the noise floor.
   phase: F64?,
   // The group delay in seconds, rounded to a thousandth of a sample. It's none below the noise
-  // floor, or if no neighboring tone could be measured.
+  // floor, or if it couldn't be measured well enough.
   delay: F64? = none,
   // The RMS of the rest of the output, apart from its offset, divided by the RMS of the tone in it.
   // It's 0 if that rest is below the noise floor.
@@ -57,8 +57,10 @@ internal fn Response.to_constant(level: F64, noise_floor: F64) -> Response {
 internal fn Response.with_delay(self, samples: F64, sample_rate: F64) -> Response {
   if @phase is none or not samples.is_finite() { return self }
 
-  Response { ..self, delay: rounded(samples, 3) / sample_rate }
+  Response { ..self, delay: rounded_seconds(samples, sample_rate) }
 }
+
+pub fn rounded_seconds(samples: F64, sample_rate: F64) -> F64 { rounded(samples, 3) / sample_rate }
 
 fn Response.of(gain: F64, phase: F64, distortion: F64, noise_floor: F64) -> Response {
   Response {

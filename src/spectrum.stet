@@ -36,7 +36,7 @@ pub fn Spectrum.of_changes(changes: [F64], size: Size) -> Spectrum {
 pub type Continuum {
   bins: List<Complex>,  // From `reach` bins below 0 Hz to as many above half the sample rate.
   pub readonly size: Size,
-  pub readonly middle: Size,   // Time is counted from this sample, which keeps the boost small.
+  middle: Size,                // Time is counted from this sample, which keeps the boost small.
   pub readonly rounding: F64,  // How far off a reading may be.
 }
 
@@ -101,7 +101,8 @@ pub fn gains_of(samples: [F64], size: Size) -> List<F64> {
 // Returns the frequency with the most energy, in cycles per sample.
 pub fn strongest_frequency(samples: [F64]) -> F64 {
   size = power_of_two_from(samples.size)
-  bin = gains_of(samples, size).find_max_by(gain => gain) else panic("there's always a bin for 0 Hz")
+  bin = gains_of(samples, size).find_max_by(gain => gain)
+    else panic("there's always a bin for 0 Hz")
   F64(bin) / F64(size)
 }
 

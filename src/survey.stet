@@ -10,6 +10,7 @@ import ./levels {
 import ./plan { Settings }
 import ./reading { Reading }
 import ./response { Response }
+import ./transfer { Transfer, transfer_of }
 
 pub data Impulse {
   // The response to an impulse, divided by its amplitude. It stays at the last sample's level.
@@ -28,6 +29,8 @@ pub data Survey {
   ringing: List<F64>,
   // The response at 0 Hz, which is where the step ends up.
   constant: Reading<Response>,
+  // It's none unless the filter is linear, and computed in double precision.
+  transfer: Transfer?,
 }
 
 pub fn survey<State: Owned + Copy>(bench: Bench<State>, amplitude: F64) -> Survey {
@@ -48,6 +51,7 @@ pub fn survey<State: Owned + Copy>(bench: Bench<State>, amplitude: F64) -> Surve
     impulse: read_impulse(impulse, impulse_memory, amplitude, settings),
     ringing: ringing_of(impulse, noise).map(x => x / amplitude),
     constant: read_step(step, step_memory, amplitude, settings),
+    transfer: transfer_of(bench, amplitude, impulse),
   }
 }
 

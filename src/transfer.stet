@@ -129,6 +129,10 @@ pub fn Transfer.at(self, hz: F64) -> Prediction {
   value = @continuum.at(frequency)
   error = @error_at(frequency)
 
+  // The delay is a slope divided by the value, and either may be off. An error's own slope is at
+  // most its size times the distance from the middle sample.
+  longest_time = F64(@continuum.size) / 4.0
+
   // Each difference multiplied the gain by 2 sin(angle / 2), and added half a sample of delay.
   scale = (2.0 * (pi * frequency).sin()).powi(@differences)
   Prediction {
@@ -136,8 +140,7 @@ pub fn Transfer.at(self, hz: F64) -> Prediction {
     phase: value.phase - F64(@differences) * pi * (0.5 - frequency),
     delay: value.delay - F64(@differences) / 2.0,
     gain_error: error / scale,
-    // The delay is a slope divided by the value, and either of them may be off.
-    delay_error: error / value.length * (F64(@continuum.middle) + value.steepness / value.length),
+    delay_error: error / value.length * (longest_time + value.steepness / value.length),
   }
 }
 

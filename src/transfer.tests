@@ -1,4 +1,3 @@
-import math { tau }
 import ./specimens { Biquad, bench_of, integrate, rate, shape, small_plan, smooth }
 
 fn transfer_for<State: Owned + Copy>(bench: Bench<State>) -> Transfer? {

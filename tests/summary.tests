@@ -37,7 +37,7 @@ test "a resonator's report" {
   expect "{probe(Biquad.new(0.99, 100.0, 0.0, 0.0), Biquad.step, plan_of(band, [1.0]))}" == """
     failed
       50 to 200 Hz: gain is 38.6384 dB, above 20 dB, at 100 Hz and amplitude 1
-      50 to 200 Hz: delay is 0.098481 s, above 0.05 s, at 100 Hz and amplitude 1
+      50 to 200 Hz: delay is 0.098507 s, above 0.05 s, at 100 Hz and amplitude 1
       scaling holds
       delaying holds
       amplitude 1: a peak of 38.6384 dB at 100 Hz
