@@ -28,3 +28,32 @@ pub fn summit(values: [F64], at: Size) -> F64 {
   bend = 2.0 * values[at] - values[at - 1] - values[at + 1]
   if bend > 0.0 { values[at] + slope * slope / (8.0 * bend) } else { values[at] }
 }
+
+// A point's strain is higher the nearer it comes to breaking some kind of limit.
+pub data Rated { hz: F64, strain: F64 }
+
+// Three points, of which the middle one is worst.
+pub data Bracket { left: Rated, top: Rated, right: Rated }
+
+// Returns how much higher than `top` a rounded peak could be. On each side it stays under the line
+// that rises from the other side. Three level points aren't enough if one gap is far the wider.
+pub fn Bracket.headroom(self) -> F64 {
+  ratio = (@right.hz - @top.hz) / (@top.hz - @left.hz)
+  max((@top.strain - @left.strain) * ratio, (@top.strain - @right.strain) / ratio)
+}
+
+pub fn Bracket.narrow(edit self, inner: Rated) {
+  is_left = inner.hz < @top.hz
+  if inner.strain > @top.strain {
+    if is_left { @right = @top } else { @left = @top }
+    @top = inner
+  } else if is_left {
+    @left = inner
+  } else {
+    @right = inner
+  }
+}
+
+pub fn Bracket.wider_side_first(self) -> (Rated, Rated) {
+  if @top.hz - @left.hz > @right.hz - @top.hz { (@left, @right) } else { (@right, @left) }
+}

@@ -3,7 +3,7 @@
 import ./bench { Bench }
 import ./levels { changes, from_decibels, range }
 import ./measure { Point, measure }
-import ./peaks { prominent_peaks, summit }
+import ./peaks { Bracket, Rated, prominent_peaks, summit }
 import ./plan { Limit, Plan, Settings }
 import ./spectrum { Spectrum, power_of_two_from }
 import ./survey { Survey }
@@ -14,9 +14,6 @@ const most_suggestions = 16
 
 // A search for the points from `low_hz` to `high_hz` that are worst for one kind of limit.
 data Search { low_hz: F64, high_hz: F64, limit: Limit, most_strain: F64? = none }
-
-// A point's strain is higher the nearer it comes to breaking the search's kind of limit.
-data Rated { hz: F64, strain: F64 }
 
 // `points` rise in frequency, and still do afterward.
 pub fn refine<State: Owned + Copy>(bench: Bench<State>, survey: Survey, edit points: List<Point>) {
@@ -129,35 +126,12 @@ fn strained_ends(rated: [Rated]) -> List<(Rated, Rated)> {
   ends.filter(((end, next)) => end.strain >= next.strain)
 }
 
-// Three points, of which the middle one is worst.
-data Bracket { left: Rated, top: Rated, right: Rated }
-
-// Returns how much higher than `top` a rounded peak could be. On each side it stays under the line
-// that rises from the other side. Three level points aren't enough if one gap is far the wider.
-fn Bracket.headroom(self) -> F64 {
-  ratio = (@right.hz - @top.hz) / (@top.hz - @left.hz)
-  max((@top.strain - @left.strain) * ratio, (@top.strain - @right.strain) / ratio)
-}
-
-fn Bracket.narrow(edit self, inner: Rated) {
-  is_left = inner.hz < @top.hz
-  if inner.strain > @top.strain {
-    if is_left { @right = @top } else { @left = @top }
-    @top = inner
-  } else if is_left {
-    @left = inner
-  } else {
-    @right = inner
-  }
-}
-
 // Prefers the golden section of the wider side, but takes any tone inside when they grow scarce.
-fn Bracket.next_tone(self, plan: Plan) -> Tone? {
-  is_left_wider = @top.hz - @left.hz > @right.hz - @top.hz
-  (wide, slim) = if is_left_wider { (@left, @right) } else { (@right, @left) }
-  tone_toward(plan, @top, wide, 0.3, 0.46)
-    else tone_toward(plan, @top, wide, 0.05, 0.95)
-    else tone_toward(plan, @top, slim, 0.05, 0.95)
+fn next_tone(bracket: Bracket, plan: Plan) -> Tone? {
+  (wide, slim) = bracket.wider_side_first()
+  tone_toward(plan, bracket.top, wide, 0.3, 0.46)
+    else tone_toward(plan, bracket.top, wide, 0.05, 0.95)
+    else tone_toward(plan, bracket.top, slim, 0.05, 0.95)
 }
 
 // Returns a tone that's between two fractions of the way from one point to another.
@@ -184,7 +158,7 @@ fn climb<State: Owned + Copy>(
       return
     }
 
-    tone = bracket.next_tone(bench.settings.plan) else {
+    tone = next_tone(bracket, bench.settings.plan) else {
       doubt_if_close(edit points, search, bracket)
       return
     }
