@@ -110,6 +110,11 @@ pub fn Settings.allowance(self, output_size: F64, amplitude: F64) -> F64 {
   @plan.tolerance * output_size + @noise_floor() * amplitude.abs()
 }
 
+// Returns how far two delays of this many seconds may differ and still count as the same.
+pub fn Settings.delay_allowance(self, delay: F64) -> F64 {
+  @plan.tolerance * (delay.abs() + 1.0 / @plan.sample_rate)
+}
+
 // A trial has to have room for several periods, to see whether they repeat.
 internal fn Plan.longest_period(self) -> Int { @max_samples / 8 }
 

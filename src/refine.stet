@@ -5,9 +5,11 @@ import ./levels { changes, from_decibels, range }
 import ./measure { Point, measure }
 import ./peaks { Bracket, Rated, prominent_peaks, summit }
 import ./plan { Limit, Plan, Settings }
+import ./scan { DelayLimit, Scan, scan, tone_at_peak, tones_toward }
 import ./spectrum { Spectrum, power_of_two_from }
 import ./survey { Survey }
 import ./tone { Tone }
+import ./transfer { Transfer }
 
 // A comb filter has thousands of peaks, so each search takes only the worst few from the spectrum.
 const most_suggestions = 16
@@ -22,6 +24,11 @@ pub fn refine<State: Owned + Copy>(bench: Bench<State>, survey: Survey, edit poi
   spectrum = Spectrum.of_changes(changes(survey.ringing), size)
 
   for search in searches(bench.settings) {
+    if survey.transfer is some(transfer) and search.delay_limit() is some(limit) {
+      follow_delay(bench, survey, edit points, transfer, limit)
+      if points.all(point => is_linear_at(point, transfer, bench.settings)) { continue }
+    }
+
     for tone in suggestions(spectrum, search, bench.settings) {
       _ = add_point(bench, survey, edit points, tone)
     }
@@ -67,6 +74,70 @@ fn searches(settings: Settings) -> List<Search> {
   all
 }
 
+fn Search.delay_limit(self) -> DelayLimit? {
+  sign = match @limit {
+    :min_delay => -1.0
+    :max_delay => 1.0
+    :min_gain_db | :max_gain_db | :max_distortion => return none
+  }
+
+  DelayLimit { low_hz: @low_hz, high_hz: @high_hz, sign, most_strain: try @most_strain }
+}
+
+fn is_linear_at(point: Point, transfer: Transfer, settings: Settings) -> Bool {
+  :settled(response) = point.response else return true
+  transfer.at(point.tone.hz).explains(response, settings)
+}
+
+// Adds a point at each of the worst peaks in a linear filter's delay. If the limit may be broken
+// where no tone can show it, the nearest point loses its delay, which leaves the band with a gap.
+fn follow_delay<State: Owned + Copy>(
+  bench: Bench<State>,
+  survey: Survey,
+  edit points: List<Point>,
+  transfer: Transfer,
+  limit: DelayLimit,
+) {
+  settings = bench.settings
+  Scan { profile, blind_hz } = scan(transfer, limit, settings)
+  strains = profile.map(rated => rated.strain)
+  var peaks =
+    prominent_peaks(strains, strain => settings.delay_allowance(strain)).map(at => profile[at])
+  peaks.sort_by(peak => -peak.strain)
+  peaks.truncate(most_suggestions)
+
+  // The worst strain needn't be a prominent peak, and it matters only if it breaks the limit.
+  breach = profile
+    .filter(rated => rated.strain > limit.most_strain + settings.delay_allowance(rated.strain))
+    .max_by(rated => rated.strain)
+  if breach is some(worst) { peaks.push(worst) }
+  for peak in peaks {
+    tone = tone_at_peak(transfer, limit, settings, peak) else continue
+    _ = add_point(bench, survey, edit points, tone)
+  }
+
+  is_shown = points.any(point => {
+    limit.covers(point.tone.hz)
+      and point.response.value()?.delay is some(delay)
+      and limit.sign * delay > limit.most_strain
+  })
+
+  if is_shown { return }
+
+  doubted_hz = breach?.hz else blind_hz else return
+  if tones_toward(doubted_hz, limit, settings.plan).last() is some(tone) {
+    _ = add_point(bench, survey, edit points, tone)
+  }
+
+  edit nearest = points.min_by(point => {
+    (not limit.covers(point.tone.hz), (point.tone.hz - doubted_hz).abs())
+  }) else panic("a curve has points")
+
+  if is_linear_at(nearest, transfer, settings) and edit nearest.response is :settled(response) {
+    response.delay = none
+  }
+}
+
 fn rate(point: Point, limit: Limit) -> Rated? {
   response = try point.response.value()
   strain = match limit {
@@ -89,8 +160,7 @@ fn rate_all(points: [Point], search: Search) -> List<Rated> {
 fn margin(settings: Settings, limit: Limit, strain: F64) -> F64 {
   match limit {
     :min_gain_db | :max_gain_db | :max_distortion => settings.allowance(strain.abs(), 1.0)
-    :min_delay | :max_delay =>
-      settings.plan.tolerance * (strain.abs() + 1.0 / settings.plan.sample_rate)
+    :min_delay | :max_delay => settings.delay_allowance(strain)
   }
 }
 

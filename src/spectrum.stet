@@ -80,28 +80,41 @@ pub fn Continuum.at(self, frequency: F64) -> Value {
     slope += bin * (weight * distance)
   }
 
-  slope *= F64(@size) / (tau * variance)
+  // This is the transform of the samples, each multiplied by its time.
+  turned = slope * Complex { real: 0.0, imaginary: F64(@size) / (tau * variance) }
+  ramped = turned + sum * F64(@middle)
   length = sum.length()
-  lead = slope.imaginary * (sum.real / length) - slope.real * (sum.imaginary / length)
   Value {
     length,
     phase: sum.imaginary.atan2(sum.real) - tau * frequency * F64(@middle),
-    delay: F64(@middle) - lead / length,
-    steepness: slope.length(),
+    delay: (ramped.real * (sum.real / length) + ramped.imaginary * (sum.imaginary / length))
+      / length,
+    steepness: ramped.length(),
   }
 }
 
-// Returns the gain at even steps from 0 Hz to half the sample rate. `size` is a power of two.
-pub fn gains_of(samples: [F64], size: Size) -> List<F64> {
-  require samples.size <= size
+// The most that a transform's length and its steepness come to in some bins.
+pub data Ceiling { length: F64, steepness: F64 }
 
-  transform(samples, size)[..size / 2 + 1].map(value => value.length())
+// Returns one for each group of bins from 0 Hz to half the sample rate. `size` is a power of two.
+pub fn ceilings(samples: [F64], size: Size, group_size: Size) -> List<Ceiling> {
+  require samples.size <= size, group_size > 0
+
+  transform(samples, size)[..size / 2].chunks(group_size).map(group => {
+    var length = group[0].length(), change = 0.0
+    for at in 1..group.size {
+      length = max(length, group[at].length())
+      change = max(change, (group[at] - group[at - 1]).length())
+    }
+
+    Ceiling { length, steepness: change * F64(size) / tau }
+  })
 }
 
 // Returns the frequency with the most energy, in cycles per sample.
 pub fn strongest_frequency(samples: [F64]) -> F64 {
   size = power_of_two_from(samples.size)
-  bin = gains_of(samples, size).find_max_by(gain => gain)
+  bin = transform(samples, size)[..size / 2 + 1].find_max_by(value => value.length())
     else panic("there's always a bin for 0 Hz")
   F64(bin) / F64(size)
 }

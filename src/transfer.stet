@@ -3,12 +3,12 @@
 // A notch can turn the phase by half a cycle between two tones, however close they are, so the
 // slope between them needn't be the delay. The transform gives the slope at the frequency itself.
 
-import math { pi }
+import math { pi, tau }
 import ./bench { Bench }
 import ./levels { are_finite, changes, last_quarter, peak }
 import ./plan { Settings }
 import ./response { Response }
-import ./spectrum { Continuum, gains_of, power_of_two_from }
+import ./spectrum { Ceiling, Continuum, ceilings, power_of_two_from }
 
 // A delay has to be right to within this fraction of itself, or this many samples if that's more.
 const relative_accuracy = 0.01
@@ -20,17 +20,30 @@ const caution = 16.0
 // For the same reason, that difference is the largest in a group of this many bins.
 const group_size = 64
 
+// A change of this fraction reaches only the last few digits of a double.
+const last_digits = 1e-11
+
 pub type Transfer {
   continuum: Continuum,
   // How many times the response was replaced by its changes, to make it come to an end. That's once
   // for each integrator.
   differences: Int,
-  errors: List<F64>,  // How far off the continuum may be, in each group of bins.
+  disagreements: List<Ceiling>,  // Between two trials, in each group of bins.
+  length: Size,
   sample_rate: F64,
+  noise_floor: F64,
 }
 
-// The delay and its error are in samples.
-pub data Prediction { gain: F64, phase: F64, delay: F64, gain_error: F64, delay_error: F64 }
+pub data Prediction {
+  hz: F64,
+  gain: F64,
+  gain_error: F64,
+  phase: F64,
+  delay: F64,  // This and its error are in samples.
+  delay_error: F64,
+  // A step this long covers an eighth of the fastest ripple, and less than half the way to a notch.
+  safe_step_hz: F64,
+}
 
 // Returns none unless the impulse response scales exactly, apart from a double's rounding.
 pub fn transfer_of<State: Owned + Copy>(
@@ -38,19 +51,24 @@ pub fn transfer_of<State: Owned + Copy>(
   amplitude: F64,
   impulse: [F64],
 ) -> Transfer? {
-  // The smaller impulse isn't a round fraction of the first, so that it's rounded differently.
-  nudge = 1e-11
-  smaller = amplitude * (0.5).sqrt()
   first = impulse.map(x => x / amplitude)
+  height = peak(first)
+  idle_height = peak(bench.idle) / amplitude
+
+  // The transform's sums have to stay finite.
+  if not (height * F64(first.size).powi(3)).is_finite() { return none }
+
+  // The smaller impulse isn't a round fraction of the first, so that it's rounded differently. The
+  // nudge to it has to show against an offset or a warm start.
+  smaller = amplitude * (0.5).sqrt()
+  nudge = (last_digits * (1.0 + idle_height / height)).min_ignoring_nan(1e-3)
   second = unit_response(bench, smaller)
   nudged = unit_response(bench, smaller * (1.0 - nudge))
   if not (are_finite(first) and are_finite(second) and are_finite(nudged)) { return none }
 
-  // Changing an impulse's last few digits changes all of a double's rounding, but next to nothing
-  // about a limiter or coarser arithmetic. So anything far beyond that effect isn't rounding.
-  height = peak(first)
-  idle_rounding = F64.epsilon() * peak(bench.idle) / amplitude
-  rounding = max(distance(second, nudged), max(nudge * height, idle_rounding))
+  // A nudge changes all of a double's rounding, but next to nothing about a limiter or coarser
+  // arithmetic. So a difference that's far beyond its effect isn't rounding.
+  rounding = max(distance(second, nudged), last_digits * height + F64.epsilon() * idle_height)
   if distance(first, second) > min(100.0 * rounding, bench.settings.allowance(height, 1.0)) {
     return none
   }
@@ -76,12 +94,14 @@ data Responses { first: List<F64>, second: List<F64>, differences: Int }
 
 // Cuts the responses off where only rounding is left, or returns none if they outlast the trial.
 fn shortened(take first: List<F64>, take second: List<F64>) -> Responses? {
-  var one = first, other = second
+  // Changes are rounded like the level that they were taken from. Judging them by their own peak
+  // would take any slow ring for an integrator.
+  var one = first, other = second, level = peak(first)
   for differences in 0..=2 {
-    rounding = F64.epsilon() * peak(one)
     remains = peak(last_quarter(one))
-    if remains <= 64.0 * rounding + 8.0 * distance(last_quarter(one), last_quarter(other)) {
-      least = max(rounding, 2.0 * remains)
+    noise = distance(last_quarter(one), last_quarter(other))
+    if remains <= 64.0 * F64.epsilon() * level + 8.0 * noise {
+      least = max(F64.epsilon() * peak(one), 2.0 * remains)
       return Responses {
         first: one[..length_above(one, least)],
         second: other[..length_above(one, 4.0 * least)],
@@ -89,7 +109,7 @@ fn shortened(take first: List<F64>, take second: List<F64>) -> Responses? {
       }
     }
 
-    (one, other) = (changes(one), changes(other))
+    (one, other, level) = (changes(one), changes(other), peak(last_quarter(first)))
   }
 
   none
@@ -117,11 +137,14 @@ fn Transfer.new(responses: Responses, settings: Settings) -> Transfer {
 
   var disagreement = copy first
   for n, x in second { disagreement[n] -= x }
-  errors = gains_of(disagreement, size)
-    .chunks(group_size)
-    .map(group => { caution * peak(group) + continuum.rounding })
-
-  Transfer { continuum, differences, errors, sample_rate: settings.plan.sample_rate }
+  Transfer {
+    continuum,
+    differences,
+    disagreements: ceilings(disagreement, size, group_size),
+    length: first.size,
+    sample_rate: settings.plan.sample_rate,
+    noise_floor: settings.noise_floor(),
+  }
 }
 
 pub fn Transfer.at(self, hz: F64) -> Prediction {
@@ -129,26 +152,35 @@ pub fn Transfer.at(self, hz: F64) -> Prediction {
   value = @continuum.at(frequency)
   error = @error_at(frequency)
 
-  // The delay is a slope divided by the value, and either may be off. An error's own slope is at
-  // most its size times the distance from the middle sample.
-  longest_time = F64(@continuum.size) / 4.0
-
   // Each difference multiplied the gain by 2 sin(angle / 2), and added half a sample of delay.
   scale = (2.0 * (pi * frequency).sin()).powi(@differences)
+
+  // Below the noise floor, the steps stop shrinking, or they'd never get past a null.
+  to_notch = max(value.length, max(error.length, @noise_floor * scale)) / value.steepness / tau
   Prediction {
+    hz,
+    safe_step_hz: @sample_rate * (1.0 / F64(8 * @length + 256)).min_ignoring_nan(0.4 * to_notch),
     gain: value.length / scale,
     phase: value.phase - F64(@differences) * pi * (0.5 - frequency),
     delay: value.delay - F64(@differences) / 2.0,
-    gain_error: error / scale,
-    delay_error: error / value.length * (longest_time + value.steepness / value.length),
+    gain_error: error.length / scale,
+    // The delay is a slope divided by the value, and either of them may be off.
+    delay_error: (error.steepness + error.length / value.length * value.steepness) / value.length,
   }
 }
 
-// Takes the groups on both sides, so that a frequency is never at the very edge of what's covered.
-fn Transfer.error_at(self, frequency: F64) -> F64 {
-  group = (frequency * F64(@continuum.size) / F64(group_size)).round().to_int(0, @errors.size - 1)
+// Returns how far off the continuum may be. It takes the two nearest groups, so that a frequency is
+// never at the very edge of what's covered.
+fn Transfer.error_at(self, frequency: F64) -> Ceiling {
+  count = @disagreements.size
+  boundary = (2.0 * frequency * F64(count)).round().to_int(0, count)
     else panic("a frequency is out of range")
-  max(@errors[max(group - 1, 0)], @errors[group])
+  (below, above) = (@disagreements[max(boundary - 1, 0)], @disagreements[min(boundary, count - 1)])
+  Ceiling {
+    length: caution * max(below.length, above.length) + @continuum.rounding,
+    steepness: caution * max(below.steepness, above.steepness)
+      + @continuum.rounding * F64(@continuum.size) / 4.0,
+  }
 }
 
 // Whether a tone came out as predicted. If it didn't, the filter isn't linear for that tone.

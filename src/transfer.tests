@@ -57,3 +57,12 @@ test "limiters, coarse arithmetic and output that isn't finite get no transfer" 
   expect transfer_for(bench_of<fn(F64) -> F64>(in_single_precision, shape)) is none
   expect transfer_for(bench_of<fn(F64) -> F64>(overflow, shape)) is none
 }
+
+test "a warm start that's far larger than the impulse doesn't hide that a notch is linear" {
+  notch = Biquad { ..Biquad.new(0.9991, 0.99, 1.00008, 0.99), s1: each(2.0, 20.0, 200.0) }
+  expect transfer_for(bench_of(notch, Biquad.step)) is not none
+}
+
+test "a slow decay isn't taken for an integrator" {
+  expect is_textbook(Biquad { b0: 7e-4, b1: 0.0, b2: 0.0, a1: -0.9993, a2: 0.0 }, 0.0)
+}

@@ -67,6 +67,32 @@ test "an exact null has no delay, and doesn't disturb the delay beside it" {
   expect report.curves[0].nearest(100.0).response is :settled(null) and null.delay is none
 }
 
+test "a notch with an exact null passes the limits that it keeps beside it" {
+  hz = each(50.0, 50.37)
+  notch = Biquad.new(0.95, hz, 1.0, hz)
+  band = Band { ..hum_band(), min_delay: 0.0, max_delay: 0.025 }
+  expect biquad_in(notch, [band]).verdict == :passed
+}
+
+test "a dip in the delay that no tone fits leaves a gap, and the nearest tone keeps its gain" {
+  notch = Biquad.new(0.0, 0.0, 1.0 - 1e-6, 250.001)
+  report = biquad_in(notch, [Band { low_hz: 200.0, high_hz: 300.0, min_delay: -500.0 }])
+  expect report.verdict == :inconclusive and report.gaps is [gap] and gap.doubt == :no_delay
+  expect report.curves[0].nearest(250.001).response is :settled(found) and found.delay is none
+}
+
+test "a ring that's too faint and slow for a tone to show spoils only its own band" {
+  allpass = Biquad.new(1.0 - 1e-10, 137.77, 1.0 + 1e-10, 137.77)
+  bands = [
+    Band { ..hum_band(), max_delay: 0.1 },
+    Band { low_hz: 10.0, high_hz: 130.0, max_delay: 0.1 },
+  ]
+
+  report = probe(allpass, Biquad.step, Plan { sample_rate: rate, bands, amplitudes: [1.0] })
+  expect report.verdict == :inconclusive and report.gaps is [gap] and gap.band == bands[0]
+  expect report.gaps[0].hz.is_near(137.77, 0.1)
+}
+
 // Linear filters of every kind that has a sharp feature, against the textbook's delay.
 
 type Millihertz = Int where 0 <= it <= 500_000

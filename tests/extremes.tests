@@ -37,6 +37,17 @@ test "extreme settings" {
   expect ends_well(Plan { ..tiny_plan(), bands: [Band { low_hz: 0.0, high_hz: x }] })
 }
 
+fn amplify_and_smooth(edit level: F64, x: F64, gain: F64) -> F64 {
+  smooth(edit level, gain * x, 0.5)
+}
+
+test "a linear filter's delay is checked at any gain and any sample rate" {
+  (gain, sample_rate) = each((1e307, 1.0), (1e280, 1.0), (1.0, 1e-303), (1.0, 1e300))
+  bands = [Band { low_hz: 0.0, high_hz: sample_rate / 2.0, max_delay: 0.9 / sample_rate }]
+  report = probe(0.0, amplify_and_smooth(_, _, gain), Plan { ..tiny_plan(), sample_rate, bands })
+  expect report.violations is [violation] and violation.hz == 0.0
+}
+
 // Repeats a list of outputs, whatever its input is.
 fn replay(edit at: Int, _input: F64, outputs: [F64]) -> F64 {
   at += 1

@@ -49,6 +49,19 @@ test "the peaks of an echo that comes a second late are found" {
   expect report.curves[0].peaks.size == 10
 }
 
+test "the deepest of an echo's many notches is found in its delay" {
+  set_time_limit(120s)
+
+  // Together the echoes are a little weaker at lower frequencies, so the notch at 19,960 Hz is
+  // deepest.
+  bands = [Band { ..audio_band(), min_delay: -1.0 }]
+  plan = Plan { sample_rate: audio_rate, bands, amplitudes: [1.0] }
+  report = probe((Echo.new(600, 0.0, 0.9799), Echo.new(601, 0.0, -0.0204)), add_echoes, plan)
+  expect report.violations is [violation] and violation.hz.is_near(19_960.0, 1.0)
+}
+
+fn add_echoes(edit echoes: (Echo, Echo), x: F64) -> F64 { x + echoes.0.step(x) + echoes.1.step(x) }
+
 fn control(edit state: (F64, F64), error: F64) -> F64 {
   (total, last) = state
   state = (total + error, error)

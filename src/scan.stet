@@ -1,0 +1,111 @@
+// Follows a linear filter's delay across a band, in steps that can't pass over a peak.
+//
+// No grid is fine enough for that. A notch can be as narrow as it likes without ringing for any
+// longer, so the steps have to shrink as they come to one.
+
+import ./peaks { Bracket, Rated }
+import ./plan { Plan, Settings }
+import ./tone { Tone }
+import ./transfer { Prediction, Transfer }
+
+// A limit on the delay in a band. A minimum has a sign of -1, which turns it into a maximum.
+pub data DelayLimit { low_hz: F64, high_hz: F64, sign: F64, most_strain: F64 }
+
+pub fn DelayLimit.covers(self, hz: F64) -> Bool { @low_hz <= hz <= @high_hz }
+
+pub data Scan {
+  // The least that the strain can be, in rising frequency, with the very top of each peak.
+  profile: List<Rated>,
+  // A frequency at which there's no telling whether the limit is kept, other than at a null.
+  blind_hz: F64?,
+}
+
+pub fn scan(transfer: Transfer, limit: DelayLimit, settings: Settings) -> Scan {
+  var profile = List<Rated>(), blind_hz: F64? = none
+  var unread_from: F64? = none, has_null = false
+  var hz = limit.low_hz, step = 0.0
+  loop {
+    found = transfer.at(hz)
+    rated = limit.rate(found, settings)
+    if rated is some(point) {
+      profile.push(point)
+    } else {
+      unread_from = unread_from else hz
+      has_null = has_null or found.gain + found.gain_error <= settings.noise_floor()
+    }
+
+    is_done = hz == limit.high_hz
+    if (rated is not none or is_done) and unread_from.take() is some(from) {
+      if not has_null { blind_hz = blind_hz else (from + (hz - from) / 2.0) }
+      has_null = false
+    }
+
+    if is_done { break }
+
+    // A step grows slowly, because the gain is level for a moment between two notches. Steps also
+    // start and end tiny, so that a peak beside an edge has a point on each side.
+    step = min(1.4 * step, (limit.high_hz - hz) / 2.0).min_ignoring_nan(found.safe_step_hz)
+    step = max(step, F64.epsilon() * settings.plan.sample_rate)
+    hz = min(hz + step, limit.high_hz)
+  }
+
+  for at in 1..profile.size - 1 {
+    bracket = Bracket { left: profile[at - 1], top: profile[at], right: profile[at + 1] }
+    if bracket.top.strain >= max(bracket.left.strain, bracket.right.strain) {
+      profile[at] = summit(transfer, limit, settings, bracket)
+    }
+  }
+
+  Scan { profile, blind_hz }
+}
+
+// Returns none if the delay isn't known well enough to compare with the limit.
+fn DelayLimit.rate(self, found: Prediction, settings: Settings) -> Rated? {
+  rate = settings.plan.sample_rate
+  is_accurate = found.is_accurate_for(found.delay) or found.is_accurate_for(@most_strain * rate)
+  if not (is_accurate and found.gain > settings.noise_floor()) { return none }
+
+  Rated { hz: found.hz, strain: (@sign * found.delay - found.delay_error) / rate }
+}
+
+fn summit(transfer: Transfer, limit: DelayLimit, settings: Settings, start: Bracket) -> Rated {
+  var bracket = start
+  while bracket.headroom() > settings.delay_allowance(bracket.top.strain) {
+    (wide, _) = bracket.wider_side_first()
+    hz = bracket.top.hz + 0.38 * (wide.hz - bracket.top.hz)
+    if hz == bracket.top.hz or hz == wide.hz { break }
+    bracket.narrow(limit.rate(transfer.at(hz), settings) else break)
+  }
+
+  bracket.top
+}
+
+// Returns the simplest tone that's level with a peak, or else the one that comes closest to that.
+pub fn tone_at_peak(
+  transfer: Transfer,
+  limit: DelayLimit,
+  settings: Settings,
+  peak: Rated,
+) -> Tone? {
+  level = peak.strain - settings.delay_allowance(peak.strain)
+  rated = tones_toward(peak.hz, limit, settings.plan).filter_map(tone => {
+    found = transfer.at(tone.hz)
+    if not found.is_accurate_for(found.delay) { return none }
+    (tone, min(try limit.rate(found, settings)?.strain, level))
+  })
+
+  rated.max_by(((_, strain)) => strain)?.0
+}
+
+// Returns tones in the band that are ever closer to a frequency, and have ever longer periods.
+pub fn tones_toward(hz: F64, limit: DelayLimit, plan: Plan) -> List<Tone> {
+  var tones = List<Tone>(), reach = plan.sample_rate / 256.0
+  while plan.tone_between(max(limit.low_hz, hz - reach), min(limit.high_hz, hz + reach))
+      is some(tone) {
+    if tones.last()?.hz == tone.hz { break }
+    tones.push(tone)
+    reach = (tone.hz - hz).abs() / 2.0
+  }
+
+  tones
+}
