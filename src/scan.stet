@@ -62,8 +62,7 @@ pub fn scan(transfer: Transfer, limit: DelayLimit, settings: Settings) -> Scan {
 // Returns none if the delay isn't known well enough to compare with the limit.
 fn DelayLimit.rate(self, found: Prediction, settings: Settings) -> Rated? {
   rate = settings.plan.sample_rate
-  is_accurate = found.is_accurate_for(found.delay) or found.is_accurate_for(@most_strain * rate)
-  if not (is_accurate and found.gain > settings.noise_floor()) { return none }
+  if not found.is_accurate_for(max(found.delay.abs(), @most_strain.abs() * rate)) { return none }
 
   Rated { hz: found.hz, strain: (@sign * found.delay - found.delay_error) / rate }
 }
@@ -81,6 +80,7 @@ fn summit(transfer: Transfer, limit: DelayLimit, settings: Settings, start: Brac
 }
 
 // Returns the simplest tone that's level with a peak, or else the one that comes closest to that.
+// It passes over tones that would have no delay.
 pub fn tone_at_peak(
   transfer: Transfer,
   limit: DelayLimit,
@@ -90,7 +90,10 @@ pub fn tone_at_peak(
   level = peak.strain - settings.delay_allowance(peak.strain)
   rated = tones_toward(peak.hz, limit, settings.plan).filter_map(tone => {
     found = transfer.at(tone.hz)
-    if not found.is_accurate_for(found.delay) { return none }
+    if not (found.is_accurate_for(found.delay) and found.gain > settings.noise_floor()) {
+      return none
+    }
+
     (tone, min(try limit.rate(found, settings)?.strain, level))
   })
 

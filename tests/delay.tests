@@ -197,6 +197,13 @@ test "a limit that the true delay clearly breaks never passes" (design: Design) 
   expect cascade.probed(none, highest - 1.01 * margin(highest)).verdict != :passed
 }
 
+test "a notch whose bottom is right at the noise floor doesn't pass a limit that it breaks" {
+  first = Section { at: 16_977, is_beside_last: false, ring: 5, depth: 15, is_outside: true }
+  second = Section { at: 181_893, is_beside_last: true, ring: 1, depth: 11, is_outside: true }
+  cascade = Cascade.new(Design { first, rest: [second], gain_decades: 0, is_warm: false })
+  expect cascade.probed(none, 0.98 * cascade.delay_at(16.977)).verdict != :passed
+}
+
 // Without this, the two tests above would be met by never giving a delay.
 type Depth = Int where 1 <= it <= 14
 
