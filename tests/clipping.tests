@@ -1,5 +1,5 @@
 import prober { Band, Clip, Headroom, Plan, Report, probe }
-import ../src/specimens { shape, small_plan, smooth }
+import ../src/specimens { rate, shape, small_plan, smooth }
 
 fn plan_up_to(max_amplitude: F64?) -> Plan {
   bands = [Band { low_hz: 7.0, high_hz: 9.0 }]
@@ -71,4 +71,37 @@ fn fragile(x: F64, most: F64) -> F64 {
 test "the filter is never given a larger sample than the plan allows" {
   expect headroom_of(fragile(_, 1.0), none) is :clips(_)
   expect headroom_of(fragile(_, 1.3), 1.3) is :clips(_)
+}
+
+fn headroom_in_mid_band(
+  take curve: fn(F64) -> F64,
+  amplitudes: [F64] = [0.01, 0.1, 1.0],
+  max_amplitude: F64? = none,
+) -> Headroom {
+  bands = [Band { low_hz: 10.0, high_hz: 100.0 }]
+  plan = Plan { sample_rate: rate, bands, amplitudes, max_amplitude }
+  probe<fn(F64) -> F64>(curve, shape, plan).clipping[0].headroom
+}
+
+fn clips_from(headroom: Headroom, level: F64) -> Bool {
+  headroom is :clips(clip) and clip.input.is_near(level, 0.02 * level)
+}
+
+test "tanh clips from the same level, whatever the largest amplitude" {
+  set_time_limit(120s)
+  expect clips_from(headroom_in_mid_band(soften), 0.1743)
+  expect clips_from(headroom_in_mid_band(soften, [0.01, 0.2]), 0.1743)
+  expect clips_from(headroom_in_mid_band(soften, [0.01, 0.8]), 0.1743)
+  expect clips_from(headroom_in_mid_band(soften, max_amplitude: 3.2), 0.1743)
+  expect headroom_in_mid_band(soften, [0.01, 0.15]) == :clean_up_to(0.15)
+}
+
+fn limit(x: F64) -> F64 { x.clamp(-0.5, 0.5) }
+fn narrow_dead_zone(x: F64) -> F64 { x - x.clamp(-0.05, 0.05) }
+
+test "with the default amplitudes, a hard limit clips, and rounding and a dead zone don't" {
+  set_time_limit(120s)
+  expect clips_from(headroom_in_mid_band(limit), 0.505)
+  expect headroom_in_mid_band(quantize) == :clean_up_to(1.0)
+  expect headroom_in_mid_band(narrow_dead_zone) == :clean_up_to(1.0)
 }
