@@ -105,3 +105,55 @@ test "with the default amplitudes, a hard limit clips, and rounding and a dead z
   expect headroom_in_mid_band(quantize) == :clean_up_to(1.0)
   expect headroom_in_mid_band(narrow_dead_zone) == :clean_up_to(1.0)
 }
+
+// Limiters that have a gain of 1 for small signals.
+type Knee = round | slow | cubic | leaky | bent | swelling | hard
+
+fn Knee.bend(self, x: F64) -> F64 {
+  held = x.clamp(-1.0, 1.0)
+  match self {
+    :round => x.tanh()
+    :slow => x / (1.0 + x.abs())
+    :cubic => held - held * held * held / 3.0
+    :leaky => (x + x.tanh()) / 2.0
+    :bent => 0.9 * x + 0.1 * held
+    :swelling => (x + x * x * x).clamp(-3.0, 3.0)
+    :hard => held
+  }
+}
+
+// The first input whose output is 1% short, to a thousandth, found from the formula with no tone.
+fn Knee.level(self) -> F64 {
+  var x = 0.001
+  while @bend(x) >= 0.99 * x { x *= 1.001 }
+  x
+}
+
+fn scaled(x: F64, knee: Knee, size: F64, gain: F64) -> F64 { gain * size * knee.bend(x / size) }
+
+type Decades = Int where -4 <= it <= 4
+type Decibels = Int where -20 <= it <= 160
+type Hz = Int where 1 <= it <= 500
+
+test "a limiter's level is where it falls 1% short, however hard it's driven" (
+  knee: Knee,
+  size: Decades,
+  gain: Decades,
+  overdrive: Decibels,
+  has_quiet_amplitude: Bool,
+  hz: Hz,
+) {
+  set_time_limit(120s)
+  level = knee.level() * (10.0).powi(size)
+  top = level * (10.0).pow(F64(overdrive) / 20.0)
+  plan = Plan {
+    sample_rate: rate,
+    bands: [Band { low_hz: F64(hz), high_hz: F64(hz) }],
+    amplitudes: if has_quiet_amplitude { [min(0.01, top), top] } else { [top] },
+    max_samples: 8192,
+  }
+
+  curve: fn(F64) -> F64 = scaled(_, knee, (10.0).powi(size), (10.0).powi(gain))
+  headroom = probe<fn(F64) -> F64>(curve, shape, plan).clipping[0].headroom
+  expect clips_from(headroom, level) or (headroom == :clean_up_to(top) and top < 1.02 * level)
+}
