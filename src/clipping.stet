@@ -2,6 +2,7 @@
 
 import ./bench { Bench }
 import ./levels { Range, range }
+import ./peaks { prominent_peaks }
 import ./plan { Band, Settings }
 import ./reading { Doubt }
 import ./settle { settled_window }
@@ -10,6 +11,18 @@ import ./tone { Tone }
 
 // The output has begun to clip when its swing is down to this fraction of what it should be.
 const sag = 0.99
+
+// Gains that differ by less than this fraction are the same, for every purpose here.
+const exact = 1e-6
+
+// A filter is linear where its gains differ by no more than this, which allows for fine rounding.
+const roughly = 3e-3
+
+// A gain that has moved this far from a level stretch has left it, and isn't just rounded.
+const departure = 0.05
+
+// The amplitudes that are tried are close enough together to show the steps of a quantizer.
+const rungs_per_octave = 4
 
 // Each halves the doubt about the level, which starts as a factor of two.
 const bisections = 10
@@ -36,14 +49,30 @@ pub fn find_clipping<State: Owned + Copy>(
   memory: Size,
 ) -> Clipping? {
   tone = try curve.strongest_tone(band.low_hz, band.high_hz)
+  plays_inverted = misses_trough(tone) and not keeps_offset(curve, bench.settings)
   headroom = search(
     bench.settings,
     amplitude => output_range(bench, tone, amplitude, memory),
+    amplitude => swing_of(bench, tone, amplitude, memory, plays_inverted) / amplitude,
   ) catch doubt {
     Headroom.inconclusive(doubt)
   }
 
   Clipping { band, hz: tone.hz, headroom }
+}
+
+// With a few samples to its period, and an odd number of them, a tone drives one side less than the
+// other. That would put a soft limit 9% too high at a fifth of the sample rate.
+fn misses_trough(tone: Tone) -> Bool {
+  period = tone.window / tone.window.gcd(tone.cycles)
+  period % 2 == 1 and period < 32
+}
+
+// An integrator keeps an offset from the start of a tone, and an inverted tone would count it
+// twice.
+fn keeps_offset(curve: Curve, settings: Settings) -> Bool {
+  :settled(impulse) = curve.impulse else return true
+  impulse.samples.last() is some(level) and level.abs() > settings.noise_floor()
 }
 
 fn output_range<State: Owned + Copy>(
@@ -58,12 +87,90 @@ fn output_range<State: Owned + Copy>(
   }
 }
 
-// Works down from the largest amplitude. Working up would take the uneven steps of a quantizer, or
-// the end of a dead zone, for clipping.
-fn search(settings: Settings, output_at: fn(F64) -> Range fails Doubt) -> Headroom fails Doubt {
+fn swing_of<State: Owned + Copy>(
+  bench: Bench<State>,
+  tone: Tone,
+  amplitude: F64,
+  memory: Size,
+  plays_inverted: Bool,
+) -> F64 fails Doubt {
+  upright = output_range(bench, tone, amplitude, memory)
+  if not plays_inverted { return upright.swing() }
+
+  inverted = output_range(bench, tone, -amplitude, memory)
+  range([upright.lowest, upright.highest, inverted.lowest, inverted.highest]).swing()
+}
+
+// Finds the lowest amplitude at which the gain falls short of the small-signal gain.
+fn search(
+  settings: Settings,
+  output_at: fn(F64) -> Range fails Doubt,
+  gain_at: fn(F64) -> F64 fails Doubt,
+) -> Headroom fails Doubt {
   top = settings.plan.max_amplitude else settings.loudest()
   extremes = output_at(top)
+  if small_signal(settings, top, gain_at) is some(small)
+      and smooth_gains(top, small, gain_at) is some(gains) {
+    least_gain = sag * small.gain
+    rung = gains.find_last_where(gain => gain < least_gain) else return :clean_up_to(top)
+    clean = top.ldexp(-1 - rung / rungs_per_octave)
+    return clips_from(bisect(clean, amplitude => gain_at(amplitude) < least_gain), extremes)
+  }
 
+  search_from_top(settings, top, extremes, output_at)
+}
+
+// Returns the gain at each rung from the top down to where the filter is linear, or none if those
+// go up and down or don't settle. Then the small signal was just too small to get past some
+// rounding inside the filter, and its gain is nothing to go by.
+fn smooth_gains(top: F64, small: SmallSignal, gain_at: fn(F64) -> F64 fails Doubt) -> List<F64>? {
+  var gains = List<F64>()
+  loop {
+    amplitude = top * (-F64(gains.size) / F64(rungs_per_octave)).exp2()
+    gain = gain_at(amplitude) catch _ { return none }
+    gains.push(gain)
+    if amplitude <= small.amplitude or gain.is_near(small.gain, exact * small.gain) { break }
+  }
+
+  if prominent_peaks(gains, gain => roughly * gain).size > 1 { none } else { gains }
+}
+
+// The gain at an amplitude below which it stays level, to within the fraction `unevenness`.
+data SmallSignal { amplitude: F64, gain: F64, unevenness: F64 }
+
+// Works up from far below any amplitude in the plan, to the first stretch where the gain is level.
+// Returns none if there's no such stretch, as in a relay, a dead zone or coarse rounding.
+fn small_signal(settings: Settings, top: F64, gain_at: fn(F64) -> F64 fails Doubt) -> SmallSignal? {
+  floor = settings.noise_floor()
+  var amplitude = max(settings.amplitudes[0] * floor * floor, F64.smallest_normal())
+  var gains = [0.0; 3], best: SmallSignal? = none
+  while amplitude <= top {
+    // A tone that's too small to settle tells nothing, like one that doesn't get through.
+    gain = gain_at(amplitude) catch _ { 0.0 }
+    if best is some(found) and not gain.is_near(found.gain, departure * found.gain) { break }
+
+    gains = [gains[1], gains[2], gain]
+    unevenness = 2.0 * range(gains).swing() / gain
+    if gain > floor and unevenness <= (best?.unevenness else roughly) {
+      best = SmallSignal { amplitude, gain: gains[1], unevenness }
+      if unevenness <= exact { break }
+    }
+
+    // With a round ratio, each amplitude could be rounded in the same proportion as the last.
+    amplitude *= (1.0).exp()
+  }
+
+  best
+}
+
+// With no small-signal gain to go by, this works down until the gain stops rising. Working up would
+// take the uneven steps of a quantizer, or the end of a dead zone, for clipping.
+fn search_from_top(
+  settings: Settings,
+  top: F64,
+  extremes: Range,
+  output_at: fn(F64) -> Range fails Doubt,
+) -> Headroom fails Doubt {
   var clean = top
   var gain = extremes.swing() / top
   var gain_below = output_at(top / 2.0).swing() / (top / 2.0)
@@ -76,17 +183,22 @@ fn search(settings: Settings, output_at: fn(F64) -> Range fails Doubt) -> Headro
   }
 
   full_gain = max(gain, gain_below)
-  var clipped = 2.0 * clean
+  input = bisect(
+    clean,
+    amplitude => has_sagged(output_at(amplitude).swing() / amplitude, full_gain, settings),
+  )
+  clips_from(input, extremes)
+}
+
+// Returns the amplitude at which clipping begins, in the octave above one that's clean.
+fn bisect(lowest: F64, is_clipped: fn(F64) -> Bool fails Doubt) -> F64 fails Doubt {
+  var clean = lowest, clipped = 2.0 * lowest
   for _ in 0..bisections {
     middle = clean + (clipped - clean) / 2.0
-    if has_sagged(output_at(middle).swing() / middle, full_gain, settings) {
-      clipped = middle
-    } else {
-      clean = middle
-    }
+    if is_clipped(middle) { clipped = middle } else { clean = middle }
   }
 
-  clips_from(clipped, extremes)
+  clipped
 }
 
 fn has_sagged(gain: F64, full_gain: F64, settings: Settings) -> Bool {

@@ -35,7 +35,7 @@ fn dead_zone(x: F64) -> F64 { x - x.clamp(-0.1, 0.1) }
 fn quantize(x: F64) -> F64 { (x * 128.0).round() / 128.0 }
 
 test "a soft limit begins early, and a relay clips at every level" {
-  expect 0.17 < clip_of(soften, 10.0).input < 0.21
+  expect clip_of(soften, 10.0).input.is_near(0.1743, 0.0005)
   expect clip_of(relay, none).input == 0.0
 }
 
@@ -106,6 +106,42 @@ test "with the default amplitudes, a hard limit clips, and rounding and a dead z
   expect headroom_in_mid_band(narrow_dead_zone) == :clean_up_to(1.0)
 }
 
+test "a hard limit that's driven very hard isn't taken for a relay" {
+  expect clips_from(headroom_of(limit, 1e7), 0.505)
+}
+
+fn in_16_bits(x: F64) -> F64 { (x * 32_768.0).round() / 32_768.0 }
+fn soften_in_16_bits(x: F64) -> F64 { in_16_bits(x.tanh()) }
+fn soften_with_offset(x: F64) -> F64 { x.tanh() + 40.0 }
+
+test "fine rounding or an offset doesn't hide a soft limit's small-signal gain" {
+  top = each(1.0, 1.3, 50.0)
+  expect clips_from(headroom_of(soften_in_16_bits, top), 0.1743)
+  expect clips_from(headroom_of(soften_with_offset, top), 0.1743)
+}
+
+// A signal that's too small to move the state comes out at a fifth of its proper size.
+fn smooth_in_16_bits_and_limit(edit state: F64, x: F64) -> F64 {
+  y = 0.2 * x + state
+  state = in_16_bits(0.8 * y)
+  limit(y)
+}
+
+test "what gets past a filter's rounded state isn't taken for its small-signal gain" {
+  plan = plan_up_to(each(1.0, 1.3, 50.0))
+  expect clips_from(probe(0.0, smooth_in_16_bits_and_limit, plan).clipping[0].headroom, 0.515)
+}
+
+fn integrate_and_limit(edit total: F64, x: F64) -> F64 {
+  total = limit(total + 0.1 * x)
+  total
+}
+
+test "the offset that a tone leaves in an integrator isn't counted as swing" {
+  plan = Plan { ..plan_up_to(50.0), bands: [Band { low_hz: 200.0, high_hz: 200.0 }] }
+  expect clips_from(probe(0.0, integrate_and_limit, plan).clipping[0].headroom, 6.244)
+}
+
 // Limiters that have a gain of 1 for small signals.
 type Knee = round | slow | cubic | leaky | bent | swelling | hard
 
@@ -129,7 +165,9 @@ fn Knee.level(self) -> F64 {
   x
 }
 
-fn scaled(x: F64, knee: Knee, size: F64, gain: F64) -> F64 { gain * size * knee.bend(x / size) }
+fn scaled(x: F64, knee: Knee, size: F64, gain: F64, offset: F64) -> F64 {
+  gain * size * (knee.bend(x / size) + offset)
+}
 
 type Decades = Int where -4 <= it <= 4
 type Decibels = Int where -20 <= it <= 160
@@ -139,6 +177,7 @@ test "a limiter's level is where it falls 1% short, however hard it's driven" (
   knee: Knee,
   size: Decades,
   gain: Decades,
+  offset: i8,
   overdrive: Decibels,
   has_quiet_amplitude: Bool,
   hz: Hz,
@@ -153,7 +192,7 @@ test "a limiter's level is where it falls 1% short, however hard it's driven" (
     max_samples: 8192,
   }
 
-  curve: fn(F64) -> F64 = scaled(_, knee, (10.0).powi(size), (10.0).powi(gain))
+  curve: fn(F64) -> F64 = scaled(_, knee, (10.0).powi(size), (10.0).powi(gain), F64(offset))
   headroom = probe<fn(F64) -> F64>(curve, shape, plan).clipping[0].headroom
   expect clips_from(headroom, level) or (headroom == :clean_up_to(top) and top < 1.02 * level)
 }
