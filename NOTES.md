@@ -1,5 +1,10 @@
 # Notes
 
+## Open questions about the spec
+- **What about a hard limit that comes after a gain that grows,** as in a gate that lets a little
+  through? Here it's judged against the small-signal gain like any limiter, so it isn't called
+  clipping until it has lost all that it gained, which can be well after it reaches its rails.
+
 ## Rules that must always hold
 1. Every trial starts from the initial state that I supplied.
 2. Each tone is measured over a whole number of cycles.
@@ -8,6 +13,9 @@
 5. A pass means that every band was measured and kept its limits, and a violation is a real reading.
 6. A linear filter doesn't pass because a narrow peak fell between the frequencies that were measured.
 7. My filter is never given a larger sample than I allowed.
+8. A delay violation is one that my linear filter really has.
+9. My linear filter never passes a delay limit that it clearly breaks.
+10. The clipping level is a property of my limiter, and not of how hard I let it be driven.
 
 ## Other rules that a user would notice
 - A filter fails if it oscillates after silence, or its output stops being finite at one of the
@@ -19,18 +27,26 @@
 - An integrator is inconclusive at 0 Hz. Start its first band above that.
 - Limits include their bounds, and are compared with the reported numbers. Those are rounded to
   0.0001 dB and 0.001 samples, so a gain of exactly 1 meets a limit of 0 dB.
+- If only rounding would take a linear filter's delay past a limit, it's reported as on that limit.
 - A gain limit below the noise floor is refused. Below the floor there's no phase or delay, so a
-  delay limit is inconclusive at a null.
+  delay limit is inconclusive if a point lands on a null. Nulls aren't sought out for that.
 - A curve runs from the lowest edge to the highest. An unsettled point between bands isn't a gap.
 - An edge is measured exactly if a tone fits it, or else at most 0.1% inside the band. If neither
   fits, the plan is refused.
 - Peaks in the gain are always refined. Dips, and peaks in delay or distortion, are refined only in a
   band that limits them. `peaks` may leave out lesser ones when there are more than 16.
 - If no tone fits the very top of a peak and the limit is within reach, that point is inconclusive.
+  For a linear filter's delay, the nearest point only loses its delay, in every band that it's in.
 - Every amplitude is measured and judged even if scaling holds, and they're reported separately if
   their findings differ.
 - The scaling check also turns the input upside down. With only one amplitude, it tries half of it.
 - The delay check begins its signal later in a trial, so a nonlinear filter that doesn't start at
   rest can break it.
 - A band with no settled tone above 0 Hz has no clipping result. Any compression counts as clipping.
+- Clipping is measured with the band's strongest tone on the quietest curve, so a plan needs one
+  amplitude that doesn't clip.
+- The search for the small-signal gain starts twice as many decibels below the smallest amplitude as
+  the noise floor is. A filter that has none is compared with its own gain an octave lower.
+- A tone whose period is odd and under 32 samples is also played upside down in the search for
+  clipping, unless the filter integrates. So a limit on either side shows at the same level.
 - Lasting noise above the floor counts as oscillation. A ring that's still fading is inconclusive.

@@ -50,11 +50,20 @@ With the defaults, an audio biquad takes about half a second, and a 255-tap FIR 
 | `gaps` | Where a band couldn't be judged, and why. |
 | `curves` | Each has an `amplitude`, `points`, `peaks`, the `impulse` response and `nearest(hz)`. A point's `response` is `:settled(…)`, with its gain, phase, delay and distortion, or `:inconclusive(why)`. There's normally one curve, and one for each amplitude if scaling doesn't hold. |
 | `scaling`, `delaying` | Whether scaling or delaying the input did the same to the output, or the first sample where it didn't. |
-| `clipping` | For each band, the input level at which its strongest tone falls 1% short, and how far the output gets. |
+| `clipping` | For each band, the input level at which its strongest tone falls 1% short of its small-signal gain, to within 2%, and how far the output gets. |
 | `silences` | For each amplitude, whether the output came to rest after the input stopped, or the size and frequency of its oscillation. |
 
+## How accurate the delay is
+For a linear filter that's computed in double precision, with the default tolerance and noise floor:
+- Each delay is within 1% of the true group delay, or 0.02 samples if that's more. It's worked out from the impulse response, and used if the tone's gain and phase agree with that.
+- Where it can't be measured that well, the point has no delay, and a band that limits delay has a gap.
+- A band that breaks its delay limit by more than that margin doesn't pass, however narrow the peak or dip. If no tone fits there, the band has a gap.
+- A notch whose bottom is below the noise floor may count as an exact null. An exact null has no delay of its own and doesn't disturb the delay beside it, so a limit that only such a notch breaks may pass.
+
+In a nonlinear, single-precision or fixed-point filter, the delay is the slope of the phase between two neighboring tones. That can be far off in a narrow notch.
+
 ## What it can't see
-It's a measurement, so it only knows about the signals that it played. Narrow peaks are located from the impulse response, so in a nonlinear filter one may still fall between two tones. Anything that takes longer than `max_samples` to happen is missed. Rounding in a fixed-point filter blurs the delay of its slowest tones.
+It's a measurement, so it only knows about the signals that it played. Narrow peaks are located from the impulse response, so in a nonlinear filter one may still fall between two tones. Anything that takes longer than `max_samples` to happen is missed. Rounding in a fixed-point filter blurs the delay of its slowest tones, and if it's coarse enough to hide a soft limiter's small-signal gain, the clipping level comes out too high.
 
 ## What's proved
 These are about how a report follows from its readings. The proofs are checked with the demo's state type.
@@ -67,4 +76,4 @@ Three smaller facts are proved of the parts.
 - A tone is analyzed over exactly one window of finite output. That the window holds whole cycles is only tested.
 - Merging the curves into one never turns a violation or a gap into a clean result.
 
-The measurements themselves are only tested: the numbers, against textbook formulas for generated biquads and other known filters; the decision that an output has settled; finding peaks, clipping and oscillation; the scaling and delay checks; and staying within `max_amplitude`.
+The measurements themselves are only tested: the numbers, against textbook formulas for generated biquads, notches and other known filters; all that's said above about the delay's accuracy; the decision that an output has settled; finding peaks and oscillation; clipping levels, against the formulas of generated limiters; the scaling and delay checks; and staying within `max_amplitude`.
