@@ -44,6 +44,10 @@ pub type Continuum {
 const variance = 3.7
 const reach = 18
 
+const bell: List<F64> = List.filled_by(2 * reach + 1, at => {
+  (-F64(at - reach).powi(2) / (2.0 * variance)).exp() / (tau * variance).sqrt()
+})
+
 // The transform at one frequency. `steepness` is how fast it changes, for each radian per sample.
 pub data Value { length: F64, phase: F64, delay: F64, steepness: F64 }
 
@@ -72,12 +76,15 @@ pub fn Continuum.at(self, frequency: F64) -> Value {
   position = frequency * F64(@size)
   nearest = position.round().to_int(0, @size / 2) else panic("a frequency is out of range")
 
-  var sum = zero, slope = zero
+  // Moving the bell off a bin's center is the same as tilting it, which needs no `exp` in the loop.
+  shift = position - F64(nearest)
+  tilt_per_bin = (shift / variance).exp()
+  var tilt = (-shift * (F64(reach) + shift / 2.0) / variance).exp(), sum = zero, slope = zero
   for at, bin in @bins[nearest..=nearest + 2 * reach] {
-    distance = F64(nearest + at - reach) - position
-    weight = (-distance * distance / (2.0 * variance)).exp() / (tau * variance).sqrt()
+    weight = bell[at] * tilt
     sum += bin * weight
-    slope += bin * (weight * distance)
+    slope += bin * (weight * (F64(at - reach) - shift))
+    tilt *= tilt_per_bin
   }
 
   // This is the transform of the samples, each multiplied by its time.
