@@ -101,8 +101,16 @@ fn doubt_about(point: Point, band: Band) -> Doubt? {
   match point.response {
     :inconclusive(doubt) => doubt
     :settled(response) if needs_delay and response.delay is none => :no_delay
+    :settled(response) if hides_distortion(response, band) => :too_faint
     :settled(_) => none
   }
+}
+
+// What's under the noise floor may be rounding, so it can't fail a filter. But it may not be.
+fn hides_distortion(response: Response, band: Band) -> Bool {
+  band.max_distortion is some(most)
+    and response.distortion <= most
+    and not (response.raw_distortion <= most)
 }
 
 // The claims' terms. They're written from the fields, and share no helper with the code.
@@ -131,12 +139,15 @@ pub spec fn is_never_broken(curve: Curve, band: Band) -> Bool {
   }
 }
 
-// The band has points, they all settled, and each has a delay if the band limits it.
+// The band has points, they all settled, and each has a delay if the band limits it. None keeps a
+// distortion limit only because of the noise floor.
 spec fn is_fully_read(curve: Curve, band: Band) -> Bool {
   (any point in curve.points { is_inside(point, band) }) and every point in curve.points {
     if is_inside(point, band) {
       point.response is :settled(response)
         and (response.delay is not none or (band.min_delay is none and band.max_delay is none))
+        and (is_ordered(response.raw_distortion, band.max_distortion)
+          or not is_ordered(response.distortion, band.max_distortion))
     }
   }
 }

@@ -145,7 +145,7 @@ fn rate(point: Point, limit: Limit) -> Rated? {
     :max_gain_db => response.gain
     :min_delay => -(try response.delay)
     :max_delay => try response.delay
-    :max_distortion => response.distortion
+    :max_distortion => response.raw_distortion
   }
 
   Rated { hz: point.tone.hz, strain }
@@ -157,9 +157,14 @@ fn rate_all(points: [Point], search: Search) -> List<Rated> {
 }
 
 // Returns how much two strains of this size may differ and still count as level.
-fn margin(settings: Settings, limit: Limit, strain: F64) -> F64 {
-  match limit {
-    :min_gain_db | :max_gain_db | :max_distortion => settings.allowance(strain.abs(), 1.0)
+fn margin(settings: Settings, search: Search, strain: F64) -> F64 {
+  match search.limit {
+    :min_gain_db | :max_gain_db => settings.allowance(strain.abs(), 1.0)
+    :max_distortion => {
+      // The limit may be below the noise floor.
+      tolerance = settings.plan.tolerance
+      tolerance * strain + min(settings.noise_floor(), tolerance * (search.most_strain else 1.0))
+    }
     :min_delay | :max_delay => settings.delay_allowance(strain)
   }
 }
@@ -177,7 +182,7 @@ fn suggestions(spectrum: Spectrum, search: Search, settings: Settings) -> List<T
   }
 
   bin_hz = plan.sample_rate / F64(2 * (strains.size - 1))
-  bins = prominent_peaks(strains, strain => margin(settings, search.limit, strain))
+  bins = prominent_peaks(strains, strain => margin(settings, search, strain))
   var peaks = bins.map(bin => Rated { hz: F64(bin) * bin_hz, strain: summit(strains, bin) })
   peaks.retain(peak => search.low_hz <= peak.hz <= search.high_hz)
   peaks.sort_by(peak => -peak.strain)
@@ -222,7 +227,7 @@ fn climb<State: Owned + Copy>(
   start: Bracket,
 ) {
   var bracket = start
-  while bracket.headroom() > margin(bench.settings, search.limit, bracket.top.strain) {
+  while bracket.headroom() > margin(bench.settings, search, bracket.top.strain) {
     // A null has no rounded bottom to find, and nothing is lower than the noise floor.
     if search.limit == :min_gain_db and -bracket.top.strain <= bench.settings.noise_floor() {
       return

@@ -17,7 +17,12 @@ pub data Response {
   // The RMS of the rest of the output, apart from its offset, divided by the RMS of the tone in it.
   // It's 0 if that rest is below the noise floor.
   distortion: F64,
+  // The same, counting what's below the noise floor too. It's 0 only for a double's own rounding.
+  raw_distortion: F64,
 }
+
+// A fraction of a signal that's this small is in the last few digits of a double.
+const last_digits = 1e-13
 
 // Splits one window of settled output into an offset, the tone and the rest. The window holds whole
 // cycles, so none of the three leaks into another.
@@ -44,14 +49,19 @@ internal fn Response.to_tone(
   rest = List.filled_by(wave.size, n => wave[n] - in_phase * cosines[n] + leading * sines[n])
   rest_rms = (math.dot(rest, rest) / F64(rest.size)).sqrt()
   size = in_phase.hypot(leading)
-  is_clean = rest_rms * unit <= noise_floor * amplitude
-  distortion = if is_clean { 0.0 } else { rest_rms / (size * mean_square.sqrt()) }
-  Response.of(size * unit / amplitude, leading.atan2(in_phase), distortion, noise_floor)
+  is_faint = rest_rms * unit <= noise_floor * amplitude
+  is_rounding = is_faint and rest_rms * unit <= last_digits * max(amplitude, unit)
+  raw_distortion = if is_rounding { 0.0 } else { rest_rms / (size * mean_square.sqrt()) }
+  Response {
+    ..Response.clean(size * unit / amplitude, leading.atan2(in_phase), noise_floor),
+    distortion: if is_faint { 0.0 } else { raw_distortion },
+    raw_distortion,
+  }
 }
 
 // `level` is how far a constant input of 1 moves the output.
 internal fn Response.to_constant(level: F64, noise_floor: F64) -> Response {
-  Response.of(level.abs(), if level < 0.0 { pi } else { 0.0 }, 0.0, noise_floor)
+  Response.clean(level.abs(), if level < 0.0 { pi } else { 0.0 }, noise_floor)
 }
 
 internal fn Response.with_delay(self, samples: F64, sample_rate: F64) -> Response {
@@ -62,12 +72,13 @@ internal fn Response.with_delay(self, samples: F64, sample_rate: F64) -> Respons
 
 pub fn rounded_seconds(samples: F64, sample_rate: F64) -> F64 { rounded(samples, 3) / sample_rate }
 
-fn Response.of(gain: F64, phase: F64, distortion: F64, noise_floor: F64) -> Response {
+fn Response.clean(gain: F64, phase: F64, noise_floor: F64) -> Response {
   Response {
     gain,
     gain_db: rounded(20.0 * gain.log10(), 4),
     phase: if gain > noise_floor { phase } else { none },
-    distortion,
+    distortion: 0.0,
+    raw_distortion: 0.0,
   }
 }
 

@@ -1,5 +1,5 @@
 import prober { Band, Plan, Report, probe }
-import ../src/specimens { Echo, integrate, shape, small_plan, smooth }
+import ../src/specimens { Biquad, Echo, integrate, shape, small_plan, smooth }
 
 fn plan_of(bands: [Band]) -> Plan { Plan { ..small_plan(), bands, amplitudes: [1.0] } }
 fn smoother_in(band: Band) -> Report { probe(0.0, smooth(_, _, 0.1), plan_of([band])) }
@@ -70,4 +70,50 @@ test "a delay limit isn't met by a delay that couldn't be measured" {
   band = Band { low_hz: 100.0, high_hz: 100.0, max_delay: 1.0 }
   report = probe(Echo.new(5, 1.0, 1.0), Echo.step, plan_of([band]))
   expect report.verdict == :inconclusive and report.gaps is [gap] and gap.doubt == :no_delay
+}
+
+fn faint_cubic(x: F64, cube: F64, gain: F64) -> F64 { gain * (x + cube * x * x * x) }
+
+fn faint_cubic_in(cube: F64, gain: F64, noise_floor_db: F64, max_distortion: F64) -> Report {
+  plan = Plan { ..plan_of([Band { low_hz: 10.0, high_hz: 100.0, max_distortion }]), noise_floor_db }
+  probe<fn(F64) -> F64>(faint_cubic(_, cube, gain), shape, plan)
+}
+
+test "distortion that's over its limit but under the noise floor leaves a gap" {
+  // It's 0.49%. A weak tone hides that even when the limit itself is far above the floor.
+  (gain, noise_floor_db) = each((1.0, -40.0), (1e-4, -120.0), (1e-7, -120.0))
+  report = faint_cubic_in(0.02, gain, noise_floor_db, 0.001)
+  expect report.verdict == :inconclusive and report.gaps is [gap] and gap.doubt == :too_faint
+  expect faint_cubic_in(0.02, gain, noise_floor_db, 0.005).verdict == :passed
+}
+
+type Octaves = Int where 1 <= it <= 12
+type Decibels = Int where 20 <= it <= 140
+
+test "a distortion limit passes just when the formula keeps it, wherever the floor is" (
+  weakness: Octaves,
+  loss: Decibels,
+  floor: Decibels,
+) {
+  (cube, gain) = ((0.5).powi(weakness), (10.0).pow(F64(40 - loss) / 20.0))
+  truth = cube / (4.0 + 3.0 * cube)
+  expect faint_cubic_in(cube, gain, -F64(floor), 0.99 * truth).verdict != :passed
+  expect faint_cubic_in(cube, gain, -F64(floor), 1.01 * truth).verdict == :passed
+}
+
+// The gain is all but flat, so only the distortion shows where the resonance is.
+fn add_cubed_resonance(edit biquad: Biquad, x: F64) -> F64 {
+  x + 0.02 * (0.05 * biquad.step(x)).powi(3)
+}
+
+test "a peak in the distortion is refined even under the noise floor" {
+  biquad = Biquad.new(0.95, 107.0, 0.0, 0.0)
+  bands = [Band { low_hz: 10.0, high_hz: 200.0, max_distortion: 0.002 }]
+  plan = Plan { ..plan_of(bands), noise_floor_db: each(-120.0, -30.0) }
+  expect probe(biquad, add_cubed_resonance, plan).verdict != :passed
+}
+
+test "a linear filter keeps a distortion limit at a null" {
+  band = Band { low_hz: 100.0, high_hz: 500.0, max_distortion: 1e-4 }
+  expect probe(Biquad.new(0.9, 20.0, 1.0, 100.0), Biquad.step, plan_of([band])).verdict == :passed
 }
