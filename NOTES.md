@@ -28,6 +28,8 @@
 - Limits include their bounds, and are compared with the reported numbers. Those are rounded to
   0.0001 dB and 0.001 samples, so a gain of exactly 1 meets a limit of 0 dB.
 - If only rounding would take a linear filter's delay past a limit, it's reported as on that limit.
+- In single precision a delay can be rough. It's only compared with a limit that's outside its
+  error, and otherwise the band has a gap. So does a null, until the noise floor is above the rounding.
 - A gain limit below the noise floor is refused. Below the floor there's no phase or delay, so a
   delay limit is inconclusive if a point lands on a null. Nulls aren't sought out for that.
 - Distortion that's below the noise floor reads as 0, and can't fail a filter. If it's over the

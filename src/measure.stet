@@ -19,8 +19,12 @@ pub fn measure<State: Owned + Copy>(bench: Bench<State>, survey: Survey, tone: T
   var response = if tone.is_constant() { survey.constant } else { play(bench, survey, tone) }
   plan = bench.settings.plan
   if edit response is :settled(found) and found.phase is some(phase) {
-    if survey.transfer?.at(tone.hz) is some(linear) and linear.explains(found, bench.settings) {
+    prediction = survey.transfer?.at(tone.hz)
+    if prediction is some(linear) and linear.explains(found, bench.settings) {
       found.delay = reported_delay(linear, tone.hz, plan)
+    } else if prediction is some(linear) and linear.is_blurred() {
+      // It may be rounding that spoiled the tone, and that would spoil its neighbors too.
+      found.delay = none
     } else if not tone.is_constant()
         and group_delay(bench, survey, Phase { hz: tone.hz, radians: phase }) is some(samples) {
       found = found.with_delay(samples, plan.sample_rate)
@@ -33,13 +37,17 @@ pub fn measure<State: Owned + Copy>(bench: Bench<State>, survey: Survey, tone: T
 // Returns a linear filter's delay in seconds. If only its rounding or its error takes it past a
 // limit, it's reported as on that limit, so that a violation is always real.
 fn reported_delay(linear: Prediction, hz: F64, plan: Plan) -> F64? {
-  if not linear.is_accurate_for(linear.delay) { return none }
+  if not linear.has_delay() { return none }
 
   shortest = (linear.delay - linear.delay_error) / plan.sample_rate
   longest = (linear.delay + linear.delay_error) / plan.sample_rate
   var delay = rounded_seconds(linear.delay, plan.sample_rate)
   for band in plan.bands {
     if not band.covers(hz) { continue }
+    for bound in [band.min_delay, band.max_delay] {
+      if bound is some(seconds) and not linear.can_judge(seconds * plan.sample_rate) { return none }
+    }
+
     if band.min_delay is some(least) and least <= longest { delay = max(delay, least) }
     if band.max_delay is some(most) and shortest <= most { delay = min(delay, most) }
   }

@@ -44,7 +44,9 @@ pub fn scan(transfer: Transfer, limit: DelayLimit, settings: Settings) -> Scan {
 
     // A step grows slowly, because the gain is level for a moment between two notches. Steps also
     // start and end tiny, so that a peak beside an edge has a point on each side.
-    step = min(1.4 * step, (limit.high_hz - hz) / 2.0).min_ignoring_nan(found.safe_step_hz)
+    // A rough delay is too uneven to be climbed, so the steps themselves have to reach its top.
+    safe_step = if found.is_rough() { found.safe_step_hz / 4.0 } else { found.safe_step_hz }
+    step = min(1.4 * step, (limit.high_hz - hz) / 2.0).min_ignoring_nan(safe_step)
     step = max(step, F64.epsilon() * settings.plan.sample_rate)
     hz = min(hz + step, limit.high_hz)
   }
@@ -62,7 +64,7 @@ pub fn scan(transfer: Transfer, limit: DelayLimit, settings: Settings) -> Scan {
 // Returns none if the delay isn't known well enough to compare with the limit.
 fn DelayLimit.rate(self, found: Prediction, settings: Settings) -> Rated? {
   rate = settings.plan.sample_rate
-  if not found.is_accurate_for(max(found.delay.abs(), @most_strain.abs() * rate)) { return none }
+  if not found.can_judge(@sign * @most_strain * rate) { return none }
 
   Rated { hz: found.hz, strain: (@sign * found.delay - found.delay_error) / rate }
 }
@@ -90,9 +92,7 @@ pub fn tone_at_peak(
   level = peak.strain - settings.delay_allowance(peak.strain)
   rated = tones_toward(peak.hz, limit, settings.plan).filter_map(tone => {
     found = transfer.at(tone.hz)
-    if not (found.is_accurate_for(found.delay) and found.gain > settings.noise_floor()) {
-      return none
-    }
+    if not (found.has_delay() and found.gain > settings.noise_floor()) { return none }
 
     (tone, min(try limit.rate(found, settings)?.strain, level))
   })

@@ -78,6 +78,20 @@ pub fn Biquad.step(edit self, x: F64) -> F64 {
   y
 }
 
+// The same, computed in single precision.
+pub fn Biquad.step_in_single(edit self, input: F64) -> F64 {
+  x = F32(input)
+  y = F32(@b0) * x + F32(@s1)
+  @s1 = F32(@b1) * x - F32(@a1) * y + F32(@s2)
+  @s2 = F32(@b2) * x - F32(@a2) * y
+  y
+}
+
+// Rounds the coefficients as `step_in_single` does, so that `exact` describes that filter.
+pub fn Biquad.in_single(self) -> Biquad {
+  Biquad { ..self, b0: F32(@b0), b1: F32(@b1), b2: F32(@b2), a1: F32(@a1), a2: F32(@a2) }
+}
+
 // The textbook response, worked out from the coefficients with no simulation.
 pub data Exact { gain: F64, phase: F64, delay: F64 }
 

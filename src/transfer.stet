@@ -17,18 +17,24 @@ const absolute_accuracy = 0.02
 // Two trials can agree by luck, so the error is taken to be this many times their difference.
 const caution = 16.0
 
-// For the same reason, that difference is the largest in a group of this many bins.
-const group_size = 64
-
-// A change of this fraction reaches only the last few digits of a double.
-const last_digits = 1e-11
+// The arithmetic that a filter is computed in, or comes close to.
+// - A change of the fraction `nudge` reaches only its last few digits.
+// - `rounding` is a fraction that it's expected to be off by, even if a nudge shows less.
+// - To allow for luck again, the difference between two trials is the largest in a group of bins.
+//   A single's is too large to be spread over a wide group.
+pub table Precision | epsilon: F64       | nudge: F64 | rounding: F64 | group_size: Size {
+  double            | F64.epsilon()      | 1e-11      | 1e-11         | 64
+  single            | F64(F32.epsilon()) | 1e-6       | 1e-7          | 16
+}
 
 pub type Transfer {
+  precision: Precision,
   continuum: Continuum,
   // How many times the response was replaced by its changes, to make it come to an end. That's once
   // for each integrator.
   differences: Int,
-  disagreements: List<Ceiling>,  // Between two trials, in each group of bins.
+  disagreements: List<Ceiling>,  // Between trials, in each group of bins.
+  rounding: F64,                 // The least that a reading may be off by.
   length: Size,
   sample_rate: F64,
   noise_floor: F64,
@@ -41,11 +47,12 @@ pub data Prediction {
   phase: F64,
   delay: F64,  // This and its error are in samples.
   delay_error: F64,
+  precision: Precision,
   // A step this long covers an eighth of the fastest ripple, and less than half the way to a notch.
   safe_step_hz: F64,
 }
 
-// Returns none unless the impulse response scales exactly, apart from a double's rounding.
+// Returns none unless the impulse response scales exactly, apart from a float's rounding.
 pub fn transfer_of<State: Owned + Copy>(
   bench: Bench<State>,
   amplitude: F64,
@@ -53,31 +60,78 @@ pub fn transfer_of<State: Owned + Copy>(
 ) -> Transfer? {
   first = impulse.map(x => x / amplitude)
   height = peak(first)
-  idle_height = peak(bench.idle) / amplitude
 
   // The transform's sums have to stay finite.
   if not (height * F64(first.size).powi(3)).is_finite() { return none }
 
-  // The smaller impulse isn't a round fraction of the first, so that it's rounded differently. The
-  // nudge to it has to show against an offset or a warm start.
-  smaller = amplitude * (0.5).sqrt()
-  nudge = (last_digits * (1.0 + idle_height / height)).min_ignoring_nan(1e-3)
-  second = unit_response(bench, smaller)
-  nudged = unit_response(bench, smaller * (1.0 - nudge))
-  if not (are_finite(first) and are_finite(second) and are_finite(nudged)) { return none }
+  second = unit_response(bench, smaller_than(amplitude), first.size)
+  if not (are_finite(first) and are_finite(second)) { return none }
 
-  // A nudge changes all of a double's rounding, but next to nothing about a limiter or coarser
-  // arithmetic. So a difference that's far beyond its effect isn't rounding.
-  rounding = max(distance(second, nudged), last_digits * height + F64.epsilon() * idle_height)
-  if distance(first, second) > min(100.0 * rounding, bench.settings.allowance(height, 1.0)) {
-    return none
+  precision = try precision_of(bench, amplitude, first, second)
+  responses = shortened(first, second) else faded(first, second)
+  var transfer = Transfer.new(responses, precision, bench.settings)
+
+  // A few roundings can make up all of a single's error, so two trials too often agree by luck.
+  if precision == :single {
+    for fraction in [0.57, 0.63, 0.79, 0.86, 0.93] {
+      other = unit_response(bench, amplitude * fraction, transfer.length)
+      if not are_finite(other) { return none }
+      transfer.allow_for(List.filled_by(other.size, n => first[n] - other[n]))
+    }
   }
 
-  Transfer.new(shortened(first, second) else faded(first, second), bench.settings)
+  transfer
 }
 
-fn unit_response<State: Owned + Copy>(bench: Bench<State>, amplitude: F64) -> List<F64> {
-  bench.effect_of(:impulse, amplitude, bench.settings.plan.max_samples).map(x => x / amplitude)
+// The second impulse isn't a round fraction of the first, so that it's rounded differently.
+fn smaller_than(amplitude: F64) -> F64 { amplitude * (0.5).sqrt() }
+
+// Returns the arithmetic whose rounding explains why two responses differ, if there is one.
+fn precision_of<State: Owned + Copy>(
+  bench: Bench<State>,
+  amplitude: F64,
+  first: [F64],
+  second: [F64],
+) -> Precision? {
+  height = peak(first)
+  idle_height = peak(bench.idle) / amplitude
+
+  // The trials below only have to get as far as the largest difference.
+  differences = List.filled_by(first.size, n => (first[n] - second[n]).abs())
+  worst_at = differences.find_max_by(x => x) else panic("a trial has samples")
+  (difference, length) = (differences[worst_at], worst_at + 1)
+
+  // Even a double's nudge can tip a single's rounding, so the size of the difference counts too.
+  is_coarse = difference > Precision.single.epsilon * (height + idle_height)
+  for precision in Precision.all {
+    if precision == :double and is_coarse { continue }
+
+    expected = 100.0 * (precision.rounding * height + precision.epsilon * idle_height)
+    if difference <= expected { return precision }
+
+    // A nudge changes all of the rounding, but next to nothing about a limiter or coarser
+    // arithmetic. Even its faint tail has to show against an offset or a warm start. One nudge may
+    // happen to round the same way, so several are tried.
+    reach = (precision.nudge * (1.0 + 100.0 * idle_height / height)).min_ignoring_nan(1e-2)
+    for eighths in reverse 1..=8 {
+      nudge = reach * F64(eighths) / 8.0
+      nudged = unit_response(bench, smaller_than(amplitude) * (1.0 - nudge), length)
+      if not are_finite(nudged) { return none }
+      if difference <= 10.0 * distance(second[..length], nudged) { return precision }
+    }
+  }
+
+  // From rest, only a float is rounded in just the same way when it's smaller by a power of two.
+  tiny = unit_response(bench, amplitude / 1_048_576.0, length)
+  if 100.0 * distance(first[..length], tiny) <= difference { :single } else { none }
+}
+
+fn unit_response<State: Owned + Copy>(
+  bench: Bench<State>,
+  amplitude: F64,
+  length: Size,
+) -> List<F64> {
+  bench.effect_of(:impulse, amplitude, length).map(x => x / amplitude)
 }
 
 fn distance(one: [F64], other: [F64]) -> F64 {
@@ -130,20 +184,35 @@ fn faded(first: [F64], second: [F64]) -> Responses {
   }
 }
 
-fn Transfer.new(responses: Responses, settings: Settings) -> Transfer {
+fn Transfer.new(responses: Responses, precision: Precision, settings: Settings) -> Transfer {
   Responses { first, second, differences } = responses
   size = power_of_two_from(2 * first.size + 256)
   continuum = Continuum.new(first, size)
 
+  rounding = precision.epsilon * math.sum_of(first, x => x.abs())
+
   var disagreement = copy first
   for n, x in second { disagreement[n] -= x }
   Transfer {
+    precision,
+    rounding: max(continuum.rounding, rounding),
     continuum,
     differences,
-    disagreements: ceilings(disagreement, size, group_size),
+    disagreements: ceilings(disagreement, size, precision.group_size),
     length: first.size,
     sample_rate: settings.plan.sample_rate,
     noise_floor: settings.noise_floor(),
+  }
+}
+
+// Raises the error to cover the difference from one more trial.
+fn Transfer.allow_for(edit self, take difference: List<F64>) {
+  var disagreement = difference
+  for _ in 0..@differences { disagreement = changes(disagreement) }
+  for at, ceiling in ceilings(disagreement, @continuum.size, @precision.group_size) {
+    edit worst = @disagreements[at]
+    worst.length = max(worst.length, ceiling.length)
+    worst.steepness = max(worst.steepness, ceiling.steepness)
   }
 }
 
@@ -159,6 +228,7 @@ pub fn Transfer.at(self, hz: F64) -> Prediction {
   to_notch = max(value.length, max(error.length, @noise_floor * scale)) / value.steepness / tau
   Prediction {
     hz,
+    precision: @precision,
     safe_step_hz: @sample_rate * (1.0 / F64(8 * @length + 256)).min_ignoring_nan(0.4 * to_notch),
     gain: value.length / scale,
     phase: value.phase - F64(@differences) * pi * (0.5 - frequency),
@@ -177,9 +247,9 @@ fn Transfer.error_at(self, frequency: F64) -> Ceiling {
     else panic("a frequency is out of range")
   (below, above) = (@disagreements[max(boundary - 1, 0)], @disagreements[min(boundary, count - 1)])
   Ceiling {
-    length: caution * max(below.length, above.length) + @continuum.rounding,
+    length: caution * max(below.length, above.length) + @rounding,
     steepness: caution * max(below.steepness, above.steepness)
-      + @continuum.rounding * F64(@continuum.size) / 4.0,
+      + @rounding * F64(@continuum.size) / 4.0,
   }
 }
 
@@ -194,3 +264,22 @@ pub fn Prediction.explains(self, response: Response, settings: Settings) -> Bool
 pub fn Prediction.is_accurate_for(self, delay: F64) -> Bool {
   @delay_error <= 0.4 * max(relative_accuracy * delay.abs(), absolute_accuracy)
 }
+
+// Whether the delay is good enough to compare with a limit of this many samples. A single's
+// rounding often rules out the full accuracy, and then it's enough to know which side of the limit
+// it's on.
+pub fn Prediction.can_judge(self, limit: F64) -> Bool {
+  @is_accurate_for(max(@delay.abs(), limit.abs()))
+    or (@is_rough() and (@delay - limit).abs() > @delay_error)
+}
+
+// Whether a single's rounding leaves the delay less accurate than is promised for a double.
+pub fn Prediction.is_blurred(self) -> Bool {
+  @precision == :single and not @is_accurate_for(@delay)
+}
+
+// Whether the delay is blurred, but still worth having. If the gain may be 0 for all that's known,
+// a notch could hide there with any delay at all.
+pub fn Prediction.is_rough(self) -> Bool { @is_blurred() and @gain_error < @gain }
+
+pub fn Prediction.has_delay(self) -> Bool { @is_accurate_for(@delay) or @is_rough() }

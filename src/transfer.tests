@@ -54,8 +54,13 @@ fn overflow(x: F64) -> F64 { x * F64.infinity() }
 test "limiters, coarse arithmetic and output that isn't finite get no transfer" {
   expect transfer_for(bench_of<fn(F64) -> F64>(soften, shape)) is none
   expect transfer_for(bench_of<fn(F64) -> F64>(in_16_bits, shape)) is none
-  expect transfer_for(bench_of<fn(F64) -> F64>(in_single_precision, shape)) is none
   expect transfer_for(bench_of<fn(F64) -> F64>(overflow, shape)) is none
+}
+
+test "a filter's precision is told from its rounding" {
+  single = transfer_for(bench_of<fn(F64) -> F64>(in_single_precision, shape))
+  expect single?.precision == :single
+  expect transfer_for(bench_of(0.0, smooth(_, _, 0.1)))?.precision == :double
 }
 
 test "a warm start that's far larger than the impulse doesn't hide that a notch is linear" {

@@ -1,5 +1,6 @@
 // The group delay of linear filters, above all in and around their notches.
 
+import math { tau }
 import prober { Band, Plan, Report, probe }
 import ../src/specimens { Biquad, rate, small_plan }
 
@@ -48,6 +49,28 @@ test "a milder notch fails a minimum that it only just breaks" {
 test "a 74 dB notch fails a minimum of a tenth of its delay" {
   notch = Biquad { ..hum_notch(), b1: -1.902094, b2: 0.99998 }
   expect fails_with(biquad_in(notch, [Band { ..hum_band(), min_delay: -10.0 }]), -99.98, 0.05)
+}
+
+fn single_in(biquad: Biquad, band: Band, noise_floor_db: F64 = -120.0) -> Report {
+  plan = Plan { sample_rate: rate, bands: [band], noise_floor_db }
+  probe(biquad, Biquad.step_in_single, plan)
+}
+
+test "in single precision too, a notch fails a maximum that it breaks, and passes one that it keeps" {
+  set_time_limit(120s)
+  notch = Biquad { ..hum_notch(), b0: 0.998001, b2: 1.0 }
+  expect fails_with(single_in(notch, Band { ..hum_band(), max_delay: 0.7 }), 1.019, 0.05)
+  expect single_in(notch, Band { ..hum_band(), max_delay: 1.05 }).verdict == :passed
+}
+
+test "in single precision, a null leaves a gap until the noise floor is above the rounding" {
+  set_time_limit(120s)
+  null = Biquad.new(0.95, 50.37, 1.0, 50.37)
+  band = Band { ..hum_band(), min_delay: 0.0, max_delay: 0.025 }
+  report = single_in(null, band)
+  expect report.verdict == :inconclusive
+    and report.gaps.all(gap => gap.doubt == :no_delay and gap.hz.is_near(50.37, 1.0))
+  expect single_in(null, band, -70.0).verdict == :passed
 }
 
 fn mean_of_ten(edit last: [F64; 10], x: F64) -> F64 {
@@ -114,9 +137,9 @@ data Design {
   is_warm: Bool,  // It has an offset, and doesn't start at rest.
 }
 
-data Cascade { stages: List<Biquad>, centers: List<F64>, gain: F64, offset: F64 }
+data Cascade { stages: List<Biquad>, centers: List<F64>, gain: F64, offset: F64, is_single: Bool }
 
-fn Cascade.new(design: Design) -> Cascade {
+fn Cascade.new(design: Design, is_single: Bool = false) -> Cascade {
   offset = if design.is_warm { 0.3 } else { 0.0 }
   var stages = List<Biquad>(), centers = List<F64>()
   for section in [design.first].list() + design.rest {
@@ -129,16 +152,25 @@ fn Cascade.new(design: Design) -> Cascade {
     distance = (0.5).powi(section.depth)
     zero_radius = if section.is_outside { 1.0 + distance } else { 1.0 - distance }
     stage = Biquad.new(1.0 - (0.5).powi(section.ring), hz, zero_radius, hz)
-    stages.push(Biquad { ..stage, s1: offset })
-    centers.push(hz)
+    rounded = if is_single { stage.in_single() } else { stage }
+    stages.push(Biquad { ..rounded, s1: offset })
+    centers.push(if is_single { zero_hz(rounded) } else { hz })
   }
 
-  Cascade { stages, centers, gain: (10.0).powi(design.gain_decades), offset }
+  Cascade { stages, centers, gain: (10.0).powi(design.gain_decades), offset, is_single }
+}
+
+// Rounding the coefficients can move a narrow notch by more than its width.
+fn zero_hz(stage: Biquad) -> F64 {
+  (-stage.b1 / (2.0 * stage.b2.sqrt())).clamp(-1.0, 1.0).acos() * rate / tau
 }
 
 fn Cascade.step(edit self, x: F64) -> F64 {
   var y = x
-  for edit stage in @stages { y = stage.step(y) }
+  for edit stage in @stages {
+    y = if @is_single { stage.step_in_single(y) } else { stage.step(y) }
+  }
+
   @gain * y + @offset
 }
 
@@ -163,9 +195,9 @@ fn Cascade.delays(self) -> List<F64> {
   all.map(hz => @delay_at(hz))
 }
 
-fn Cascade.probed(self, min_delay: F64?, max_delay: F64?) -> Report {
+fn Cascade.probed(self, min_delay: F64?, max_delay: F64?, amplitude: F64 = 1.0) -> Report {
   bands = [Band { low_hz: 0.0, high_hz: 500.0, min_delay, max_delay }]
-  probe(self, Cascade.step, Plan { ..small_plan(), bands, amplitudes: [1.0] })
+  probe(self, Cascade.step, Plan { ..small_plan(), bands, amplitudes: [amplitude] })
 }
 
 fn margin(delay: F64) -> F64 { max(0.01 * delay.abs(), 0.02 / rate) }
@@ -218,4 +250,92 @@ test "an everyday notch passes limits that it clearly keeps" (
   lowest = cascade.delays().min() else panic("no delays")
   highest = cascade.delays().max() else panic("no delays")
   expect cascade.probed(lowest - margin(lowest), highest + margin(highest)).verdict == :passed
+}
+
+// In single precision a delay may be rough, and its rounding depends on the amplitude.
+
+type Percent = Int where 1 <= it <= 100
+
+// Sets one limit that's clearly broken and one that's clearly kept. The filter mustn't pass, and
+// each violation has to be real.
+fn is_judged_soundly_in_single(design: Design, amplitude: Percent, breaks_minimum: Bool) -> Bool {
+  cascade = Cascade.new(design, is_single: true)
+  lowest = cascade.delays().min() else panic("no delays")
+  highest = cascade.delays().max() else panic("no delays")
+  least = lowest + margin(lowest) * if breaks_minimum { 1.01 } else { -2.0 }
+  most = highest + margin(highest) * if breaks_minimum { 2.0 } else { -1.01 }
+  report = cascade.probed(least, most, F64(amplitude) / 100.0)
+  report.verdict != :passed and report.violations.all(violation => {
+    truth = cascade.delay_at(violation.hz)
+    if violation.limit == :min_delay { truth < least } else { truth > most }
+  })
+}
+
+test "in single precision, a limit that's clearly broken never passes, and a violation is real" (
+  design: Design,
+  amplitude: Percent,
+  breaks_minimum: Bool,
+) {
+  set_time_limit(120s)
+  expect is_judged_soundly_in_single(design, amplitude, breaks_minimum)
+}
+
+// Sections at 0 Hz, which is where rounding is worst. Each has a ring, a depth and a side.
+fn at_zero_hz(shapes: [(Int, Int, Bool)], is_warm: Bool) -> Design {
+  sections = shapes.map(((ring, depth, is_outside)) => {
+    Section { at: 0, is_beside_last: false, ring, depth, is_outside }
+  })
+
+  Design { first: sections[0], rest: sections[1..], gain_decades: 0, is_warm }
+}
+
+test "rounding in single precision that's easy to misjudge" {
+  (design, amplitude) = each(
+    // A small nudge to the impulse leaves the rounding as it was.
+    (at_zero_hz([(7, 7, false)], true), 1),
+    (at_zero_hz([(5, 5, false)], true), 1),
+    (at_zero_hz([(6, 18, false)], true), 19),
+    (at_zero_hz([(8, 19, false)], false), 1),
+    // Two trials agree by luck.
+    (at_zero_hz([(0, 3, false), (6, 9, false)], false), 5),
+    // Rounding spoils the step, though not the impulse.
+    (at_zero_hz([(8, 1, false), (0, 11, true)], false), 9),
+    // Even the nudge that's meant for a double changes the rounding.
+    (at_zero_hz([(0, 4, true), (8, 5, true)], true), 2),
+  )
+  expect is_judged_soundly_in_single(design, amplitude, each(false, true))
+}
+
+test "two noisy trials that agree by luck at one frequency don't cause a false violation" {
+  first = Section { at: 176_867, is_beside_last: false, ring: 7, depth: 19, is_outside: true }
+  rest: List<Section> = [
+    Section { at: 0, is_beside_last: false, ring: 3, depth: 26, is_outside: false },
+    Section { at: 346_038, is_beside_last: true, ring: 8, depth: 17, is_outside: true },
+  ]
+
+  design = Design { first, rest, gain_decades: 0, is_warm: true }
+  expect is_judged_soundly_in_single(design, 5, false)
+}
+
+type Shallow = Int where 1 <= it <= 10
+
+test "in single precision, an everyday notch has its true delay, and passes limits that it keeps" (
+  at: Millihertz,
+  depth: Shallow,
+  is_outside: Bool,
+  amplitude: Percent,
+) {
+  set_time_limit(120s)
+  first = Section { at: 20_000 + at * 9 / 10, is_beside_last: false, ring: 4, depth, is_outside }
+  design = Design { first, rest: [], gain_decades: 0, is_warm: false }
+  cascade = Cascade.new(design, is_single: true)
+  lowest = cascade.delays().min() else panic("no delays")
+  highest = cascade.delays().max() else panic("no delays")
+  slack = 10.0 * max(margin(lowest), margin(highest))
+  report = cascade.probed(lowest - slack, highest + slack, F64(amplitude) / 100.0)
+  expect report.verdict == :passed
+  for point in report.curves[0].points {
+    truth = cascade.delay_at(point.tone.hz)
+    expect point.response.value()?.delay is some(delay) and delay.is_near(truth, margin(truth))
+  }
 }
