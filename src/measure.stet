@@ -25,9 +25,11 @@ pub fn measure<State: Owned + Copy>(bench: Bench<State>, survey: Survey, tone: T
     } else if prediction is some(linear) and linear.is_blurred() {
       // It may be rounding that spoiled the tone, and that would spoil its neighbors too.
       found.delay = none
-    } else if not tone.is_constant()
-        and group_delay(bench, survey, Phase { hz: tone.hz, radians: phase }) is some(samples) {
-      found = found.with_delay(samples, plan.sample_rate)
+    } else if not tone.is_constant() {
+      center = Phasor { hz: tone.hz, gain: found.gain, phase }
+      if group_delay(bench, survey, center) is some(samples) {
+        found = found.with_delay(samples, plan.sample_rate)
+      }
     }
   }
 
@@ -64,20 +66,35 @@ fn play<State: Owned + Copy>(bench: Bench<State>, survey: Survey, tone: Tone) ->
   }
 }
 
-data Phase { hz: F64, radians: F64 }
+data Phasor { hz: F64, gain: F64, phase: F64 }
 
 // Returns the slope of the phase between a tone on each side of the center, in samples, which is
 // all there is to go by in a nonlinear filter. If one side can't be measured, the center stands in.
-fn group_delay<State: Owned + Copy>(bench: Bench<State>, survey: Survey, center: Phase) -> F64? {
-  rate = bench.settings.plan.sample_rate
-  gap = aperture(center.hz, survey.memory, bench.settings)
-  below = phase_between(bench, survey, center.hz - gap, center.hz - 0.9 * gap) else center
-  above = phase_between(bench, survey, center.hz + 0.9 * gap, center.hz + gap) else center
+fn group_delay<State: Owned + Copy>(bench: Bench<State>, survey: Survey, center: Phasor) -> F64? {
+  var gap = aperture(center.hz, survey.memory, bench.settings)
+  var below = neighbor(bench, survey, center.hz, -gap) else center
+  var above = neighbor(bench, survey, center.hz, gap) else center
   if below.hz == above.hz { return none }
 
+  // A notch can be narrower than the aperture, so the two close in for as long as tones fit.
+  while is_bent(below, center, above, bench.settings) {
+    gap /= 2.0
+    lower = neighbor(bench, survey, center.hz, -gap) else break
+    upper = neighbor(bench, survey, center.hz, gap) else break
+    if not (lower.hz < center.hz < upper.hz) { break }
+    (below, above) = (lower, upper)
+  }
+
   // Half cycles are dropped as well as whole ones, since the sign flips at a null in the gain.
-  turn = (above.radians - below.radians + pi / 2.0).floor_mod(pi) - pi / 2.0
-  -turn / (tau * (above.hz - below.hz) / rate)
+  turn = (above.phase - below.phase + pi / 2.0).floor_mod(pi) - pi / 2.0
+  -turn / (tau * (above.hz - below.hz) / bench.settings.plan.sample_rate)
+}
+
+// Whether the gain curves between three tones. Across a notch, the slope of the phase is off by
+// about a third of the fraction that it curves by.
+fn is_bent(below: Phasor, center: Phasor, above: Phasor, settings: Settings) -> Bool {
+  bend = (below.gain / center.gain) * (above.gain / center.gain) - 1.0
+  bend.abs() > 0.02 + settings.noise_floor() / center.gain
 }
 
 // Returns how far to each side of a frequency its phase is compared, in hertz.
@@ -91,12 +108,15 @@ fn aperture(hz: F64, memory: Size, settings: Settings) -> F64 {
   min(widest, fraction * hz)
 }
 
-fn phase_between<State: Owned + Copy>(
+// Measures a tone that's nearly `offset_hz` away from a frequency.
+fn neighbor<State: Owned + Copy>(
   bench: Bench<State>,
   survey: Survey,
-  low_hz: F64,
-  high_hz: F64,
-) -> Phase? {
-  tone = try bench.settings.plan.tone_between(low_hz, high_hz)
-  Phase { hz: tone.hz, radians: try play(bench, survey, tone).value()?.phase }
+  hz: F64,
+  offset_hz: F64,
+) -> Phasor? {
+  (near, far) = (hz + 0.9 * offset_hz, hz + offset_hz)
+  tone = try bench.settings.plan.tone_between(min(near, far), max(near, far))
+  found = try play(bench, survey, tone).value()
+  Phasor { hz: tone.hz, gain: found.gain, phase: try found.phase }
 }

@@ -73,6 +73,24 @@ test "in single precision, a null leaves a gap until the noise floor is above th
   expect single_in(null, band, -70.0).verdict == :passed
 }
 
+fn in_16_bits(x: F64) -> F64 { (x * 32_768.0).round() / 32_768.0 }
+
+fn notch_in_16_bits(edit last: [F64; 4], input: F64) -> F64 {
+  x = in_16_bits(input)
+  y = in_16_bits(
+    0.998001 * x - 1.900211 * last[0] + last[1] + 1.807007 * last[2] - 0.9025 * last[3]
+  )
+  last = [x, last[0], y, last[2]]
+  y
+}
+
+test "in fixed point, the tones close in on a notch until they show its delay" {
+  bands = [Band { ..hum_band(), max_delay: 0.7 }]
+  plan = Plan { sample_rate: rate, bands, amplitudes: [1.0], noise_floor_db: -70.0 }
+  report = probe([0.0; 4], notch_in_16_bits, plan)
+  expect report.violations is [violation] and violation.measured.is_near(1.019, 0.03)
+}
+
 fn mean_of_ten(edit last: [F64; 10], x: F64) -> F64 {
   for at in 1..10 { last[at - 1] = last[at] }
   last[9] = x
