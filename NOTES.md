@@ -19,7 +19,8 @@
 
 ## Other rules that a user would notice
 - A filter fails if it oscillates after silence, or its output stops being finite at one of the
-  plan's amplitudes. A clipping level and a broken scaling or delay check are only reported.
+  plan's amplitudes, with no input, or in the scaling or delay check. A clipping level and a broken
+  scaling or delay check are only reported.
 - An offset or a warm start doesn't break scaling. What the filter puts out from its initial state
   with no input is subtracted first.
 - A tone has settled when its output has repeated, with the tone's own period, through the second

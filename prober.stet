@@ -105,6 +105,6 @@ pub fn probe<State: Owned + Copy>(
   gaps = envelope.find_gaps(curves, plan.bands)
   clipping = plan.bands.filter_map(band => clips.find_clipping(bench, swept[0], band, memory))
   silences = swept.map(curve => silence.listen(bench, curve))
-  verdict = reports.verdict_on(violations, gaps, curves, silences)
+  verdict = reports.verdict_on(violations, gaps, curves, silences, scaling, delaying)
   Report { verdict, violations, gaps, curves, scaling, delaying, clipping, silences }
 }

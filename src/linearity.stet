@@ -6,7 +6,7 @@ import ./plan { Settings }
 import ./signal { Signal }
 import ./tone { Tone }
 
-// A check is inconclusive if it found no mismatch, but some output wasn't finite.
+// A check is inconclusive if some output wasn't finite before it found a mismatch.
 pub type Check = holds | broken(Mismatch) | inconclusive
 
 // Where an output first strayed from the scaled or delayed copy that it should have been.
@@ -38,7 +38,7 @@ pub fn check_scaling<State: Owned + Copy>(
     for amplitude in others {
       expected = reference.map(x => x * (amplitude / loudest))
       check.compare(bench, signal, amplitude, 0, expected)
-      if check is :broken(_) { return check }
+      if check is not :holds { return check }
     }
   }
 
@@ -62,7 +62,7 @@ pub fn check_delaying<State: Owned + Copy>(
       expected = bench.effect_of(signal, amplitude, length)
       for delay in [1, longest_delay] {
         check.compare(bench, signal, amplitude, delay, expected)
-        if check is :broken(_) { return check }
+        if check is not :holds { return check }
       }
     }
   }

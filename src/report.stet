@@ -47,6 +47,8 @@ fn have_same_findings(one: Curve, other: Curve, bands: [Band]) -> Bool {
 
   broken_limits(one, bands) == broken_limits(other, bands)
     and doubts(one, bands) == doubts(other, bands)
+    and has_lost_output(one) == has_lost_output(other)
+    and (one.impulse is :settled(_)) == (other.impulse is :settled(_))
 }
 
 fn broken_limits(curve: Curve, bands: [Band]) -> List<(Band, Limit)> {
@@ -57,16 +59,25 @@ fn doubts(curve: Curve, bands: [Band]) -> List<(Band, Doubt)> {
   find_gaps([curve], bands).map(gap => (gap.band, gap.doubt))
 }
 
+fn has_lost_output(curve: Curve) -> Bool {
+  curve.impulse is :inconclusive(:not_finite)
+    or curve.points.any(point => point.response is :inconclusive(:not_finite))
+}
+
 // One sure fault fails a filter, however much else is in doubt.
 pub fn verdict_on(
   violations: [Violation],
   gaps: [Gap],
   curves: [Curve],
   silences: [Silence],
+  scaling: Check,
+  delaying: Check,
 ) -> Verdict {
   is_at_fault = not violations.is_empty()
     or silences.any(silence => silence.ending is :oscillates(_) | :not_finite)
-    or curves.any(curve => curve.points.any(point => point.response is :inconclusive(:not_finite)))
+    or curves.any(has_lost_output)
+    or scaling is :inconclusive
+    or delaying is :inconclusive
   is_in_doubt = not gaps.is_empty()
     or silences.any(silence => silence.ending is :unsettled)
     or curves.any(curve => curve.impulse is :inconclusive(_))

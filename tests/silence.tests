@@ -75,3 +75,22 @@ test "output that stops being finite fails the filter" {
   expect unstable.verdict == :failed and ending_of(unstable) == :not_finite
   expect probe<fn(F64) -> F64>(root, shape, plan_at([1.0])).verdict == :failed
 }
+
+fn break_when_low(edit level: F64, x: F64) -> F64 {
+  if smooth(edit level, x, 0.1) < -0.9 { F64.nan() } else { level }
+}
+
+test "output that stops being finite fails the filter, even if only an inverted step shows it" {
+  plan = Plan { ..plan_at([1.0]), bands: [Band { low_hz: 100.0, high_hz: 200.0 }] }
+  expect probe(0.0, break_when_low, plan).verdict == :failed
+}
+
+// Divides by 0 until it has had some input.
+fn normalize(edit loudest: F64, x: F64) -> F64 {
+  loudest = max(loudest, x.abs())
+  x / loudest
+}
+
+test "output that isn't finite with no input fails the filter" {
+  expect probe(0.0, normalize, plan_at([1.0])).verdict == :failed
+}
