@@ -69,6 +69,23 @@ pub fn probe<State: Owned + Copy>(
       and result.silences.all(found => found.ending is :rests(_))
   }
 
+  // A filter fails just when it has a fault, and passes just when it has no fault and no doubt.
+  claim if succeeds {
+    (result.verdict == :failed) == reports.has_fault(result, plan.bands)
+  }
+
+  claim if succeeds {
+    (result.verdict == :passed)
+      == not (reports.has_fault(result, plan.bands) or reports.has_doubt(result, plan.bands))
+  }
+
+  // Every amplitude is listened to afterward.
+  claim if succeeds {
+    every amplitude in plan.amplitudes {
+      any found in result.silences { found.amplitude == amplitude }
+    }
+  }
+
   // A reading outside a limit fails the filter, and each violation is such a reading.
   claim if succeeds {
     result.violations.is_empty() == every curve in result.curves {

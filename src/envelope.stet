@@ -141,7 +141,7 @@ pub spec fn is_never_broken(curve: Curve, band: Band) -> Bool {
 
 // The band has points, they all settled, and each has a delay if the band limits it. None keeps a
 // distortion limit only because of the noise floor.
-spec fn is_fully_read(curve: Curve, band: Band) -> Bool {
+pub spec fn is_fully_read(curve: Curve, band: Band) -> Bool {
   (any point in curve.points { is_inside(point, band) }) and every point in curve.points {
     if is_inside(point, band) {
       point.response is :settled(response)

@@ -1,5 +1,7 @@
 import ./clipping { Clipping }
-import ./envelope { Gap, Violation, find_gaps, find_violations, is_clear }
+import ./envelope {
+  Gap, Violation, find_gaps, find_violations, is_clear, is_fully_read, is_never_broken,
+}
 import ./linearity { Check }
 import ./plan { Band, Limit }
 import ./reading { Doubt }
@@ -37,6 +39,11 @@ pub fn curves_to_report(curves: [Curve], scaling: Check, bands: [Band]) -> List<
     curves.all(curve => is_clear(curve, bands))
   }
 
+  // Nor can anything else that decides the verdict.
+  claim result.any(curve => is_faulty(curve, bands)) == curves.any(curve => is_faulty(curve, bands))
+  claim result.any(curve => is_doubtful(curve, bands))
+    == curves.any(curve => is_doubtful(curve, bands))
+
   loudest = curves.last() else return []
   can_merge = scaling is :holds and curves.all(curve => have_same_findings(curve, loudest, bands))
   if can_merge { [loudest] } else { curves }
@@ -44,6 +51,8 @@ pub fn curves_to_report(curves: [Curve], scaling: Check, bands: [Band]) -> List<
 
 fn have_same_findings(one: Curve, other: Curve, bands: [Band]) -> Bool {
   claim if result { is_clear(one, bands) == is_clear(other, bands) }
+  claim if result { is_faulty(one, bands) == is_faulty(other, bands) }
+  claim if result { is_doubtful(one, bands) == is_doubtful(other, bands) }
 
   broken_limits(one, bands) == broken_limits(other, bands)
     and doubts(one, bands) == doubts(other, bands)
@@ -82,4 +91,30 @@ pub fn verdict_on(
     or silences.any(silence => silence.ending is :unsettled)
     or curves.any(curve => curve.impulse is :inconclusive(_))
   if is_at_fault { :failed } else if is_in_doubt { :inconclusive } else { :passed }
+}
+
+// The claims' terms. They're written from the readings, and not from the violations and gaps.
+
+spec fn is_faulty(curve: Curve, bands: [Band]) -> Bool {
+  not (every band in bands { is_never_broken(curve, band) })
+    or curve.impulse is :inconclusive(:not_finite)
+    or any point in curve.points { point.response is :inconclusive(:not_finite) }
+}
+
+spec fn is_doubtful(curve: Curve, bands: [Band]) -> Bool {
+  not (every band in bands { is_fully_read(curve, band) }) or curve.impulse is not :settled(_)
+}
+
+// A reading breaks a limit, the output oscillates after silence, or it stops being finite.
+pub spec fn has_fault(report: Report, bands: [Band]) -> Bool {
+  (any curve in report.curves { is_faulty(curve, bands) })
+    or (any silence in report.silences { silence.ending is :oscillates(_) | :not_finite })
+    or report.scaling is :inconclusive
+    or report.delaying is :inconclusive
+}
+
+// A band lacks a reading, or an impulse response or a silence hasn't settled.
+pub spec fn has_doubt(report: Report, bands: [Band]) -> Bool {
+  (any curve in report.curves { is_doubtful(curve, bands) })
+    or any silence in report.silences { silence.ending is :unsettled }
 }

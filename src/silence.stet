@@ -27,6 +27,14 @@ table severity(ending: Ending) -> Int {
 
 // Plays each of a few signals at the curve's amplitude, in a new trial, and then listens.
 pub fn listen<State: Owned + Copy>(bench: Bench<State>, curve: Curve) -> Silence {
+  claim identical(result.amplitude, curve.amplitude)
+
+  // No signal's ending is passed over for a better one.
+  claim every ending_of(_, _, _) returned ending {
+    (ending is :rests(_) or result.ending is not :rests(_))
+      and (ending is :rests(_) | :unsettled or result.ending is :oscillates(_) | :not_finite)
+  }
+
   plan = bench.settings.plan
   burst_length = plan.max_samples / 4
   outcomes = provocations(curve).map(signal => {
@@ -58,6 +66,8 @@ fn provocations(curve: Curve) -> List<Signal> {
 }
 
 fn ending_of(output: [F64], amplitude: F64, settings: Settings) -> Ending {
+  claim (result is :not_finite) == any x in output { not x.is_finite() }
+
   if not are_finite(output) { return :not_finite }
 
   tail = last_quarter(output)
