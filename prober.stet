@@ -94,9 +94,19 @@ pub fn probe<State: Owned + Copy>(
   }
 
   claim if succeeds and not result.violations.is_empty() { result.verdict == :failed }
+
+  // Each violation is in one of the plan's bands, and is its curve's worst point for that limit.
   claim if succeeds {
     every violation in result.violations {
-      any curve in result.curves { envelope.shows(curve, violation) }
+      envelope.is_among(violation.band, plan.bands)
+        and any curve in result.curves { envelope.shows(curve, violation) }
+    }
+  }
+
+  // Every limit that's broken has a violation, in each band and on each curve.
+  claim if succeeds {
+    every curve in result.curves {
+      every band in plan.bands { envelope.is_reported(curve, band, result.violations) }
     }
   }
 

@@ -18,7 +18,11 @@ pub fn find_violations(curves: [Curve], bands: [Band]) -> List<Violation> {
   }
 
   claim every violation in result {
-    any curve in curves { shows(curve, violation) }
+    is_among(violation.band, bands) and any curve in curves { shows(curve, violation) }
+  }
+
+  claim every curve in curves {
+    every band in bands { is_reported(curve, band, result) }
   }
 
   curves.flat_map(curve => bands.flat_map(band => violations_in(curve, band)))
@@ -26,23 +30,38 @@ pub fn find_violations(curves: [Curve], bands: [Band]) -> List<Violation> {
 
 fn violations_in(curve: Curve, band: Band) -> List<Violation> {
   claim result.is_empty() == is_never_broken(curve, band)
-  claim every violation in result { shows(curve, violation) }
+  claim every violation in result { identical(violation.band, band) and shows(curve, violation) }
+  claim is_reported(curve, band, result)
 
   Limit.all.filter_map(limit => worst_violation(curve, band, limit))
 }
 
 fn worst_violation(curve: Curve, band: Band, limit: Limit) -> Violation? {
   claim (result is none) == every point in curve.points { keeps(point, band, limit) }
-  claim if result is some(violation) { shows(curve, violation) }
+  claim if result is some(violation) {
+    identical(violation.band, band) and violation.limit == limit and shows(curve, violation)
+  }
 
   bound = try band.bound(limit)
   var worst: Violation? = none
-  for point in curve.points {
+  for at, point in curve.points {
+    invariant (worst is none) == every done in curve.points[..at] { keeps(done, band, limit) }
+    invariant if worst is some(found) {
+      identical(found.band, band)
+        and found.limit == limit
+        and identical(found.amplitude, curve.amplitude)
+        and has_reading(curve, found)
+        and every done in curve.points[..at] { not is_worse(done, found) }
+    }
+
     if not band.covers(point.tone.hz) { continue }
     :settled(response) = point.response else continue
     measured = value_of(response, limit) else continue
     if is_within(limit, measured, bound) { continue }
     if worst is some(other) and is_within(limit, measured, other.measured) { continue }
+
+    // Nothing compares with a NaN, so any later point would take its place.
+    if worst is some(other) and other.measured.is_nan() { break }
     worst = Violation {
       band,
       limit,
@@ -156,9 +175,28 @@ pub spec fn is_clear(curve: Curve, bands: [Band]) -> Bool {
   every band in bands { is_fully_read(curve, band) and is_never_broken(curve, band) }
 }
 
-// The violation is a settled reading on the curve, inside its band and outside its limit.
+// The violation is a settled reading on the curve, inside its band and outside its limit. No
+// other reading there is further outside.
 pub spec fn shows(curve: Curve, violation: Violation) -> Bool {
-  identical(curve.amplitude, violation.amplitude) and any point in curve.points {
+  identical(curve.amplitude, violation.amplitude)
+    and has_reading(curve, violation)
+    and every point in curve.points { not is_worse(point, violation) }
+}
+
+spec fn is_worse(point: Point, violation: Violation) -> Bool {
+  :settled(response) = point.response else return false
+  measured = violation.measured
+  is_inside(point, violation.band) and match violation.limit {
+    :min_gain_db => response.gain_db < measured
+    :max_gain_db => response.gain_db > measured
+    :min_delay => response.delay is some(delay) and delay < measured
+    :max_delay => response.delay is some(delay) and delay > measured
+    :max_distortion => response.distortion > measured
+  }
+}
+
+spec fn has_reading(curve: Curve, violation: Violation) -> Bool {
+  any point in curve.points {
     is_inside(point, violation.band)
       and identical(point.tone.hz, violation.hz)
       and point.response is :settled(response)
@@ -177,4 +215,19 @@ spec fn is_breach(response: Response, violation: Violation) -> Bool {
   }
 
   identical(limit, some(bound)) and identical(reading, some(measured)) and not is_kept
+}
+
+pub spec fn is_among(band: Band, bands: [Band]) -> Bool {
+  any other in bands { identical(other, band) }
+}
+
+// Each of the band's limits is either kept all along the curve, or has a violation.
+pub spec fn is_reported(curve: Curve, band: Band, violations: [Violation]) -> Bool {
+  every limit: Limit {
+    (every point in curve.points { keeps(point, band, limit) }) or any violation in violations {
+      identical(violation.band, band)
+        and violation.limit == limit
+        and identical(violation.amplitude, curve.amplitude)
+    }
+  }
 }
