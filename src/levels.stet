@@ -15,6 +15,15 @@ pub fn peak(samples: [F64]) -> F64 {
   largest
 }
 
+// Returns the largest difference between two stretches.
+pub fn distance(one: [F64], other: [F64]) -> F64 {
+  require one.size == other.size
+
+  var largest = 0.0
+  for n, x in one { largest = max(largest, (x - other[n]).abs()) }
+  largest
+}
+
 // Returns how much each sample differs from the one before it, starting from 0.
 pub fn changes(samples: [F64]) -> List<F64> {
   List.filled_by(samples.size, n => if n == 0 { samples[0] } else { samples[n] - samples[n - 1] })

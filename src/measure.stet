@@ -1,12 +1,13 @@
 import math { pi, tau }
 import ./bench { Bench }
+import ./levels { distance, peak }
 import ./plan { Plan, Settings }
 import ./reading { Reading }
 import ./response { Response, rounded_seconds }
 import ./settle { settled_window }
 import ./survey { Survey }
 import ./tone { Tone, shortest_window }
-import ./transfer { Prediction }
+import ./transfer { Prediction, shrinkage }
 
 pub data Point { tone: Tone, response: Reading<Response> }
 
@@ -22,8 +23,8 @@ pub fn measure<State: Owned + Copy>(bench: Bench<State>, survey: Survey, tone: T
     prediction = survey.transfer?.at(tone.hz)
     if prediction is some(linear) and linear.explains(found, bench.settings) {
       found.delay = reported_delay(linear, tone.hz, plan)
-    } else if prediction is some(linear) and linear.is_blurred() {
-      // It may be rounding that spoiled the tone, and that would spoil its neighbors too.
+    } else if prediction is some(linear) and is_spoiled_by_rounding(bench, survey, tone, linear) {
+      // It would spoil the tone's neighbors too.
       found.delay = none
     } else if not tone.is_constant() {
       center = Phasor { hz: tone.hz, gain: found.gain, phase }
@@ -34,6 +35,25 @@ pub fn measure<State: Owned + Copy>(bench: Bench<State>, survey: Survey, tone: T
   }
 
   Point { tone, response }
+}
+
+// Whether a tone that wasn't as predicted may be down to a single's rounding, which can be far
+// worse for a tone than for an impulse. Unlike a limiter's effect, that stays in proportion when
+// the tone is inverted and shrunk.
+fn is_spoiled_by_rounding<State: Owned + Copy>(
+  bench: Bench<State>,
+  survey: Survey,
+  tone: Tone,
+  linear: Prediction,
+) -> Bool {
+  if linear.precision == :double { return false }
+  if linear.is_blurred() { return true }
+
+  plan = bench.settings.plan
+  length = min(max(survey.memory, plan.shortest_trial()) + tone.window, plan.max_samples)
+  full = bench.effect_of(:tone(tone), survey.amplitude, length)
+  tiny = bench.effect_of(:tone(tone), -survey.amplitude / shrinkage, length)
+  distance(full, tiny.map(x => -x * shrinkage)) <= linear.precision.epsilon * peak(full)
 }
 
 // Returns a linear filter's delay in seconds. If only its rounding or its error takes it past a

@@ -5,7 +5,7 @@
 
 import math { pi, tau }
 import ./bench { Bench }
-import ./levels { are_finite, changes, last_quarter, peak }
+import ./levels { are_finite, changes, distance, last_quarter, peak }
 import ./plan { Settings }
 import ./response { Response }
 import ./spectrum { Ceiling, Continuum, ceilings, power_of_two_from }
@@ -16,6 +16,9 @@ const absolute_accuracy = 0.02
 
 // Two trials can agree by luck, so the error is taken to be this many times their difference.
 const caution = 16.0
+
+// From rest, only a float is rounded in just the same way when it's smaller by a power of two.
+pub const shrinkage = 1_048_576.0
 
 // The arithmetic that a filter is computed in, or comes close to.
 // - A change of the fraction `nudge` reaches only its last few digits.
@@ -121,8 +124,7 @@ fn precision_of<State: Owned + Copy>(
     }
   }
 
-  // From rest, only a float is rounded in just the same way when it's smaller by a power of two.
-  tiny = unit_response(bench, amplitude / 1_048_576.0, length)
+  tiny = unit_response(bench, amplitude / shrinkage, length)
   if 100.0 * distance(first[..length], tiny) <= difference { :single } else { none }
 }
 
@@ -132,14 +134,6 @@ fn unit_response<State: Owned + Copy>(
   length: Size,
 ) -> List<F64> {
   bench.effect_of(:impulse, amplitude, length).map(x => x / amplitude)
-}
-
-fn distance(one: [F64], other: [F64]) -> F64 {
-  require one.size == other.size
-
-  var largest = 0.0
-  for n, x in one { largest = max(largest, (x - other[n]).abs()) }
-  largest
 }
 
 // Two trials' responses. The second is ended sooner, so that the two differ by what the ending

@@ -91,6 +91,17 @@ test "in fixed point, the tones close in on a notch until they show its delay" {
   expect report.violations is [violation] and violation.measured.is_near(1.019, 0.03)
 }
 
+fn smooth_in_single_and_limit(edit biquad: Biquad, x: F64) -> F64 {
+  biquad.step_in_single(x).clamp(-0.5, 0.5)
+}
+
+test "in single precision, a tone that's clipped still has a delay" {
+  smoother = Biquad { b0: 0.1, b1: 0.0, b2: 0.0, a1: -0.9, a2: 0.0 }
+  plan = Plan { ..small_plan(), bands: [Band { ..hum_band(), max_delay: 0.007 }] }
+  report = probe(smoother, smooth_in_single_and_limit, plan)
+  expect report.scaling is :broken(_) and report.verdict == :passed
+}
+
 fn mean_of_ten(edit last: [F64; 10], x: F64) -> F64 {
   for at in 1..10 { last[at - 1] = last[at] }
   last[9] = x
@@ -318,6 +329,7 @@ test "rounding in single precision that's easy to misjudge" {
     (at_zero_hz([(0, 3, false), (6, 9, false)], false), 5),
     // Rounding spoils the step, though not the impulse.
     (at_zero_hz([(8, 1, false), (0, 11, true)], false), 9),
+    (at_zero_hz([(8, 5, false), (5, 8, false)], false), 9),
     // Even the nudge that's meant for a double changes the rounding.
     (at_zero_hz([(0, 4, true), (8, 5, true)], true), 2),
   )
