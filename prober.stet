@@ -58,6 +58,11 @@ pub fn probe<State: Owned + Copy>(
   take step: fn(edit State, F64) -> F64,
   plan: Plan,
 ) -> Report fails PlanError {
+  // The filter is never given a larger sample than the plan allows.
+  claim before filter.Trial.feed(_, input, _) {
+    every x in input { not plans.is_too_large(x, plan) }
+  }
+
   // A pass rests on settled readings in every band, and none of them breaks a limit.
   claim if succeeds and result.verdict == :passed {
     not result.curves.is_empty()
@@ -120,6 +125,10 @@ pub fn probe<State: Owned + Copy>(
   bench = Bench.new(Filter.new(initial, step), plans.Settings.new(plan))
   surveyed = bench.settings.amplitudes.map(amplitude => surveys.survey(bench, amplitude))
   swept = surveyed.map(survey => sweep.sweep(bench, survey))
+  prove every at, curve in swept { identical(curve.amplitude, bench.settings.amplitudes[at]) }
+  prove every curve in swept {
+    curve.amplitude > 0.0 and not plans.is_too_large(curve.amplitude, plan)
+  }
 
   // Scaling is checked at every tone, since a filter may clip only at its resonance.
   loudest = swept[swept.size - 1]

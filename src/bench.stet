@@ -1,4 +1,5 @@
-import ./filter { Filter }
+import ./filter { Filter, Trial }
+import ./levels { are_within }
 import ./plan { Settings }
 import ./signal { Signal, silence }
 
@@ -25,6 +26,7 @@ pub fn Bench.effect_of(
   delay: Size = 0,
 ) -> List<F64> {
   require delay + length <= @idle.size
+  claim before Trial.feed(_, input, _) { are_within(input, amplitude) }
 
   var trial = @filter.start()
   _ = trial.respond(silence(delay))

@@ -1,7 +1,8 @@
 // The input level at which the output stops growing in proportion.
 
 import ./bench { Bench }
-import ./levels { Range, range }
+import ./filter { Trial }
+import ./levels { Range, are_within, range }
 import ./peaks { prominent_peaks }
 import ./plan { Band, Settings }
 import ./reading { Doubt }
@@ -23,6 +24,10 @@ const departure = 0.05
 
 // The amplitudes that are tried are close enough together to show the steps of a quantizer.
 const rungs_per_octave = 4
+
+// From one small signal to the next. With a round ratio, each could be rounded in the same
+// proportion as the last.
+const growth: F64 = (1.0).exp()
 
 // Each halves the doubt about the level, which starts as a factor of two.
 const bisections = 10
@@ -48,6 +53,8 @@ pub fn find_clipping<State: Owned + Copy>(
   band: Band,
   memory: Size,
 ) -> Clipping? {
+  claim before Trial.feed(_, input, _) { are_within(input, bench.settings.hardest()) }
+
   tone = try curve.strongest_tone(band.low_hz, band.high_hz)
   plays_inverted = misses_trough(tone) and not keeps_offset(curve, bench.settings)
   headroom = search(
@@ -107,14 +114,14 @@ fn search(
   output_at: fn(F64) -> Range fails Doubt,
   gain_at: fn(F64) -> F64 fails Doubt,
 ) -> Headroom fails Doubt {
-  top = settings.plan.max_amplitude else settings.loudest()
+  top = settings.hardest()
   extremes = output_at(top)
   if small_signal(settings, top, gain_at) is some(small)
       and smooth_gains(top, small, gain_at) is some(gains) {
     least_gain = sag * small.gain
     rung = gains.find_last_where(gain => gain < least_gain) else return :clean_up_to(top)
-    clean = top.ldexp(-1 - rung / rungs_per_octave)
-    return clips_from(bisect(clean, amplitude => gain_at(amplitude) < least_gain), extremes)
+    clipped = amplitude_at(top, rung - rung % rungs_per_octave)
+    return clips_from(bisect(clipped, amplitude => gain_at(amplitude) < least_gain), extremes)
   }
 
   search_from_top(settings, top, extremes, output_at)
@@ -126,13 +133,21 @@ fn search(
 fn smooth_gains(top: F64, small: SmallSignal, gain_at: fn(F64) -> F64 fails Doubt) -> List<F64>? {
   var gains = List<F64>()
   loop {
-    amplitude = top * (-F64(gains.size) / F64(rungs_per_octave)).exp2()
+    amplitude = amplitude_at(top, gains.size)
     gain = gain_at(amplitude) catch _ { return none }
     gains.push(gain)
     if amplitude <= small.amplitude or gain.is_near(small.gain, exact * small.gain) { break }
   }
 
   if prominent_peaks(gains, gain => roughly * gain).size > 1 { none } else { gains }
+}
+
+fn amplitude_at(top: F64, rung: Size) -> F64 {
+  claim if top.is_finite() { result.abs() <= top.abs() }
+
+  // The limits change nothing, but the prover doesn't know the range of `exp2`.
+  fraction = (-F64(rung) / F64(rungs_per_octave)).exp2()
+  fraction_of(top, fraction.max_ignoring_nan(0.0).min_ignoring_nan(1.0))
 }
 
 // The gain at an amplitude below which it stays level, to within the fraction `unevenness`.
@@ -145,6 +160,8 @@ fn small_signal(settings: Settings, top: F64, gain_at: fn(F64) -> F64 fails Doub
   var amplitude = max(settings.amplitudes[0] * floor * floor, F64.smallest_normal())
   var gains = [0.0; 3], best: SmallSignal? = none
   while amplitude <= top {
+    invariant not (amplitude < 0.0)
+
     // A tone that's too small to settle tells nothing, like one that doesn't get through.
     gain = gain_at(amplitude) catch _ { 0.0 }
     if best is some(found) and not gain.is_near(found.gain, departure * found.gain) { break }
@@ -156,8 +173,7 @@ fn small_signal(settings: Settings, top: F64, gain_at: fn(F64) -> F64 fails Doub
       if unevenness <= exact { break }
     }
 
-    // With a round ratio, each amplitude could be rounded in the same proportion as the last.
-    amplitude *= (1.0).exp()
+    amplitude *= growth
   }
 
   best
@@ -171,34 +187,44 @@ fn search_from_top(
   extremes: Range,
   output_at: fn(F64) -> Range fails Doubt,
 ) -> Headroom fails Doubt {
-  var clean = top
+  var clean = top, clipped = top
   var gain = extremes.swing() / top
   var gain_below = output_at(top / 2.0).swing() / (top / 2.0)
   if not has_sagged(gain, gain_below, settings) { return :clean_up_to(top) }
 
   while has_sagged(gain, gain_below, settings) {
-    clean /= 2.0
+    invariant if top.is_finite() { clean.abs() <= top.abs() and clipped.abs() <= top.abs() }
+
+    (clean, clipped) = (clean / 2.0, clean)
     if clean <= top * settings.noise_floor() { return clips_from(0.0, extremes) }
     (gain, gain_below) = (gain_below, output_at(clean / 2.0).swing() / (clean / 2.0))
   }
 
   full_gain = max(gain, gain_below)
   input = bisect(
-    clean,
+    clipped,
     amplitude => has_sagged(output_at(amplitude).swing() / amplitude, full_gain, settings),
   )
   clips_from(input, extremes)
 }
 
-// Returns the amplitude at which clipping begins, in the octave above one that's clean.
-fn bisect(lowest: F64, is_clipped: fn(F64) -> Bool fails Doubt) -> F64 fails Doubt {
-  var clean = lowest, clipped = 2.0 * lowest
+// Returns the amplitude at which clipping begins, in the octave below one that's clipped.
+fn bisect(highest: F64, is_clipped: fn(F64) -> Bool fails Doubt) -> F64 fails Doubt {
+  var clean = 0.5, clipped = 1.0
   for _ in 0..bisections {
-    middle = clean + (clipped - clean) / 2.0
-    if is_clipped(middle) { clipped = middle } else { clean = middle }
+    invariant 0.0 <= clean <= 1.0 and 0.0 <= clipped <= 1.0
+
+    middle = (clean + clipped) / 2.0
+    if is_clipped(fraction_of(highest, middle)) { clipped = middle } else { clean = middle }
   }
 
-  clipped
+  fraction_of(highest, clipped)
+}
+
+fn fraction_of(amplitude: F64, fraction: F64) -> F64 {
+  claim if amplitude.is_finite() and 0.0 <= fraction <= 1.0 { result.abs() <= amplitude.abs() }
+
+  amplitude * fraction
 }
 
 fn has_sagged(gain: F64, full_gain: F64, settings: Settings) -> Bool {

@@ -49,3 +49,7 @@ pub fn Range.swing(self) -> F64 { @highest / 2.0 - @lowest / 2.0 }
 pub fn second_quarter(samples: [F64]) -> [F64] { samples[samples.size / 4..samples.size / 2] }
 pub fn second_half(samples: [F64]) -> [F64] { samples[samples.size / 2..] }
 pub fn last_quarter(samples: [F64]) -> [F64] { samples[samples.size - samples.size / 4..] }
+
+pub spec fn are_within(samples: [F64], amplitude: F64) -> Bool {
+  every x in samples { not (x.abs() > amplitude.abs()) }
+}

@@ -1,7 +1,8 @@
 // Checks, sample by sample, that scaling or delaying the input does the same to the output.
 
 import ./bench { Bench }
-import ./levels { are_finite, peak }
+import ./filter { Trial }
+import ./levels { are_finite, are_within, peak }
 import ./plan { Settings }
 import ./signal { Signal }
 import ./tone { Tone }
@@ -25,11 +26,14 @@ pub fn check_scaling<State: Owned + Copy>(
   tones: [Tone],
   memory: Size,
 ) -> Check {
+  claim before Trial.feed(_, input, _) { are_within(input, bench.settings.loudest()) }
+
   settings = bench.settings
   loudest = settings.loudest()
   var others = settings.amplitudes.filter(amplitude => amplitude < loudest).reversed()
   if others.is_empty() { others.push(loudest / 2.0) }
   others.push(-loudest)
+  prove every amplitude in others { amplitude.abs() <= loudest }
 
   var check = Check.holds
   for signal in signals(tones) {

@@ -1,6 +1,7 @@
 import math { pi, tau }
 import ./bench { Bench }
-import ./levels { distance, peak }
+import ./filter { Trial }
+import ./levels { are_within, distance, peak }
 import ./plan { Plan, Settings }
 import ./reading { Reading }
 import ./response { Response, rounded_seconds }
@@ -46,13 +47,15 @@ fn is_spoiled_by_rounding<State: Owned + Copy>(
   tone: Tone,
   linear: Prediction,
 ) -> Bool {
+  claim before Trial.feed(_, input, _) { are_within(input, survey.amplitude) }
+
   if linear.precision == :double { return false }
   if linear.is_blurred() { return true }
 
   plan = bench.settings.plan
   length = min(max(survey.memory, plan.shortest_trial()) + tone.window, plan.max_samples)
   full = bench.effect_of(:tone(tone), survey.amplitude, length)
-  tiny = bench.effect_of(:tone(tone), -survey.amplitude / shrinkage, length)
+  tiny = bench.effect_of(:tone(tone), survey.amplitude * (-1.0 / shrinkage), length)
   distance(full, tiny.map(x => -x * shrinkage)) <= linear.precision.epsilon * peak(full)
 }
 

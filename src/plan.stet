@@ -76,11 +76,21 @@ pub type Settings {
   pub readonly amplitudes: List<F64>,  // These rise, and have no repeats.
   pub readonly edges: List<Tone>,      // A tone just inside each edge of each band.
 } where not amplitudes.is_empty() and plan.max_samples >= fewest_samples
+  claim every amplitude in @amplitudes { is_positive(amplitude) }
+  claim if @plan.max_amplitude is some(top) { is_positive(top) }
 
 pub fn Settings.new(plan: Plan) -> Settings fails PlanError {
   claim if succeeds { identical(result.plan, plan) }
   claim if succeeds {
     every amplitude in plan.amplitudes { result.amplitudes.has(amplitude) }
+  }
+
+  claim if succeeds {
+    every amplitude in result.amplitudes { plan.amplitudes.has(amplitude) }
+  }
+
+  claim if succeeds and plan.max_amplitude is some(top) {
+    every amplitude in plan.amplitudes { amplitude <= top }
   }
 
   if plan.flaw() is some(flaw) { fail PlanError { flaw } }
@@ -101,6 +111,13 @@ pub fn Settings.new(plan: Plan) -> Settings fails PlanError {
 }
 
 pub fn Settings.loudest(self) -> F64 { @amplitudes[@amplitudes.size - 1] }
+
+// The largest amplitude that the search for clipping may use.
+pub fn Settings.hardest(self) -> F64 {
+  claim result.is_finite() and result > 0.0
+
+  @plan.max_amplitude else @loudest()
+}
 
 // The noise floor, as a fraction of a test signal's amplitude.
 pub fn Settings.noise_floor(self) -> F64 { from_decibels(@plan.noise_floor_db) }
@@ -188,4 +205,13 @@ fn Band.flaw(self, plan: Plan) -> Flaw? {
 
 fn are_crossed(lower: F64?, upper: F64?) -> Bool {
   lower is some(low) and upper is some(high) and low > high
+}
+
+// The sample is larger than `max_amplitude`, or if there's none, than all of the amplitudes.
+pub spec fn is_too_large(x: F64, plan: Plan) -> Bool {
+  if plan.max_amplitude is some(top) {
+    x.abs() > top
+  } else {
+    every amplitude in plan.amplitudes { x.abs() > amplitude }
+  }
 }

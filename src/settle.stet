@@ -1,5 +1,6 @@
 import ./bench { Bench }
-import ./levels { are_finite, range }
+import ./filter { Trial }
+import ./levels { are_finite, are_within, range }
 import ./reading { Reading }
 import ./signal { Signal }
 import ./tone { Tone }
@@ -16,6 +17,7 @@ pub fn settled_window<State: Owned + Copy>(
   memory: Size,
 ) -> Reading<List<F64>> {
   claim if result is :settled(output) { output.size == tone.window and are_finite(output) }
+  claim before Trial.feed(_, fed, _) { are_within(fed, amplitude) }
 
   most_windows = bench.settings.plan.max_samples / tone.window
   wait = max(memory, bench.settings.plan.shortest_trial())

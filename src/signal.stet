@@ -1,3 +1,4 @@
+import ./levels { are_within }
 import ./tone { Tone }
 
 // An input that a filter is tried with. A step jumps from 0 to its amplitude and stays there.
@@ -5,6 +6,7 @@ pub type Signal = impulse | step | tone(Tone)
 
 internal fn Signal.samples(self, amplitude: F64, length: Size) -> List<F64> {
   claim result.size == length
+  claim are_within(result, amplitude)
 
   match self {
     :impulse => List.filled_by(length, n => if n == 0 { amplitude } else { 0.0 })

@@ -1,7 +1,8 @@
 // What the output does once the input has stopped.
 
 import ./bench { Bench }
-import ./levels { are_finite, last_quarter, mean, range, second_quarter }
+import ./filter { Trial }
+import ./levels { are_finite, are_within, last_quarter, mean, range, second_quarter }
 import ./plan { Settings }
 import ./signal { Signal, silence }
 import ./spectrum { strongest_frequency }
@@ -28,6 +29,7 @@ table severity(ending: Ending) -> Int {
 // Plays each of a few signals at the curve's amplitude, in a new trial, and then listens.
 pub fn listen<State: Owned + Copy>(bench: Bench<State>, curve: Curve) -> Silence {
   claim identical(result.amplitude, curve.amplitude)
+  claim before Trial.feed(_, input, _) { are_within(input, curve.amplitude) }
 
   // No signal's ending is passed over for a better one.
   claim every ending_of(_, _, _) returned ending {

@@ -1,6 +1,8 @@
 // A response curve: tones across all the bands, at one amplitude.
 
 import ./bench { Bench }
+import ./filter { Trial }
+import ./levels { are_within }
 import ./measure { Point, measure }
 import ./peaks { prominent_peaks }
 import ./plan { Plan, Settings }
@@ -33,6 +35,7 @@ internal fn Curve.strongest_tone(self, low_hz: F64 = 0.0, high_hz: F64 = F64.inf
 
 pub fn sweep<State: Owned + Copy>(bench: Bench<State>, survey: Survey) -> Curve {
   claim identical(result.amplitude, survey.amplitude)
+  claim before Trial.feed(_, input, _) { are_within(input, survey.amplitude) }
 
   tones = in_order(bench.settings.edges + grid(bench.settings))
   var points = tones.map(tone => measure(bench, survey, tone))

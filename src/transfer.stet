@@ -5,7 +5,8 @@
 
 import math { pi, tau }
 import ./bench { Bench }
-import ./levels { are_finite, changes, distance, last_quarter, peak }
+import ./filter { Trial }
+import ./levels { are_finite, are_within, changes, distance, last_quarter, peak }
 import ./plan { Settings }
 import ./response { Response }
 import ./spectrum { Ceiling, Continuum, ceilings, power_of_two_from }
@@ -61,6 +62,8 @@ pub fn transfer_of<State: Owned + Copy>(
   amplitude: F64,
   impulse: [F64],
 ) -> Transfer? {
+  claim before Trial.feed(_, input, _) { are_within(input, amplitude) }
+
   first = impulse.map(x => x / amplitude)
   height = peak(first)
 
@@ -96,6 +99,8 @@ fn precision_of<State: Owned + Copy>(
   first: [F64],
   second: [F64],
 ) -> Precision? {
+  claim before Trial.feed(_, input, _) { are_within(input, amplitude) }
+
   height = peak(first)
   idle_height = peak(bench.idle) / amplitude
 
@@ -115,7 +120,7 @@ fn precision_of<State: Owned + Copy>(
     // A nudge changes all of the rounding, but next to nothing about a limiter or coarser
     // arithmetic. Even its faint tail has to show against an offset or a warm start. One nudge may
     // happen to round the same way, so several are tried.
-    reach = (precision.nudge * (1.0 + 100.0 * idle_height / height)).min_ignoring_nan(1e-2)
+    reach = (precision.nudge * (1.0 + 100.0 * (idle_height / height).abs())).min_ignoring_nan(1e-2)
     for eighths in reverse 1..=8 {
       nudge = reach * F64(eighths) / 8.0
       nudged = unit_response(bench, smaller_than(amplitude) * (1.0 - nudge), length)
