@@ -32,6 +32,9 @@ pub fn scan(transfer: Transfer, limit: DelayLimit, settings: Settings) -> Scan {
     } else {
       unread_from = unread_from else hz
       has_null = has_null or found.gain + found.gain_error <= settings.noise_floor()
+
+      // Rough delays reach a long way from a null, and it can't excuse what they point to.
+      if limit.is_likely_broken(found, settings) { blind_hz = blind_hz else hz }
     }
 
     is_done = hz == limit.high_hz
@@ -67,6 +70,11 @@ fn DelayLimit.rate(self, found: Prediction, settings: Settings) -> Rated? {
   if not found.can_judge(@sign * @most_strain * rate) { return none }
 
   Rated { hz: found.hz, strain: (@sign * found.delay - found.delay_error) / rate }
+}
+
+fn DelayLimit.is_likely_broken(self, found: Prediction, settings: Settings) -> Bool {
+  strain = (@sign * found.delay - found.likely_delay_error()) / settings.plan.sample_rate
+  found.is_rough() and strain > @most_strain
 }
 
 fn summit(transfer: Transfer, limit: DelayLimit, settings: Settings, start: Bracket) -> Rated {

@@ -282,3 +282,6 @@ pub fn Prediction.is_blurred(self) -> Bool {
 pub fn Prediction.is_rough(self) -> Bool { @is_blurred() and @gain_error < @gain }
 
 pub fn Prediction.has_delay(self) -> Bool { @is_accurate_for(@delay) or @is_rough() }
+
+// The error in the delay, with no allowance for luck.
+pub fn Prediction.likely_delay_error(self) -> F64 { @delay_error / caution }

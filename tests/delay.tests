@@ -347,6 +347,17 @@ test "two noisy trials that agree by luck at one frequency don't cause a false v
   expect is_judged_soundly_in_single(design, 5, false)
 }
 
+test "a null doesn't excuse a breach that's far from it, with only rough delays in between" {
+  first = Section { at: 435_127, is_beside_last: false, ring: 1, depth: 10, is_outside: false }
+  rest: List<Section> = [
+    Section { at: 0, is_beside_last: true, ring: 0, depth: 3, is_outside: true },
+    Section { at: 432_774, is_beside_last: false, ring: 0, depth: 3, is_outside: false },
+  ]
+
+  design = Design { first, rest, gain_decades: -2, is_warm: false }
+  expect is_judged_soundly_in_single(design, 1, false)
+}
+
 type Shallow = Int where 1 <= it <= 10
 
 test "in single precision, an everyday notch has its true delay, and passes limits that it keeps" (
