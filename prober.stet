@@ -13,6 +13,7 @@ import ./src/plan as plans
 import ./src/reading
 import ./src/report as reports
 import ./src/response
+import ./src/settle
 import ./src/signal
 import ./src/silence
 import ./src/survey as surveys
@@ -58,6 +59,16 @@ pub fn probe<State: Owned + Copy>(
   take step: fn(edit State, F64) -> F64,
   plan: Plan,
 ) -> Report fails PlanError {
+  // The filter only runs during these measurements, each of which claims that it runs one new
+  // trial. Every trial starts from the state that was supplied.
+  claim never uses filter.Trial.feed except [
+    Filter.respond,
+    Bench.effect_of,
+    settle.settled_window,
+    silence.ending_after,
+  ]
+  claim before Filter<State>.new(state, _) { identical(state, old initial) }
+
   // The filter is never given a larger sample than the plan allows.
   claim before filter.Trial.feed(_, input, _) {
     every x in input { not plans.is_too_large(x, plan) }

@@ -27,6 +27,8 @@ pub fn Bench.effect_of(
 ) -> List<F64> {
   require delay + length <= @idle.size
   claim before Trial.feed(_, input, _) { are_within(input, amplitude) }
+  claim Filter.start.calls.size == 1
+  claim before Trial<State>.feed(fed, _, _) { Trial.feed called or @filter.is_start_of(fed) }
 
   var trial = @filter.start()
   _ = trial.respond(silence(delay))

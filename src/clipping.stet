@@ -214,11 +214,17 @@ fn bisect(highest: F64, is_clipped: fn(F64) -> Bool fails Doubt) -> F64 fails Do
   for _ in 0..bisections {
     invariant 0.0 <= clean <= 1.0 and 0.0 <= clipped <= 1.0
 
-    middle = (clean + clipped) / 2.0
+    middle = halfway(clean, clipped)
     if is_clipped(fraction_of(highest, middle)) { clipped = middle } else { clean = middle }
   }
 
   fraction_of(highest, clipped)
+}
+
+fn halfway(one: F64, other: F64) -> F64 {
+  claim if 0.0 <= one <= 1.0 and 0.0 <= other <= 1.0 { 0.0 <= result <= 1.0 }
+
+  (one + other) / 2.0
 }
 
 fn fraction_of(amplitude: F64, fraction: F64) -> F64 {

@@ -21,6 +21,8 @@ pub fn Filter.start(self) -> Trial<State> {
 // Returns the output of a new trial.
 pub fn Filter.respond(self, input: [F64]) -> List<F64> {
   claim result.size == input.size
+  claim Filter.start.calls.size == 1
+  claim before Trial<State>.feed(fed, _, _) { Trial.feed called or @is_start_of(fed) }
 
   var trial = @start()
   trial.respond(input)
@@ -38,4 +40,8 @@ pub fn Trial.feed(edit self, input: [F64], edit output: [F64]) {
   require output.size == input.size
 
   for n, x in input { output[n] = @step(edit @state, x) }
+}
+
+pub spec fn Filter.is_start_of(self, trial: Trial<State>) -> Bool {
+  identical(trial.state, @initial)
 }

@@ -1,5 +1,5 @@
 import ./bench { Bench }
-import ./filter { Trial }
+import ./filter { Filter, Trial }
 import ./levels { are_finite, are_within, range }
 import ./reading { Reading }
 import ./signal { Signal }
@@ -17,7 +17,9 @@ pub fn settled_window<State: Owned + Copy>(
   memory: Size,
 ) -> Reading<List<F64>> {
   claim if result is :settled(output) { output.size == tone.window and are_finite(output) }
-  claim before Trial.feed(_, fed, _) { are_within(fed, amplitude) }
+  claim before Trial.feed(_, samples, _) { are_within(samples, amplitude) }
+  claim Filter.start.calls.size == 1
+  claim before Trial<State>.feed(fed, _, _) { Trial.feed called or bench.filter.is_start_of(fed) }
 
   most_windows = bench.settings.plan.max_samples / tone.window
   wait = max(memory, bench.settings.plan.shortest_trial())

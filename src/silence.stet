@@ -1,7 +1,7 @@
 // What the output does once the input has stopped.
 
 import ./bench { Bench }
-import ./filter { Trial }
+import ./filter { Filter, Trial }
 import ./levels { are_finite, are_within, last_quarter, mean, range, second_quarter }
 import ./plan { Settings }
 import ./signal { Signal, silence }
@@ -32,27 +32,34 @@ pub fn listen<State: Owned + Copy>(bench: Bench<State>, curve: Curve) -> Silence
   claim before Trial.feed(_, input, _) { are_within(input, curve.amplitude) }
 
   // No signal's ending is passed over for a better one.
-  claim every ending_of(_, _, _) returned ending {
+  claim every ending_after(_, _, _) returned ending {
     (ending is :rests(_) or result.ending is not :rests(_))
       and (ending is :rests(_) | :unsettled or result.ending is :oscillates(_) | :not_finite)
   }
 
-  plan = bench.settings.plan
-  burst_length = plan.max_samples / 4
   outcomes = provocations(curve).map(signal => {
-    var trial = bench.filter.start()
-    burst = trial.respond(signal.samples(curve.amplitude, burst_length))
-    output = trial.respond(silence(plan.max_samples - burst_length))
-    ending = if are_finite(burst) {
-      ending_of(output, curve.amplitude, bench.settings)
-    } else {
-      Ending.not_finite
-    }
-
+    ending = ending_after(bench, signal, curve.amplitude)
     Silence { amplitude: curve.amplitude, after: signal, ending }
   })
 
   outcomes.max_by(outcome => severity(outcome.ending)) else panic("there's always an impulse")
+}
+
+pub fn ending_after<State: Owned + Copy>(
+  bench: Bench<State>,
+  signal: Signal,
+  amplitude: F64,
+) -> Ending {
+  claim every Trial.respond(_, _) returned output { are_finite(output) or result is :not_finite }
+  claim Filter.start.calls.size == 1
+  claim before Trial<State>.feed(fed, _, _) { Trial.feed called or bench.filter.is_start_of(fed) }
+
+  plan = bench.settings.plan
+  burst_length = plan.max_samples / 4
+  var trial = bench.filter.start()
+  burst = trial.respond(signal.samples(amplitude, burst_length))
+  output = trial.respond(silence(plan.max_samples - burst_length))
+  if are_finite(burst) { ending_of(output, amplitude, bench.settings) } else { :not_finite }
 }
 
 // An overflow is likeliest to start at the strongest tone, or at one that has already misbehaved.

@@ -4,8 +4,9 @@
 
 import math
 import ./bench { Bench }
+import ./filter { Trial }
 import ./levels {
-  are_finite, changes, last_quarter, mean, peak, range, second_half, second_quarter,
+  are_finite, are_within, changes, last_quarter, mean, peak, range, second_half, second_quarter,
 }
 import ./plan { Settings }
 import ./reading { Reading }
@@ -35,6 +36,7 @@ pub data Survey {
 
 pub fn survey<State: Owned + Copy>(bench: Bench<State>, amplitude: F64) -> Survey {
   claim identical(result.amplitude, amplitude)
+  claim before Trial.feed(_, input, _) { are_within(input, amplitude) }
 
   settings = bench.settings
   length = settings.plan.max_samples
