@@ -69,6 +69,11 @@ pub fn probe<State: Owned + Copy>(
   ]
   claim before Filter<State>.new(state, _) { identical(state, old initial) }
 
+  // Every tone is made to fit the plan's sample rate, and is analyzed only where `play` claims that
+  // it's over one whole window.
+  claim never uses tone.Tone.between except [plans.Plan.tone_between]
+  claim never uses response.Response.to_tone except [measure.play]
+
   // The filter is never given a larger sample than the plan allows.
   claim before filter.Trial.feed(_, input, _) {
     every x in input { not plans.is_too_large(x, plan) }

@@ -88,6 +88,8 @@ fn output_range<State: Owned + Copy>(
   amplitude: F64,
   memory: Size,
 ) -> Range fails Doubt {
+  claim before Trial.feed(_, input, _) { are_within(input, amplitude) }
+
   match settled_window(bench, tone, amplitude, memory) {
     :settled(output) => range(output)
     :inconclusive(doubt) => fail doubt
@@ -101,6 +103,8 @@ fn swing_of<State: Owned + Copy>(
   memory: Size,
   plays_inverted: Bool,
 ) -> F64 fails Doubt {
+  claim before Trial.feed(_, input, _) { are_within(input, amplitude) }
+
   upright = output_range(bench, tone, amplitude, memory)
   if not plays_inverted { return upright.swing() }
 

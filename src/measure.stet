@@ -80,7 +80,20 @@ fn reported_delay(linear: Prediction, hz: F64, plan: Plan) -> F64? {
   delay
 }
 
-fn play<State: Owned + Copy>(bench: Bench<State>, survey: Survey, tone: Tone) -> Reading<Response> {
+pub fn play<State: Owned + Copy>(
+  bench: Bench<State>,
+  survey: Survey,
+  tone: Tone,
+) -> Reading<Response> {
+  // What's analyzed is the window that this same tone settled to.
+  claim before Response.to_tone(analyzed, _, window, _) {
+    identical(analyzed, tone)
+      and last settled_window<State>(_, tone, _, _) returned :settled(output)
+      and identical(output[..], window)
+  }
+
+  claim if result is :settled(_) { settled_window<State> returned :settled(_) }
+
   match settled_window(bench, tone, survey.amplitude, survey.memory) {
     :inconclusive(doubt) => :inconclusive(doubt)
     :settled(output) => {

@@ -140,6 +140,8 @@ internal fn Plan.longest_period(self) -> Int { @max_samples / 8 }
 internal fn Plan.shortest_trial(self) -> Int { @max_samples / 16 }
 
 internal fn Plan.tone_between(self, low_hz: F64, high_hz: F64) -> Tone? {
+  claim before Tone.between(_, _, rate, _) { identical(rate, @sample_rate) }
+
   Tone.between(low_hz, high_hz, @sample_rate, @longest_period())
 }
 

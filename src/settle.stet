@@ -18,6 +18,12 @@ pub fn settled_window<State: Owned + Copy>(
 ) -> Reading<List<F64>> {
   claim if result is :settled(output) { output.size == tone.window and are_finite(output) }
   claim before Trial.feed(_, samples, _) { are_within(samples, amplitude) }
+
+  // The tone is played one whole window at a time.
+  claim before Trial.feed(_, samples, _) {
+    identical(samples, Signal.tone(tone).samples(amplitude, tone.window)[..])
+  }
+
   claim Filter.start.calls.size == 1
   claim before Trial<State>.feed(fed, _, _) { Trial.feed called or bench.filter.is_start_of(fed) }
 

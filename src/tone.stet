@@ -7,8 +7,23 @@ import math { tau }
 pub const shortest_window = 256
 
 // A cosine that makes exactly `cycles` cycles in `window` samples. At 0 Hz it's a constant.
-pub type Tone { pub readonly hz: F64, pub readonly cycles: Size, pub readonly window: Size }
+pub type Tone {
+  pub readonly hz: F64,
+  pub readonly cycles: Size,
+  pub readonly window: Size,
+  pitch: Pitch,
+}
   claim @window > 0 and 2 * @cycles <= @window
+  // The window holds whole cycles of the frequency that's reported.
+  claim @pitch.period > 0 and @cycles * @pitch.period == @pitch.cycles * @window
+  claim identical(@hz, @pitch.sample_rate * F64(@pitch.cycles) / F64(@pitch.period))
+
+pub Tone is Equal
+
+// A frequency, as a fraction of the sample rate.
+data Pitch { sample_rate: F64, cycles: Size, period: Size }
+
+fn Pitch.hz(self) -> F64 { @sample_rate * F64(@cycles) / F64(@period) }
 
 // Returns the tone from `low_hz` to `high_hz` that has the shortest period, or none if no tone
 // there repeats within `longest_period` samples.
@@ -19,10 +34,12 @@ internal fn Tone.between(
   longest_period: Size,
 ) -> Tone? {
   claim if result is some(tone) { low_hz <= tone.hz <= high_hz }
+  claim if result is some(tone) { identical(tone.pitch.sample_rate, sample_rate) }
 
-  nyquist = sample_rate / 2.0
-  if low_hz <= 0.0 <= high_hz { return repeated(0.0, 0, 1) }
-  if low_hz <= nyquist <= high_hz { return repeated(nyquist, 1, 2) }
+  constant = Pitch { sample_rate, cycles: 0, period: 1 }
+  nyquist = Pitch { sample_rate, cycles: 1, period: 2 }
+  if low_hz <= constant.hz() <= high_hz { return repeated(constant) }
+  if low_hz <= nyquist.hz() <= high_hz { return repeated(nyquist) }
 
   // This walks down the Stern-Brocot tree. The simplest fraction between two neighbors there is the
   // sum of their numerators over the sum of their denominators.
@@ -30,9 +47,9 @@ internal fn Tone.between(
   while below_period + above_period <= longest_period {
     cycles = below_cycles + above_cycles
     period = below_period + above_period
-    hz = sample_rate * F64(cycles) / F64(period)
-    if low_hz <= hz <= high_hz { return repeated(hz, cycles, period) }
-    if hz < low_hz {
+    pitch = Pitch { sample_rate, cycles, period }
+    if low_hz <= pitch.hz() <= high_hz { return repeated(pitch) }
+    if pitch.hz() < low_hz {
       (below_cycles, below_period) = (cycles, period)
     } else {
       (above_cycles, above_period) = (cycles, period)
@@ -42,11 +59,11 @@ internal fn Tone.between(
   none
 }
 
-fn repeated(hz: F64, cycles: Size, period: Size) -> Tone {
-  require period > 0, 2 * cycles <= period
+fn repeated(pitch: Pitch) -> Tone {
+  require pitch.period > 0, 2 * pitch.cycles <= pitch.period
 
-  repeats = shortest_window.ceil_div(period)
-  Tone { hz, cycles: cycles * repeats, window: period * repeats }
+  repeats = shortest_window.ceil_div(pitch.period)
+  Tone { hz: pitch.hz(), cycles: pitch.cycles * repeats, window: pitch.period * repeats, pitch }
 }
 
 internal fn Tone.is_constant(self) -> Bool { @cycles == 0 }
