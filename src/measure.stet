@@ -52,6 +52,9 @@ fn is_spoiled_by_rounding<State: Owned + Copy>(
   if linear.precision == :double { return false }
   if linear.is_blurred() { return true }
 
+  // A warm start isn't shrunk with the tone, and a step adds up its rounding for the whole trial.
+  if tone.is_constant() and peak(bench.idle) > 0.0 { return true }
+
   plan = bench.settings.plan
   length = min(max(survey.memory, plan.shortest_trial()) + tone.window, plan.max_samples)
   full = bench.effect_of(:tone(tone), survey.amplitude, length)
