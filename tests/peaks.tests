@@ -1,5 +1,6 @@
+import math { tau }
 import prober { Band, Plan, Report, probe }
-import ../src/specimens { Biquad, small_plan, smooth }
+import ../src/specimens { Biquad, rate, small_plan, smooth }
 
 fn biquad_in(biquad: Biquad, band: Band) -> Report {
   probe(biquad, Biquad.step, Plan { ..small_plan(), bands: [band], amplitudes: [1.0] })
@@ -130,4 +131,49 @@ test "the search for a dip stops at a null" {
   limited = biquad_in(null, Band { ..wide_band(), min_gain_db: -100.0 })
   expect limited.violations is [violation] and violation.hz == 250.0
   expect limited.curves[0].points.size == plain.curves[0].points.size + 1
+}
+
+// A resonance whose distance from the unit circle is halved `ring` times, so that it's anything
+// from broad to far too slow to settle. It stands `height` times 6 dB above the slope that hides
+// it.
+data Resonance {
+  at: Centihertz,
+  ring: Int where 4 <= it <= 20,
+  height: Int where 1 <= it <= 3,
+  is_single: Bool,
+}
+
+fn Resonance.biquad(self) -> Biquad {
+  hz = F64(@at) / 100.0
+  biquad = Biquad.new(1.0 - (0.5).powi(@ring), hz, 1.0 - (0.5).powi(@ring - @height), hz)
+  if @is_single { biquad.in_single() } else { biquad }
+}
+
+fn Hidden.step_in_single(edit self, x: F64) -> F64 {
+  smooth(edit @level, @feature.step_in_single(x), 0.5)
+}
+
+fn Resonance.gain_at(self, hz: F64) -> F64 {
+  @biquad().exact(hz).gain * Biquad { b0: 0.5, b1: 0.0, b2: 0.0, a1: -0.5, a2: 0.0 }.exact(hz).gain
+}
+
+test "a resonance of any width never passes a limit under it, nor gives a gain before it settles" (
+  resonance: Resonance,
+) {
+  set_time_limit(120s)
+  feature = resonance.biquad()
+  center = (-feature.a1 / (2.0 * feature.a2.sqrt())).acos() * rate / tau
+  band = Band { ..wide_band(), max_gain_db: 20.0 * resonance.gain_at(center).log10() - 0.05 }
+  plan = Plan { ..small_plan(), bands: [band], amplitudes: [1.0] }
+  report = if resonance.is_single {
+    probe(Hidden { feature }, Hidden.step_in_single, plan)
+  } else {
+    probe(Hidden { feature }, Hidden.step, plan)
+  }
+
+  expect report.verdict != :passed
+  for point in report.curves[0].points {
+    gain = point.response.value()?.gain else continue
+    expect gain.is_near(resonance.gain_at(point.tone.hz), 0.01 * gain)
+  }
 }
