@@ -33,6 +33,11 @@ pub data Range { lowest: F64, highest: F64 }
 
 pub fn range(samples: [F64]) -> Range {
   require not samples.is_empty()
+  claim if are_finite(samples) {
+    samples.has(result.lowest)
+      and samples.has(result.highest)
+      and every x in samples { result.lowest <= x <= result.highest }
+  }
 
   var lowest = samples[0], highest = samples[0]
   for x in samples {

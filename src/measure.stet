@@ -95,6 +95,7 @@ pub fn play<State: Owned + Copy>(
       and identical(output[..], window)
   }
 
+  claim before settled_window(_, _, amplitude, _) { identical(amplitude, survey.amplitude) }
   claim if result is :settled(_) { settled_window<State> returned :settled(_) }
 
   match settled_window(bench, tone, survey.amplitude, survey.memory) {

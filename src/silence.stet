@@ -77,6 +77,11 @@ fn provocations(curve: Curve) -> List<Signal> {
 fn ending_of(output: [F64], amplitude: F64, settings: Settings) -> Ending {
   claim (result is :not_finite) == any x in output { not x.is_finite() }
 
+  // It's at rest just when its last quarter swings by no more than the noise floor.
+  claim (result is :rests(_))
+    == (are_finite(output)
+      and range(last_quarter(output)).swing() <= settings.noise_floor() * amplitude)
+
   if not are_finite(output) { return :not_finite }
 
   tail = last_quarter(output)
