@@ -49,11 +49,11 @@ fn is_spoiled_by_rounding<State: Owned + Copy>(
 ) -> Bool {
   claim before Trial.feed(_, input, _) { are_within(input, survey.amplitude) }
 
+  // A warm start can't be shrunk, and a step adds up its rounding for the whole trial. That can
+  // happen even if the impulse came out as exact as a double's.
+  if tone.is_constant() and peak(bench.idle) > 0.0 { return true }
   if linear.precision == :double { return false }
   if linear.is_blurred() { return true }
-
-  // A warm start isn't shrunk with the tone, and a step adds up its rounding for the whole trial.
-  if tone.is_constant() and peak(bench.idle) > 0.0 { return true }
 
   plan = bench.settings.plan
   length = min(max(survey.memory, plan.shortest_trial()) + tone.window, plan.max_samples)

@@ -331,6 +331,7 @@ test "rounding in single precision that's easy to misjudge" {
     (at_zero_hz([(8, 1, false), (0, 11, true)], false), 9),
     (at_zero_hz([(8, 5, false), (5, 8, false)], false), 9),
     (at_zero_hz([(8, 8, false)], true), 7),
+    (at_zero_hz([(8, 8, false)], true), 3),
     // Even the nudge that's meant for a double changes the rounding.
     (at_zero_hz([(0, 4, true), (8, 5, true)], true), 2),
   )
