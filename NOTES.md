@@ -4,6 +4,12 @@
 - **What about a hard limit that comes after a gain that grows,** as in a gate that lets a little
   through? Here it's judged against the small-signal gain like any limiter, so it isn't called
   clipping until it has lost all that it gained, which can be well after it reaches its rails.
+- **Is a fixed-point filter linear, for rules 8 and 9?** Here it isn't, unless its rounding is about as
+  fine as single precision's. Its delay comes from tones, so it can be misjudged close to a limit or
+  in a very narrow notch. Holding it to those rules made most 16-bit notches inconclusive, even with
+  limits that they kept by half.
+- **Should a distortion limit below the noise floor be refused,** as a gain limit is? Here it's
+  measured instead, and the band has a gap if what's under the floor is over the limit.
 
 ## Rules that must always hold
 1. Every trial starts from the initial state that I supplied.
@@ -29,12 +35,12 @@
 - Limits include their bounds, and are compared with the reported numbers. Those are rounded to
   0.0001 dB and 0.001 samples, so a gain of exactly 1 meets a limit of 0 dB.
 - If only rounding would take a linear filter's delay past a limit, it's reported as on that limit.
-- In single precision a delay can be rough. It's only compared with a limit that's outside its
-  error, and otherwise the band has a gap. So does a null, until the noise floor is above the rounding.
+- If a filter has an offset or a warm start, and its step doesn't end where its impulse response
+  predicts, there's no delay at 0 Hz.
 - A gain limit below the noise floor is refused. Below the floor there's no phase or delay, so a
   delay limit is inconclusive if a point lands on a null. Nulls aren't sought out for that.
 - Distortion that's below the noise floor reads as 0, and can't fail a filter. If it's over the
-  band's limit all the same, the band has a gap. So such a limit is measured, and isn't refused.
+  band's limit all the same, the band has a gap.
 - A curve runs from the lowest edge to the highest. An unsettled point between bands isn't a gap.
 - An edge is measured exactly if a tone fits it, or else at most 0.1% inside the band. If neither
   fits, the plan is refused.
@@ -43,7 +49,7 @@
 - If no tone fits the very top of a peak and the limit is within reach, that point is inconclusive.
   For a linear filter's delay, the nearest point only loses its delay, in every band that it's in.
 - Every amplitude is measured and judged even if scaling holds, and they're reported separately if
-  their findings differ.
+  their findings differ, which includes an impulse response that settles at only some of them.
 - The scaling check also turns the input upside down. With only one amplitude, it tries half of it.
 - The delay check begins its signal later in a trial, so a nonlinear filter that doesn't start at
   rest can break it.

@@ -48,7 +48,7 @@ With the defaults, an audio biquad takes about half a second, and a 255-tap FIR 
 | `verdict` | `:failed` if a limit is broken, or the output keeps oscillating or stops being finite. Otherwise `:inconclusive` if a band has a gap, or the output hadn't come to rest. Otherwise `:passed`. |
 | `violations` | The worst point for each broken limit of each band, on each curve. |
 | `gaps` | Where a band couldn't be judged, and why. |
-| `curves` | Each has an `amplitude`, `points`, `peaks`, the `impulse` response and `nearest(hz)`. A point's `response` is `:settled(…)`, with its gain, phase, delay and distortion, or `:inconclusive(why)`. There's normally one curve, and one for each amplitude if scaling doesn't hold. |
+| `curves` | Each has an `amplitude`, `points`, `peaks`, the `impulse` response and `nearest(hz)`. A point's `response` is `:settled(…)`, with its gain, phase, delay and distortion (`raw_distortion` counts what's under the noise floor too), or `:inconclusive(why)`. There's normally one curve, and one for each amplitude if scaling doesn't hold. |
 | `scaling`, `delaying` | Whether scaling or delaying the input did the same to the output, or the first sample where it didn't. |
 | `clipping` | For each band, the input level at which its strongest tone falls 1% short of its small-signal gain, to within 2%, and how far the output gets. |
 | `silences` | For each amplitude, whether the output came to rest after the input stopped, or the size and frequency of its oscillation. |
@@ -60,20 +60,39 @@ For a linear filter that's computed in double precision, with the default tolera
 - A band that breaks its delay limit by more than that margin doesn't pass, however narrow the peak or dip. If no tone fits there, the band has a gap.
 - A notch whose bottom is below the noise floor may count as an exact null. An exact null has no delay of its own and doesn't disturb the delay beside it, so a limit that only such a notch breaks may pass.
 
-In a nonlinear, single-precision or fixed-point filter, the delay is the slope of the phase between two neighboring tones. That can be far off in a narrow notch.
+In single precision the delay is worked out the same way, but rounding can make it rougher than 1%, above all deep in a notch or a stop band.
+- A delay is only compared with a limit that's outside its error. Otherwise the band has a gap. So a violation is real, and a band that clearly breaks its limit doesn't pass.
+- A null can't be told from a very deep notch, so it leaves a gap in a band that limits delay. To pass there, raise `noise_floor_db` above the rounding, to about -70.
+
+In a nonlinear or fixed-point filter, the delay is the slope of the phase between two neighboring tones, which close in on a notch for as long as tones fit. That can still be a few percent off, and far more in a notch that's narrower than their spacing. Very fine fixed point is treated as single precision.
 
 ## What it can't see
 It's a measurement, so it only knows about the signals that it played. Narrow peaks are located from the impulse response, so in a nonlinear filter one may still fall between two tones. Anything that takes longer than `max_samples` to happen is missed. Rounding in a fixed-point filter blurs the delay of its slowest tones, and if it's coarse enough to hide a soft limiter's small-signal gain, the clipping level comes out too high.
 
 ## What's proved
-These are about how a report follows from its readings. The proofs are checked with the demo's state type.
-- If the verdict is a pass, then on each curve every point in a band has settled and keeps all of that band's limits. The impulse responses have settled too, and each reported silence came to rest. That each band has a point is checked on every call.
-- If a point in a band breaks a limit, there's a violation and the filter fails. Each violation is a settled point of a curve, inside its band and outside its limit.
-- Unless scaling holds, there's a curve for every amplitude in the plan.
+The proofs are checked with the demo's state type, and hold for a step function that doesn't itself call the prober.
 
-Three smaller facts are proved of the parts.
-- A new trial gets an exact copy of the initial state. That each measurement starts a new trial is only tested.
-- A tone is analyzed over exactly one window of finite output. That the window holds whole cycles is only tested.
-- Merging the curves into one never turns a violation or a gap into a clean result.
+**How the filter is driven**
+- Each measurement runs one new trial, which begins with an exact copy of the state that you supplied. Nothing else runs the filter.
+- No sample is larger than `max_amplitude`, or without that, than the largest amplitude. The tones on a curve, and the signals before a silence, are played at no more than their own amplitude.
+- A tone's window holds a whole number of cycles of the frequency that it reports. It's played a whole window at a time, and only a window of its own finite output is analyzed.
 
-The measurements themselves are only tested: the numbers, against textbook formulas for generated biquads, notches and other known filters; all that's said above about the delay's accuracy; the decision that an output has settled; finding peaks and oscillation; clipping levels, against the formulas of generated limiters; the scaling and delay checks; and staying within `max_amplitude`.
+These stop at the one line that hands each sample to your step function. That a tone's samples are the right cosine is only tested.
+
+**How the report follows from its readings**
+- A filter fails just when a point in a band breaks a limit, a silence oscillates, or a point, an impulse response, a silence or a check says that the output wasn't finite.
+- Otherwise it passes just when every point in a band has settled and has the readings that its limits need, and every impulse response and silence has settled too. So no point keeps a distortion limit only because of the noise floor. That each band has a point is checked on every call.
+- Every limit that a curve breaks has a violation. Each violation is in one of the plan's bands, is a settled point outside that limit, and is that curve's worst for it.
+- Every amplitude has a silence, and unless scaling holds, a curve of its own. Merging the curves into one never loses a fault or a doubt.
+- A silence is at rest only if, after each signal that was tried, the output was finite and its last quarter swung by no more than the noise floor. If it oscillated or wasn't finite after any of them, the silence says one of those.
+
+Output that isn't finite is ignored if it comes only in a trial that the report doesn't hold, such as a neighboring tone for a delay. In the search for clipping, it's at most reported.
+
+## What's only tested
+The measurements themselves, and so whether a filter's real behavior gets into the readings:
+- The numbers, against textbook formulas for generated biquads, notches, cubics and other known filters.
+- All that's said above about the delay's accuracy, on generated filters in double and in single precision, and on one notch in fixed point.
+- The decision that a tone has settled, and finding peaks, on generated resonances of every width in both precisions.
+- Telling an oscillation from a ring that's still fading.
+- Clipping levels, against the formulas of generated limiters.
+- The scaling and delay checks, and which plans are refused.
