@@ -61,7 +61,7 @@ For a linear filter that's computed in double precision, with the default tolera
 - A notch whose bottom is below the noise floor may count as an exact null. An exact null has no delay of its own and doesn't disturb the delay beside it, so a limit that only such a notch breaks may pass.
 
 In single precision the delay is worked out the same way, but rounding can make it rougher than 1%, above all deep in a notch or a stop band.
-- A delay is only compared with a limit that's outside its error. Otherwise the band has a gap. So a violation is real, and a band that clearly breaks its limit doesn't pass.
+- A delay is only compared with a limit that's outside its error. Otherwise the band has a gap. So a violation is real, and a band that clearly breaks its limit doesn't pass, with the same exception for a notch below the noise floor.
 - A null can't be told from a very deep notch, so it leaves a gap in a band that limits delay. To pass there, raise `noise_floor_db` above the rounding, to about -70.
 
 In a nonlinear or fixed-point filter, the delay is the slope of the phase between two neighboring tones, which close in on a notch for as long as tones fit. That can still be a few percent off, and far more in a notch that's narrower than their spacing. Very fine fixed point is treated as single precision.

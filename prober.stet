@@ -107,6 +107,13 @@ pub fn probe<State: Owned + Copy>(
     }
   }
 
+  // Nothing that's heard is left out of the report.
+  claim if succeeds {
+    every silence.listen(_, _) returned heard {
+      any found in result.silences { identical(found, heard) }
+    }
+  }
+
   // A reading outside a limit fails the filter, and each violation is such a reading.
   claim if succeeds {
     result.violations.is_empty() == every curve in result.curves {

@@ -199,7 +199,7 @@ fn search_from_top(
   while has_sagged(gain, gain_below, settings) {
     invariant if top.is_finite() { clean.abs() <= top.abs() and clipped.abs() <= top.abs() }
 
-    (clean, clipped) = (clean / 2.0, clean)
+    (clean, clipped) = (fraction_of(clean, 0.5), clean)
     if clean <= top * settings.noise_floor() { return clips_from(0.0, extremes) }
     (gain, gain_below) = (gain_below, output_at(clean / 2.0).swing() / (clean / 2.0))
   }

@@ -51,6 +51,8 @@ pub fn ending_after<State: Owned + Copy>(
   amplitude: F64,
 ) -> Ending {
   claim every Trial.respond(_, _) returned output { are_finite(output) or result is :not_finite }
+  claim result is :not_finite
+    or any ending_of(_, _, _) returned ending { identical(ending, result) }
   claim Filter.start.calls.size == 1
   claim before Trial<State>.feed(fed, _, _) { Trial.feed called or bench.filter.is_start_of(fed) }
 
