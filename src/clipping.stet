@@ -193,15 +193,15 @@ fn search_from_top(
 ) -> Headroom fails Doubt {
   var clean = top, clipped = top
   var gain = extremes.swing() / top
-  var gain_below = output_at(top / 2.0).swing() / (top / 2.0)
+  var gain_below = output_at(half_of(top)).swing() / half_of(top)
   if not has_sagged(gain, gain_below, settings) { return :clean_up_to(top) }
 
   while has_sagged(gain, gain_below, settings) {
     invariant if top.is_finite() { clean.abs() <= top.abs() and clipped.abs() <= top.abs() }
 
-    (clean, clipped) = (fraction_of(clean, 0.5), clean)
+    (clean, clipped) = (half_of(clean), clean)
     if clean <= top * settings.noise_floor() { return clips_from(0.0, extremes) }
-    (gain, gain_below) = (gain_below, output_at(clean / 2.0).swing() / (clean / 2.0))
+    (gain, gain_below) = (gain_below, output_at(half_of(clean)).swing() / half_of(clean))
   }
 
   full_gain = max(gain, gain_below)
@@ -223,6 +223,12 @@ fn bisect(highest: F64, is_clipped: fn(F64) -> Bool fails Doubt) -> F64 fails Do
   }
 
   fraction_of(highest, clipped)
+}
+
+fn half_of(amplitude: F64) -> F64 {
+  claim if amplitude.is_finite() { result.abs() <= amplitude.abs() }
+
+  amplitude / 2.0
 }
 
 fn halfway(one: F64, other: F64) -> F64 {
