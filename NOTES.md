@@ -17,7 +17,7 @@
 3. A response that hasn't settled is marked inconclusive, and never gives me a number or a pass.
 4. When the scaling check fails, I get separate results for each amplitude.
 5. A pass means that every band was measured and kept its limits, and a violation is a real reading.
-6. A linear filter doesn't pass because a narrow peak fell between the frequencies that were measured.
+6. A linear filter doesn't pass because a narrow peak or dip fell between the measured frequencies.
 7. My filter is never given a larger sample than I allowed.
 8. A delay violation is one that my linear filter really has.
 9. My linear filter never passes a delay limit that it clearly breaks.
@@ -46,7 +46,7 @@
   fits, the plan is refused.
 - Peaks in the gain are always refined. Dips, and peaks in delay or distortion, are refined only in a
   band that limits them. `peaks` may leave out lesser ones when there are more than 16.
-- If no tone fits the very top of a peak and the limit is within reach, that point is inconclusive.
+- If no tone fits the very top of a peak and the limit is within reach, the nearest is inconclusive.
   For a linear filter's delay, the nearest point only loses its delay, in every band that it's in.
 - Every amplitude is measured and judged even if scaling holds, and they're reported separately if
   their findings differ, which includes an impulse response that settles at only some of them.

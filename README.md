@@ -92,7 +92,7 @@ Output that isn't finite is ignored if it comes only in a trial that the report 
 The measurements themselves, and so whether a filter's real behavior gets into the readings:
 - The numbers, against textbook formulas for generated biquads, notches, cubics and other known filters.
 - All that's said above about the delay's accuracy, on generated filters in double and in single precision, and on one notch in fixed point.
-- The decision that a tone has settled, and finding peaks, on generated resonances of every width in both precisions.
+- The decision that a tone has settled, and finding peaks, on generated resonances of every width in both precisions. Finding the worst of many peaks or dips, on generated combs.
 - Telling an oscillation from a ring that's still fading.
 - Clipping levels, against the formulas of generated limiters.
 - The scaling and delay checks, and which plans are refused.

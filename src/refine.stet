@@ -5,7 +5,7 @@ import ./levels { changes, from_decibels, range }
 import ./measure { Point, measure }
 import ./peaks { Bracket, Rated, prominent_peaks, summit }
 import ./plan { Limit, Plan, Settings }
-import ./scan { DelayLimit, Scan, scan, tone_at_peak, tones_toward }
+import ./scan { Bound, Quantity, Scan, scan, tone_at_peak, tones_toward }
 import ./spectrum { Spectrum, power_of_two_from }
 import ./survey { Survey }
 import ./tone { Tone }
@@ -24,7 +24,7 @@ pub fn refine<State: Owned + Copy>(bench: Bench<State>, survey: Survey, edit poi
   spectrum = Spectrum.of_changes(changes(survey.ringing), size)
 
   for search in searches(bench.settings) {
-    if survey.transfer is some(transfer) and search.delay_limit() is some(limit) {
+    if survey.transfer is some(transfer) and search.bound_on(:delay) is some(limit) {
       follow_delay(bench, survey, edit points, transfer, limit)
       if points.all(point => is_linear_at(point, transfer, bench.settings)) { continue }
     }
@@ -46,6 +46,10 @@ pub fn refine<State: Owned + Copy>(bench: Bench<State>, survey: Survey, edit poi
         bracket = Bracket { left: rated[at - 1], top: rated[at], right: rated[at + 1] }
         climb(bench, survey, edit points, search, bracket)
       }
+    }
+
+    if survey.transfer is some(transfer) and search.bound_on(:gain) is some(limit) {
+      follow_gain(bench, survey, edit points, transfer, limit)
     }
   }
 }
@@ -74,19 +78,75 @@ fn searches(settings: Settings) -> List<Search> {
   all
 }
 
-fn Search.delay_limit(self) -> DelayLimit? {
-  sign = match @limit {
-    :min_delay => -1.0
-    :max_delay => 1.0
-    :min_gain_db | :max_gain_db | :max_distortion => return none
+fn Search.bound_on(self, quantity: Quantity) -> Bound? {
+  sign = match (quantity, @limit) {
+    (:gain, :min_gain_db) | (:delay, :min_delay) => -1.0
+    (:gain, :max_gain_db) | (:delay, :max_delay) => 1.0
+    else => return none
   }
 
-  DelayLimit { low_hz: @low_hz, high_hz: @high_hz, sign, most_strain: try @most_strain }
+  Bound { low_hz: @low_hz, high_hz: @high_hz, quantity, sign, most_strain: try @most_strain }
 }
 
 fn is_linear_at(point: Point, transfer: Transfer, settings: Settings) -> Bool {
   :settled(response) = point.response else return true
   transfer.at(point.tone.hz).explains(response, settings)
+}
+
+// Makes sure that a linear filter's very worst gain has a point, which the spectrum's best few
+// peaks may not include. If it breaks the limit where no tone can show that, the band is left with
+// a gap.
+fn follow_gain<State: Owned + Copy>(
+  bench: Bench<State>,
+  survey: Survey,
+  edit points: List<Point>,
+  transfer: Transfer,
+  limit: Bound,
+) {
+  settings = bench.settings
+  worst = scan(transfer, limit, settings).profile.max_by(rated => rated.strain) else return
+  level = worst.strain - limit.margin(worst.strain, settings)
+  if reaches(points, level, transfer, limit, settings) { return }
+
+  if tone_at_peak(transfer, limit, settings, worst) is some(tone) {
+    _ = add_point(bench, survey, edit points, tone)
+  }
+
+  if level <= limit.most_strain or reaches(points, level, transfer, limit, settings) { return }
+  if points.any(point => shows_breach(point, limit)) { return }
+
+  edit nearest = points.min_by(point => {
+    (not limit.covers(point.tone.hz), (point.tone.hz - worst.hz).abs())
+  }) else panic("a curve has points")
+
+  if is_linear_at(nearest, transfer, settings) and nearest.response is :settled(_) {
+    nearest.response = :inconclusive(:too_narrow)
+  }
+}
+
+fn shows_breach(point: Point, limit: Bound) -> Bool {
+  response = point.response.value() else return false
+  reading = match limit.quantity {
+    :gain => from_decibels(response.gain_db)
+    :delay => response.delay else return false
+  }
+
+  limit.covers(point.tone.hz) and limit.sign * reading > limit.most_strain
+}
+
+// Whether some point is at a frequency where a linear filter has this much strain.
+fn reaches(
+  points: [Point],
+  strain: F64,
+  transfer: Transfer,
+  limit: Bound,
+  settings: Settings,
+) -> Bool {
+  points.any(point => {
+    limit.covers(point.tone.hz)
+      and limit.rate(transfer.at(point.tone.hz), settings) is some(rated)
+      and rated.strain >= strain
+  })
 }
 
 // Adds a point at each of the worst peaks in a linear filter's delay. If the limit may be broken
@@ -96,7 +156,7 @@ fn follow_delay<State: Owned + Copy>(
   survey: Survey,
   edit points: List<Point>,
   transfer: Transfer,
-  limit: DelayLimit,
+  limit: Bound,
 ) {
   settings = bench.settings
   Scan { profile, blind_hz } = scan(transfer, limit, settings)
@@ -116,13 +176,7 @@ fn follow_delay<State: Owned + Copy>(
     _ = add_point(bench, survey, edit points, tone)
   }
 
-  is_shown = points.any(point => {
-    limit.covers(point.tone.hz)
-      and point.response.value()?.delay is some(delay)
-      and limit.sign * delay > limit.most_strain
-  })
-
-  if is_shown { return }
+  if points.any(point => shows_breach(point, limit)) { return }
 
   doubted_hz = breach?.hz else blind_hz else return
   if tones_toward(doubted_hz, limit, settings.plan).last() is some(tone) {

@@ -1,4 +1,4 @@
-// Follows a linear filter's delay across a band, in steps that can't pass over a peak.
+// Follows a linear filter's gain or delay across a band, in steps that can't pass over a peak.
 //
 // No grid is fine enough for that. A notch can be as narrow as it likes without ringing for any
 // longer, so the steps have to shrink as they come to one.
@@ -8,19 +8,29 @@ import ./plan { Plan, Settings }
 import ./tone { Tone }
 import ./transfer { Prediction, Transfer }
 
-// A limit on the delay in a band. A minimum has a sign of -1, which turns it into a maximum.
-pub data DelayLimit { low_hz: F64, high_hz: F64, sign: F64, most_strain: F64 }
+pub type Quantity = gain | delay
 
-pub fn DelayLimit.covers(self, hz: F64) -> Bool { @low_hz <= hz <= @high_hz }
+// A limit in a band. A minimum has a sign of -1, which turns it into a maximum.
+pub data Bound { low_hz: F64, high_hz: F64, quantity: Quantity, sign: F64, most_strain: F64 }
+
+pub fn Bound.covers(self, hz: F64) -> Bool { @low_hz <= hz <= @high_hz }
+
+// Returns how much two strains of this size may differ and still count as level.
+pub fn Bound.margin(self, strain: F64, settings: Settings) -> F64 {
+  match @quantity {
+    :gain => settings.allowance(strain.abs(), 1.0)
+    :delay => settings.delay_allowance(strain)
+  }
+}
 
 pub data Scan {
   // The least that the strain can be, in rising frequency, with the very top of each peak.
   profile: List<Rated>,
-  // A frequency at which there's no telling whether the limit is kept, other than at a null.
+  // A frequency at which there's no telling whether a delay limit is kept, other than at a null.
   blind_hz: F64?,
 }
 
-pub fn scan(transfer: Transfer, limit: DelayLimit, settings: Settings) -> Scan {
+pub fn scan(transfer: Transfer, limit: Bound, settings: Settings) -> Scan {
   var profile = List<Rated>(), blind_hz: F64? = none
   var unread_from: F64? = none, has_null = false
   var hz = limit.low_hz, step = 0.0
@@ -64,22 +74,27 @@ pub fn scan(transfer: Transfer, limit: DelayLimit, settings: Settings) -> Scan {
   Scan { profile, blind_hz }
 }
 
-// Returns none if the delay isn't known well enough to compare with the limit.
-fn DelayLimit.rate(self, found: Prediction, settings: Settings) -> Rated? {
+// Returns none if the gain or delay isn't known well enough to compare with the limit.
+pub fn Bound.rate(self, found: Prediction, settings: Settings) -> Rated? {
+  if @quantity == :gain {
+    strain = @sign * found.gain - found.gain_error
+    return if strain.is_finite() { Rated { hz: found.hz, strain } } else { none }
+  }
+
   rate = settings.plan.sample_rate
   if not found.can_judge(@sign * @most_strain * rate) { return none }
 
   Rated { hz: found.hz, strain: (@sign * found.delay - found.delay_error) / rate }
 }
 
-fn DelayLimit.is_likely_broken(self, found: Prediction, settings: Settings) -> Bool {
+fn Bound.is_likely_broken(self, found: Prediction, settings: Settings) -> Bool {
   strain = (@sign * found.delay - found.likely_delay_error()) / settings.plan.sample_rate
   found.is_rough() and strain > @most_strain
 }
 
-fn summit(transfer: Transfer, limit: DelayLimit, settings: Settings, start: Bracket) -> Rated {
+fn summit(transfer: Transfer, limit: Bound, settings: Settings, start: Bracket) -> Rated {
   var bracket = start
-  while bracket.headroom() > settings.delay_allowance(bracket.top.strain) {
+  while bracket.headroom() > limit.margin(bracket.top.strain, settings) {
     (wide, _) = bracket.wider_side_first()
     hz = bracket.top.hz + 0.38 * (wide.hz - bracket.top.hz)
     if hz == bracket.top.hz or hz == wide.hz { break }
@@ -90,17 +105,13 @@ fn summit(transfer: Transfer, limit: DelayLimit, settings: Settings, start: Brac
 }
 
 // Returns the simplest tone that's level with a peak, or else the one that comes closest to that.
-// It passes over tones that would have no delay.
-pub fn tone_at_peak(
-  transfer: Transfer,
-  limit: DelayLimit,
-  settings: Settings,
-  peak: Rated,
-) -> Tone? {
-  level = peak.strain - settings.delay_allowance(peak.strain)
+// For a delay limit, it passes over tones that would have no delay.
+pub fn tone_at_peak(transfer: Transfer, limit: Bound, settings: Settings, peak: Rated) -> Tone? {
+  level = peak.strain - limit.margin(peak.strain, settings)
   rated = tones_toward(peak.hz, limit, settings.plan).filter_map(tone => {
     found = transfer.at(tone.hz)
-    if not (found.has_delay() and found.gain > settings.noise_floor()) { return none }
+    has_delay = found.has_delay() and found.gain > settings.noise_floor()
+    if limit.quantity == :delay and not has_delay { return none }
 
     (tone, min(try limit.rate(found, settings)?.strain, level))
   })
@@ -109,7 +120,7 @@ pub fn tone_at_peak(
 }
 
 // Returns tones in the band that are ever closer to a frequency, and have ever longer periods.
-pub fn tones_toward(hz: F64, limit: DelayLimit, plan: Plan) -> List<Tone> {
+pub fn tones_toward(hz: F64, limit: Bound, plan: Plan) -> List<Tone> {
   var tones = List<Tone>(), reach = plan.sample_rate / 256.0
   while plan.tone_between(max(limit.low_hz, hz - reach), min(limit.high_hz, hz + reach))
       is some(tone) {
