@@ -117,3 +117,12 @@ test "a linear filter keeps a distortion limit at a null" {
   band = Band { low_hz: 100.0, high_hz: 500.0, max_distortion: 1e-4 }
   expect probe(Biquad.new(0.9, 20.0, 1.0, 100.0), Biquad.step, plan_of([band])).verdict == :passed
 }
+
+test "a doubt in one band doesn't erase a violation in another" {
+  notch = Biquad.new(0.0, 0.0, 1.0 - 1e-6, 250.001)
+  spot = Band { low_hz: 250.0, high_hz: 250.0, min_delay: -1.0 }
+  wide = Band { low_hz: 200.0, high_hz: 300.0, min_delay: -500.0 }
+  report = probe(notch, Biquad.step, plan_of([wide, spot]))
+  expect report.violations is [violation] and violation.band == spot
+  expect report.gaps is [gap] and gap.band == wide
+}
