@@ -1,5 +1,5 @@
 import prober { Band, Plan, Report, probe }
-import ../src/specimens { Biquad, Echo, integrate, shape, small_plan, smooth }
+import ../src/specimens { Biquad, Echo, integrate, rate, shape, small_plan, smooth }
 
 fn plan_of(bands: [Band]) -> Plan { Plan { ..small_plan(), bands, amplitudes: [1.0] } }
 fn smoother_in(band: Band) -> Report { probe(0.0, smooth(_, _, 0.1), plan_of([band])) }
@@ -125,4 +125,28 @@ test "a doubt in one band doesn't erase a violation in another" {
   report = probe(notch, Biquad.step, plan_of([wide, spot]))
   expect report.violations is [violation] and violation.band == spot
   expect report.gaps is [gap] and gap.band == wide
+}
+
+// A feature that's so close to a simple fraction of the sample rate that no tone fits its top.
+data Crowded { period: Int where 3 <= it <= 8, offset: Int where 1 <= it <= 9, is_notch: Bool }
+
+test "a band has the same violations, whatever doubts there are in another" (crowded: Crowded) {
+  set_time_limit(120s)
+  spot_hz = rate / F64(crowded.period)
+  near = Band { low_hz: spot_hz - 20.0, high_hz: spot_hz + 20.0 }
+  (biquad, wide) = if crowded.is_notch {
+    hz = spot_hz + 0.0003 * F64(crowded.offset)
+    (Biquad.new(0.0, 0.0, 1.0 - 1e-6, hz), Band { ..near, min_delay: -900.0 })
+  } else {
+    hz = spot_hz + 0.002 * F64(crowded.offset)
+    peak = Biquad.new(0.999, hz, 0.995, hz)
+    (peak, Band { ..near, max_gain_db: 20.0 * peak.exact(hz).gain.log10() - 0.001 })
+  }
+
+  // Any reading at all breaks these limits.
+  spot = Band { low_hz: spot_hz, high_hz: spot_hz, min_gain_db: 99.0, min_delay: 99.0 }
+  alone = probe(biquad, Biquad.step, plan_of([spot]))
+  together = probe(biquad, Biquad.step, plan_of([wide, spot]))
+  expect together.violations.filter(violation => violation.band == spot) == alone.violations
+  expect together.verdict == :failed
 }
