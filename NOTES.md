@@ -48,6 +48,7 @@
   band that limits them. `peaks` may leave out lesser ones when there are more than 16.
 - If no tone fits the very top of a peak and the limit is within reach, the nearest is inconclusive.
   For a linear filter's delay, the nearest point only loses its delay, in every band that it's in.
+  A reading that breaks a limit is never given up like that, so the next nearest takes its place.
 - Every amplitude is measured and judged even if scaling holds, and they're reported separately if
   their findings differ, which includes an impulse response that settles at only some of them.
 - The scaling check also turns the input upside down. With only one amplitude, it tries half of it.

@@ -75,6 +75,16 @@ fn worst_violation(curve: Curve, band: Band, limit: Limit) -> Violation? {
   worst
 }
 
+pub fn breaks(point: Point, band: Band, limit: Limit) -> Bool {
+  claim result == not keeps(point, band, limit)
+
+  :settled(response) = point.response else return false
+  band.covers(point.tone.hz)
+    and band.bound(limit) is some(bound)
+    and value_of(response, limit) is some(measured)
+    and not is_within(limit, measured, bound)
+}
+
 fn value_of(response: Response, limit: Limit) -> F64? {
   match limit {
     :min_gain_db | :max_gain_db => response.gain_db
@@ -137,7 +147,7 @@ fn hides_distortion(response: Response, band: Band) -> Bool {
 spec fn is_inside(point: Point, band: Band) -> Bool { band.low_hz <= point.tone.hz <= band.high_hz }
 
 // The point doesn't break this limit, which it can only do if it's in the band and has settled.
-spec fn keeps(point: Point, band: Band, limit: Limit) -> Bool {
+pub spec fn keeps(point: Point, band: Band, limit: Limit) -> Bool {
   :settled(response) = point.response else return true
   not is_inside(point, band) or match limit {
     :min_gain_db => is_ordered(band.min_gain_db, response.gain_db)

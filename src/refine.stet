@@ -1,10 +1,12 @@
 // Adds points to a curve around its peaks, and wherever it comes closest to a limit.
 
 import ./bench { Bench }
+import ./doubt { cast_doubt }
 import ./levels { changes, from_decibels, range }
 import ./measure { Point, measure }
 import ./peaks { Bracket, Rated, prominent_peaks, summit }
 import ./plan { Limit, Plan, Settings }
+import ./reading { Doubt }
 import ./scan { Bound, Quantity, Scan, scan, tone_at_peak, tones_toward }
 import ./spectrum { Spectrum, power_of_two_from }
 import ./survey { Survey }
@@ -115,12 +117,22 @@ fn follow_gain<State: Owned + Copy>(
   if level <= limit.most_strain or reaches(points, level, transfer, limit, settings) { return }
   if points.any(point => shows_breach(point, limit)) { return }
 
-  edit nearest = points.min_by(point => {
-    (not limit.covers(point.tone.hz), (point.tone.hz - worst.hz).abs())
-  }) else panic("a curve has points")
+  doubt_if_linear(edit points, worst.hz, transfer, limit, settings)
+}
 
-  if is_linear_at(nearest, transfer, settings) and nearest.response is :settled(_) {
-    nearest.response = :inconclusive(:too_narrow)
+// The transfer is nothing to go by where the tones disagree with it.
+fn doubt_if_linear(
+  edit points: [Point],
+  hz: F64,
+  transfer: Transfer,
+  limit: Bound,
+  settings: Settings,
+) {
+  nearest = points.min_by(point => (not limit.covers(point.tone.hz), (point.tone.hz - hz).abs()))
+    else panic("a curve has points")
+  if is_linear_at(nearest, transfer, settings) {
+    doubt: Doubt = if limit.quantity == :delay { :no_delay } else { :too_narrow }
+    cast_doubt(edit points, doubt, hz, (limit.low_hz, limit.high_hz), settings.plan.bands)
   }
 }
 
@@ -183,13 +195,7 @@ fn follow_delay<State: Owned + Copy>(
     _ = add_point(bench, survey, edit points, tone)
   }
 
-  edit nearest = points.min_by(point => {
-    (not limit.covers(point.tone.hz), (point.tone.hz - doubted_hz).abs())
-  }) else panic("a curve has points")
-
-  if is_linear_at(nearest, transfer, settings) and edit nearest.response is :settled(response) {
-    response.delay = none
-  }
+  doubt_if_linear(edit points, doubted_hz, transfer, limit, settings)
 }
 
 fn rate(point: Point, limit: Limit) -> Rated? {
@@ -288,7 +294,7 @@ fn climb<State: Owned + Copy>(
     }
 
     tone = next_tone(bracket, bench.settings.plan) else {
-      doubt_if_close(edit points, search, bracket)
+      doubt_if_close(edit points, search, bracket, bench.settings.plan)
       return
     }
 
@@ -299,12 +305,10 @@ fn climb<State: Owned + Copy>(
 
 // The tones have run out short of the very top. If the limit is within the bracket's headroom of
 // the best of them, the real peak may break it.
-fn doubt_if_close(edit points: List<Point>, search: Search, bracket: Bracket) {
+fn doubt_if_close(edit points: List<Point>, search: Search, bracket: Bracket, plan: Plan) {
   top = bracket.top
   if search.most_strain is some(most) and top.strain <= most < top.strain + bracket.headroom() {
-    for edit point in points {
-      if point.tone.hz == top.hz { point.response = :inconclusive(:too_narrow) }
-    }
+    cast_doubt(edit points, :too_narrow, top.hz, (search.low_hz, search.high_hz), plan.bands)
   }
 }
 
