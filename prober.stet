@@ -155,14 +155,14 @@ pub fn probe<State: Owned + Copy>(
 
   // Scaling is checked at every tone, since a filter may clip only at its resonance.
   loudest = swept[swept.size - 1]
-  memory = surveyed.map(survey => survey.memory).max() else panic("there's an amplitude")
-  scaling = linearity.check_scaling(bench, loudest.points.map(point => point.tone), memory)
-  delaying = linearity.check_delaying(bench, bench.settings.edges, memory)
+  wait = surveyed.map(survey => survey.wait).max() else panic("there's an amplitude")
+  scaling = linearity.check_scaling(bench, loudest.points.map(point => point.tone), wait)
+  delaying = linearity.check_delaying(bench, bench.settings.edges, wait)
 
   curves = reports.curves_to_report(swept, scaling, plan.bands)
   violations = envelope.find_violations(curves, plan.bands)
   gaps = envelope.find_gaps(curves, plan.bands)
-  clipping = plan.bands.filter_map(band => clips.find_clipping(bench, swept[0], band, memory))
+  clipping = plan.bands.filter_map(band => clips.find_clipping(bench, swept[0], band, wait))
   silences = swept.map(curve => silence.listen(bench, curve))
   verdict = reports.verdict_on(violations, gaps, curves, silences, scaling, delaying)
   Report { verdict, violations, gaps, curves, scaling, delaying, clipping, silences }

@@ -51,7 +51,7 @@ pub fn find_clipping<State: Owned + Copy>(
   bench: Bench<State>,
   curve: Curve,
   band: Band,
-  memory: Size,
+  wait: Size,
 ) -> Clipping? {
   claim before Trial.feed(_, input, _) { are_within(input, bench.settings.hardest()) }
 
@@ -59,8 +59,8 @@ pub fn find_clipping<State: Owned + Copy>(
   plays_inverted = misses_trough(tone) and not keeps_offset(curve, bench.settings)
   headroom = search(
     bench.settings,
-    amplitude => output_range(bench, tone, amplitude, memory),
-    amplitude => swing_of(bench, tone, amplitude, memory, plays_inverted) / amplitude,
+    amplitude => output_range(bench, tone, amplitude, wait),
+    amplitude => swing_of(bench, tone, amplitude, wait, plays_inverted) / amplitude,
   ) catch doubt {
     Headroom.inconclusive(doubt)
   }
@@ -86,11 +86,11 @@ fn output_range<State: Owned + Copy>(
   bench: Bench<State>,
   tone: Tone,
   amplitude: F64,
-  memory: Size,
+  wait: Size,
 ) -> Range fails Doubt {
   claim before Trial.feed(_, input, _) { are_within(input, amplitude) }
 
-  match settled_window(bench, tone, amplitude, memory) {
+  match settled_window(bench, tone, amplitude, wait) {
     :settled(output) => range(output)
     :inconclusive(doubt) => fail doubt
   }
@@ -100,15 +100,15 @@ fn swing_of<State: Owned + Copy>(
   bench: Bench<State>,
   tone: Tone,
   amplitude: F64,
-  memory: Size,
+  wait: Size,
   plays_inverted: Bool,
 ) -> F64 fails Doubt {
   claim before Trial.feed(_, input, _) { are_within(input, amplitude) }
 
-  upright = output_range(bench, tone, amplitude, memory)
+  upright = output_range(bench, tone, amplitude, wait)
   if not plays_inverted { return upright.swing() }
 
-  inverted = output_range(bench, tone, -amplitude, memory)
+  inverted = output_range(bench, tone, -amplitude, wait)
   range([upright.lowest, upright.highest, inverted.lowest, inverted.highest]).swing()
 }
 

@@ -21,11 +21,7 @@ pub data Mismatch {
 }
 
 // Compares each signal at the largest amplitude with the same one at the others, and upside down.
-pub fn check_scaling<State: Owned + Copy>(
-  bench: Bench<State>,
-  tones: [Tone],
-  memory: Size,
-) -> Check {
+pub fn check_scaling<State: Owned + Copy>(bench: Bench<State>, tones: [Tone], wait: Size) -> Check {
   claim before Trial.feed(_, input, _) { are_within(input, bench.settings.loudest()) }
 
   settings = bench.settings
@@ -37,7 +33,7 @@ pub fn check_scaling<State: Owned + Copy>(
 
   var check = Check.holds
   for signal in signals(tones) {
-    length = length_for(signal, memory, settings)
+    length = length_for(signal, wait, settings)
     reference = bench.effect_of(signal, loudest, length)
     for amplitude in others {
       expected = reference.map(x => x * (amplitude / loudest))
@@ -53,7 +49,7 @@ pub fn check_scaling<State: Owned + Copy>(
 pub fn check_delaying<State: Owned + Copy>(
   bench: Bench<State>,
   tones: [Tone],
-  memory: Size,
+  wait: Size,
 ) -> Check {
   // One sample catches whatever counts samples, and the longer delay whatever changes slowly.
   settings = bench.settings
@@ -62,7 +58,7 @@ pub fn check_delaying<State: Owned + Copy>(
   var check = Check.holds
   for amplitude in reverse settings.amplitudes {
     for signal in signals(tones) {
-      length = min(length_for(signal, memory, settings), settings.plan.max_samples - longest_delay)
+      length = min(length_for(signal, wait, settings), settings.plan.max_samples - longest_delay)
       expected = bench.effect_of(signal, amplitude, length)
       for delay in [1, longest_delay] {
         check.compare(bench, signal, amplitude, delay, expected)
@@ -81,10 +77,10 @@ fn signals(tones: [Tone]) -> List<Signal> {
 }
 
 // Each signal is followed for about as long as it is when it's measured.
-fn length_for(signal: Signal, memory: Size, settings: Settings) -> Size {
+fn length_for(signal: Signal, wait: Size, settings: Settings) -> Size {
   plan = settings.plan
   :tone(tone) = signal else return plan.max_samples
-  min(max(memory, plan.shortest_trial()) + tone.window, plan.max_samples)
+  min(max(wait, plan.shortest_trial()) + tone.window, plan.max_samples)
 }
 
 // Runs one trial, and records how it compares with what's expected.

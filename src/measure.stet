@@ -98,7 +98,7 @@ pub fn play<State: Owned + Copy>(
   claim before settled_window(_, _, amplitude, _) { identical(amplitude, survey.amplitude) }
   claim if result is :settled(_) { settled_window<State> returned :settled(_) }
 
-  match settled_window(bench, tone, survey.amplitude, survey.memory) {
+  match settled_window(bench, tone, survey.amplitude, survey.wait) {
     :inconclusive(doubt) => :inconclusive(doubt)
     :settled(output) => {
       :settled(Response.to_tone(tone, survey.amplitude, output, bench.settings.noise_floor()))

@@ -135,6 +135,8 @@ pub fn Settings.delay_allowance(self, delay: F64) -> F64 {
 // A trial has to have room for several periods, to see whether they repeat.
 internal fn Plan.longest_period(self) -> Int { @max_samples / 8 }
 
+internal fn Plan.slowest_hz(self) -> F64 { @sample_rate / F64(@longest_period()) }
+
 // A tone plays for this long even in a filter with no memory, so that a slow drift has time to
 // show.
 internal fn Plan.shortest_trial(self) -> Int { @max_samples / 16 }

@@ -8,13 +8,13 @@ import ./tone { Tone }
 // Plays a tone in a new trial until the output settles, and returns the last window of that output.
 //
 // It has settled once it has repeated itself through the whole second half of the trial so far, and
-// the trial has outlasted the filter's memory. Comparing each window with just the one before it
+// the trial has outlasted `wait`. Comparing each window with just the one before it
 // would miss a slow drift.
 pub fn settled_window<State: Owned + Copy>(
   bench: Bench<State>,
   tone: Tone,
   amplitude: F64,
-  memory: Size,
+  wait: Size,
 ) -> Reading<List<F64>> {
   claim if result is :settled(output) { output.size == tone.window and are_finite(output) }
   claim before Trial.feed(_, samples, _) { are_within(samples, amplitude) }
@@ -28,8 +28,8 @@ pub fn settled_window<State: Owned + Copy>(
   claim before Trial<State>.feed(fed, _, _) { Trial.feed called or bench.filter.is_start_of(fed) }
 
   most_windows = bench.settings.plan.max_samples / tone.window
-  wait = max(memory, bench.settings.plan.shortest_trial())
-  fewest_windows = min(wait.ceil_div(tone.window) + 1, most_windows)
+  fewest_samples = max(wait, bench.settings.plan.shortest_trial())
+  fewest_windows = min(fewest_samples.ceil_div(tone.window) + 1, most_windows)
   input = Signal.tone(tone).samples(amplitude, tone.window)
 
   var trial = bench.filter.start(), output = List.filled(tone.window, 0.0)

@@ -4,6 +4,7 @@
 
 import math
 import ./bench { Bench }
+import ./drift { drifts }
 import ./filter { Trial }
 import ./levels {
   are_finite, are_within, changes, last_quarter, mean, peak, range, second_half, second_quarter,
@@ -24,6 +25,8 @@ pub data Survey {
   amplitude: F64,
   // For how many samples a change in the input goes on changing the output.
   memory: Size,
+  // How long a tone has to play. That's the memory, or the longest trial if tones drift.
+  wait: Size,
   impulse: Reading<Impulse>,
   // The impulse response for as long as it changes at all, even if it hasn't settled, and divided
   // by the amplitude. It's empty if it isn't finite.
@@ -47,11 +50,14 @@ pub fn survey<State: Owned + Copy>(bench: Bench<State>, amplitude: F64) -> Surve
   noise = settings.noise_floor() * amplitude
   impulse_memory = memory_of(impulse, noise)
   step_memory = memory_of(changes(step), noise)
+  memory = max(impulse_memory, step_memory)
+  ringing = ringing_of(impulse, noise).map(x => x / amplitude)
   Survey {
     amplitude,
-    memory: max(impulse_memory, step_memory),
+    memory,
+    wait: if drifts(bench, amplitude, memory, ringing) { length } else { memory },
     impulse: read_impulse(impulse, impulse_memory, amplitude, settings),
-    ringing: ringing_of(impulse, noise).map(x => x / amplitude),
+    ringing,
     constant: read_step(step, step_memory, amplitude, settings),
     transfer: transfer_of(bench, amplitude, impulse),
   }

@@ -56,11 +56,10 @@ fn in_order(tones: [Tone]) -> List<Tone> {
 // so they start from the slowest tone that fits a trial.
 fn grid(settings: Settings) -> List<Tone> {
   plan = settings.plan
-  slowest_hz = plan.sample_rate / F64(plan.longest_period())
   edges = in_order(settings.edges)
   var tones = List<Tone>()
   for at in 1..edges.size {
-    tones.append(spread(plan, max(edges[at - 1].hz, slowest_hz), edges[at].hz))
+    tones.append(spread(plan, max(edges[at - 1].hz, plan.slowest_hz()), edges[at].hz))
   }
 
   tones

@@ -1,0 +1,69 @@
+// Looks for a change that only a lasting tone brings about, as when a filter cuts its gain once it
+// has had too much power. An impulse and a step needn't show it, and most tones end too soon to.
+
+import ./bench { Bench }
+import ./filter { Trial }
+import ./levels { are_finite, are_within, distance, mean, range }
+import ./plan { Settings }
+import ./spectrum { strongest_frequency }
+import ./tone { Tone }
+
+// Follows a few tones for the longest trial, and returns whether any of them ends up differently
+// from where it would have been measured. `ringing` is the impulse response.
+pub fn drifts<State: Owned + Copy>(
+  bench: Bench<State>,
+  amplitude: F64,
+  memory: Size,
+  ringing: [F64],
+) -> Bool {
+  claim before Trial.feed(_, input, _) { are_within(input, amplitude) }
+
+  for tone in bench.settings.edges {
+    if changes_late(bench, tone, amplitude, memory) { return true }
+  }
+
+  // What the strongest tone does at once, a weaker one may do late. Each of these has a sixteenth
+  // of the power of the last, just as a tone is played for a sixteenth of the longest trial.
+  strongest = strongest_tone(ringing, bench.settings) else return false
+  changes_late(bench, strongest, amplitude, memory)
+    or changes_late(bench, strongest, amplitude / 4.0, memory)
+    or changes_late(bench, strongest, amplitude / 16.0, memory)
+}
+
+// Returns a tone from the plan's range, as near as it can to where the impulse response is
+// strongest.
+fn strongest_tone(ringing: [F64], settings: Settings) -> Tone? {
+  plan = settings.plan
+  edges_hz = settings.edges.map(tone => tone.hz)
+  span = range(edges_hz)
+  hz = max(strongest_frequency(ringing) * plan.sample_rate, plan.slowest_hz())
+  plan.nearest_tone(hz.clamp(span.lowest, span.highest), span.lowest, span.highest, [1e-3, 1e-1])
+}
+
+fn changes_late<State: Owned + Copy>(
+  bench: Bench<State>,
+  tone: Tone,
+  amplitude: F64,
+  memory: Size,
+) -> Bool {
+  claim before Trial.feed(_, input, _) { are_within(input, amplitude) }
+
+  plan = bench.settings.plan
+  start = max(memory, plan.shortest_trial())
+  windows = (plan.max_samples - start) / tone.window
+  if tone.is_constant() or windows < 2 { return false }
+
+  output = bench.effect_of(:tone(tone), amplitude, start + windows * tone.window)
+  if not are_finite(output) { return true }
+
+  // Rounding can move an integrator's offset, which is no part of a reading. Two windows that each
+  // count as settled may be an allowance to either side.
+  early = without_offset(output[start..start + tone.window])
+  late = without_offset(output.last_items(tone.window))
+  distance(early, late) > 2.0 * bench.settings.allowance(range(late).swing(), amplitude)
+}
+
+fn without_offset(samples: [F64]) -> List<F64> {
+  offset = mean(samples)
+  samples.map(x => x - offset)
+}
