@@ -150,3 +150,11 @@ test "a band has the same violations, whatever doubts there are in another" (cro
   expect together.violations.filter(violation => violation.band == spot) == alone.violations
   expect together.verdict == :failed
 }
+
+test "a ring that hasn't died away isn't taken for distortion" {
+  notch = Biquad.new(0.99997, 50.0, 1.0, 50.0)
+  report = probe(notch, Biquad.step, plan_of([
+    Band { low_hz: 70.0, high_hz: 200.0, max_distortion: 1e-4 },
+  ]))
+  expect report.verdict == :inconclusive and report.violations.is_empty()
+}
