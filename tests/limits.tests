@@ -158,3 +158,28 @@ test "a ring that hasn't died away isn't taken for distortion" {
   ]))
   expect report.verdict == :inconclusive and report.violations.is_empty()
 }
+
+// A notch that's anything from quick to far too slow to settle. It may be followed by a cubic,
+// which distorts by less than a millionth.
+data Ringing {
+  hz: Int where 20 <= it <= 480,
+  ring: Int where 6 <= it <= 22,
+  is_warm: Bool,
+  is_bent: Bool,
+}
+
+fn notch_and_bend(edit biquad: Biquad, x: F64, cube: F64) -> F64 {
+  faint_cubic(biquad.step(x), cube, 1.0)
+}
+
+test "a filter that keeps a distortion limit never fails it, however long it rings" (
+  ringing: Ringing,
+) {
+  set_time_limit(120s)
+  hz = F64(ringing.hz)
+  notch = Biquad.new(1.0 - (0.5).powi(ringing.ring), hz, 1.0, hz)
+  initial = Biquad { ..notch, s1: if ringing.is_warm { 0.001 } else { 0.0 } }
+  bands = [Band { low_hz: hz + 1.0, high_hz: 500.0, max_distortion: 1e-5 }]
+  cube = if ringing.is_bent { 1e-6 } else { 0.0 }
+  expect probe(initial, notch_and_bend(_, _, cube), plan_of(bands)).violations.is_empty()
+}
