@@ -39,8 +39,8 @@
   predicts, there's no delay at 0 Hz.
 - A gain limit below the noise floor is refused. Below the floor there's no phase or delay, so a
   delay limit is inconclusive if a point lands on a null. Nulls aren't sought out for that.
-- Distortion that's below the noise floor reads as 0, and can't fail a filter. If it's over the
-  band's limit all the same, the band has a gap.
+- Distortion reads as 0, and can't fail a filter, if it's below the noise floor or may be a ring that
+  outlasts half of the longest trial. If it's over the band's limit all the same, the band has a gap.
 - A curve runs from the lowest edge to the highest. An unsettled point between bands isn't a gap.
 - An edge is measured exactly if a tone fits it, or else at most 0.1% inside the band. If neither
   fits, the plan is refused.

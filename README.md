@@ -48,7 +48,7 @@ With the defaults, an audio biquad takes about half a second, and a 255-tap FIR 
 | `verdict` | `:failed` if a limit is broken, or the output keeps oscillating or stops being finite. Otherwise `:inconclusive` if a band has a gap, or the output hadn't come to rest. Otherwise `:passed`. |
 | `violations` | The worst point for each broken limit of each band, on each curve. |
 | `gaps` | Where a band couldn't be judged, and why. |
-| `curves` | Each has an `amplitude`, `points`, `peaks`, the `impulse` response and `nearest(hz)`. A point's `response` is `:settled(…)`, with its gain, phase, delay and distortion (`raw_distortion` counts what's under the noise floor too), or `:inconclusive(why)`. There's normally one curve, and one for each amplitude if scaling doesn't hold. |
+| `curves` | Each has an `amplitude`, `points`, `peaks`, the `impulse` response and `nearest(hz)`. A point's `response` is `:settled(…)`, with its gain, phase, delay and distortion (`raw_distortion` also counts what's under the noise floor, or may be a fading ring), or `:inconclusive(why)`. There's normally one curve, and one for each amplitude if scaling doesn't hold. |
 | `scaling`, `delaying` | Whether scaling or delaying the input did the same to the output, or the first sample where it didn't. |
 | `clipping` | For each band, the input level at which its strongest tone falls 1% short of its small-signal gain, to within 2%, and how far the output gets. |
 | `silences` | For each amplitude, whether the output came to rest after the input stopped, or the size and frequency of its oscillation. |
@@ -94,6 +94,6 @@ The measurements themselves, and so whether a filter's real behavior gets into t
 - All that's said above about the delay's accuracy, on generated filters in double and in single precision, and on one notch in fixed point.
 - The decision that a tone has settled, and finding peaks, on generated resonances of every width in both precisions. Finding the worst of many peaks or dips, on generated combs.
 - Waiting for a late change, on generated filters that overheat behind a resonance.
-- Telling an oscillation from a ring that's still fading.
+- Telling an oscillation, or distortion, from a ring that's still fading.
 - Clipping levels, against the formulas of generated limiters.
 - The scaling and delay checks, and which plans are refused.

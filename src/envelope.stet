@@ -135,7 +135,8 @@ fn doubt_about(point: Point, band: Band) -> Doubt? {
   }
 }
 
-// What's under the noise floor may be rounding, so it can't fail a filter. But it may not be.
+// What's too faint to count may be rounding or a ring, so it can't fail a filter. But it may not
+// be.
 fn hides_distortion(response: Response, band: Band) -> Bool {
   band.max_distortion is some(most)
     and response.distortion <= most

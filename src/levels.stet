@@ -55,6 +55,14 @@ pub fn second_quarter(samples: [F64]) -> [F64] { samples[samples.size / 4..sampl
 pub fn second_half(samples: [F64]) -> [F64] { samples[samples.size / 2..] }
 pub fn last_quarter(samples: [F64]) -> [F64] { samples[samples.size - samples.size / 4..] }
 
+// Whether each eighth of the last three quarters swings by no more than the one before it, and the
+// last by less than the first. A limit cycle stays level, and noise goes up and down.
+pub fn fades_steadily(samples: [F64]) -> Bool {
+  eighth = samples.size / 8
+  swings = List.filled_by(8, at => range(samples[at * eighth..(at + 1) * eighth]).swing())
+  swings[7] < swings[2] and swings[2..].reversed().is_sorted()
+}
+
 pub spec fn are_within(samples: [F64], amplitude: F64) -> Bool {
   every x in samples { not (x.abs() > amplitude.abs()) }
 }

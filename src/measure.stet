@@ -89,7 +89,7 @@ pub fn play<State: Owned + Copy>(
   tone: Tone,
 ) -> Reading<Response> {
   // What's analyzed is the window that this same tone settled to.
-  claim before Response.to_tone(analyzed, _, window, _) {
+  claim before Response.to_tone(analyzed, _, window, _, _) {
     identical(analyzed, tone)
       and last settled_window<State>(_, tone, _, _) returned :settled(output)
       and identical(output[..], window)
@@ -101,7 +101,8 @@ pub fn play<State: Owned + Copy>(
   match settled_window(bench, tone, survey.amplitude, survey.wait) {
     :inconclusive(doubt) => :inconclusive(doubt)
     :settled(output) => {
-      :settled(Response.to_tone(tone, survey.amplitude, output, bench.settings.noise_floor()))
+      (floor, leftover) = (bench.settings.noise_floor(), survey.leftover.in_window_of(tone))
+      :settled(Response.to_tone(tone, survey.amplitude, output, floor, leftover))
     }
   }
 }

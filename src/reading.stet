@@ -4,7 +4,7 @@ pub table Doubt | message: Str {
   not_finite    | "the output stopped being finite"
   no_delay      | "the delay couldn't be measured"
   too_narrow    | "a peak near the limit is too narrow to find its top"
-  too_faint     | "the distortion is over the limit, but under the noise floor"
+  too_faint     | "the distortion is over the limit, but may be only rounding or a fading ring"
 }
 
 // A measurement only has a value once the output has settled.

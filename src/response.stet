@@ -15,9 +15,9 @@ pub data Response {
   // floor, or if it couldn't be measured well enough.
   delay: F64? = none,
   // The RMS of the rest of the output, apart from its offset, divided by the RMS of the tone in it.
-  // It's 0 if that rest is below the noise floor.
+  // It's 0 if that rest is below the noise floor, or may be a ring that hasn't died away.
   distortion: F64,
-  // The same, counting what's below the noise floor too. It's 0 only for a double's own rounding.
+  // The same, counting those too. It's 0 only for a double's own rounding.
   raw_distortion: F64,
 }
 
@@ -25,12 +25,14 @@ pub data Response {
 const last_digits = 1e-13
 
 // Splits one window of settled output into an offset, the tone and the rest. The window holds whole
-// cycles, so none of the three leaks into another.
+// cycles, so none of the three leaks into another. `leftover` is how much of it may be a ring, as a
+// fraction of the amplitude.
 internal fn Response.to_tone(
   tone: Tone,
   amplitude: F64,
   output: [F64],
   noise_floor: F64,
+  leftover: F64,
 ) -> Response {
   proved require output.size == tone.window
 
@@ -49,7 +51,7 @@ internal fn Response.to_tone(
   rest = List.filled_by(wave.size, n => wave[n] - in_phase * cosines[n] + leading * sines[n])
   rest_rms = (math.dot(rest, rest) / F64(rest.size)).sqrt()
   size = in_phase.hypot(leading)
-  is_faint = rest_rms * unit <= noise_floor * amplitude
+  is_faint = rest_rms * unit <= (noise_floor + leftover) * amplitude
   is_rounding = is_faint and rest_rms * unit <= last_digits * max(amplitude, unit)
   raw_distortion = if is_rounding { 0.0 } else { rest_rms / (size * mean_square.sqrt()) }
   Response {

@@ -2,7 +2,9 @@
 
 import ./bench { Bench }
 import ./filter { Filter, Trial }
-import ./levels { are_finite, are_within, last_quarter, mean, range, second_quarter }
+import ./levels {
+  are_finite, are_within, fades_steadily, last_quarter, mean, range, second_quarter,
+}
 import ./plan { Settings }
 import ./signal { Signal, silence }
 import ./spectrum { strongest_frequency }
@@ -104,11 +106,7 @@ fn ending_of(output: [F64], amplitude: F64, settings: Settings) -> Ending {
 fn is_dying_away(output: [F64], tolerance: F64) -> Bool {
   earlier = range(second_quarter(output)).swing()
   later = range(last_quarter(output)).swing()
-  if later < 0.8 * earlier { return true }
-
-  eighth = output.size / 8
-  swings = List.filled_by(8, at => range(output[at * eighth..(at + 1) * eighth]).swing())
-  later < (1.0 - tolerance) * earlier and swings[2..].reversed().is_sorted()
+  later < 0.8 * earlier or (later < (1.0 - tolerance) * earlier and fades_steadily(output))
 }
 
 fn crossings(wave: [F64]) -> Size {

@@ -7,11 +7,13 @@ import ./bench { Bench }
 import ./drift { drifts }
 import ./filter { Trial }
 import ./levels {
-  are_finite, are_within, changes, last_quarter, mean, peak, range, second_half, second_quarter,
+  are_finite, are_within, changes, fades_steadily, last_quarter, mean, peak, range, second_half,
+  second_quarter,
 }
 import ./plan { Settings }
 import ./reading { Reading }
 import ./response { Response }
+import ./tone { Tone }
 import ./transfer { Transfer, transfer_of }
 
 pub data Impulse {
@@ -33,8 +35,20 @@ pub data Survey {
   ringing: List<F64>,
   // The response at 0 Hz, which is where the step ends up.
   constant: Reading<Response>,
-  // It's none unless the filter is linear, and computed in double precision.
+  // It's none unless the filter is linear, and computed in floating point.
   transfer: Transfer?,
+  leftover: Leftover,
+}
+
+// What may still be ringing when a tone ends, in a filter that's too slow for the longest trial.
+// Each part is a fraction of the amplitude.
+pub data Leftover { of_impulse: F64, of_initial_state: F64 }
+
+// Returns how much of a tone's window may be a ring. A tone rings a filter harder the nearer it is
+// to the ring's frequency, but what's nearer than one cycle to a window is taken for the tone
+// itself.
+pub fn Leftover.in_window_of(self, tone: Tone) -> F64 {
+  @of_impulse * F64(tone.window) + @of_initial_state
 }
 
 pub fn survey<State: Owned + Copy>(bench: Bench<State>, amplitude: F64) -> Survey {
@@ -52,6 +66,13 @@ pub fn survey<State: Owned + Copy>(bench: Bench<State>, amplitude: F64) -> Surve
   step_memory = memory_of(changes(step), noise)
   memory = max(impulse_memory, step_memory)
   ringing = ringing_of(impulse, noise).map(x => x / amplitude)
+  transfer = transfer_of(bench, amplitude, impulse)
+  start = min(max(memory, settings.plan.shortest_trial()), length / 2)
+  leftover = Leftover {
+    of_impulse: ring_from(start, impulse, noise, transfer is not none) / amplitude,
+    of_initial_state: ring_from(start, bench.idle, noise) / amplitude,
+  }
+
   Survey {
     amplitude,
     memory,
@@ -59,7 +80,8 @@ pub fn survey<State: Owned + Copy>(bench: Bench<State>, amplitude: F64) -> Surve
     impulse: read_impulse(impulse, impulse_memory, amplitude, settings),
     ringing,
     constant: read_step(step, step_memory, amplitude, settings),
-    transfer: transfer_of(bench, amplitude, impulse),
+    transfer,
+    leftover,
   }
 }
 
@@ -76,6 +98,15 @@ fn memory_of(response: [F64], noise: F64) -> Size {
 
 fn ringing_of(response: [F64], noise: F64) -> [F64] {
   response.first_items(if are_finite(response) { time_to_rest(response, noise) + 1 } else { 0 })
+}
+
+// Returns the size of a ring from `start` on, or 0 if it comes to rest in time. What doesn't fade
+// may be a limit cycle or noise, which do count as distortion, but a linear response has neither.
+fn ring_from(start: Size, response: [F64], noise: F64, is_linear: Bool = false) -> F64 {
+  is_ringing = are_finite(response)
+    and time_to_rest(response, noise) > response.size / 2
+    and (is_linear or fades_steadily(response))
+  if is_ringing { range(response[start..]).swing() } else { 0.0 }
 }
 
 // Returns the length after which a response's distances from its last level add up to no more than

@@ -183,3 +183,9 @@ test "a filter that keeps a distortion limit never fails it, however long it rin
   cube = if ringing.is_bent { 1e-6 } else { 0.0 }
   expect probe(initial, notch_and_bend(_, _, cube), plan_of(bands)).violations.is_empty()
 }
+
+test "a slow ring doesn't excuse distortion that's far larger" {
+  notch = Biquad.new(0.99997, 50.0, 1.0, 50.0)
+  bands = [Band { low_hz: 70.0, high_hz: 200.0, max_distortion: 0.01 }]
+  expect probe(notch, notch_and_bend(_, _, 0.5), plan_of(bands)).violations is [_]
+}
