@@ -94,3 +94,17 @@ fn normalize(edit loudest: F64, x: F64) -> F64 {
 test "output that isn't finite with no input fails the filter" {
   expect probe(0.0, normalize, plan_at([1.0])).verdict == :failed
 }
+
+// A limiter that breaks once its input has changed sign more often than it would at 100 Hz.
+data Tachometer { samples: Int = 0, turns: Int = 0, last: F64 = 0.0 }
+
+fn Tachometer.step(edit self, x: F64) -> F64 {
+  if x * @last < 0.0 { @turns += 1 }
+  (@samples, @last) = (@samples + 1, x)
+  if @turns > @samples / 5 + 1 { F64.nan() } else { x.clamp(-0.5, 0.5) }
+}
+
+test "output that isn't finite fails the filter, even if only a tone for a delay shows it" {
+  plan = Plan { ..plan_at([1.0]), bands: [Band { low_hz: 100.0, high_hz: 100.0 }] }
+  expect probe(Tachometer {}, Tachometer.step, plan).verdict == :failed
+}
