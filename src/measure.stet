@@ -16,6 +16,11 @@ pub data Point { tone: Tone, response: Reading<Response> }
 pub fn measure<State: Owned + Copy>(bench: Bench<State>, survey: Survey, tone: Tone) -> Point {
   claim identical(result.tone, tone)
 
+  // Output that isn't finite shows in the point, whichever of the tones for it that came from.
+  claim every play<State>(_, _, _) returned reading {
+    reading is not :inconclusive(:not_finite) or result.response is :inconclusive(:not_finite)
+  }
+
   // A constant can't be told from an offset or a slow drift in a short trial, but the survey has
   // followed one for the longest.
   var response = if tone.is_constant() { survey.constant } else { play(bench, survey, tone) }
