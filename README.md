@@ -86,7 +86,7 @@ These stop at the one line that hands each sample to your step function. That a 
 - Every amplitude has a silence, and unless scaling holds, a curve of its own. Merging the curves into one never loses a fault or a doubt.
 - A silence is at rest only if, after each signal that was tried, the output was finite and its last quarter swung by no more than the noise floor. If it oscillated or wasn't finite after any of them, the silence says one of those.
 
-Output that isn't finite is ignored if it comes only in a trial that the report doesn't hold, such as a neighboring tone for a delay. In the search for clipping, it's at most reported.
+A point says that the output wasn't finite if that happened in its own tone, or in a neighboring one for its delay. Such output is ignored if it comes only in one of the extra, quieter trials that gauge a filter's rounding or look for a late change. In the search for clipping, it's at most reported.
 
 ## What's only tested
 The measurements themselves, and so whether a filter's real behavior gets into the readings:

@@ -8,26 +8,27 @@ import ./plan { Settings }
 import ./spectrum { strongest_frequency }
 import ./tone { Tone }
 
-// Follows a few tones for the longest trial, and returns whether any of them ends up differently
-// from where it would have been measured. `ringing` is the impulse response.
-pub fn drifts<State: Owned + Copy>(
+// Follows a few tones for the longest trial, and returns one that ends up differently from where it
+// would have been measured. `ringing` is the impulse response.
+pub fn drifting_tone<State: Owned + Copy>(
   bench: Bench<State>,
   amplitude: F64,
   memory: Size,
   ringing: [F64],
-) -> Bool {
+) -> Tone? {
   claim before Trial.feed(_, input, _) { are_within(input, amplitude) }
 
   for tone in bench.settings.edges {
-    if changes_late(bench, tone, amplitude, memory) { return true }
+    if changes_late(bench, tone, amplitude, memory) { return tone }
   }
 
   // What the strongest tone does at once, a weaker one may do late. Each of these has a sixteenth
   // of the power of the last, just as a tone is played for a sixteenth of the longest trial.
-  strongest = strongest_tone(ringing, bench.settings) else return false
-  changes_late(bench, strongest, amplitude, memory)
+  strongest = try strongest_tone(ringing, bench.settings)
+  drifts = changes_late(bench, strongest, amplitude, memory)
     or changes_late(bench, strongest, amplitude / 4.0, memory)
     or changes_late(bench, strongest, amplitude / 16.0, memory)
+  if drifts { strongest } else { none }
 }
 
 // Returns a tone from the plan's range, as near as it can to where the impulse response is

@@ -34,9 +34,11 @@ pub fn measure<State: Owned + Copy>(bench: Bench<State>, survey: Survey, tone: T
       found.delay = none
     } else if not tone.is_constant() {
       center = Phasor { hz: tone.hz, gain: found.gain, phase }
-      if group_delay(bench, survey, center) is some(samples) {
-        found = found.with_delay(samples, plan.sample_rate)
+      delay = group_delay(bench, survey, center) catch _ {
+        return Point { tone, response: :inconclusive(:not_finite) }
       }
+
+      if delay is some(samples) { found = found.with_delay(samples, plan.sample_rate) }
     }
   }
 
@@ -112,11 +114,18 @@ pub fn play<State: Owned + Copy>(
   }
 }
 
+type NotFinite {}
+
 data Phasor { hz: F64, gain: F64, phase: F64 }
 
 // Returns the slope of the phase between a tone on each side of the center, in samples, which is
 // all there is to go by in a nonlinear filter. If one side can't be measured, the center stands in.
-fn group_delay<State: Owned + Copy>(bench: Bench<State>, survey: Survey, center: Phasor) -> F64? {
+fn group_delay<State: Owned + Copy>(bench: Bench<State>, survey: Survey, center: Phasor) -> F64?
+    fails NotFinite {
+  claim every play<State>(_, _, _) returned reading {
+    reading is not :inconclusive(:not_finite) or fails
+  }
+
   var gap = aperture(center.hz, survey.memory, bench.settings)
   var below = neighbor(bench, survey, center.hz, -gap) else center
   var above = neighbor(bench, survey, center.hz, gap) else center
@@ -160,9 +169,12 @@ fn neighbor<State: Owned + Copy>(
   survey: Survey,
   hz: F64,
   offset_hz: F64,
-) -> Phasor? {
+) -> Phasor? fails NotFinite {
   (near, far) = (hz + 0.9 * offset_hz, hz + offset_hz)
   tone = try bench.settings.plan.tone_between(min(near, far), max(near, far))
-  found = try play(bench, survey, tone).value()
+  reading = play(bench, survey, tone)
+  if reading is :inconclusive(:not_finite) { fail NotFinite {} }
+
+  found = try reading.value()
   Phasor { hz: tone.hz, gain: found.gain, phase: try found.phase }
 }

@@ -4,7 +4,7 @@
 
 import math
 import ./bench { Bench }
-import ./drift { drifts }
+import ./drift { drifting_tone }
 import ./filter { Trial }
 import ./levels {
   are_finite, are_within, changes, fades_steadily, last_quarter, mean, peak, range, second_half,
@@ -27,7 +27,9 @@ pub data Survey {
   amplitude: F64,
   // For how many samples a change in the input goes on changing the output.
   memory: Size,
-  // How long a tone has to play. That's the memory, or the longest trial if tones drift.
+  // A tone that changes after it would have been measured, or stops being finite.
+  drifting: Tone?,
+  // How long a tone has to play. That's the memory, or the longest trial if one drifts.
   wait: Size,
   impulse: Reading<Impulse>,
   // The impulse response for as long as it changes at all, even if it hasn't settled, and divided
@@ -66,6 +68,7 @@ pub fn survey<State: Owned + Copy>(bench: Bench<State>, amplitude: F64) -> Surve
   step_memory = memory_of(changes(step), noise)
   memory = max(impulse_memory, step_memory)
   ringing = ringing_of(impulse, noise).map(x => x / amplitude)
+  drifting = drifting_tone(bench, amplitude, memory, ringing)
   transfer = transfer_of(bench, amplitude, impulse)
   start = min(max(memory, settings.plan.shortest_trial()), length / 2)
   leftover = Leftover {
@@ -76,7 +79,8 @@ pub fn survey<State: Owned + Copy>(bench: Bench<State>, amplitude: F64) -> Surve
   Survey {
     amplitude,
     memory,
-    wait: if drifts(bench, amplitude, memory, ringing) { length } else { memory },
+    drifting,
+    wait: if drifting is none { memory } else { length },
     impulse: read_impulse(impulse, impulse_memory, amplitude, settings),
     ringing,
     constant: read_step(step, step_memory, amplitude, settings),

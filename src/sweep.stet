@@ -37,8 +37,9 @@ pub fn sweep<State: Owned + Copy>(bench: Bench<State>, survey: Survey) -> Curve 
   claim identical(result.amplitude, survey.amplitude)
   claim before Trial.feed(_, input, _) { are_within(input, survey.amplitude) }
 
-  tones = in_order(bench.settings.edges + grid(bench.settings))
-  var points = tones.map(tone => measure(bench, survey, tone))
+  var tones = bench.settings.edges + grid(bench.settings)
+  if survey.drifting is some(tone) { tones.push(tone) }
+  var points = in_order(tones).map(tone => measure(bench, survey, tone))
   refine(bench, survey, edit points)
 
   gains = points.map(point => point.response.value()?.gain else F64.nan())
