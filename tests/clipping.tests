@@ -196,3 +196,25 @@ test "a limiter's level is where it falls 1% short, however hard it's driven" (
   headroom = probe<fn(F64) -> F64>(curve, shape, plan).clipping[0].headroom
   expect clips_from(headroom, level) or (headroom == :clean_up_to(top) and top < 1.02 * level)
 }
+
+// Limiters that have no small-signal gain.
+
+fn limit_in_8_bits(x: F64) -> F64 { limit(quantize(x)) }
+fn limit_past_dead_zone(x: F64) -> F64 { limit(dead_zone(x)) }
+
+test "coarse rounding isn't clipping, however hard it's driven" {
+  top = each(0.4, 0.55, 0.8, 1.6)
+  expect headroom_of_one(quantize, top) == :clean_up_to(top)
+}
+
+test "a limit after coarse rounding or a dead zone has one level, however hard it's driven" {
+  top = each(0.7, 0.8, 1.3, 1.6, 3.0)
+  expect clips_from(headroom_of_one(limit_in_8_bits, top), 0.505)
+  expect clips_from(headroom_of_one(limit_past_dead_zone, top), 0.606)
+}
+
+fn headroom_of_one(take curve: fn(F64) -> F64, amplitude: F64) -> Headroom {
+  bands = [Band { low_hz: 10.0, high_hz: 10.0 }]
+  plan = Plan { sample_rate: rate, bands, amplitudes: [amplitude], max_samples: 8192 }
+  probe<fn(F64) -> F64>(curve, shape, plan).clipping[0].headroom
+}
