@@ -218,3 +218,50 @@ fn headroom_of_one(take curve: fn(F64) -> F64, amplitude: F64) -> Headroom {
   plan = Plan { sample_rate: rate, bands, amplitudes: [amplitude], max_samples: 8192 }
   probe<fn(F64) -> F64>(curve, shape, plan).clipping[0].headroom
 }
+
+// What keeps a small signal from getting through in proportion.
+type Coarseness = rounding | truncation | dead_zone
+
+data Coarse { coarseness: Coarseness, bits: Int where 7 <= it <= 16, size: Decades }
+
+fn Coarse.spoil(self, x: F64) -> F64 {
+  step = (10.0).powi(@size) * (0.5).powi(@bits)
+  match @coarseness {
+    :rounding => (x / step).round() * step
+    :truncation => (x / step).floor() * step
+    :dead_zone => x - x.clamp(-16.0 * step, 16.0 * step)
+  }
+}
+
+fn spoil(x: F64, coarse: Coarse) -> F64 { coarse.spoil(x) }
+
+fn spoil_and_bend(x: F64, coarse: Coarse, knee: Knee) -> F64 {
+  scaled(coarse.spoil(x), knee, (10.0).powi(coarse.size), 1.0, 0.0)
+}
+
+type Drive = Int where 0 <= it <= 600  // In tenths of a decibel.
+
+fn Coarse.amplitude(self, least: F64, drive: Drive) -> F64 {
+  least * (10.0).powi(@size) * (10.0).pow(F64(drive) / 200.0)
+}
+
+test "rounding or a dead zone alone never clips" (coarse: Coarse, drive: Drive) {
+  set_time_limit(120s)
+  top = coarse.amplitude(0.1, drive)
+  expect headroom_of_one(spoil(_, coarse), top) == :clean_up_to(top)
+}
+
+test "a coarse limiter's level is the same, however hard it's driven" (
+  coarse: Coarse,
+  knee: Knee,
+  drives: (Drive, Drive),
+) {
+  set_time_limit(120s)
+  curve: fn(F64) -> F64 = spoil_and_bend(_, coarse, knee)
+  one = headroom_of_one(curve, coarse.amplitude(8.0, drives.0))
+  other = headroom_of_one(curve, coarse.amplitude(8.0, drives.1))
+  expect one is :clips(clip) and clips_from(other, clip.input)
+  if knee == :hard and coarse.coarseness != :dead_zone {
+    expect clips_from(one, 1.01 * (10.0).powi(coarse.size))
+  }
+}
