@@ -58,7 +58,8 @@
 - Clipping is measured with the band's strongest tone on the quietest curve, so a plan needs one
   amplitude that doesn't clip.
 - The search for the small-signal gain starts twice as many decibels below the smallest amplitude as
-  the noise floor is. A filter that has none is compared with its own gain an octave lower.
+  the noise floor is. A filter that has none is compared with its highest gain that's clear of its
+  rounding, on amplitudes that are an eighth of an octave apart.
 - A tone whose period is odd and under 32 samples is also played upside down in the search for
   clipping, unless the filter integrates. So a limit on either side shows at the same level.
 - Lasting noise above the floor counts as oscillation. A ring that's still fading is inconclusive.

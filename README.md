@@ -67,7 +67,7 @@ In single precision the delay is worked out the same way, but rounding can make 
 In a nonlinear or fixed-point filter, the delay is the slope of the phase between two neighboring tones, which close in on a notch for as long as tones fit. That can still be a few percent off, and far more in a notch that's narrower than their spacing. Very fine fixed point is treated as single precision.
 
 ## What it can't see
-It's a measurement, so it only knows about the signals that it played. Narrow peaks are located from the impulse response, so in a nonlinear filter one may still fall between two tones. Anything that takes longer than `max_samples` to happen is missed. Only an impulse, a step, the bands' edges and the strongest tone are followed for that long. If one of those tones changes late, then every tone is, which is several times slower. Otherwise a tone may stop after a sixteenth of `max_samples`, so a later change that only other tones cause is missed too. Rounding in a fixed-point filter blurs the delay of its slowest tones, and if it's coarse enough to hide a soft limiter's small-signal gain, the clipping level comes out too high.
+It's a measurement, so it only knows about the signals that it played. Narrow peaks are located from the impulse response, so in a nonlinear filter one may still fall between two tones. Anything that takes longer than `max_samples` to happen is missed. Only an impulse, a step, the bands' edges and the strongest tone are followed for that long. If one of those tones changes late, then every tone is, which is several times slower. Otherwise a tone may stop after a sixteenth of `max_samples`, so a later change that only other tones cause is missed too. Rounding in a fixed-point filter blurs the delay of its slowest tones. If it's coarse enough to hide a limiter's small-signal gain, the clipping level is rougher than 2%, and a sag of less than about 16 steps of rounding may be missed. An 8-bit tanh is said to clip from 0.21 and not 0.17, and only once it's driven to about 0.6.
 
 ## What's proved
 The proofs are checked with the demo's state type, and hold for a step function that doesn't itself call the prober.
@@ -95,5 +95,5 @@ The measurements themselves, and so whether a filter's real behavior gets into t
 - The decision that a tone has settled, and finding peaks, on generated resonances of every width in both precisions. Finding the worst of many peaks or dips, on generated combs.
 - Waiting for a late change, on generated filters that overheat behind a resonance.
 - Telling an oscillation, or distortion, from a ring that's still fading.
-- Clipping levels, against the formulas of generated limiters.
+- Clipping levels, against the formulas of generated limiters. With rounding or a dead zone, that the level is the same at two amplitudes, and that neither clips by itself.
 - The scaling and delay checks, and which plans are refused.

@@ -2,6 +2,7 @@
 
 import ./bench { Bench }
 import ./filter { Trial }
+import ./ladder { Rung, find_sag }
 import ./levels { Range, are_within, range }
 import ./peaks { prominent_peaks }
 import ./plan { Band, Settings }
@@ -23,7 +24,10 @@ const roughly = 3e-3
 const departure = 0.05
 
 // The amplitudes that are tried are close enough together to show the steps of a quantizer.
-const rungs_per_octave = 4
+const rungs_per_octave = 8
+
+// The search gives up on smaller tones once this many in a row haven't settled.
+const most_misses = 4
 
 // From one small signal to the next. With a round ratio, each could be rounded in the same
 // proportion as the last.
@@ -122,13 +126,20 @@ fn search(
   extremes = output_at(top)
   if small_signal(settings, top, gain_at) is some(small)
       and smooth_gains(top, small, gain_at) is some(gains) {
+    // Past a dead zone, the first level stretch may be what's left after a limiter has bent.
+    if has_sagged(small.gain, small.highest_gain, settings) {
+      lower = onset_on_ladder(settings, within(small.amplitude, top), gain_at) catch _ { none }
+      if lower is some(input) { return clips_from(input, extremes) }
+    }
+
     least_gain = sag * small.gain
     rung = gains.find_last_where(gain => gain < least_gain) else return :clean_up_to(top)
-    clipped = amplitude_at(top, rung - rung % rungs_per_octave)
+    clipped = amplitude_at(top, rung)
     return clips_from(bisect(clipped, amplitude => gain_at(amplitude) < least_gain), extremes)
   }
 
-  search_from_top(settings, top, extremes, output_at)
+  input = onset_on_ladder(settings, top, gain_at) else return :clean_up_to(top)
+  clips_from(input, extremes)
 }
 
 // Returns the gain at each rung from the top down to where the filter is linear, or none if those
@@ -146,23 +157,41 @@ fn smooth_gains(top: F64, small: SmallSignal, gain_at: fn(F64) -> F64 fails Doub
   if prominent_peaks(gains, gain => roughly * gain).size > 1 { none } else { gains }
 }
 
+// Counts down from the top. The other rungs are at the same amplitudes wherever the top is, so that
+// what's found on them doesn't depend on it.
 fn amplitude_at(top: F64, rung: Size) -> F64 {
-  claim if top.is_finite() { result.abs() <= top.abs() }
+  claim if top.is_finite() and top > 0.0 { 0.0 <= result <= top }
 
-  // The limits change nothing, but the prover doesn't know the range of `exp2`.
-  fraction = (-F64(rung) / F64(rungs_per_octave)).exp2()
-  fraction_of(top, fraction.max_ignoring_nan(0.0).min_ignoring_nan(1.0))
+  if rung == 0 { return top }
+
+  per_octave = F64(rungs_per_octave)
+  within((((per_octave * top.log2()).ceil() - F64(rung)) / per_octave).exp2(), top)
 }
 
-// The gain at an amplitude below which it stays level, to within the fraction `unevenness`.
-data SmallSignal { amplitude: F64, gain: F64, unevenness: F64 }
+// This changes no rung's amplitude, but the prover doesn't know the range of `exp2`.
+fn within(amplitude: F64, top: F64) -> F64 {
+  claim if top.is_finite() and top > 0.0 { 0.0 <= result <= top }
 
-// Works up from far below any amplitude in the plan, to the first stretch where the gain is level.
+  amplitude.max_ignoring_nan(0.0).min_ignoring_nan(top)
+}
+
+// Far below any amplitude in the plan, and a whole power of `growth` whatever those are.
+fn faintest(settings: Settings) -> F64 {
+  floor = settings.noise_floor()
+  amplitude = (settings.amplitudes[0] * floor * floor).ln().floor().exp()
+  amplitude.max_ignoring_nan(F64.smallest_normal())
+}
+
+// The gain at an amplitude below which it stays level, to within the fraction `unevenness`, and
+// the highest gain on the way there.
+data SmallSignal { amplitude: F64, gain: F64, unevenness: F64, highest_gain: F64 }
+
+// Works up from the faintest amplitude to the first stretch where the gain is level.
 // Returns none if there's no such stretch, as in a relay, a dead zone or coarse rounding.
 fn small_signal(settings: Settings, top: F64, gain_at: fn(F64) -> F64 fails Doubt) -> SmallSignal? {
   floor = settings.noise_floor()
-  var amplitude = max(settings.amplitudes[0] * floor * floor, F64.smallest_normal())
-  var gains = [0.0; 3], best: SmallSignal? = none
+  var amplitude = faintest(settings)
+  var gains = [0.0; 3], best: SmallSignal? = none, highest_gain = 0.0
   while amplitude <= top {
     invariant not (amplitude < 0.0)
 
@@ -171,9 +200,10 @@ fn small_signal(settings: Settings, top: F64, gain_at: fn(F64) -> F64 fails Doub
     if best is some(found) and not gain.is_near(found.gain, departure * found.gain) { break }
 
     gains = [gains[1], gains[2], gain]
+    highest_gain = max(highest_gain, gain)
     unevenness = 2.0 * range(gains).swing() / gain
     if gain > floor and unevenness <= (best?.unevenness else roughly) {
-      best = SmallSignal { amplitude, gain: gains[1], unevenness }
+      best = SmallSignal { amplitude, gain: gains[1], unevenness, highest_gain }
       if unevenness <= exact { break }
     }
 
@@ -183,33 +213,55 @@ fn small_signal(settings: Settings, top: F64, gain_at: fn(F64) -> F64 fails Doub
   best
 }
 
-// With no small-signal gain to go by, this works down until the gain stops rising. Working up would
-// take the uneven steps of a quantizer, or the end of a dead zone, for clipping.
-fn search_from_top(
-  settings: Settings,
-  top: F64,
-  extremes: Range,
-  output_at: fn(F64) -> Range fails Doubt,
-) -> Headroom fails Doubt {
-  var clean = top, clipped = top
-  var gain = extremes.swing() / top
-  var gain_below = output_at(half_of(top)).swing() / half_of(top)
-  if not has_sagged(gain, gain_below, settings) { return :clean_up_to(top) }
+// With no small-signal gain to go by, this tries every rung down to where the output stops
+// changing. Returns the amplitude at which clipping begins, if it does.
+fn onset_on_ladder(settings: Settings, top: F64, gain_at: fn(F64) -> F64 fails Doubt) -> F64?
+    fails Doubt {
+  bottom = min(faintest(settings), top)
+  least_swing = (gain_at(bottom) * bottom) catch _ { 0.0 }
+  var rungs = List<Rung>(), number = 0, misses = 0
+  loop {
+    amplitude = amplitude_at(top, number)
+    number += 1
 
-  while has_sagged(gain, gain_below, settings) {
-    invariant if top.is_finite() { clean.abs() <= top.abs() and clipped.abs() <= top.abs() }
+    // Rounding keeps the odd tone from settling, and then every small one. Those are no loss once
+    // the gain has leveled off.
+    gain = gain_at(amplitude) catch doubt {
+      misses += 1
+      if misses < most_misses { continue }
+      if has_leveled(rungs, settings) { break }
+      fail doubt
+    }
 
-    (clean, clipped) = (half_of(clean), clean)
-    if clean <= top * settings.noise_floor() { return clips_from(0.0, extremes) }
-    (gain, gain_below) = (gain_below, output_at(half_of(clean)).swing() / half_of(clean))
+    misses = 0
+    swing = gain * amplitude
+    rungs.push(Rung { amplitude, swing })
+    if amplitude <= bottom { break }
+    if not swing.is_near(least_swing, exact * least_swing) { continue }
+
+    // A relay's output is as large for the faintest tone as for any.
+    if rungs.size == 1 and swing > settings.noise_floor() * settings.amplitudes[0] { return 0.0 }
+
+    // One more rung shows the jump with which the output starts, which may be its largest error.
+    rungs.push(Rung { amplitude: amplitude_at(top, number), swing })
+    break
   }
 
-  full_gain = max(gain, gain_below)
-  input = bisect(
-    clipped,
-    amplitude => has_sagged(output_at(amplitude).swing() / amplitude, full_gain, settings),
-  )
-  clips_from(input, extremes)
+  rungs.reverse()
+  found = try find_sag(rungs, (gain, full_gain) => has_sagged(gain, full_gain, settings))
+  (best, clean) = (rungs[found.best], rungs[found.clipped - 1])
+  if best.amplitude <= bottom { return 0.0 }
+
+  bisect(within(rungs[found.clipped].amplitude, top), amplitude => {
+    amplitude > clean.amplitude and has_sagged(gain_at(amplitude), best.gain(), settings)
+  })
+}
+
+// Whether the gain has stopped rising over the last octave of some falling rungs.
+fn has_leveled(rungs: [Rung], settings: Settings) -> Bool {
+  lowest = rungs.last() else return false
+  higher = rungs.last_where(rung => rung.amplitude > 1.9 * lowest.amplitude) else return false
+  not has_sagged(higher.gain(), lowest.gain(), settings)
 }
 
 // Returns the amplitude at which clipping begins, in the octave below one that's clipped.
@@ -223,12 +275,6 @@ fn bisect(highest: F64, is_clipped: fn(F64) -> Bool fails Doubt) -> F64 fails Do
   }
 
   fraction_of(highest, clipped)
-}
-
-fn half_of(amplitude: F64) -> F64 {
-  claim if amplitude.is_finite() { result.abs() <= amplitude.abs() }
-
-  amplitude / 2.0
 }
 
 fn halfway(one: F64, other: F64) -> F64 {

@@ -1,5 +1,5 @@
 import prober { Band, Clip, Headroom, Plan, Report, probe }
-import ../src/specimens { rate, shape, small_plan, smooth }
+import ../src/specimens { Biquad, rate, shape, small_plan, smooth }
 
 fn plan_up_to(max_amplitude: F64?) -> Plan {
   bands = [Band { low_hz: 7.0, high_hz: 9.0 }]
@@ -260,8 +260,61 @@ test "a coarse limiter's level is the same, however hard it's driven" (
   curve: fn(F64) -> F64 = spoil_and_bend(_, coarse, knee)
   one = headroom_of_one(curve, coarse.amplitude(8.0, drives.0))
   other = headroom_of_one(curve, coarse.amplitude(8.0, drives.1))
+
+  // Past the widest dead zone, the gain is only 0.89 at the bend, and still rises toward 0.9.
+  if coarse.coarseness == :dead_zone and coarse.bits == 7 and knee == :bent {
+    expect one is :clean_up_to(_) and other is :clean_up_to(_)
+    return
+  }
+
+  // This bend only ever costs 13 steps of rounding, which feedback could too. So it may be missed.
+  if coarse.bits == 7 and knee == :bent {
+    for found in [one, other] {
+      expect found is :clean_up_to(_)
+        or (found is :clips(clip) and clip.input < coarse.amplitude(1.25, 0))
+    }
+
+    return
+  }
+
   expect one is :clips(clip) and clips_from(other, clip.input)
   if knee == :hard and coarse.coarseness != :dead_zone {
     expect clips_from(one, 1.01 * (10.0).powi(coarse.size))
   }
+}
+
+// A resonant low-pass in 16 bits, whose feedback biases a small signal by many steps.
+data FixedPoint {
+  ring: Int where 1 <= it <= 6,
+  corner_hz: Int where 10 <= it <= 200,
+  truncates: Bool,
+}
+
+fn in_fixed_point(edit last: (F64, F64), x: F64, design: FixedPoint) -> F64 {
+  Biquad { a1, a2, .. } = Biquad.new(1.0 - (0.5).powi(design.ring), F64(design.corner_hz), 0.0, 0.0)
+  steps = 32_768.0 * ((1.0 + a1 + a2) * in_16_bits(x) - a1 * last.0 - a2 * last.1)
+  y = (if design.truncates { steps.floor() } else { steps.round() }) / 32_768.0
+  last = (y, last.0)
+  y
+}
+
+type Percent = Int where 0 <= it <= 100
+
+test "what feedback makes of rounding isn't taken for clipping" (
+  design: FixedPoint,
+  drive: Percent,
+) {
+  set_time_limit(120s)
+  top = 0.2 + F64(drive) / 50.0
+  bands = [Band { low_hz: 10.0, high_hz: 10.0 }]
+  plan = Plan {
+    sample_rate: rate,
+    bands,
+    amplitudes: [top],
+    max_samples: 8192,
+    noise_floor_db: -70.0,
+  }
+
+  report = probe((0.0, 0.0), in_fixed_point(_, _, design), plan)
+  expect report.clipping.all(found => found.headroom is not :clips(_))
 }

@@ -16,7 +16,7 @@ test "a limiter's report" {
       7 to 7 Hz: distortion is 23.294%, above 5%, at 7 Hz and amplitude 1
       scaling is broken: an impulse at amplitude 0.5 gave 0.5 and not 0.25 at sample 0
       delaying holds
-      7 to 7 Hz: at 7 Hz, clips from amplitude 0.50537, with output from -0.5 to 0.5
+      7 to 7 Hz: at 7 Hz, clips from amplitude 0.50505, with output from -0.5 to 0.5
     """
 }
 
