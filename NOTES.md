@@ -4,12 +4,22 @@
 - **What about a hard limit that comes after a gain that grows,** as in a gate that lets a little
   through? Here it's judged against the small-signal gain like any limiter, so it isn't called
   clipping until it has lost all that it gained, which can be well after it reaches its rails.
-- **Is a fixed-point filter linear, for rules 8 and 9?** Here it isn't, unless its rounding is about as
-  fine as single precision's. Its delay comes from tones, so it can be misjudged close to a limit or
+  One that passes a tenth of the first 0.1 and stops at 0.5 has "no clipping" up to 5, though it's
+  pinned from 0.59. It could be judged against its highest gain, as a dead zone is.
+- **Is a fixed-point filter linear, for rules 6, 8 and 9?** Here it isn't, unless its rounding is about
+  as fine as single precision's. Its delay comes from tones, so it can be misjudged close to a limit or
   in a very narrow notch. Holding it to those rules made most 16-bit notches inconclusive, even with
-  limits that they kept by half.
+  limits that they kept by half. The deepest of a 16-bit comb's many dips can be missed too.
 - **Should a distortion limit below the noise floor be refused,** as a gain limit is? Here it's
   measured instead, and the band has a gap if what's under the floor is over the limit.
+- **Should output that isn't finite fail a filter if only the search for clipping causes it?** Here
+  it doesn't, so a filter that gives NaN above 2 passes with a `max_amplitude` of 4, and its clipping
+  is inconclusive.
+- **Should a band of one frequency allow for rounding in the sample rate?** Here it doesn't. A rate of
+  `1.0 / 0.00002` is a hair under 50,000, so no tone is at exactly 50 Hz, and that band is refused.
+- **Is a ring that swells an oscillation?** Here it is. So two very slow rings that beat can fail a
+  stable filter, if the trial ends as they add up. Calling it inconclusive would do the same for
+  every filter that's slightly unstable.
 
 ## Rules that must always hold
 1. Every trial starts from the initial state that I supplied.

@@ -40,7 +40,7 @@ A `Band` has its two edges, and any of `min_gain_db`, `max_gain_db`, `min_delay`
 | `tolerance` | 0.001 | The relative difference within which two outputs count as the same. |
 | `noise_floor_db` | -120 | Output this far below the test signal is put down to rounding. Raise it for a fixed-point or dithered filter. |
 
-With the defaults, an audio biquad takes about half a second, and a 255-tap FIR about eight.
+With the defaults, an audio biquad takes under a second, and a 255-tap FIR about eight. An echo of a second or two can take a minute if a wide band limits its gain.
 
 ## The report
 | `Report` field | What it holds |
@@ -67,7 +67,7 @@ In single precision the delay is worked out the same way, but rounding can make 
 In a nonlinear or fixed-point filter, the delay is the slope of the phase between two neighboring tones, which close in on a notch for as long as tones fit. That can still be a few percent off, and far more in a notch that's narrower than their spacing. Very fine fixed point is treated as single precision.
 
 ## What it can't see
-It's a measurement, so it only knows about the signals that it played. Narrow peaks are located from the impulse response, so in a nonlinear filter one may still fall between two tones. Anything that takes longer than `max_samples` to happen is missed. Only an impulse, a step, the bands' edges and the strongest tone are followed for that long. If one of those tones changes late, then every tone is, which is several times slower. Otherwise a tone may stop after a sixteenth of `max_samples`, so a later change that only other tones cause is missed too. Rounding in a fixed-point filter blurs the delay of its slowest tones. If it's coarse enough to hide a limiter's small-signal gain, the clipping level is rougher than 2%, and a sag of less than about 16 steps of rounding may be missed. An 8-bit tanh is said to clip from 0.21 and not 0.17, and only once it's driven to about 0.6.
+It's a measurement, so it only knows about the signals that it played. Narrow peaks are located from the impulse response, so in a nonlinear or fixed-point filter one may still fall between two tones. Anything that takes longer than `max_samples` to happen is missed. Only an impulse, a step, the bands' edges and the strongest tone are followed for that long. If one of those tones changes late, then every tone is, which is several times slower. Otherwise a tone may stop after a sixteenth of `max_samples`, so a later change that only other tones cause is missed too. Rounding in a fixed-point filter blurs the delay of its slowest tones. If it's coarse enough to hide a limiter's small-signal gain, the clipping level is rougher than 2%, and a sag of less than about 16 steps of rounding may be missed. An 8-bit tanh is said to clip from 0.21 and not 0.17, and only once it's driven to about 0.6.
 
 ## What's proved
 The proofs are checked with the demo's state type, and hold for a step function that doesn't itself call the prober.
@@ -83,8 +83,8 @@ These stop at the one line that hands each sample to your step function. That a 
 - A filter fails just when a point in a band breaks a limit, a silence oscillates, or a point, an impulse response, a silence or a check says that the output wasn't finite.
 - Otherwise it passes just when every point in a band has settled and has the readings that its limits need, and every impulse response and silence has settled too. So no point keeps a distortion limit only because of the noise floor. That each band has a point is checked on every call.
 - Every limit that a curve breaks has a violation. Each violation is in one of the plan's bands, is a settled point outside that limit, and is that curve's worst for it.
-- Every amplitude has a silence, and unless scaling holds, a curve of its own. Merging the curves into one never loses a fault or a doubt.
-- A silence is at rest only if, after each signal that was tried, the output was finite and its last quarter swung by no more than the noise floor. If it oscillated or wasn't finite after any of them, the silence says one of those.
+- Every amplitude has a silence, and unless scaling holds, a curve of its own. Merging the curves into one never loses a fault or a doubt, and leaving a gap for a narrow peak never erases a reading that breaks a limit.
+- A silence is at rest only if, after each signal that was tried, the output was finite and its last quarter swung by no more than the noise floor. If it oscillated or wasn't finite after any of them, the silence says one of those. Working out the last quarter and the floor is only tested.
 
 A point says that the output wasn't finite if that happened in its own tone, or in a neighboring one for its delay. Such output is ignored if it comes only in one of the extra, quieter trials that gauge a filter's rounding or look for a late change. In the search for clipping, it's at most reported.
 

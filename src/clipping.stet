@@ -186,8 +186,8 @@ fn faintest(settings: Settings) -> F64 {
 // the highest gain on the way there.
 data SmallSignal { amplitude: F64, gain: F64, unevenness: F64, highest_gain: F64 }
 
-// Works up from the faintest amplitude to the first stretch where the gain is level.
-// Returns none if there's no such stretch, as in a relay, a dead zone or coarse rounding.
+// Works up from the faintest amplitude to the first stretch where the gain is level. Returns none
+// if there's no such stretch, as in a relay, a dead zone or coarse rounding.
 fn small_signal(settings: Settings, top: F64, gain_at: fn(F64) -> F64 fails Doubt) -> SmallSignal? {
   floor = settings.noise_floor()
   var amplitude = faintest(settings)

@@ -58,7 +58,7 @@ pub table Flaw      | message: Str {
   edges             | "the edges have to be in order, from 0 Hz to half the sample rate"
   limits            | "each limit has to be a finite number, with no minimum above its maximum"
   below_noise_floor | "a gain limit can't be below noise_floor_db"
-  edge_out_of_reach | "no tone at its edge has a short enough period, so raise max_samples"
+  edge_out_of_reach | "no tone fits its edge, so raise max_samples or widen the band"
 }
 
 // `band` is a position in the plan's bands, if the flaw is in one of them.

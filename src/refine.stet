@@ -95,9 +95,8 @@ fn is_linear_at(point: Point, transfer: Transfer, settings: Settings) -> Bool {
   transfer.at(point.tone.hz).explains(response, settings)
 }
 
-// Makes sure that a linear filter's very worst gain has a point, which the spectrum's best few
-// peaks may not include. If it breaks the limit where no tone can show that, the band is left with
-// a gap.
+// Gives a linear filter's very worst gain a point, since the spectrum's few suggestions may miss
+// it. If it breaks the limit where no tone can show that, the band is left with a gap.
 fn follow_gain<State: Owned + Copy>(
   bench: Bench<State>,
   survey: Survey,
