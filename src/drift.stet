@@ -22,12 +22,13 @@ pub fn drifting_tone<State: Owned + Copy>(
     if changes_late(bench, tone, amplitude, memory) { return tone }
   }
 
-  // What the strongest tone does at once, a weaker one may do late. Each of these has a sixteenth
-  // of the power of the last, just as a tone is played for a sixteenth of the longest trial.
+  // What the strongest tone does at once, a weaker one may do late. Each of these takes nine times
+  // as long as the last to deliver as much, so one of them does it in the part that's watched.
   strongest = try strongest_tone(ringing, bench.settings)
   drifts = changes_late(bench, strongest, amplitude, memory)
-    or changes_late(bench, strongest, amplitude / 4.0, memory)
-    or changes_late(bench, strongest, amplitude / 16.0, memory)
+    or changes_late(bench, strongest, amplitude / 3.0, memory)
+    or changes_late(bench, strongest, amplitude / 9.0, memory)
+    or changes_late(bench, strongest, amplitude / 27.0, memory)
   if drifts { strongest } else { none }
 }
 

@@ -42,12 +42,7 @@ fn Tuned.share_at(self, heat: F64) -> F64 {
 type Hz = Int where 20 <= it <= 480
 type Percent = Int where 1 <= it <= 90
 
-test "every gain that's reported is the one that a trial of the full length ends with" (
-  center_hz: Hz,
-  onset: Percent,
-  is_gradual: Bool,
-) {
-  set_time_limit(120s)
+fn expect_final_gains(center_hz: Hz, onset: Percent, is_gradual: Bool) {
   plan = Plan { ..small_plan(), amplitudes: [1.0], points_per_octave: 1, max_samples: 16_000 }
 
   // It blocks both of the band's edges, and overheats `onset` of the way through a trial at its
@@ -68,4 +63,17 @@ test "every gain that's reported is the one that a trial of the full length ends
 
     expect lasts.any(last => gain.is_near(last, 0.003 * last + 1e-6))
   }
+}
+
+test "every gain that's reported is the one that a trial of the full length ends with" (
+  center_hz: Hz,
+  onset: Percent,
+  is_gradual: Bool,
+) {
+  set_time_limit(120s)
+  expect_final_gains(center_hz, onset, is_gradual)
+}
+
+test "a change just before the strongest tone would be measured doesn't hide those of weaker ones" {
+  expect_final_gains(22, 7, false)
 }
