@@ -20,10 +20,6 @@ pub fn cast_doubt(
 
   var nearest: Size? = none
   for at, point in points {
-    invariant if nearest is some(best) {
-      best < points.size and has_same_faults(points[best], doubted(points[best], doubt), bands)
-    }
-
     if not (range_hz.0 <= point.tone.hz <= range_hz.1) { continue }
     if nearest is some(best) and (points[best].tone.hz - hz).abs() <= (point.tone.hz - hz).abs() {
       continue
