@@ -79,6 +79,13 @@ pub fn probe<State: Owned + Copy>(
     every x in input { not plans.is_too_large(x, plan) }
   }
 
+  // If the filter ever puts out a sample that isn't finite, it fails.
+  claim if succeeds {
+    every filter.Trial.feed(_, _, output) returned _ {
+      result.verdict == :failed or every y in output { y.is_finite() }
+    }
+  }
+
   // A pass rests on settled readings in every band, and none of them breaks a limit.
   claim if succeeds and result.verdict == :passed {
     not result.curves.is_empty()

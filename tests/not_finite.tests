@@ -1,7 +1,9 @@
 // Output that isn't finite fails a filter, whichever trial brings it out.
 
-import prober { Band, Plan, probe }
-import ../src/specimens { rate, shape }
+import prober { Band, Plan, Report, probe }
+import sim
+import tasks
+import ../src/specimens { Biquad, rate, shape }
 
 fn plan_up_to(max_amplitude: F64?) -> Plan {
   Plan { sample_rate: rate, bands: [Band { low_hz: 10.0, high_hz: 100.0 }], max_amplitude }
@@ -31,4 +33,60 @@ test "an infinity that only an extra, quieter trial reaches fails the filter" {
   (low, high) = each((0.7, 0.71), (0.33, 0.34), (1e-15, 1e-13))
   report = probe(0, break_on_first_sample(_, _, low, high), plan_up_to(none))
   expect report.verdict == :failed
+}
+
+// A filter of any kind, which goes wrong if one sample of a trial is in a narrow range of sizes.
+type Kind = double | single | rounded | limited
+
+data Trap {
+  kind: Kind,
+  eighths: Int where -24 <= it <= 80,  // How many eighths of an octave the range is below 1.
+  is_faint: Bool,                      // Then it's five times as many.
+  sample: Int where 0 <= it <= 2,
+  is_infinite: Bool,
+}
+
+data Trapped { trap: Trap, panics: Bool, biquad: Biquad, count: Int = 0 }
+
+fn Trapped.step(edit self, x: F64) -> F64 {
+  @count += 1
+  if @count == @trap.sample + 1 and @trap.catches(x) {
+    if @panics { panic("the trap was sprung") }
+    return if @trap.is_infinite { -F64.infinity() } else { F64.nan() }
+  }
+
+  match @trap.kind {
+    :double => @biquad.step(x)
+    :single => @biquad.step_in_single(x)
+    :rounded => (@biquad.step(x) * 256.0).round() / 256.0
+    :limited => @biquad.step(x).tanh()
+  }
+}
+
+fn Trap.catches(self, x: F64) -> Bool {
+  lowest = (F64(-@eighths * if @is_faint { 5 } else { 1 }) / 8.0).exp2()
+  lowest <= x.abs() < 1.1 * lowest
+}
+
+fn Trap.probed(self, panics: Bool) -> Report {
+  bands = [Band { low_hz: 10.0, high_hz: 10.0 }]
+  plan = Plan { ..plan_up_to(4.0), bands, amplitudes: [0.1, 1.0], max_samples: 4096 }
+  biquad = Biquad.new(0.5, 100.0, 0.0, 0.0)
+  probe(Trapped { trap: self, panics, biquad }, Trapped.step, plan)
+}
+
+test "a filter fails just when some trial makes it put out a sample that isn't finite" (
+  trap: Trap,
+) {
+  set_time_limit(120s)
+
+  // A step function has no other way to tell what it was given.
+  sim.allow_panics(1)
+  is_sprung = tasks.isolated(
+    () => trap.probed(panics: true).curves.is_empty()
+  ) catch tasks.StopReport(_) {
+    true
+  }
+
+  expect (trap.probed(panics: false).verdict == :failed) == is_sprung
 }
