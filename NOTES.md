@@ -12,9 +12,6 @@
   limits that they kept by half. The deepest of a 16-bit comb's many dips can be missed too.
 - **Should a distortion limit below the noise floor be refused,** as a gain limit is? Here it's
   measured instead, and the band has a gap if what's under the floor is over the limit.
-- **Should output that isn't finite fail a filter if only the search for clipping causes it?** Here
-  it doesn't, so a filter that gives NaN above 2 passes with a `max_amplitude` of 4, and its clipping
-  is inconclusive.
 - **Should a band of one frequency allow for rounding in the sample rate?** Here it doesn't. A rate of
   `1.0 / 0.00002` is a hair under 50,000, so no tone is at exactly 50 Hz, and that band is refused.
 - **Is a ring that swells an oscillation?** Here it is. So two very slow rings that beat can fail a
@@ -32,11 +29,13 @@
 8. A delay violation is one that my linear filter really has.
 9. My linear filter never passes a delay limit that it clearly breaks.
 10. The clipping level is a property of my limiter, and not of how hard I let it be driven.
+11. If my filter ever puts out a sample that isn't finite, it fails. It's never given such a sample.
 
 ## Other rules that a user would notice
-- A filter fails if it oscillates after silence, or its output stops being finite at one of the
-  plan's amplitudes, with no input, or in the scaling or delay check. A clipping level and a broken
-  scaling or delay check are only reported.
+- A filter fails if it oscillates after silence. A clipping level and a broken scaling or delay check
+  are only reported.
+- Output that isn't finite counts in every trial, even one that's far quieter than any amplitude in
+  the plan. Its amplitude is the largest sample that the trial had been given, or 0 for no input.
 - An offset or a warm start doesn't break scaling. What the filter puts out from its initial state
   with no input is subtracted first.
 - A tone has settled when its output has repeated, with the tone's own period, through the second

@@ -52,6 +52,7 @@ With the defaults, an audio biquad takes under a second, and a 255-tap FIR about
 | `scaling`, `delaying` | Whether scaling or delaying the input did the same to the output, or the first sample where it didn't. |
 | `clipping` | For each band, the input level at which its strongest tone falls 1% short of its small-signal gain, to within 2%, and how far the output gets. |
 | `silences` | For each amplitude, whether the output came to rest after the input stopped, or the size and frequency of its oscillation. |
+| `not_finite_at` | The smallest amplitude at which the filter put out a sample that wasn't finite, in any trial at all. That includes the search for clipping, and the extra trials that are quieter than the plan's amplitudes. |
 
 ## How accurate the delay is
 For a linear filter that's computed in double precision, with the default tolerance and noise floor:
@@ -80,13 +81,13 @@ The proofs are checked with the demo's state type, and hold for a step function 
 These stop at the one line that hands each sample to your step function. That a tone's samples are the right cosine is only tested.
 
 **How the report follows from its readings**
-- A filter fails just when a point in a band breaks a limit, a silence oscillates, or a point, an impulse response, a silence or a check says that the output wasn't finite.
+- A filter fails just when a point in a band breaks a limit, a silence oscillates, or `not_finite_at`, a point, an impulse response, a silence or a check says that the output wasn't finite.
 - Otherwise it passes just when every point in a band has settled and has the readings that its limits need, and every impulse response and silence has settled too. So no point keeps a distortion limit only because of the noise floor. That each band has a point is checked on every call.
 - Every limit that a curve breaks has a violation. Each violation is in one of the plan's bands, is a settled point outside that limit, and is that curve's worst for it.
 - Every amplitude has a silence, and unless scaling holds, a curve of its own. Merging the curves into one never loses a fault or a doubt, and leaving a gap for a narrow peak never erases a reading that breaks a limit.
 - A silence is at rest only if, after each signal that was tried, the output was finite and its last quarter swung by no more than the noise floor. If it oscillated or wasn't finite after any of them, the silence says one of those. Working out the last quarter and the floor is only tested.
 
-A point says that the output wasn't finite if that happened in its own tone, or in a neighboring one for its delay. Such output is ignored if it comes only in one of the extra, quieter trials that gauge a filter's rounding or look for a late change. In the search for clipping, it's at most reported.
+A point says that the output wasn't finite if that happened in its own tone, or in a neighboring one for its delay. The one function that runs your filter raises an alarm just when it gets such a sample, in any trial, and an alarm is never taken back. That the alarm ends up in `not_finite_at`, with the right amplitude, is only tested.
 
 ## What's only tested
 The measurements themselves, and so whether a filter's real behavior gets into the readings:
@@ -96,4 +97,5 @@ The measurements themselves, and so whether a filter's real behavior gets into t
 - Waiting for a late change, on generated filters that overheat behind a resonance.
 - Telling an oscillation, or distortion, from a ring that's still fading.
 - Clipping levels, against the formulas of generated limiters. With rounding or a dead zone, that the level is the same at two amplitudes, and that neither clips by itself.
+- That output that isn't finite fails a filter, on generated filters that only go wrong at one size of sample.
 - The scaling and delay checks, and which plans are refused.

@@ -3,6 +3,7 @@
 
 pub module
 
+import ./src/alarm { Alarm, Watch }
 import ./src/bench { Bench }
 import ./src/clipping as clips
 import ./src/envelope
@@ -79,13 +80,6 @@ pub fn probe<State: Owned + Copy>(
     every x in input { not plans.is_too_large(x, plan) }
   }
 
-  // If the filter ever puts out a sample that isn't finite, it fails.
-  claim if succeeds {
-    every filter.Trial.feed(_, _, output) returned _ {
-      result.verdict == :failed or every y in output { y.is_finite() }
-    }
-  }
-
   // A pass rests on settled readings in every band, and none of them breaks a limit.
   claim if succeeds and result.verdict == :passed {
     not result.curves.is_empty()
@@ -152,25 +146,36 @@ pub fn probe<State: Owned + Copy>(
     }
   }
 
-  bench = Bench.new(Filter.new(initial, step), plans.Settings.new(plan))
-  surveyed = bench.settings.amplitudes.map(amplitude => surveys.survey(bench, amplitude))
-  swept = surveyed.map(survey => sweep.sweep(bench, survey))
-  prove every at, curve in swept { identical(curve.amplitude, bench.settings.amplitudes[at]) }
-  prove every curve in swept {
-    curve.amplitude > 0.0 and not plans.is_too_large(curve.amplitude, plan)
+  settings = plans.Settings.new(plan)
+  var watch = Watch.new()
+  (swept, scaling, delaying, clipping, silences) = with Alarm = edit watch {
+    bench = Bench.new(Filter.new(initial, step), settings)
+    surveyed = bench.settings.amplitudes.map(amplitude => surveys.survey(bench, amplitude))
+    prove every at, survey in surveyed {
+      identical(survey.amplitude, bench.settings.amplitudes[at])
+    }
+
+    swept = surveyed.map(survey => sweep.sweep(bench, survey))
+    prove every at, curve in swept { identical(curve.amplitude, bench.settings.amplitudes[at]) }
+    prove every curve in swept {
+      curve.amplitude > 0.0 and not plans.is_too_large(curve.amplitude, plan)
+    }
+
+    // Scaling is checked at every tone, since a filter may clip only at its resonance.
+    loudest = swept[swept.size - 1]
+    wait = surveyed.map(survey => survey.wait).max() else panic("there's an amplitude")
+    scaling = linearity.check_scaling(bench, loudest.points.map(point => point.tone), wait)
+    delaying = linearity.check_delaying(bench, bench.settings.edges, wait)
+    clipping = plan.bands.filter_map(band => clips.find_clipping(bench, swept[0], band, wait))
+    silences = swept.map(curve => silence.listen(bench, curve))
+    prove every at, found in silences { identical(found.amplitude, bench.settings.amplitudes[at]) }
+    (swept, scaling, delaying, clipping, silences)
   }
 
-  // Scaling is checked at every tone, since a filter may clip only at its resonance.
-  loudest = swept[swept.size - 1]
-  wait = surveyed.map(survey => survey.wait).max() else panic("there's an amplitude")
-  scaling = linearity.check_scaling(bench, loudest.points.map(point => point.tone), wait)
-  delaying = linearity.check_delaying(bench, bench.settings.edges, wait)
-
+  not_finite_at = watch.least_amplitude
   curves = reports.curves_to_report(swept, scaling, plan.bands)
   violations = envelope.find_violations(curves, plan.bands)
   gaps = envelope.find_gaps(curves, plan.bands)
-  clipping = plan.bands.filter_map(band => clips.find_clipping(bench, swept[0], band, wait))
-  silences = swept.map(curve => silence.listen(bench, curve))
-  verdict = reports.verdict_on(violations, gaps, curves, silences, scaling, delaying)
-  Report { verdict, violations, gaps, curves, scaling, delaying, clipping, silences }
+  verdict = reports.verdict_on(violations, gaps, curves, silences, scaling, delaying, not_finite_at)
+  Report { verdict, violations, gaps, curves, scaling, delaying, clipping, silences, not_finite_at }
 }

@@ -22,6 +22,9 @@ pub data Report {
   delaying: Check,
   clipping: List<Clipping>,  // One for each band that has a settled tone above 0 Hz.
   silences: List<Silence>,   // One for each amplitude.
+  // The smallest amplitude of any trial in which the filter put out a sample that wasn't finite.
+  // It's 0 if that took no input at all.
+  not_finite_at: F64?,
 }
 
 Report is Shown {
@@ -68,7 +71,7 @@ fn doubts(curve: Curve, bands: [Band]) -> List<(Band, Doubt)> {
   find_gaps([curve], bands).map(gap => (gap.band, gap.doubt))
 }
 
-fn has_lost_output(curve: Curve) -> Bool {
+pub fn has_lost_output(curve: Curve) -> Bool {
   curve.impulse is :inconclusive(:not_finite)
     or curve.points.any(point => point.response is :inconclusive(:not_finite))
 }
@@ -81,8 +84,10 @@ pub fn verdict_on(
   silences: [Silence],
   scaling: Check,
   delaying: Check,
+  not_finite_at: F64?,
 ) -> Verdict {
   is_at_fault = not violations.is_empty()
+    or not_finite_at is not none
     or silences.any(silence => silence.ending is :oscillates(_) | :not_finite)
     or curves.any(has_lost_output)
     or scaling is :inconclusive
@@ -111,6 +116,7 @@ pub spec fn has_fault(report: Report, bands: [Band]) -> Bool {
     or (any silence in report.silences { silence.ending is :oscillates(_) | :not_finite })
     or report.scaling is :inconclusive
     or report.delaying is :inconclusive
+    or report.not_finite_at is not none
 }
 
 // A band lacks a reading, or an impulse response or a silence hasn't settled.

@@ -4,7 +4,7 @@ import ./clipping { Clipping }
 import ./envelope { Gap, Violation }
 import ./linearity { Check }
 import ./plan { Band }
-import ./report { Report }
+import ./report { Report, has_lost_output }
 import ./signal { Signal }
 import ./silence { Silence }
 import ./sweep { Curve }
@@ -12,6 +12,7 @@ import ./sweep { Curve }
 // Returns the verdict, and under it a line for each finding.
 pub fn summarize(report: Report) -> Text {
   var lines = report.violations.map(describe_violation) + report.gaps.map(describe_gap)
+  if describe_lost_output(report) is some(line) { lines.push(line) }
   lines.push("scaling {describe_check(report.scaling)}")
   lines.push("delaying {describe_check(report.delaying)}")
   for curve in report.curves { lines.append(describe_curve(curve)) }
@@ -52,6 +53,14 @@ fn describe_violation(violation: Violation) -> Text {
 
 fn describe_gap(gap: Gap) -> Text {
   "{describe_band(gap.band)}: {gap.doubt.message}, at {number(gap.hz)} Hz and amplitude {gap.amplitude}"
+}
+
+// Returns none if a curve's own lines will say so, which also name the signal.
+fn describe_lost_output(report: Report) -> Text? {
+  amplitude = try report.not_finite_at
+  if report.curves.any(has_lost_output) { return none }
+
+  "the output stopped being finite, at amplitude {number(amplitude)}"
 }
 
 fn describe_check(check: Check) -> Text {

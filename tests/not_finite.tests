@@ -15,7 +15,8 @@ fn break_when_loud(x: F64) -> F64 {
 
 test "a NaN that only the search for clipping reaches fails the filter" {
   report = probe<fn(F64) -> F64>(break_when_loud, shape, plan_up_to(4.0))
-  expect report.verdict == :failed
+  expect report.verdict == :failed and report.not_finite_at == 4.0
+  expect "{report}".lines()[1] == "  the output stopped being finite, at amplitude 4"
 }
 
 test "a NaN that's out of reach doesn't" {
@@ -32,7 +33,17 @@ test "an infinity that only an extra, quieter trial reaches fails the filter" {
   // These gauge the rounding, look for a late change and look for the small-signal gain.
   (low, high) = each((0.7, 0.71), (0.33, 0.34), (1e-15, 1e-13))
   report = probe(0, break_on_first_sample(_, _, low, high), plan_up_to(none))
-  expect report.verdict == :failed
+  expect report.verdict == :failed and report.not_finite_at is some(at) and low < at < high
+}
+
+fn break_after_input(edit last: F64, x: F64) -> F64 {
+  if replace(edit last, x) != 0.0 and x == 0.0 { F64.nan() } else { x }
+}
+
+test "the amplitude is that of the quietest trial that shows it, even once its input has stopped" {
+  plan = Plan { ..plan_up_to(none), amplitudes: [0.5, 1.0], max_samples: 4096 }
+  expect probe(0.0, break_after_input, plan).not_finite_at is some(at) and 0.0 < at <= 0.5
+  expect probe(1.0, break_after_input, plan).not_finite_at == 0.0
 }
 
 // A filter of any kind, which goes wrong if one sample of a trial is in a narrow range of sizes.
@@ -88,5 +99,8 @@ test "a filter fails just when some trial makes it put out a sample that isn't f
     true
   }
 
-  expect (trap.probed(panics: false).verdict == :failed) == is_sprung
+  report = trap.probed(panics: false)
+  expect (report.verdict == :failed) == is_sprung
+  expect (report.not_finite_at is not none) == is_sprung
+  expect "{report}".contains("stopped being finite") == is_sprung
 }
