@@ -75,10 +75,10 @@ The proofs are checked with the demo's state type, and hold for a step function 
 
 **How the filter is driven**
 - Each measurement runs one new trial, which begins with an exact copy of the state that you supplied. Nothing else runs the filter.
-- No sample is larger than `max_amplitude`, or without that, than the largest amplitude. The tones on a curve, and the signals before a silence, are played at no more than their own amplitude.
+- Every sample is finite, and none is larger than `max_amplitude`, or without that, than the largest amplitude. The tones on a curve, and the signals before a silence, are played at no more than their own amplitude.
 - A tone's window holds a whole number of cycles of the frequency that it reports. It's played a whole window at a time, and only a window of its own finite output is analyzed.
 
-These stop at the one line that hands each sample to your step function. That a tone's samples are the right cosine is only tested.
+These stop at the one line that hands each sample to your step function. That a cosine is from -1 to 1 is checked on every call, and that a tone's samples are the right cosine is only tested.
 
 **How the report follows from its readings**
 - A filter fails just when a point in a band breaks a limit, a silence oscillates, or `not_finite_at`, a point, an impulse response, a silence or a check says that the output wasn't finite.

@@ -75,9 +75,9 @@ pub fn probe<State: Owned + Copy>(
   claim never uses tone.Tone.between except [plans.Plan.tone_between]
   claim never uses response.Response.to_tone except [measure.play]
 
-  // The filter is never given a larger sample than the plan allows.
+  // The filter is never given a larger sample than the plan allows, or one that isn't finite.
   claim before filter.Trial.feed(_, input, _) {
-    every x in input { not plans.is_too_large(x, plan) }
+    every x in input { x.is_finite() and not plans.is_too_large(x, plan) }
   }
 
   // A pass rests on settled readings in every band, and none of them breaks a limit.

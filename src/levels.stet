@@ -64,5 +64,7 @@ pub fn fades_steadily(samples: [F64]) -> Bool {
 }
 
 pub spec fn are_within(samples: [F64], amplitude: F64) -> Bool {
-  every x in samples { not (x.abs() > amplitude.abs()) }
+  every x in samples {
+    not (x.abs() > amplitude.abs()) and (x.is_finite() or not amplitude.is_finite())
+  }
 }

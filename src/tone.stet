@@ -80,10 +80,13 @@ internal fn Tone.phase_at(self, n: Size) -> F64 {
 // Returns one window of the tone, at an amplitude of 1.
 internal fn Tone.cosines(self) -> List<F64> {
   claim result.size == @window
-  claim every x in result { not (x.abs() > 1.0) }
+  claim every x in result { x.abs() <= 1.0 }
 
-  // The clamp changes nothing, but the prover doesn't know the range of a cosine.
-  List.filled_by(@window, n => @phase_at(n).cos().clamp(-1.0, 1.0))
+  List.filled_by(@window, n => {
+    // The prover doesn't know the range of a cosine.
+    x = @phase_at(n).cos()
+    if x.abs() <= 1.0 { x } else { panic("a cosine is from -1 to 1") }
+  })
 }
 
 internal fn Tone.sines(self) -> List<F64> {
