@@ -158,10 +158,15 @@ fn Knee.bend(self, x: F64) -> F64 {
   }
 }
 
-// The first input whose output is 1% short, to a thousandth, found from the formula with no tone.
+// The first input whose gain is 1% short of the highest so far, to a thousandth, found from the
+// formula with no tone.
 fn Knee.level(self) -> F64 {
-  var x = 0.001
-  while @bend(x) >= 0.99 * x { x *= 1.001 }
+  var x = 0.001, highest = 1.0
+  while @bend(x) >= 0.99 * highest * x {
+    highest = max(highest, @bend(x) / x)
+    x *= 1.001
+  }
+
   x
 }
 

@@ -30,3 +30,106 @@ test "so does an expander" {
 test "a gain that only grows doesn't clip" {
   expect report_on(expand, 5.0).clipping[0].headroom == :clean_up_to(5.0)
 }
+
+// Every way for a gain to grow, before every kind of limit. Each one has begun by an input of 1.
+type Growth =
+  | leaky_gate
+  | dead_zone
+  | leaky_switch  // These two jump to their full gain.
+  | switch
+  | cubic
+  | square  // These two have no small-signal gain.
+  | fifth_power
+  | terraces  // It stops growing for a while, twice.
+  | bump      // These two come back to exactly the small-signal gain.
+  | dip
+
+fn Growth.apply(self, x: F64) -> F64 {
+  match self {
+    :leaky_gate => x - 0.9 * min(x, 1.0)
+    :dead_zone => x - min(x, 1.0)
+    :leaky_switch => if x < 1.0 { 0.1 * x } else { x }
+    :switch => if x < 1.0 { 0.0 } else { x }
+    :cubic => x + x * x * x
+    :square => x * x
+    :fifth_power => x.powi(5)
+    :terraces => x + 3.0 * (x - 1.0).clamp(0.0, 1.0) + 6.0 * (x - 3.0).clamp(0.0, 1.0)
+    :bump => x + 0.3 * max(0.0, 1.0 - (x - 1.5).abs())
+    :dip => x - 0.3 * max(0.0, 1.0 - (x - 1.5).abs())
+  }
+}
+
+type Limiter = hard | soft | leaky | absent
+
+fn Limiter.apply(self, x: F64) -> F64 {
+  match self {
+    :hard => min(x, 1.0)
+    :soft => x.tanh()
+    :leaky => 0.3 * x + 0.7 * min(x, 1.0)
+    :absent => x
+  }
+}
+
+type Arithmetic = double | single | in_20_bits
+
+data Shaper {
+  growth: Growth,
+  limiter: Limiter,
+  rail: Int where 15 <= it <= 300,  // In tenths.
+  decades: Int where -3 <= it <= 3,
+  arithmetic: Arithmetic,
+}
+
+fn Shaper.size(self) -> F64 { (10.0).powi(@decades) }
+
+// The output for a positive input, with no rounding and at a size of 1.
+fn Shaper.formula(self, x: F64) -> F64 {
+  rail = F64(@rail) / 10.0
+  rail * @limiter.apply(@growth.apply(x) / rail)
+}
+
+fn shaped(x: F64, shaper: Shaper) -> F64 {
+  y = shaper.formula(x.abs() / shaper.size())
+  rounded: F64 = match shaper.arithmetic {
+    :double => y
+    :single => F32(y)
+    :in_20_bits => (y * 1_048_576.0).round() / 1_048_576.0
+  }
+
+  x.sign() * shaper.size() * rounded
+}
+
+// The lowest input whose gain is 1% short of the highest gain at any lower one, found from the
+// formula with no tone.
+fn Shaper.level(self) -> F64? {
+  var x = 0.001, highest = 0.0
+  while x < 1e5 {
+    gain = @formula(x) / x
+    if gain < 0.99 * highest { return x * @size() }
+    highest = max(highest, gain)
+    x *= 1.0001
+  }
+
+  none
+}
+
+type Overdrive = Int where -20 <= it <= 80
+
+test "clipping begins 1% short of the highest gain so far, however hard the filter is driven" (
+  shaper: Shaper,
+  overdrive: Overdrive,
+) {
+  set_time_limit(120s)
+
+  // The drives crowd around the level, and go up to a thousand times it.
+  level = shaper.level()
+  top = (level else (3.0 * shaper.size())) * (F64(overdrive * overdrive.abs()) / 640.0).exp2()
+  bands = [Band { low_hz: 10.0, high_hz: 10.0 }]
+  plan = Plan { sample_rate: rate, bands, amplitudes: [top], max_samples: 8192 }
+  headroom = probe<fn(F64) -> F64>(shaped(_, shaper), shape, plan).clipping[0].headroom
+  if headroom == :clean_up_to(top) {
+    expect level is none or (level is some(x) and top < 1.02 * x)
+  } else {
+    expect level is some(x) and clips_from(headroom, x)
+  }
+}
