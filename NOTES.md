@@ -1,11 +1,6 @@
 # Notes
 
 ## Open questions about the spec
-- **What about a hard limit that comes after a gain that grows,** as in a gate that lets a little
-  through? Here it's judged against the small-signal gain like any limiter, so it isn't called
-  clipping until it has lost all that it gained, which can be well after it reaches its rails.
-  One that passes a tenth of the first 0.1 and stops at 0.5 has "no clipping" up to 5, though it's
-  pinned from 0.59. It could be judged against its highest gain, as a dead zone is.
 - **Is a fixed-point filter linear, for rules 6, 8 and 9?** Here it isn't, unless its rounding is about
   as fine as single precision's. Its delay comes from tones, so it can be misjudged close to a limit or
   in a very narrow notch. Holding it to those rules made most 16-bit notches inconclusive, even with
@@ -28,7 +23,8 @@
 7. My filter is never given a larger sample than I allowed.
 8. A delay violation is one that my linear filter really has.
 9. My linear filter never passes a delay limit that it clearly breaks.
-10. The clipping level is a property of my limiter, and not of how hard I let it be driven.
+10. The clipping level is a property of my limiter, and not of how hard I let it be driven, also behind
+    a gain that grows.
 11. If my filter ever puts out a sample that isn't finite, it fails. It's never given such a sample.
 
 ## Other rules that a user would notice
@@ -67,8 +63,8 @@
 - Clipping is measured with the band's strongest tone on the quietest curve, so a plan needs one
   amplitude that doesn't clip.
 - The search for the small-signal gain starts twice as many decibels below the smallest amplitude as
-  the noise floor is. A filter that has none is compared with its highest gain that's clear of its
-  rounding, on amplitudes that are an eighth of an octave apart.
+  the noise floor is. From where the gain leaves that, amplitudes are an eighth of an octave apart.
+  The highest gain is the highest that's clear of the filter's rounding.
 - A tone whose period is odd and under 32 samples is also played upside down in the search for
   clipping, unless the filter integrates. So a limit on either side shows at the same level.
 - Lasting noise above the floor counts as oscillation. A ring that's still fading is inconclusive.

@@ -50,7 +50,7 @@ With the defaults, an audio biquad takes under a second, and a 255-tap FIR about
 | `gaps` | Where a band couldn't be judged, and why. |
 | `curves` | Each has an `amplitude`, `points`, `peaks`, the `impulse` response and `nearest(hz)`. A point's `response` is `:settled(…)`, with its gain, phase, delay and distortion (`raw_distortion` also counts what's under the noise floor, or may be a fading ring), or `:inconclusive(why)`. There's normally one curve, and one for each amplitude if scaling doesn't hold. |
 | `scaling`, `delaying` | Whether scaling or delaying the input did the same to the output, or the first sample where it didn't. |
-| `clipping` | For each band, the input level at which its strongest tone falls 1% short of its small-signal gain, to within 2%, and how far the output gets. |
+| `clipping` | For each band, the lowest input level at which its strongest tone's gain is 1% short of its highest gain at any lower level, to within 2%, and how far the output gets. A gain that only grows doesn't clip. |
 | `silences` | For each amplitude, whether the output came to rest after the input stopped, or the size and frequency of its oscillation. |
 | `not_finite_at` | The smallest amplitude at which the filter put out a sample that wasn't finite, in any trial at all. That includes the search for clipping, and the extra trials that are quieter than the plan's amplitudes. |
 
@@ -68,7 +68,9 @@ In single precision the delay is worked out the same way, but rounding can make 
 In a nonlinear or fixed-point filter, the delay is the slope of the phase between two neighboring tones, which close in on a notch for as long as tones fit. That can still be a few percent off, and far more in a notch that's narrower than their spacing. Very fine fixed point is treated as single precision.
 
 ## What it can't see
-It's a measurement, so it only knows about the signals that it played. Narrow peaks are located from the impulse response, so in a nonlinear or fixed-point filter one may still fall between two tones. Anything that takes longer than `max_samples` to happen is missed. Only an impulse, a step, the bands' edges and the strongest tone are followed for that long. If one of those tones changes late, then every tone is, which is several times slower. Otherwise a tone may stop after a sixteenth of `max_samples`, so a later change that only other tones cause is missed too. Rounding in a fixed-point filter blurs the delay of its slowest tones. If it's coarse enough to hide a limiter's small-signal gain, the clipping level is rougher than 2%, and a sag of less than about 16 steps of rounding may be missed. An 8-bit tanh is said to clip from 0.21 and not 0.17, and only once it's driven to about 0.6.
+It's a measurement, so it only knows about the signals that it played. Narrow peaks are located from the impulse response, so in a nonlinear or fixed-point filter one may still fall between two tones. Anything that takes longer than `max_samples` to happen is missed. Only an impulse, a step, the bands' edges and the strongest tone are followed for that long. If one of those tones changes late, then every tone is, which is several times slower. Otherwise a tone may stop after a sixteenth of `max_samples`, so a later change that only other tones cause is missed too. Rounding in a fixed-point filter blurs the delay of its slowest tones.
+
+The search for clipping can miss a dip in the gain that's over within a quarter of an octave of amplitude, or within an octave if the gain on both sides is exactly the small-signal gain. If rounding is coarse enough to hide a limiter's small-signal gain, the clipping level is rougher than 2%, and a sag of less than about 16 steps of rounding may be missed. An 8-bit tanh is said to clip from 0.21 and not 0.17, and only once it's driven to about 0.6.
 
 ## What's proved
 The proofs are checked with the demo's state type, and hold for a step function that doesn't itself call the prober.
@@ -96,6 +98,6 @@ The measurements themselves, and so whether a filter's real behavior gets into t
 - The decision that a tone has settled, and finding peaks, on generated resonances of every width in both precisions. Finding the worst of many peaks or dips, on generated combs.
 - Waiting for a late change, on generated filters that overheat behind a resonance.
 - Telling an oscillation, or distortion, from a ring that's still fading.
-- Clipping levels, against the formulas of generated limiters. With rounding or a dead zone, that the level is the same at two amplitudes, and that neither clips by itself.
+- Clipping levels, against the formulas of generated limiters, alone and behind gates and expanders. With rounding or a dead zone, that the level is the same at two amplitudes, and that neither clips by itself.
 - That output that isn't finite fails a filter, on generated filters that only go wrong at one size of sample.
 - The scaling and delay checks, and which plans are refused.

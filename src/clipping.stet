@@ -1,6 +1,7 @@
 // The input level at which the output stops growing in proportion.
 
 import ./bench { Bench }
+import ./crest { Summit, summit_near }
 import ./filter { Trial }
 import ./ladder { Rung, find_sag }
 import ./levels { Range, are_within, range }
@@ -16,6 +17,10 @@ const sag = 0.99
 
 // Gains that differ by less than this fraction are the same, for every purpose here.
 const exact = 1e-6
+
+// A gain that has moved by less than this fraction would move even a soft limit's level by under
+// 1%.
+const slight = 1e-4
 
 // A filter is linear where its gains differ by no more than this, which allows for fine rounding.
 const roughly = 3e-3
@@ -116,7 +121,7 @@ fn swing_of<State: Owned + Copy>(
   range([upright.lowest, upright.highest, inverted.lowest, inverted.highest]).swing()
 }
 
-// Finds the lowest amplitude at which the gain falls short of the small-signal gain.
+// Finds the lowest amplitude at which the gain falls short of the highest gain at any lower one.
 fn search(
   settings: Settings,
   output_at: fn(F64) -> Range fails Doubt,
@@ -124,37 +129,117 @@ fn search(
 ) -> Headroom fails Doubt {
   top = settings.hardest()
   extremes = output_at(top)
-  if small_signal(settings, top, gain_at) is some(small)
-      and smooth_gains(top, small, gain_at) is some(gains) {
-    // Past a dead zone, the first level stretch may be what's left after a limiter has bent.
-    if has_sagged(small.gain, small.highest_gain, settings) {
-      lower = onset_on_ladder(settings, within(small.amplitude, top), gain_at) catch _ { none }
-      if lower is some(input) { return clips_from(input, extremes) }
-    }
-
-    least_gain = sag * small.gain
-    rung = gains.find_last_where(gain => gain < least_gain) else return :clean_up_to(top)
-    clipped = amplitude_at(top, rung)
-    return clips_from(bisect(clipped, amplitude => gain_at(amplitude) < least_gain), extremes)
-  }
-
-  input = onset_on_ladder(settings, top, gain_at) else return :clean_up_to(top)
-  clips_from(input, extremes)
+  input = onset(settings, top, gain_at) else return :clean_up_to(top)
+  :clips(Clip { input, lowest_output: extremes.lowest, highest_output: extremes.highest })
 }
 
-// Returns the gain at each rung from the top down to where the filter is linear, or none if those
-// go up and down or don't settle. Then the small signal was just too small to get past some
-// rounding inside the filter, and its gain is nothing to go by.
-fn smooth_gains(top: F64, small: SmallSignal, gain_at: fn(F64) -> F64 fails Doubt) -> List<F64>? {
-  var gains = List<F64>()
-  loop {
-    amplitude = amplitude_at(top, gains.size)
-    gain = gain_at(amplitude) catch _ { return none }
-    gains.push(gain)
-    if amplitude <= small.amplitude or gain.is_near(small.gain, exact * small.gain) { break }
+fn onset(settings: Settings, top: F64, gain_at: fn(F64) -> F64 fails Doubt) -> F64? fails Doubt {
+  small =
+    small_signal(settings, top, gain_at) else return onset_on_ladder(settings, top, 0.0, gain_at)
+
+  rungs = smooth_rungs(top, linear_up_to(settings, top, small, gain_at), gain_at)
+    else return onset_on_ladder(settings, top, small.gain, gain_at)
+
+  // Past a dead zone, the first level stretch may be what's left after a limiter has bent.
+  if has_sagged(small.gain, small.highest_gain, settings) {
+    lower = onset_on_ladder(settings, within(small.amplitude, top), small.gain, gain_at) catch _ {
+      none
+    }
+
+    if lower is not none { return lower }
   }
 
-  if prominent_peaks(gains, gain => roughly * gain).size > 1 { none } else { gains }
+  has_grown = rungs.any(rung => has_sagged(small.gain, rung.gain(), settings))
+  earliest([
+    onset_after(
+      Summit { amplitude: 0.0, gain: small.gain, sure_gain: small.gain },
+      rungs,
+      top,
+      gain_at,
+    ),
+    onset_past_crests(settings, rungs, top, small.gain, gain_at),
+    if has_grown { onset_through_rounding(settings, rungs, top, gain_at) } else { none },
+  ])
+}
+
+fn earliest(onsets: [F64?]) -> F64? { onsets.filter_map(input => input).min() }
+
+// Returns an amplitude up to which the filter keeps its small-signal gain. A gain that has grown
+// and been limited can be the same again, so one large amplitude that has it shows nothing.
+fn linear_up_to(
+  settings: Settings,
+  top: F64,
+  small: SmallSignal,
+  gain_at: fn(F64) -> F64 fails Doubt,
+) -> F64 {
+  start = max(small.amplitude, settings.amplitudes[0] * settings.noise_floor())
+  var reached = small.amplitude, amplitude = start.ln().ceil().exp()
+  while amplitude <= top {
+    gain = gain_at(within(amplitude, top)) catch _ { break }
+    if not gain.is_near(small.gain, slight * small.gain) { break }
+    (reached, amplitude) = (amplitude, amplitude * growth.sqrt())
+  }
+
+  reached
+}
+
+// Returns the rungs from `bottom` up to the top, or none if their gains go up and down or don't
+// settle. Then the small signal was just too small to get past some rounding inside the filter, and
+// its gain is nothing to go by.
+fn smooth_rungs(top: F64, bottom: F64, gain_at: fn(F64) -> F64 fails Doubt) -> List<Rung>? {
+  var rungs = List<Rung>()
+  loop {
+    amplitude = amplitude_at(top, rungs.size)
+    gain = gain_at(amplitude) catch _ { return none }
+    rungs.push(Rung { amplitude, swing: gain * amplitude })
+    if amplitude <= bottom { break }
+  }
+
+  peaks = prominent_peaks(rungs.map(rung => rung.gain()), gain => roughly * gain)
+  if peaks.size > 1 { none } else { rungs.reversed() }
+}
+
+// Returns the amplitude from which the gain stays short of a summit's, until it surely is.
+fn onset_after(summit: Summit, rungs: [Rung], top: F64, gain_at: fn(F64) -> F64 fails Doubt) -> F64?
+    fails Doubt {
+  least_gain = sag * summit.gain
+  later = rungs.filter(rung => rung.amplitude > summit.amplitude)
+  var clipped = try later.find_where(rung => rung.gain() < sag * summit.sure_gain)
+  while clipped > 0 and later[clipped - 1].gain() < least_gain { clipped -= 1 }
+
+  clean = if clipped > 0 { later[clipped - 1].amplitude } else { summit.amplitude }
+  bisect(within(later[clipped].amplitude, top), amplitude => {
+    amplitude > clean and gain_at(amplitude) < least_gain
+  })
+}
+
+// Returns the first amplitude at which the gain is short of one that it has grown to, above
+// `small_gain`.
+fn onset_past_crests(
+  settings: Settings,
+  rungs: [Rung],
+  top: F64,
+  small_gain: F64,
+  gain_at: fn(F64) -> F64 fails Doubt,
+) -> F64? fails Doubt {
+  var highest_gain = max(small_gain, settings.noise_floor()), first: F64? = none
+  for at, rung in rungs {
+    if first is some(input) and input < rung.amplitude { break }
+    if rung.gain() <= (1.0 + slight) * highest_gain { continue }
+
+    // As on the ladder, it's rounding that keeps the odd tone from settling.
+    found = summit_near(rungs, at, amplitude => {
+      Rung { amplitude, swing: gain_at(within(amplitude, top)) * amplitude }
+    }) catch _ {
+      none
+    }
+
+    summit = found else continue
+    highest_gain = max(highest_gain, summit.gain)
+    first = earliest([first, onset_after(summit, rungs, top, gain_at)])
+  }
+
+  first
 }
 
 // Counts down from the top. The other rungs are at the same amplitudes wherever the top is, so that
@@ -215,8 +300,12 @@ fn small_signal(settings: Settings, top: F64, gain_at: fn(F64) -> F64 fails Doub
 
 // With no small-signal gain to go by, this tries every rung down to where the output stops
 // changing. Returns the amplitude at which clipping begins, if it does.
-fn onset_on_ladder(settings: Settings, top: F64, gain_at: fn(F64) -> F64 fails Doubt) -> F64?
-    fails Doubt {
+fn onset_on_ladder(
+  settings: Settings,
+  top: F64,
+  small_gain: F64,
+  gain_at: fn(F64) -> F64 fails Doubt,
+) -> F64? fails Doubt {
   bottom = min(faintest(settings), top)
   least_swing = (gain_at(bottom) * bottom) catch _ { 0.0 }
   var rungs = List<Rung>(), number = 0, misses = 0
@@ -248,9 +337,22 @@ fn onset_on_ladder(settings: Settings, top: F64, gain_at: fn(F64) -> F64 fails D
   }
 
   rungs.reverse()
+  earliest([
+    onset_past_crests(settings, rungs, top, small_gain, gain_at),
+    onset_through_rounding(settings, rungs, top, gain_at),
+  ])
+}
+
+// Returns the first amplitude at which the gain has sagged by more than its ups and downs explain.
+fn onset_through_rounding(
+  settings: Settings,
+  rungs: [Rung],
+  top: F64,
+  gain_at: fn(F64) -> F64 fails Doubt,
+) -> F64? fails Doubt {
   found = try find_sag(rungs, (gain, full_gain) => has_sagged(gain, full_gain, settings))
   (best, clean) = (rungs[found.best], rungs[found.clipped - 1])
-  if best.amplitude <= bottom { return 0.0 }
+  if clean.amplitude <= min(faintest(settings), top) { return 0.0 }
 
   bisect(within(rungs[found.clipped].amplitude, top), amplitude => {
     amplitude > clean.amplitude and has_sagged(gain_at(amplitude), best.gain(), settings)
@@ -291,8 +393,4 @@ fn fraction_of(amplitude: F64, fraction: F64) -> F64 {
 
 fn has_sagged(gain: F64, full_gain: F64, settings: Settings) -> Bool {
   gain < sag * full_gain - settings.noise_floor()
-}
-
-fn clips_from(input: F64, extremes: Range) -> Headroom {
-  :clips(Clip { input, lowest_output: extremes.lowest, highest_output: extremes.highest })
 }

@@ -6,7 +6,7 @@ pub data Rung { amplitude: F64, swing: F64 }
 
 pub fn Rung.gain(self) -> F64 { @swing / @amplitude }
 
-fn Rung.gain_with(self, error: F64) -> F64 { (@swing + error) / @amplitude }
+pub fn Rung.gain_with(self, error: F64) -> F64 { (@swing + error) / @amplitude }
 
 // The rung whose gain stands in for the small-signal gain, and the rung from which the gain is
 // short of that. Both are positions.
@@ -58,7 +58,7 @@ fn is_flat_at(rungs: [Rung], at: Size) -> Bool {
 
 // Returns, for each rung, the furthest that it or a lower one lies under the line between its
 // neighbors. A limiter only bends the other way, so that's about the error that rounding makes.
-fn deepest_dents(rungs: [Rung]) -> List<F64> {
+pub fn deepest_dents(rungs: [Rung]) -> List<F64> {
   var dents = List<F64>(), deepest = 0.0
   for at, rung in rungs {
     if 0 < at < rungs.size - 1 {

@@ -305,12 +305,7 @@ fn in_fixed_point(edit last: (F64, F64), x: F64, design: FixedPoint) -> F64 {
 
 type Percent = Int where 0 <= it <= 100
 
-test "what feedback makes of rounding isn't taken for clipping" (
-  design: FixedPoint,
-  drive: Percent,
-) {
-  set_time_limit(120s)
-  top = 0.2 + F64(drive) / 50.0
+fn seems_to_clip(design: FixedPoint, top: F64) -> Bool {
   bands = [Band { low_hz: 10.0, high_hz: 10.0 }]
   plan = Plan {
     sample_rate: rate,
@@ -321,5 +316,18 @@ test "what feedback makes of rounding isn't taken for clipping" (
   }
 
   report = probe((0.0, 0.0), in_fixed_point(_, _, design), plan)
-  expect report.clipping.all(found => found.headroom is not :clips(_))
+  report.clipping.any(found => found.headroom is :clips(_))
+}
+
+test "what feedback makes of rounding isn't taken for clipping" (
+  design: FixedPoint,
+  drive: Percent,
+) {
+  set_time_limit(120s)
+  expect not seems_to_clip(design, 0.2 + F64(drive) / 50.0)
+}
+
+test "a crest that feedback makes of rounding isn't taken for a gain that has grown" {
+  (ring, corner_hz) = each((2, 21), (3, 49), (4, 10))
+  expect not seems_to_clip(FixedPoint { ring, corner_hz, truncates: true }, 0.2)
 }

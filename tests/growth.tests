@@ -1,11 +1,12 @@
 // Clipping behind a gain that grows with the amplitude, as in a gate or an expander.
 
 import prober { Band, Headroom, Plan, Report, probe }
-import ../src/specimens { rate, shape }
+import ../src/specimens { rate, shape, smooth }
 
 fn report_on(take curve: fn(F64) -> F64, max_amplitude: F64) -> Report {
   bands = [Band { low_hz: 10.0, high_hz: 100.0 }]
-  probe<fn(F64) -> F64>(curve, shape, Plan { sample_rate: rate, bands, max_amplitude })
+  amplitudes = [0.01, 0.1, min(1.0, max_amplitude)]
+  probe<fn(F64) -> F64>(curve, shape, Plan { sample_rate: rate, bands, amplitudes, max_amplitude })
 }
 
 fn clips_from(headroom: Headroom, level: F64) -> Bool {
@@ -29,6 +30,27 @@ test "so does an expander" {
 
 test "a gain that only grows doesn't clip" {
   expect report_on(expand, 5.0).clipping[0].headroom == :clean_up_to(5.0)
+}
+
+fn in_16_bits(x: F64) -> F64 { (x * 32_768.0).round() / 32_768.0 }
+fn gate_in_16_bits(x: F64) -> F64 { in_16_bits(gate_and_limit(in_16_bits(x))) }
+fn expand_in_16_bits(x: F64) -> F64 { in_16_bits(expand_and_limit(in_16_bits(x))) }
+
+test "fine rounding doesn't hide the top of a gain that grows" {
+  top = each(0.62, 5.0)
+  expect clips_from(report_on(gate_in_16_bits, top).clipping[0].headroom, 0.596)
+  expect clips_from(report_on(expand_in_16_bits, top).clipping[0].headroom, 0.397)
+}
+
+fn smooth_and_expand(edit level: F64, x: F64) -> F64 {
+  expand_and_limit(smooth(edit level, x, 0.1))
+}
+
+test "a filter in front of an expander moves its level" {
+  // The smoother's gain at 10 Hz is 0.859.
+  bands = [Band { low_hz: 10.0, high_hz: 100.0 }]
+  plan = Plan { sample_rate: rate, bands, amplitudes: [0.01], max_amplitude: each(0.48, 5.0) }
+  expect clips_from(probe(0.0, smooth_and_expand, plan).clipping[0].headroom, 0.397 / 0.859)
 }
 
 // Every way for a gain to grow, before every kind of limit. Each one has begun by an input of 1.
@@ -100,17 +122,23 @@ fn shaped(x: F64, shaper: Shaper) -> F64 {
 }
 
 // The lowest input whose gain is 1% short of the highest gain at any lower one, found from the
-// formula with no tone.
-fn Shaper.level(self) -> F64? {
-  var x = 0.001, highest = 0.0
+// formula with no tone. It has to stay short up to `lasts` times that input.
+fn Shaper.level(self, lasts: F64 = 1.0) -> F64? {
+  var x = 0.001, highest = 0.0, since: F64? = none
   while x < 1e5 {
     gain = @formula(x) / x
-    if gain < 0.99 * highest { return x * @size() }
+    since = if gain < 0.99 * highest { since else x } else { none }
+    if since is some(start) and x >= lasts * start { return start * @size() }
     highest = max(highest, gain)
     x *= 1.0001
   }
 
   none
+}
+
+fn agrees(headroom: Headroom, level: F64?, top: F64) -> Bool {
+  x = level else return headroom == :clean_up_to(top)
+  clips_from(headroom, x) or (headroom == :clean_up_to(top) and top < 1.02 * x)
 }
 
 type Overdrive = Int where -20 <= it <= 80
@@ -127,9 +155,7 @@ test "clipping begins 1% short of the highest gain so far, however hard the filt
   bands = [Band { low_hz: 10.0, high_hz: 10.0 }]
   plan = Plan { sample_rate: rate, bands, amplitudes: [top], max_samples: 8192 }
   headroom = probe<fn(F64) -> F64>(shaped(_, shaper), shape, plan).clipping[0].headroom
-  if headroom == :clean_up_to(top) {
-    expect level is none or (level is some(x) and top < 1.02 * x)
-  } else {
-    expect level is some(x) and clips_from(headroom, x)
-  }
+
+  // A dip that's over within a quarter of an octave can hide between the amplitudes that are tried.
+  expect agrees(headroom, level, top) or agrees(headroom, shaper.level(lasts: 1.19), top)
 }
