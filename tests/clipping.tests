@@ -331,3 +331,24 @@ test "a crest that feedback makes of rounding isn't taken for a gain that has gr
   (ring, corner_hz) = each((2, 21), (3, 49), (4, 10))
   expect not seems_to_clip(FixedPoint { ring, corner_hz, truncates: true }, 0.2)
 }
+
+// The input isn't rounded, so a signal that's too small to move the state gets through at `b0`.
+fn with_rounded_state(edit biquad: Biquad, x: F64, rail: F64) -> F64 {
+  y = biquad.step(x)
+  (biquad.s1, biquad.s2) = (in_16_bits(biquad.s1), in_16_bits(biquad.s2))
+  y.clamp(-rail, rail)
+}
+
+fn high_pass(pole_radius: F64, corner_hz: F64) -> Biquad {
+  Biquad.new(pole_radius, corner_hz, 1.0, 0.0)
+}
+
+fn headroom_with_rounded_state(biquad: Biquad, hz: F64, rail: F64, top: F64) -> Headroom {
+  bands = [Band { low_hz: hz, high_hz: hz }]
+  plan = Plan { ..plan_up_to(top), bands, amplitudes: [0.1], noise_floor_db: -70.0 }
+  probe(biquad, with_rounded_state(_, _, rail), plan).clipping[0].headroom
+}
+
+test "a high-pass doesn't clip where a signal starts to move its rounded state" {
+  expect headroom_with_rounded_state(high_pass(0.5, 100.0), 50.0, 100.0, 1.0) == :clean_up_to(1.0)
+}
