@@ -352,3 +352,24 @@ fn headroom_with_rounded_state(biquad: Biquad, hz: F64, rail: F64, top: F64) -> 
 test "a high-pass doesn't clip where a signal starts to move its rounded state" {
   expect headroom_with_rounded_state(high_pass(0.5, 100.0), 50.0, 100.0, 1.0) == :clean_up_to(1.0)
 }
+
+data RoundedState {
+  ring: Int where 1 <= it <= 3,
+  corner_hz: Int where 40 <= it <= 200,
+  zero_hz: Int where 0 <= it <= 500,
+  hz: Int where 1 <= it <= 10,  // In steps of 20 Hz.
+}
+
+test "with a rounded state, any biquad clips just where its output reaches a limit" (
+  design: RoundedState,
+  drive: Percent,
+) {
+  set_time_limit(120s)
+  biquad =
+    Biquad.new(1.0 - (0.5).powi(design.ring), F64(design.corner_hz), 0.8, F64(design.zero_hz))
+  hz = 20.0 * F64(design.hz) + 1.0
+  level = 1.01 / biquad.exact(hz).gain
+  top = max(level, 0.1) * (1.1 + F64(drive) / 10.0)
+  expect headroom_with_rounded_state(biquad, hz, F64.infinity(), top) == :clean_up_to(top)
+  expect clips_from(headroom_with_rounded_state(biquad, hz, 1.0, top), level)
+}
