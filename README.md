@@ -70,7 +70,7 @@ In a nonlinear or fixed-point filter, the delay is the slope of the phase betwee
 ## What it can't see
 It's a measurement, so it only knows about the signals that it played. Narrow peaks are located from the impulse response, so in a nonlinear or fixed-point filter one may still fall between two tones. Anything that takes longer than `max_samples` to happen is missed. Only an impulse, a step, the bands' edges and the strongest tone are followed for that long. If one of those tones changes late, then every tone is, which is several times slower. Otherwise a tone may stop after a sixteenth of `max_samples`, so a later change that only other tones cause is missed too. Rounding in a fixed-point filter blurs the delay of its slowest tones.
 
-The search for clipping can miss a dip in the gain that's over within a quarter of an octave of amplitude, or within an octave if the gain on both sides is exactly the small-signal gain. If rounding is coarse enough to hide a limiter's small-signal gain, the clipping level is rougher than 2%, and a sag of less than about 16 steps of rounding may be missed. An 8-bit tanh is said to clip from 0.21 and not 0.17, and only once it's driven to about 0.6.
+The search for clipping can miss a dip in the gain that's over within a quarter of an octave of amplitude, or within an octave if the gain on both sides is exactly the small-signal gain. If rounding is coarse enough to hide a limiter's small-signal gain, the clipping level is rougher than 2%, and a sag of less than about 16 steps of rounding may be missed. An 8-bit tanh is said to clip from 0.21 and not 0.17, and only once it's driven to about 0.6. Rounding can be taken for clipping where it's a large part of the output, because the filter is driven to only a few dozen steps or its feedback keeps up a limit cycle. So can truncation that's mixed with an unrounded signal, since it jumps at 0 as a relay does.
 
 ## What's proved
 The proofs are checked with the demo's state type, and hold for a step function that doesn't itself call the prober.
@@ -98,6 +98,6 @@ The measurements themselves, and so whether a filter's real behavior gets into t
 - The decision that a tone has settled, and finding peaks, on generated resonances of every width in both precisions. Finding the worst of many peaks or dips, on generated combs.
 - Waiting for a late change, on generated filters that overheat behind a resonance.
 - Telling an oscillation, or distortion, from a ring that's still fading.
-- Clipping levels, against the formulas of generated limiters, alone and behind gates and expanders. With rounding or a dead zone, that the level is the same at two amplitudes, and that neither clips by itself.
+- Clipping levels, against the formulas of generated limiters, alone and behind gates and expanders. With rounding or a dead zone, that the level is the same at two amplitudes, and that neither clips by itself, even where only a biquad's state is rounded.
 - That output that isn't finite fails a filter, on generated filters that only go wrong at one size of sample.
 - The scaling and delay checks, and which plans are refused.

@@ -23,7 +23,9 @@ pub fn find_sag(rungs: [Rung], is_short: fn(F64, F64) -> Bool) -> Sag? {
   dents = deepest_dents(rungs)
 
   // A rung may be on the first step of a staircase, so the next few steps count toward its error.
-  errors = List.filled_by(rungs.size, at => {
+  start = first_step(rungs)
+  errors = List.filled_by(rungs.size, position => {
+    at = max(position, start)
     above = rungs[at..].find_where(rung => rung.swing > 4.0 * rungs[at].swing)
     dents[above.map(count => at + count) else rungs.size - 1]
   })
@@ -42,6 +44,14 @@ pub fn find_sag(rungs: [Rung], is_short: fn(F64, F64) -> Bool) -> Sag? {
   }
 
   Sag { best, clipped }
+}
+
+// A signal that's too small to move a rounded state gets through exactly, so the staircase only
+// starts where the gain first changes. If the output grows little from there, that was a limit.
+fn first_step(rungs: [Rung]) -> Size {
+  at = rungs.find_where(rung => not rung.gain().is_near(rungs[0].gain(), 1e-3 * rungs[0].gain()))
+    else return 0
+  if rungs.any(rung => rung.swing > 16.0 * rungs[at].swing) { at } else { 0 }
 }
 
 // Returns the rung whose gain is highest when it's marked down, unless that leaves none any gain.
