@@ -53,6 +53,14 @@ test "a filter in front of an expander moves its level" {
   expect clips_from(probe(0.0, smooth_and_expand, plan).clipping[0].headroom, 0.397 / 0.859)
 }
 
+fn gate_and_wrap(x: F64) -> F64 { (x - 0.9 * x.clamp(-0.1, 0.1) + 1.0).floor_mod(2.0) - 1.0 }
+
+test "an overflow behind a gate has one level, though the gain is all over the place beyond it" {
+  bands = [Band { low_hz: 100.0, high_hz: 100.0 }]
+  plan = Plan { sample_rate: rate, bands, amplitudes: [0.01], max_amplitude: each(2.0, 100.0) }
+  expect clips_from(probe<fn(F64) -> F64>(gate_and_wrap, shape, plan).clipping[0].headroom, 1.09)
+}
+
 // Every way for a gain to grow, before every kind of limit. Each one has begun by an input of 1.
 type Growth =
   | leaky_gate
