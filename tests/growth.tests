@@ -89,13 +89,15 @@ fn Growth.apply(self, x: F64) -> F64 {
   }
 }
 
-type Limiter = hard | soft | leaky | absent
+type Limiter = hard | soft | leaky | folding | wrapping | absent
 
 fn Limiter.apply(self, x: F64) -> F64 {
   match self {
     :hard => min(x, 1.0)
     :soft => x.tanh()
     :leaky => 0.3 * x + 0.7 * min(x, 1.0)
+    :folding => x.sin()
+    :wrapping => (x + 1.0).floor_mod(2.0) - 1.0
     :absent => x
   }
 }
@@ -134,7 +136,7 @@ fn shaped(x: F64, shaper: Shaper) -> F64 {
 fn Shaper.level(self, lasts: F64 = 1.0) -> F64? {
   var x = 0.001, highest = 0.0, since: F64? = none
   while x < 1e5 {
-    gain = @formula(x) / x
+    gain = @formula(x).abs() / x
     since = if gain < 0.99 * highest { since else x } else { none }
     if since is some(start) and x >= lasts * start { return start * @size() }
     highest = max(highest, gain)
@@ -154,13 +156,15 @@ type Overdrive = Int where -20 <= it <= 80
 test "clipping begins 1% short of the highest gain so far, however hard the filter is driven" (
   shaper: Shaper,
   overdrive: Overdrive,
+  is_fast: Bool,
 ) {
   set_time_limit(120s)
 
   // The drives crowd around the level, and go up to a thousand times it.
   level = shaper.level()
   top = (level else (3.0 * shaper.size())) * (F64(overdrive * overdrive.abs()) / 640.0).exp2()
-  bands = [Band { low_hz: 10.0, high_hz: 10.0 }]
+  hz = if is_fast { 500.0 } else { 10.0 }
+  bands = [Band { low_hz: hz, high_hz: hz }]
   plan = Plan { sample_rate: rate, bands, amplitudes: [top], max_samples: 8192 }
   headroom = probe<fn(F64) -> F64>(shaped(_, shaper), shape, plan).clipping[0].headroom
 
