@@ -70,7 +70,7 @@ In a nonlinear or fixed-point filter, the delay is the slope of the phase betwee
 ## What it can't see
 It's a measurement, so it only knows about the signals that it played. Narrow peaks are located from the impulse response, so in a nonlinear or fixed-point filter one may still fall between two tones. Anything that takes longer than `max_samples` to happen is missed. Only an impulse, a step, the bands' edges and the strongest tone are followed for that long. If one of those tones changes late, then every tone is, which is several times slower. Otherwise a tone may stop after a sixteenth of `max_samples`, so a later change that only other tones cause is missed too. Rounding in a fixed-point filter blurs the delay of its slowest tones.
 
-The search for clipping can miss a dip in the gain that's over within a quarter of an octave of amplitude, or within an octave if the gain on both sides is exactly the small-signal gain. If rounding is coarse enough to hide a limiter's small-signal gain, the clipping level is rougher than 2%, and a sag of less than about 16 steps of rounding may be missed. An 8-bit tanh is said to clip from 0.21 and not 0.17, and only once it's driven to about 0.6. Rounding can be taken for clipping where it's a large part of the output, because the filter is driven to only a few dozen steps or its feedback keeps up a limit cycle. So can truncation that's mixed with an unrounded signal, since it jumps at 0 as a relay does.
+The search for clipping can miss a dip in the gain that's over within a quarter of an octave of amplitude, or within an octave if the gain on both sides is exactly the small-signal gain. It can also miss the first overflow behind a gain that grows, if the output is jagged just past it, as with a fifth power or a tone near half the sample rate. A gate that opens straight onto its rails, and lets nothing through before that, looks like one step of rounding until it's driven about three times as hard. If rounding is coarse enough to hide a limiter's small-signal gain, the clipping level is rougher than 2%, and a sag of less than about 16 steps of rounding may be missed. An 8-bit tanh is said to clip from 0.21 and not 0.17, and only once it's driven to about 0.6. Rounding can be taken for clipping where it's a large part of the output, because the filter is driven to only a few dozen steps or its feedback keeps up a limit cycle. So can truncation that's mixed with an unrounded signal, since it jumps at 0 as a relay does.
 
 ## What's proved
 The proofs are checked with the demo's state type, and hold for a step function that doesn't itself call the prober.

@@ -3,7 +3,7 @@
 import ./bench { Bench }
 import ./crest { Summit, summit_near }
 import ./filter { Trial }
-import ./ladder { Rung, find_sag }
+import ./ladder { Rung, find_sag, up_to_ceiling }
 import ./levels { Range, are_within, range }
 import ./peaks { prominent_peaks }
 import ./plan { Band, Settings }
@@ -195,8 +195,9 @@ fn smooth_rungs(top: F64, bottom: F64, gain_at: fn(F64) -> F64 fails Doubt) -> L
     if amplitude <= bottom { break }
   }
 
-  peaks = prominent_peaks(rungs.map(rung => rung.gain()), gain => roughly * gain)
-  if peaks.size > 1 { none } else { rungs.reversed() }
+  rungs.reverse()
+  gains = up_to_ceiling(rungs).map(rung => rung.gain())
+  if prominent_peaks(gains, gain => roughly * gain).size > 1 { none } else { rungs }
 }
 
 // Returns the amplitude from which the gain stays short of a summit's, until it surely is.

@@ -3,7 +3,7 @@
 // Rounding makes the gain rise and fall too, and from one rung to the next the two look alike. But
 // growth is smooth when it's seen from close up, and rounding is a staircase.
 
-import ./ladder { Rung, deepest_dents }
+import ./ladder { Rung, deepest_dents, up_to_ceiling }
 import ./peaks { prominent_peaks }
 import ./reading { Doubt }
 
@@ -77,7 +77,8 @@ fn crest_at(rungs: [Rung], at: Size) -> Crest? {
 
 // Whether the gain keeps going up and down, from a quarter of a top's output up to some amplitude.
 fn is_ragged(rungs: [Rung], top: Rung, highest: F64) -> Bool {
-  around = rungs.filter(rung => rung.swing >= top.swing / 4.0 and rung.amplitude <= highest)
+  around =
+    up_to_ceiling(rungs).filter(rung => rung.swing >= top.swing / 4.0 and rung.amplitude <= highest)
   prominent_peaks(around.map(rung => rung.gain()), gain => fine * gain).size > 2
 }
 

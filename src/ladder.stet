@@ -8,6 +8,14 @@ pub fn Rung.gain(self) -> F64 { @swing / @amplitude }
 
 pub fn Rung.gain_with(self, error: F64) -> F64 { (@swing + error) / @amplitude }
 
+// Returns the rungs up to where the output has all but stopped growing. Beyond that, a gain that
+// goes up and down is a sign of an overflow or a fold, and not of rounding.
+pub fn up_to_ceiling(rungs: [Rung]) -> [Rung] {
+  ceiling = rungs.map(rung => rung.swing).max() else return rungs
+  last = rungs.find_where(rung => rung.swing >= 0.9 * ceiling) else return rungs
+  rungs.first_items(last + 2)
+}
+
 // The rung whose gain stands in for the small-signal gain, and the rung from which the gain is
 // short of that. Both are positions.
 pub data Sag { best: Size, clipped: Size }
