@@ -87,6 +87,17 @@ pub fn Biquad.step_in_single(edit self, input: F64) -> F64 {
   y
 }
 
+// The same again in direct form I, which keeps its last two inputs and outputs.
+pub data DirectForm { biquad: Biquad, last: [F32; 4] = [0.0; 4] }
+
+pub fn DirectForm.step(edit self, input: F64) -> F64 {
+  Biquad { b0, b1, b2, a1, a2, .. } = @biquad
+  x = F32(input)
+  y = F32(b0) * x + F32(b1) * @last[0] + F32(b2) * @last[1] - F32(a1) * @last[2] - F32(a2) * @last[3]
+  @last = [x, @last[0], y, @last[2]]
+  y
+}
+
 // Rounds the coefficients as `step_in_single` does, so that `exact` describes that filter.
 pub fn Biquad.in_single(self) -> Biquad {
   Biquad { ..self, b0: F32(@b0), b1: F32(@b1), b2: F32(@b2), a1: F32(@a1), a2: F32(@a2) }
