@@ -93,7 +93,11 @@ pub data DirectForm { biquad: Biquad, last: [F32; 4] = [0.0; 4] }
 pub fn DirectForm.step(edit self, input: F64) -> F64 {
   Biquad { b0, b1, b2, a1, a2, .. } = @biquad
   x = F32(input)
-  y = F32(b0) * x + F32(b1) * @last[0] + F32(b2) * @last[1] - F32(a1) * @last[2] - F32(a2) * @last[3]
+  y = F32(b0) * x
+    + F32(b1) * @last[0]
+    + F32(b2) * @last[1]
+    - F32(a1) * @last[2]
+    - F32(a2) * @last[3]
   @last = [x, @last[0], y, @last[2]]
   y
 }

@@ -1,8 +1,9 @@
 // Everyday audio filters in single precision. Their poles are so close to 0 Hz that they magnify
 // each rounding ten thousand times.
 
+import math { tau }
 import prober { Band, Plan, Report, probe }
-import ../src/specimens { Biquad, DirectForm }
+import ../src/specimens { Biquad, DirectForm, rate }
 
 const audio_rate = 48_000.0
 
@@ -48,4 +49,84 @@ test "a 4 dB cut at 172 Hz passes a delay limit that it keeps" {
 
   expect report_on(cut, Band { low_hz: 100.0, high_hz: 8000.0, max_delay: 0.00075 }).verdict
     == :passed
+}
+
+// The usual designs, from the Audio EQ Cookbook.
+type Shape = high_pass | low_pass | all_pass | bell | low_shelf
+
+data Equalizer {
+  shape: Shape,
+  hz: Int where 80 <= it <= 250,
+  gain_db: Int where 3 <= it <= 12,
+  is_cut: Bool,
+  is_direct: Bool,
+}
+
+fn Equalizer.biquad(self) -> Biquad {
+  angle = tau * F64(@hz) / audio_rate
+  (cos, damping) = (angle.cos(), angle.sin() / (2.0).sqrt())
+  gain = (10.0).pow(F64(if @is_cut { -@gain_db } else { @gain_db }) / 40.0)
+  poles = [1.0 + damping, -2.0 * cos, 1.0 - damping]
+  (b, a) = match @shape {
+    :high_pass => ([(1.0 + cos) / 2.0, -1.0 - cos, (1.0 + cos) / 2.0], poles)
+    :low_pass => ([(1.0 - cos) / 2.0, 1.0 - cos, (1.0 - cos) / 2.0], poles)
+    :all_pass => ([poles[2], poles[1], poles[0]], poles)
+    :bell => (bell_side(gain, cos, damping), bell_side(1.0 / gain, cos, damping))
+    :low_shelf => (shelf_side(gain, cos, damping), shelf_side(1.0 / gain, cos, damping))
+  }
+
+  Biquad {
+    b0: b[0] / a[0],
+    b1: b[1] / a[0],
+    b2: b[2] / a[0],
+    a1: a[1] / a[0],
+    a2: a[2] / a[0],
+  }.in_single()
+}
+
+fn bell_side(gain: F64, cos: F64, damping: F64) -> [F64; 3] {
+  [1.0 + damping * gain, -2.0 * cos, 1.0 - damping * gain]
+}
+
+fn shelf_side(gain: F64, cos: F64, damping: F64) -> [F64; 3] {
+  (level, slope) = (gain + 1.0 - (gain - 1.0) * cos, 2.0 * gain.sqrt() * damping)
+  [level + slope, 2.0 * (gain - 1.0 - (gain + 1.0) * cos), level - slope]
+}
+
+// The textbook's formula is for the other tests' rate.
+fn delay_of(biquad: Biquad, hz: F64) -> F64 {
+  biquad.exact(hz * rate / audio_rate).delay * rate / audio_rate
+}
+
+fn Equalizer.probed(self, max_delay: F64, amplitude: F64) -> Report {
+  plan = Plan {
+    sample_rate: audio_rate,
+    bands: [Band { low_hz: 40.0, high_hz: 1000.0, max_delay }],
+    amplitudes: [amplitude],
+    points_per_octave: 2,
+    max_samples: 200_000,
+    tolerance: 0.01,
+  }
+
+  if @is_direct {
+    probe(DirectForm { biquad: @biquad() }, DirectForm.step, plan)
+  } else {
+    probe(@biquad(), Biquad.step_in_single, plan)
+  }
+}
+
+type Percent = Int where 1 <= it <= 100
+
+test "an everyday filter passes half as much again as its greatest delay, and never less than it" (
+  equalizer: Equalizer,
+  percent: Percent,
+) {
+  set_time_limit(120s)
+  (biquad, amplitude) = (equalizer.biquad(), F64(percent) / 100.0)
+  greatest = List.filled_by(961, at => delay_of(biquad, F64(40 + at))).max() else panic("no delays")
+  expect equalizer.probed(1.5 * greatest, amplitude).verdict == :passed
+
+  broken = equalizer.probed(0.98 * greatest, amplitude)
+  expect broken.verdict != :passed
+  expect broken.violations.all(found => delay_of(biquad, found.hz) > found.bound)
 }
