@@ -63,6 +63,7 @@ For a linear filter that's computed in double precision, with the default tolera
 
 In single precision the delay is worked out the same way, but rounding can make it rougher than 1%, above all deep in a notch or a stop band.
 - A delay is only compared with a limit that's outside its error. Otherwise the band has a gap. So a violation is real, and a band that clearly breaks its limit doesn't pass, with the same exception for a notch below the noise floor.
+- Rounding is worst at low frequencies. If a band limits delay, those are measured again, as the mean of many slow pulses, so an everyday high-pass, shelf or bell passes a limit that it keeps by a third or so. That needs a filter that starts at rest, with no offset, and stops ringing within a quarter of `max_samples`. There can still be a gap more than about 70 dB down a high-pass's slope.
 - A null can't be told from a very deep notch, so it leaves a gap in a band that limits delay. To pass there, raise `noise_floor_db` above the rounding, to about -70.
 
 In a nonlinear or fixed-point filter, the delay is the slope of the phase between two neighboring tones, which close in on a notch for as long as tones fit. That can still be a few percent off, and far more in a notch that's narrower than their spacing. Very fine fixed point is treated as single precision.
@@ -94,7 +95,7 @@ A point says that the output wasn't finite if that happened in its own tone, or 
 ## What's only tested
 The measurements themselves, and so whether a filter's real behavior gets into the readings:
 - The numbers, against textbook formulas for generated biquads, notches, cubics and other known filters.
-- All that's said above about the delay's accuracy, on generated filters in double and in single precision, and on one notch in fixed point.
+- All that's said above about the delay's accuracy, on generated filters in double and in single precision, on generated audio equalizers in single precision, and on one notch in fixed point.
 - The decision that a tone has settled, and finding peaks, on generated resonances of every width in both precisions. Finding the worst of many peaks or dips, on generated combs.
 - Waiting for a late change, on generated filters that overheat behind a resonance.
 - Telling an oscillation, or distortion, from a ring that's still fading.

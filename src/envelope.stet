@@ -126,10 +126,9 @@ fn first_gap(curve: Curve, band: Band) -> Gap? {
 }
 
 fn doubt_about(point: Point, band: Band) -> Doubt? {
-  needs_delay = band.min_delay is not none or band.max_delay is not none
   match point.response {
     :inconclusive(doubt) => doubt
-    :settled(response) if needs_delay and response.delay is none => :no_delay
+    :settled(response) if band.limits_delay() and response.delay is none => :no_delay
     :settled(response) if hides_distortion(response, band) => :too_faint
     :settled(_) => none
   }

@@ -18,6 +18,8 @@ pub type Limit = min_gain_db | max_gain_db | min_delay | max_delay | max_distort
 
 internal fn Band.covers(self, hz: F64) -> Bool { @low_hz <= hz <= @high_hz }
 
+internal fn Band.limits_delay(self) -> Bool { @min_delay is not none or @max_delay is not none }
+
 internal fn Band.bound(self, limit: Limit) -> F64? {
   match limit {
     :min_gain_db => @min_gain_db

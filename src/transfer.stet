@@ -4,12 +4,13 @@
 // slope between them needn't be the delay. The transform gives the slope at the frequency itself.
 
 import math { pi, tau }
+import ./average { batch_means, highest_angle }
 import ./bench { Bench }
 import ./filter { Trial }
 import ./levels { are_finite, are_within, changes, distance, last_quarter, peak }
 import ./plan { Settings }
 import ./response { Response }
-import ./spectrum { Ceiling, Continuum, ceilings, power_of_two_from }
+import ./spectrum { Ceiling, Continuum, Value, ceilings, power_of_two_from }
 
 // A delay has to be right to within this fraction of itself, or this many samples if that's more.
 const relative_accuracy = 0.01
@@ -17,6 +18,9 @@ const absolute_accuracy = 0.02
 
 // Two trials can agree by luck, so the error is taken to be this many times their difference.
 const caution = 16.0
+
+// Several batches of trials can't all agree by luck, so less will do for those.
+const batch_caution = 4.0
 
 // From rest, only a float is rounded in just the same way when it's smaller by a power of two.
 pub const shrinkage = 1_048_576.0
@@ -42,7 +46,11 @@ pub type Transfer {
   length: Size,
   sample_rate: F64,
   noise_floor: F64,
+  average: Average? = none,
 }
+
+// The mean of many trials, and how far a batch of them strays from it in each group of bins.
+data Average { continuum: Continuum, disagreements: List<Ceiling> }
 
 pub data Prediction {
   hz: F64,
@@ -51,6 +59,7 @@ pub data Prediction {
   phase: F64,
   delay: F64,  // This and its error are in samples.
   delay_error: F64,
+  may_be_null: Bool,
   precision: Precision,
   // A step this long covers an eighth of the fastest ripple, and less than half the way to a notch.
   safe_step_hz: F64,
@@ -83,6 +92,15 @@ pub fn transfer_of<State: Owned + Copy>(
       other = unit_response(bench, amplitude * fraction, transfer.length)
       if not are_finite(other) { return none }
       transfer.allow_for(List.filled_by(other.size, n => first[n] - other[n]))
+    }
+
+    // An offset or a warm start is rounded alike in every trial, so no mean is free of that.
+    is_at_rest = peak(bench.idle) <= 1e-4 * amplitude * height
+    needs_delay = bench.settings.plan.bands.any(band => band.limits_delay())
+    if is_at_rest
+        and needs_delay
+        and batch_means(bench, amplitude, transfer.length) is some(means) {
+      transfer.average = transfer.average_of(means, responses.second.size)
     }
   }
 
@@ -206,48 +224,123 @@ fn Transfer.new(responses: Responses, precision: Precision, settings: Settings) 
 
 // Raises the error to cover the difference from one more trial.
 fn Transfer.allow_for(edit self, take difference: List<F64>) {
-  var disagreement = difference
-  for _ in 0..@differences { disagreement = changes(disagreement) }
-  for at, ceiling in ceilings(disagreement, @continuum.size, @precision.group_size) {
-    edit worst = @disagreements[at]
-    worst.length = max(worst.length, ceiling.length)
-    worst.steepness = max(worst.steepness, ceiling.steepness)
+  raise(edit @disagreements, @ceilings_of(@differenced(difference)))
+}
+
+fn Transfer.differenced(self, take response: List<F64>) -> List<F64> {
+  var samples = response
+  for _ in 0..@differences { samples = changes(samples) }
+  samples
+}
+
+fn Transfer.ceilings_of(self, samples: [F64]) -> List<Ceiling> {
+  ceilings(samples, @continuum.size, @precision.group_size)
+}
+
+fn raise(edit worst: [Ceiling], others: [Ceiling]) {
+  for at, other in others {
+    worst[at].length = max(worst[at].length, other.length)
+    worst[at].steepness = max(worst[at].steepness, other.steepness)
   }
+}
+
+// What comes after `sure_length` stands for what the ending loses, which no batch shows.
+fn Transfer.average_of(self, batches: [List<F64>], sure_length: Size) -> Average {
+  means = batches.map(batch => @differenced(batch))
+  mean = List.filled_by(@length, n => means.sum(one => one[n]) / F64(means.size))
+  ending = List.filled_by(@length, n => if n < sure_length { 0.0 } else { mean[n] })
+  var disagreements = @ceilings_of(ending.map(x => x * (caution / batch_caution)))
+  for one in means {
+    raise(edit disagreements, @ceilings_of(List.filled_by(@length, n => one[n] - mean[n])))
+  }
+
+  Average { continuum: Continuum.new(mean, @continuum.size), disagreements }
 }
 
 pub fn Transfer.at(self, hz: F64) -> Prediction {
   frequency = hz / @sample_rate
   value = @continuum.at(frequency)
-  error = @error_at(frequency)
+  error = @error_at(frequency, @disagreements, caution)
+  best = @best_estimate(frequency, Estimate { value, error })
 
   // Each difference multiplied the gain by 2 sin(angle / 2), and added half a sample of delay.
   scale = (2.0 * (pi * frequency).sin()).powi(@differences)
 
   // Below the noise floor, the steps stop shrinking, or they'd never get past a null.
-  to_notch = max(value.length, max(error.length, @noise_floor * scale)) / value.steepness / tau
+  least_length = max(best.error.length, @noise_floor * scale)
+  to_notch = max(best.value.length, least_length) / best.value.steepness / tau
   Prediction {
     hz,
     precision: @precision,
     safe_step_hz: @sample_rate * (1.0 / F64(8 * @length + 256)).min_ignoring_nan(0.4 * to_notch),
     gain: value.length / scale,
     phase: value.phase - F64(@differences) * pi * (0.5 - frequency),
-    delay: value.delay - F64(@differences) / 2.0,
+    delay: best.value.delay - F64(@differences) / 2.0,
     gain_error: error.length / scale,
-    // The delay is a slope divided by the value, and either of them may be off.
-    delay_error: (error.steepness + error.length / value.length * value.steepness) / value.length,
+    delay_error: best.delay_error(),
+    may_be_null: best.may_be_null(),
   }
+}
+
+// A reading of a continuum, and how far off it may be. The delay may be off by `bias` as well.
+data Estimate { value: Value, error: Ceiling, bias: F64 = 0.0 }
+
+// The delay is a slope divided by the value, and either of them may be off.
+fn Estimate.delay_error(self) -> F64 {
+  (@error.steepness + @error.length / @value.length * @value.steepness) / @value.length + @bias
+}
+
+// If the gain may be 0 for all that's known, a notch could hide there with any delay at all.
+fn Estimate.may_be_null(self) -> Bool { not (@error.length < @value.length) }
+
+// A mean still has any error that all its trials share, as when a coefficient is so near 1 that it
+// always rounds the same way. So it's only used where there's a bound on that.
+fn Transfer.best_estimate(self, frequency: F64, one_trial: Estimate) -> Estimate {
+  average = @average else return one_trial
+  angle = tau * frequency
+  if angle > highest_angle { return one_trial }
+
+  value = average.continuum.at(frequency)
+  spread = @error_at(frequency, average.disagreements, batch_caution)
+  (epsilon, sharpness) = (@precision.epsilon, value.steepness / value.length)
+  var best = one_trial
+
+  // It's a small share of one trial's error, except in a notch that's only some last digits wide.
+  if not one_trial.may_be_null() {
+    share = 1.0 / 32.0 + 128.0 * epsilon * sharpness
+    error = Ceiling {
+      length: spread.length + share * one_trial.error.length,
+      steepness: spread.steepness + share * one_trial.error.steepness,
+    }
+
+    best.improve(Estimate { value, error })
+  }
+
+  // Far down a high-pass's slope, that's too loose. There it's taken to move each zero by a last
+  // digit toward the circle, and by more around it, if that's a small part of the way to the zero.
+  moved = epsilon * max(sharpness, 1.0 / angle) / angle
+  if moved < 0.25 {
+    bias = 4.0 * epsilon * sharpness * sharpness + moved * value.delay.abs()
+    best.improve(Estimate { value, error: spread, bias })
+  }
+
+  best
+}
+
+fn Estimate.improve(edit self, other: Estimate) {
+  if other.delay_error() < @delay_error() { self = other }
 }
 
 // Returns how far off the continuum may be. It takes the two nearest groups, so that a frequency is
 // never at the very edge of what's covered.
-fn Transfer.error_at(self, frequency: F64) -> Ceiling {
-  count = @disagreements.size
+fn Transfer.error_at(self, frequency: F64, disagreements: [Ceiling], times: F64) -> Ceiling {
+  count = disagreements.size
   boundary = (2.0 * frequency * F64(count)).round().to_int(0, count)
     else panic("a frequency is out of range")
-  (below, above) = (@disagreements[max(boundary - 1, 0)], @disagreements[min(boundary, count - 1)])
+  (below, above) = (disagreements[max(boundary - 1, 0)], disagreements[min(boundary, count - 1)])
   Ceiling {
-    length: caution * max(below.length, above.length) + @rounding,
-    steepness: caution * max(below.steepness, above.steepness)
+    length: times * max(below.length, above.length) + @rounding,
+    steepness: times * max(below.steepness, above.steepness)
       + @rounding * F64(@continuum.size) / 4.0,
   }
 }
@@ -277,9 +370,8 @@ pub fn Prediction.is_blurred(self) -> Bool {
   @precision == :single and not @is_accurate_for(@delay)
 }
 
-// Whether the delay is blurred, but still worth having. If the gain may be 0 for all that's known,
-// a notch could hide there with any delay at all.
-pub fn Prediction.is_rough(self) -> Bool { @is_blurred() and @gain_error < @gain }
+// Whether the delay is blurred, but still worth having.
+pub fn Prediction.is_rough(self) -> Bool { @is_blurred() and not @may_be_null }
 
 pub fn Prediction.has_delay(self) -> Bool { @is_accurate_for(@delay) or @is_rough() }
 

@@ -2,7 +2,7 @@
 // each rounding ten thousand times.
 
 import math { tau }
-import prober { Band, Plan, Report, probe }
+import prober { Band, Plan, Report, Verdict, probe }
 import ../src/specimens { Biquad, DirectForm, rate }
 
 const audio_rate = 48_000.0
@@ -35,6 +35,16 @@ test "an 80 Hz high-pass fails a delay limit that it breaks" {
   expect report.violations.all(
     found => found.measured.is_near(0.0034, 0.00005) and found.hz.is_near(52.0, 4.0)
   )
+}
+
+fn in_series(edit both: (DirectForm, DirectForm), x: F64) -> F64 { both.1.step(both.0.step(x)) }
+
+test "two of them in series are judged too, though 20 Hz is 48 dB down" {
+  set_time_limit(120s)
+  (max_delay, verdict) = each((0.01, Verdict.passed), (0.0065, Verdict.failed))
+  bands = [Band { low_hz: 20.0, high_hz: 20_000.0, max_delay }]
+  one = DirectForm { biquad: rumble_filter() }
+  expect probe((one, one), in_series, Plan { sample_rate: audio_rate, bands }).verdict == verdict
 }
 
 test "a 4 dB cut at 172 Hz passes a delay limit that it keeps" {
