@@ -7,8 +7,6 @@
   limits that they kept by half. The deepest of a 16-bit comb's many dips can be missed too.
 - **Should a distortion limit below the noise floor be refused,** as a gain limit is? Here it's
   measured instead, and the band has a gap if what's under the floor is over the limit.
-- **Should a band of one frequency allow for rounding in the sample rate?** Here it doesn't. A rate of
-  `1.0 / 0.00002` is a hair under 50,000, so no tone is at exactly 50 Hz, and that band is refused.
 - **Is a ring that swells an oscillation?** Here it is. So two very slow rings that beat can fail a
   stable filter, if the trial ends as they add up. Calling it inconclusive would do the same for
   every filter that's slightly unstable.
@@ -49,6 +47,7 @@
 - A curve runs from the lowest edge to the highest. An unsettled point between bands isn't a gap.
 - An edge is measured exactly if a tone fits it, or else at most 0.1% inside the band. If neither
   fits, the plan is refused.
+- Edges that are both on one tone are in order, even if rounding puts the upper one a hair lower.
 - Peaks in the gain are always refined. Dips, and peaks in delay or distortion, are refined only in a
   band that limits them. `peaks` may leave out lesser ones when there are more than 16.
 - If no tone fits the very top of a peak and the limit is within reach, the nearest is inconclusive.

@@ -29,7 +29,7 @@ failed
 In a test, write `expect report.verdict == :passed`. The state can be any type that can be copied, and the step is a named function, such as `smooth`, `Biquad.step` or `scale(_, _, 0.5)`. demo/main.stet probes an audio filter and prints its curve, and `stet build demo/main.stet` builds it.
 
 ## The plan
-A `Band` has its two edges, and any of `min_gain_db`, `max_gain_db`, `min_delay` and `max_delay` (group delay, in seconds) and `max_distortion` (harmonics and noise, where 0.01 is 1%). Bands may overlap, or be a single frequency. A plan that can't be measured fails with a `PlanError`.
+A `Band` has its two edges, and any of `min_gain_db`, `max_gain_db`, `min_delay` and `max_delay` (group delay, in seconds) and `max_distortion` (harmonics and noise, where 0.01 is 1%). Bands may overlap, or be a single frequency. An edge that's within one part in a million million of a tone, or of half the sample rate, is on it, so a rate such as `1.0 / 0.00002` does no harm. A plan that can't be measured fails with a `PlanError`.
 
 | `Plan` field | Default | What it's for |
 |-|-|-|

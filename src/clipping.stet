@@ -64,7 +64,7 @@ pub fn find_clipping<State: Owned + Copy>(
 ) -> Clipping? {
   claim before Trial.feed(_, input, _) { are_within(input, bench.settings.hardest()) }
 
-  tone = try curve.strongest_tone(band.low_hz, band.high_hz)
+  tone = try curve.strongest_tone(band.lowest_hz(), band.highest_hz())
   plays_inverted = misses_trough(tone) and not keeps_offset(curve, bench.settings)
   headroom = search(
     bench.settings,

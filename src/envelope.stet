@@ -144,7 +144,10 @@ fn hides_distortion(response: Response, band: Band) -> Bool {
 
 // The claims' terms. They're written from the fields, and share no helper with the code.
 
-spec fn is_inside(point: Point, band: Band) -> Bool { band.low_hz <= point.tone.hz <= band.high_hz }
+// A band reaches one part in a million million past each edge.
+spec fn is_inside(point: Point, band: Band) -> Bool {
+  band.low_hz * (1.0 - 1e-12) <= point.tone.hz <= band.high_hz * (1.0 + 1e-12)
+}
 
 // The point doesn't break this limit, which it can only do if it's in the band and has settled.
 pub spec fn keeps(point: Point, band: Band, limit: Limit) -> Bool {

@@ -16,7 +16,15 @@ pub data Band {
 
 pub type Limit = min_gain_db | max_gain_db | min_delay | max_delay | max_distortion
 
-internal fn Band.covers(self, hz: F64) -> Bool { @low_hz <= hz <= @high_hz }
+// An edge that misses a tone by no more than this fraction is on it, since a sample rate that's
+// worked out from a period is rounded.
+const hair = 1e-12
+
+// The range of tones that belong to the band.
+internal fn Band.lowest_hz(self) -> F64 { @low_hz * (1.0 - hair) }
+internal fn Band.highest_hz(self) -> F64 { @high_hz * (1.0 + hair) }
+
+internal fn Band.covers(self, hz: F64) -> Bool { @lowest_hz() <= hz <= @highest_hz() }
 
 internal fn Band.limits_delay(self) -> Bool { @min_delay is not none or @max_delay is not none }
 
@@ -151,7 +159,7 @@ internal fn Plan.tone_between(self, low_hz: F64, high_hz: F64) -> Tone? {
 
 // Tries the edge itself first, and then moves into the band by as little as it can.
 fn Plan.tone_at_edge(self, band: Band, edge_hz: F64) -> Tone? {
-  @nearest_tone(edge_hz, band.low_hz, band.high_hz, [0.0, 1e-6, 1e-5, 1e-4, 1e-3])
+  @nearest_tone(edge_hz, band.lowest_hz(), band.highest_hz(), [0.0, hair, 1e-6, 1e-5, 1e-4, 1e-3])
 }
 
 // Returns a tone from `low_hz` to `high_hz` that misses `hz` by no more than the first slack that
@@ -189,7 +197,12 @@ fn Plan.flaw(self) -> Flaw? {
 }
 
 fn Band.flaw(self, plan: Plan) -> Flaw? {
-  if not (0.0 <= @low_hz <= @high_hz <= plan.sample_rate / 2.0) { return :edges }
+  // Two edges that are on the same tone can't be out of order.
+  are_in_order = @low_hz <= @high_hz or plan.tone_between(@lowest_hz(), @highest_hz()) is not none
+  if not (0.0 <= @low_hz and are_in_order and @high_hz * (1.0 - hair) <= plan.sample_rate / 2.0) {
+    return :edges
+  }
+
   if Limit.all.any(limit => @bound(limit) is some(bound) and not bound.is_finite()) {
     return :limits
   }

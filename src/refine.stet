@@ -73,7 +73,7 @@ fn searches(settings: Settings) -> List<Search> {
         :max_delay | :max_distortion => bound
       }
 
-      all.push(Search { low_hz: band.low_hz, high_hz: band.high_hz, limit, most_strain })
+      all.push(Search { low_hz: band.lowest_hz(), high_hz: band.highest_hz(), limit, most_strain })
     }
   }
 
