@@ -88,7 +88,7 @@ These stop at the one line that hands each sample to your step function. That a 
 - Otherwise it passes just when every point in a band has settled and has the readings that its limits need, and every impulse response and silence has settled too. So no point keeps a distortion limit only because of the noise floor. That each band has a point is checked on every call.
 - Every limit that a curve breaks has a violation. Each violation is in one of the plan's bands, is a settled point outside that limit, and is that curve's worst for it.
 - Every amplitude has a silence, and unless scaling holds, a curve of its own. Merging the curves into one never loses a fault or a doubt, and leaving a gap for a narrow peak never erases a reading that breaks a limit.
-- A silence is at rest only if, after each signal that was tried, the output was finite and its last quarter swung by no more than the noise floor. If it oscillated or wasn't finite after any of them, the silence says one of those. Working out the last quarter and the floor is only tested.
+- A silence is at rest only if, after each signal that was tried, the output was finite and its last quarter swung by no more than the noise floor, which is relative to the amplitude that the signal was played at. If it oscillated or wasn't finite after any of them, the silence says one of those. Working out the last quarter and the floor is only tested.
 
 A point says that the output wasn't finite if that happened in its own tone, or in a neighboring one for its delay. The one function that runs your filter raises an alarm just when it gets such a sample, in any trial, and an alarm is never taken back. That the alarm ends up in `not_finite_at`, with the right amplitude, is only tested.
 

@@ -32,6 +32,7 @@ table severity(ending: Ending) -> Int {
 pub fn listen<State: Owned + Copy>(bench: Bench<State>, curve: Curve) -> Silence {
   claim identical(result.amplitude, curve.amplitude)
   claim before Trial.feed(_, input, _) { are_within(input, curve.amplitude) }
+  claim before ending_after(_, _, amplitude) { identical(amplitude, curve.amplitude) }
 
   // No signal's ending is passed over for a better one.
   claim every ending_after(_, _, _) returned ending {
@@ -55,6 +56,13 @@ pub fn ending_after<State: Owned + Copy>(
   claim every Trial.respond(_, _) returned output { are_finite(output) or result is :not_finite }
   claim result is :not_finite
     or any ending_of(_, _, _) returned ending { identical(ending, result) }
+
+  // It's judged against the noise floor of the amplitude that it was played at.
+  claim before Signal.samples(_, played, _) { identical(played, amplitude) }
+  claim before ending_of(_, judged, settings) {
+    identical(judged, amplitude) and identical(settings, bench.settings)
+  }
+
   claim Filter.start.calls.size == 1
   claim before Trial<State>.feed(fed, _, _) { Trial.feed called or bench.filter.is_start_of(fed) }
 

@@ -1,4 +1,4 @@
-import prober { Band, Ending, Plan, Report, probe }
+import prober { Band, Ending, Oscillation, Plan, Report, probe }
 import random
 import ../src/specimens { Biquad, integrate, shape, small_plan, smooth }
 
@@ -29,6 +29,38 @@ test "a limit cycle from rounding fails the filter" {
   report = probe(0.0, round_each_step, plan_at([100.0]))
   expect report.verdict == :failed and report.violations.is_empty()
   expect ending_of(report) is :oscillates(found) and found.amplitude == 5.0 and found.hz == 500.0
+}
+
+fn round_to_24_bits(edit last: F64, x: F64) -> F64 {
+  last = ((x - 0.9 * last) * 8_388_608.0).round() / 8_388_608.0
+  last
+}
+
+test "a limit cycle that's only above the noise floor of a quiet trial fails the filter" {
+  bands = [Band { low_hz: 10.0, high_hz: 100.0 }]
+  report = probe(0.0, round_to_24_bits, Plan { sample_rate: 1000.0, bands, amplitudes: [0.01] })
+  expect report.verdict == :failed
+  expect ending_of(report) == :oscillates(Oscillation { amplitude: 5.0 / 8_388_608.0, hz: 500.0 })
+}
+
+fn hum(edit swing: F64, x: F64) -> F64 {
+  swing = -swing
+  x + swing
+}
+
+type Decades = Int where -9 <= it <= 9
+type Decibels = Int where 40 <= it <= 140
+
+test "the output is at rest just when it swings by no more than each trial's own noise floor" (
+  size: Decades,
+  floor: Decibels,
+) {
+  amplitude = (10.0).powi(size)
+  swing = amplitude * (10.0).pow(-F64(floor) / 20.0)
+  amplitudes = [0.99 * amplitude, 1.01 * amplitude]
+  plan = Plan { ..plan_at(amplitudes), max_samples: 4096, noise_floor_db: -F64(floor) }
+  [quiet, loud] = probe(swing, hum, plan).silences else panic("not two amplitudes")
+  expect quiet.ending is :oscillates(_) and loud.ending is :rests(_)
 }
 
 // A stable resonator whose sum wraps around, as a fixed-point one does.
