@@ -1,15 +1,7 @@
 # Notes
 
 ## Open questions about the spec
-- **Is a fixed-point filter linear, for rules 6, 8 and 9?** Here it isn't, unless its rounding is about
-  as fine as single precision's. Its delay comes from tones, so it can be misjudged close to a limit or
-  in a very narrow notch. Holding it to those rules made most 16-bit notches inconclusive, even with
-  limits that they kept by half. The deepest of a 16-bit comb's many dips can be missed too.
-- **Should a distortion limit below the noise floor be refused,** as a gain limit is? Here it's
-  measured instead, and the band has a gap if what's under the floor is over the limit.
-- **Is a ring that swells an oscillation?** Here it is. So two very slow rings that beat can fail a
-  stable filter, if the trial ends as they add up. Calling it inconclusive would do the same for
-  every filter that's slightly unstable.
+None.
 
 ## Rules that must always hold
 1. Every trial starts from the initial state that I supplied.
@@ -24,6 +16,10 @@
 10. The clipping level is a property of my limiter, and not of how hard I let it be driven, also behind
     a gain that grows.
 11. If my filter ever puts out a sample that isn't finite, it fails. It's never given such a sample.
+
+For rules 6, 8 and 9, fixed point isn't linear, unless its rounding is about as fine as single
+precision's. Rule 10 has the exceptions under "What it can't see" in README.md. The main one is
+coarse rounding, which for a soft limit can mean 12 bits or more.
 
 ## Other rules that a user would notice
 - A filter fails if it oscillates after silence. A clipping level and a broken scaling or delay check
@@ -42,6 +38,7 @@
   predicts, there's no delay at 0 Hz.
 - A gain limit below the noise floor is refused. Below the floor there's no phase or delay, so a
   delay limit is inconclusive if a point lands on a null. Nulls aren't sought out for that.
+- A distortion limit below the noise floor isn't refused. It's measured, and may leave a gap.
 - Distortion reads as 0, and can't fail a filter, if it's below the noise floor or may be a ring that
   outlasts half of the longest trial. If it's over the band's limit all the same, the band has a gap.
 - A curve runs from the lowest edge to the highest. An unsettled point between bands isn't a gap.
@@ -66,4 +63,5 @@
   The highest gain is the highest that's clear of the filter's rounding.
 - A tone whose period is odd and under 32 samples is also played upside down in the search for
   clipping, unless the filter integrates. So a limit on either side shows at the same level.
-- Lasting noise above the floor counts as oscillation. A ring that's still fading is inconclusive.
+- Lasting noise above the floor counts as oscillation, and so does a ring that swells. One that's still
+  fading is inconclusive.

@@ -66,12 +66,20 @@ In single precision the delay is worked out the same way, but rounding can make 
 - Rounding is worst at low frequencies. If a band limits delay, those are measured again, as the mean of many slow pulses, so an everyday high-pass, shelf or bell passes a limit that it keeps by a third or so. That needs a filter that starts at rest, with no offset, and stops ringing within a quarter of `max_samples`. There can still be a gap more than about 70 dB down a high-pass's slope.
 - A null can't be told from a very deep notch, so it leaves a gap in a band that limits delay. To pass there, raise `noise_floor_db` above the rounding, to about -70.
 
-In a nonlinear or fixed-point filter, the delay is the slope of the phase between two neighboring tones, which close in on a notch for as long as tones fit. That can still be a few percent off, and far more in a notch that's narrower than their spacing. Very fine fixed point is treated as single precision.
+In a nonlinear or fixed-point filter, the delay is the slope of the phase between two neighboring tones, which close in on a notch for as long as tones fit. That can still be a few percent off, and far more in a notch that's narrower than their spacing. So what's promised above for a linear filter doesn't cover fixed point, unless its rounding is about as fine as single precision's. Then it's treated as that.
 
 ## What it can't see
 It's a measurement, so it only knows about the signals that it played. Narrow peaks are located from the impulse response, so in a nonlinear or fixed-point filter one may still fall between two tones. Anything that takes longer than `max_samples` to happen is missed. Only an impulse, a step, the bands' edges and the strongest tone are followed for that long. If one of those tones changes late, then every tone is, which is several times slower. Otherwise a tone may stop after a sixteenth of `max_samples`, so a later change that only other tones cause is missed too. Rounding in a fixed-point filter blurs the delay of its slowest tones.
 
-The search for clipping can miss a dip in the gain that's over within a quarter of an octave of amplitude, or within an octave if the gain on both sides is exactly the small-signal gain. It can also miss the first overflow behind a gain that grows, if the output is jagged just past it, as with a fifth power or a tone near half the sample rate. A gate that opens straight onto its rails, and lets nothing through before that, looks like one step of rounding until it's driven about three times as hard. If rounding is coarse enough to hide a limiter's small-signal gain, the clipping level is rougher than 2%, and a sag of less than about 16 steps of rounding may be missed. An 8-bit tanh is said to clip from 0.21 and not 0.17, and only once it's driven to about 0.6. Rounding can be taken for clipping where it's a large part of the output, because the filter is driven to only a few dozen steps or its feedback keeps up a limit cycle. So can truncation that's mixed with an unrounded signal, since it jumps at 0 as a relay does.
+A ring that swells counts as an oscillation. Very slow rings that beat can fail a stable filter this way, if the trial ends as they add up. A longer trial tells them apart, so raise `max_samples`.
+
+The clipping level doesn't depend on how hard the filter is driven, with these exceptions:
+- If rounding is coarse enough to hide a limiter's small-signal gain, the level is rougher than 2%, and a sag of less than about 16 steps of rounding may be missed. That isn't only a matter of 8 bits. A tanh clips from 0.17. In 12 bits it's said to clip from 0.13 to 0.17, depending on where it's rounded, and only once it's driven to about 0.35. Before that it shows a higher level, or none. In 8 bits it's 0.21, once it's driven to about 0.7, and even 14 bits need about 0.25. Behind a gain that grows steeply, rounding of the input counts for more.
+- A dip in the gain may be missed if it's over within a quarter of an octave of amplitude, or within an octave if the gain on both sides is exactly the small-signal gain.
+- So may the first overflow behind a gain that grows, if the output is jagged just past it, as with a fifth power or a tone near half the sample rate.
+- A gate that opens straight onto its rails, and lets nothing through before that, looks like one step of rounding until it's driven about three times as hard.
+
+Rounding can be taken for clipping where it's a large part of the output, because the filter is driven to only a few dozen steps or its feedback keeps up a limit cycle. So can truncation that's mixed with an unrounded signal, since it jumps at 0 as a relay does.
 
 ## What's proved
 The proofs are checked with the demo's state type, and hold for a step function that doesn't itself call the prober.

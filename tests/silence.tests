@@ -100,6 +100,15 @@ test "a slow decay is inconclusive, and isn't called an oscillation" {
   expect sinking.verdict == :inconclusive and ending_of(sinking) == :unsettled
 }
 
+fn beat(edit rings: (Biquad, Biquad), x: F64) -> F64 { rings.0.step(x) - rings.1.step(x) }
+
+test "two slow rings that beat count as an oscillation, until the trial is long enough" {
+  rings = (Biquad.new(0.9999, 123.4, 0.0, 0.0), Biquad.new(0.9999, 123.45, 0.0, 0.0))
+  plan = Plan { ..plan_at([1.0]), bands: [Band { low_hz: 20.0, high_hz: 20.0 }] }
+  expect ending_of(probe(rings, beat, Plan { ..plan, max_samples: 4096 })) is :oscillates(_)
+  expect ending_of(probe(rings, beat, Plan { ..plan, max_samples: 500_000 })) is :rests(_)
+}
+
 fn root(x: F64) -> F64 { x.sqrt() }
 
 test "output that stops being finite fails the filter" {
