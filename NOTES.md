@@ -1,7 +1,10 @@
 # Notes
 
 ## Open questions about the spec
-None.
+- **Does a gate clip if it lets nothing through, and then opens straight onto its rails?** Until it's
+  driven to about three times its threshold, its output is exactly that of very coarse rounding, which
+  mustn't count as clipping. Here it doesn't either, until then, and its level is then about 8% high.
+  That's against rule 10.
 
 ## Rules that must always hold
 1. Every trial starts from the initial state that I supplied.
