@@ -18,6 +18,3 @@ pub Watch is Alarm {
     @least_amplitude = min(@least_amplitude else amplitude, amplitude)
   }
 }
-
-// For tests of a single measurement.
-default Alarm = Watch.new()
