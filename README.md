@@ -76,7 +76,7 @@ A ring that swells counts as an oscillation. Very slow rings that beat can fail 
 The clipping level doesn't depend on how hard the filter is driven, with these exceptions:
 - If rounding is coarse enough to hide a limiter's small-signal gain, the level is rougher than 2%, and a sag of less than about 16 steps of rounding may be missed. That isn't only a matter of 8 bits. A tanh clips from 0.17. In 12 bits it's said to clip from 0.13 to 0.17, depending on where it's rounded, and only once it's driven to about 0.35. Before that it shows a higher level, or none. In 8 bits it's 0.21, once it's driven to about 0.7, and even 14 bits need about 0.25. Behind a gain that grows steeply, rounding of the input counts for more.
 - A dip in the gain may be missed if it's over within a quarter of an octave of amplitude, or within an octave if the gain on both sides is exactly the small-signal gain.
-- So may the first overflow behind a gain that grows, if the output is jagged just past it, as with a fifth power or a tone near half the sample rate.
+- So may the first overflow behind a gain that grows, if the output is jagged just past it, as with a fifth power or a tone near half the sample rate. Milder jags can hide it until it's driven 5% past its level.
 - A gate that opens straight onto its rails, and lets nothing through before that, looks like one step of rounding until it's driven about three times as hard.
 
 Rounding can be taken for clipping where it's a large part of the output, because the filter is driven to only a few dozen steps or its feedback keeps up a limit cycle. So can truncation that's mixed with an unrounded signal, since it jumps at 0 as a relay does.
