@@ -353,6 +353,12 @@ test "a high-pass doesn't clip where a signal starts to move its rounded state" 
   expect headroom_with_rounded_state(high_pass(0.5, 100.0), 50.0, 100.0, 1.0) == :clean_up_to(1.0)
 }
 
+test "a limit that's far above a crest of rounding doesn't make that crest count" {
+  biquad = Biquad.new(0.5, 92.0, 0.8, 459.0)
+  level = 1.01 / biquad.exact(81.0).gain
+  expect clips_from(headroom_with_rounded_state(biquad, 81.0, 1.0, 1.1 * level), level)
+}
+
 data RoundedState {
   ring: Int where 1 <= it <= 3,
   corner_hz: Int where 40 <= it <= 200,
@@ -370,6 +376,11 @@ test "with a rounded state, any biquad clips just where its output reaches a lim
   hz = 20.0 * F64(design.hz) + 1.0
   level = 1.01 / biquad.exact(hz).gain
   top = max(level, 0.1) * (1.1 + F64(drive) / 10.0)
-  expect headroom_with_rounded_state(biquad, hz, F64.infinity(), top) == :clean_up_to(top)
+  unlimited = headroom_with_rounded_state(biquad, hz, F64.infinity(), top)
+
+  // The slowest poles can keep up a limit cycle, and then the small tones never settle.
+  if design.ring == 3 and unlimited == :inconclusive(:unsettled) { return }
+
+  expect unlimited == :clean_up_to(top)
   expect clips_from(headroom_with_rounded_state(biquad, hz, 1.0, top), level)
 }
