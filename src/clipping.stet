@@ -206,7 +206,11 @@ fn onset_after(summit: Summit, rungs: [Rung], top: F64, gain_at: fn(F64) -> F64 
   least_gain = sag * summit.gain
   later = rungs.filter(rung => rung.amplitude > summit.amplitude)
   var clipped = try later.find_where(rung => rung.gain() < sag * summit.sure_gain)
-  while clipped > 0 and later[clipped - 1].gain() < least_gain { clipped -= 1 }
+  while clipped > 0 and later[clipped - 1].gain() < least_gain {
+    // If it doesn't fall steadily, the summit was rounding, and only a later limit made it sure.
+    if later[clipped - 1].gain() < later[clipped].gain() { return none }
+    clipped -= 1
+  }
 
   clean = if clipped > 0 { later[clipped - 1].amplitude } else { summit.amplitude }
   bisect(within(later[clipped].amplitude, top), amplitude => {
