@@ -1,10 +1,7 @@
 # Notes
 
 ## Open questions about the spec
-- **Does a gate clip if it lets nothing through, and then opens straight onto its rails?** Until it's
-  driven to about three times its threshold, its output is exactly that of very coarse rounding, which
-  mustn't count as clipping. Here it doesn't either, until then, and its level is then about 8% high.
-  That's against rule 10.
+None.
 
 ## Rules that must always hold
 1. Every trial starts from the initial state that I supplied.
@@ -19,10 +16,16 @@
 10. The clipping level is a property of my limiter, and not of how hard I let it be driven, also behind
     a gain that grows.
 11. If my filter ever puts out a sample that isn't finite, it fails. It's never given such a sample.
+12. Noise never decides a gain or delay limit. If my filter is linear but for its noise, a violation
+    is one that it really has, and it doesn't pass a limit that it breaks by clearly more than the
+    noise could hide.
+13. Allowing noise, however much, never hides a drift or a limit cycle that stands clear of the noise
+    that's really there.
 
 For rules 6, 8 and 9, fixed point isn't linear, unless its rounding is about as fine as single
 precision's. Rule 10 has the exceptions under "What it can't see" in README.md. The main one is
-coarse rounding, which for a soft limit can mean 12 bits or more.
+coarse rounding, which for a soft limit can mean 12 bits or more. Another is a gate that opens
+straight onto its rails, which counts as rounding until it's driven about three times as hard.
 
 ## Other rules that a user would notice
 - A filter fails if it oscillates after silence. A clipping level and a broken scaling or delay check
@@ -32,7 +35,8 @@ coarse rounding, which for a soft limit can mean 12 bits or more.
 - An offset or a warm start doesn't break scaling. What the filter puts out from its initial state
   with no input is subtracted first.
 - A tone has settled when its output has repeated, with the tone's own period, through the second
-  half of its trial. So most tones are inconclusive in a sample-and-hold or a tremolo.
+  half of its trial. So most tones are inconclusive in a sample-and-hold or a tremolo, unless
+  `max_noise` allows for what doesn't repeat.
 - An integrator is inconclusive at 0 Hz. Start its first band above that.
 - Limits include their bounds, and are compared with the reported numbers. Those are rounded to
   0.0001 dB and 0.001 samples, so a gain of exactly 1 meets a limit of 0 dB.
@@ -66,5 +70,20 @@ coarse rounding, which for a soft limit can mean 12 bits or more.
   The highest gain is the highest that's clear of the filter's rounding.
 - A tone whose period is odd and under 32 samples is also played upside down in the search for
   clipping, unless the filter integrates. So a limit on either side shows at the same level.
-- Lasting noise above the floor counts as oscillation, and so does a ring that swells. One that's still
-  fading is inconclusive.
+- Lasting noise above the floor counts as oscillation unless `max_noise` allows it, and so does a ring
+  that swells. One that's still fading is inconclusive.
+
+With `max_noise`, which has to be positive and finite:
+- A tone, step or impulse has also settled if what doesn't repeat, through the second half of its
+  trial, is steady noise within `max_noise`. Rounding that repeats only every few cycles counts as
+  noise. A gain or level that's clearly drifting is inconclusive, even by less than `max_noise`.
+- Gain, phase and delay are what an endless trial would average to. Each settled point gives its
+  noise's RMS, and uncertainties that go by the noise that's measured.
+- A noisy reading keeps or breaks a gain or delay limit only by more than its uncertainty. Otherwise
+  the trials get longer, up to `max_samples`, and then the band has a gap that's too close to call.
+- Distortion counts the noise in full.
+- After silence, the output is also at rest if its RMS about its level is within `max_noise`, unless
+  it's clearly drifting, repeats within 4096 samples, or has over half of that power at one frequency.
+- Scaling and delaying aren't broken by differences that the allowed noise accounts for.
+- Noise makes no peaks, and isn't clipping.
+- The printed report gives each curve's largest noise.
