@@ -52,6 +52,8 @@ pub data Plan {
   tolerance: F64 = 1e-3,
   // Output that's this far below the test signal is put down to rounding.
   noise_floor_db: F64 = -120.0,
+  // The RMS of the noise that's allowed, in the output's own units, at every amplitude.
+  max_noise: F64? = none,
 }
 
 const fewest_samples = 4096
@@ -69,6 +71,7 @@ pub table Flaw      | message: Str {
   limits            | "each limit has to be a finite number, with no minimum above its maximum"
   below_noise_floor | "a gain limit can't be below noise_floor_db"
   edge_out_of_reach | "no tone fits its edge, so raise max_samples or widen the band"
+  max_noise         | "max_noise has to be a positive, finite number"
 }
 
 // `band` is a position in the plan's bands, if the flaw is in one of them.
@@ -102,6 +105,8 @@ pub fn Settings.new(plan: Plan) -> Settings fails PlanError {
   claim if succeeds and plan.max_amplitude is some(top) {
     every amplitude in plan.amplitudes { amplitude <= top }
   }
+
+  claim if succeeds and plan.max_noise is some(most) { most > 0.0 and most.is_finite() }
 
   if plan.flaw() is some(flaw) { fail PlanError { flaw } }
 
@@ -193,6 +198,7 @@ fn Plan.flaw(self) -> Flaw? {
 
   if not (0.0 < @tolerance < 1.0) { return :tolerance }
   if not is_positive(-@noise_floor_db) { return :noise_floor }
+  if @max_noise is some(most) and not is_positive(most) { return :max_noise }
   none
 }
 

@@ -28,6 +28,7 @@ test "a setting that makes no sense is refused" {
   expect flaw_of(Plan { ..good_plan(), max_amplitude: bad }) == :max_amplitude
   expect flaw_of(Plan { ..good_plan(), tolerance: bad }) == :tolerance
   expect flaw_of(Plan { ..good_plan(), noise_floor_db: -bad }) == :noise_floor
+  expect flaw_of(Plan { ..good_plan(), max_noise: bad }) == :max_noise
 }
 
 test "a sample rate whose tones would overflow or vanish is refused" {
