@@ -2,16 +2,18 @@
 
 import ./bench { Bench }
 import ./filter { Filter, Trial }
+import ./hum { has_hum }
 import ./levels {
   are_finite, are_within, fades_steadily, last_quarter, mean, range, second_quarter,
 }
+import ./noise { Noise }
 import ./plan { Settings }
 import ./signal { Signal, silence }
 import ./spectrum { strongest_frequency }
 import ./sweep { Curve }
 
 pub type Ending =
-  | rests(F64)  // It holds this level, which is 0 unless the filter integrates or has an offset.
+  | rests(F64)  // Its mean level, which is about 0 unless the filter integrates or has an offset.
   | unsettled   // It's still dying away or drifting, which is inconclusive.
   | oscillates(Oscillation)
   | not_finite
@@ -89,25 +91,46 @@ fn provocations(curve: Curve) -> List<Signal> {
 fn ending_of(output: [F64], amplitude: F64, settings: Settings) -> Ending {
   claim (result is :not_finite) == any x in output { not x.is_finite() }
 
-  // It's at rest just when its last quarter swings by no more than the noise floor.
+  // It's at rest just when its last quarter swings by no more than the noise floor, or is noise
+  // that the plan allows.
   claim (result is :rests(_))
     == (are_finite(output)
-      and range(last_quarter(output)).swing() <= settings.noise_floor() * amplitude)
+      and (range(last_quarter(output)).swing() <= settings.noise_floor() * amplitude
+        or (settings.plan.max_noise is some(most)
+          and is_only_noise(last_quarter(output), most, settings.noise_floor() * amplitude))))
 
   if not are_finite(output) { return :not_finite }
 
   tail = last_quarter(output)
   swing = range(tail).swing()
-  if swing <= settings.noise_floor() * amplitude { return :rests(tail[tail.size - 1]) }
+  floor = settings.noise_floor() * amplitude
+  if swing <= floor { return :rests(tail[tail.size - 1]) }
+  if settings.plan.max_noise is some(most) and is_only_noise(tail, most, floor) {
+    return :rests(mean(tail))
+  }
 
-  level = mean(tail)
-  wave = tail.map(x => x / swing - level / swing)
+  wave = wave_in(tail)
   if is_dying_away(output, settings.plan.tolerance) or crossings(wave) < 4 { return :unsettled }
 
   :oscillates(Oscillation {
     amplitude: swing,
     hz: strongest_frequency(wave) * settings.plan.sample_rate,
   })
+}
+
+// Only the first test goes by `max_noise`, so raising that can't hide a drift or a limit cycle.
+fn is_only_noise(tail: [F64], max_noise: F64, floor: F64) -> Bool {
+  claim if result { Noise.about_level(tail).rms <= max_noise }
+  claim if result { Noise.about_level(tail).is_steady(floor) and not has_hum(wave_in(tail)) }
+
+  noise = Noise.about_level(tail)
+  noise.rms <= max_noise and noise.is_steady(floor) and not has_hum(wave_in(tail))
+}
+
+// Returns the samples about their mean, with a swing of 1.
+fn wave_in(samples: [F64]) -> List<F64> {
+  (level, swing) = (mean(samples), range(samples).swing())
+  samples.map(x => x / swing - level / swing)
 }
 
 // A clear drop is enough. A slight one has to be steady, or it could be the ups and downs of noise.

@@ -1,6 +1,7 @@
 // Filters with known responses, and a small plan, for the other tests to share.
 
 import math { tau }
+import prober { Report, probe }
 import ./bench { Bench }
 import ./filter { Filter }
 import ./plan { Band, Plan, Settings }
@@ -132,3 +133,36 @@ fn polynomial_at(c0: F64, c1: F64, c2: F64, angle: F64) -> Exact {
 
 // A filter with no state, which applies a function to each sample.
 pub fn shape(edit curve: fn(F64) -> F64, x: F64) -> F64 { curve(x) }
+
+// White, uniform noise. Each input sample stirs it, so trials with different input hiss differently.
+pub data Hiss { rms: F64, seed: u64 = 1 }
+
+pub fn Hiss.next(edit self, x: F64) -> F64 {
+  @seed = (@seed ^ x.bits() ^ (@seed >> 29)) *% 0x9E37_79B9_7F4A_7C15 +% 1
+  mixed = (@seed ^ (@seed >> 32)) *% 0xD6E8_FEB8_6659_FD93
+  @rms * (12.0).sqrt() * (F64(mixed >> 11) / 9_007_199_254_740_992.0 - 0.5)
+}
+
+// Any filter, with hiss added to its output.
+pub data Hissing<State: Owned + Copy> { state: State, inner: fn(edit State, F64) -> F64, hiss: Hiss }
+
+pub fn Hissing.new(
+  take state: State,
+  take inner: fn(edit State, F64) -> F64,
+  rms: F64,
+  seed: u64 = 1,
+) -> Hissing<State> {
+  Hissing { state, inner, hiss: Hiss { rms, seed } }
+}
+
+pub fn Hissing.step(edit self, x: F64) -> F64 { @inner(edit @state, x) + @hiss.next(x) }
+
+pub fn amplify(edit gain: F64, x: F64) -> F64 { gain * x }
+
+pub fn noisy_plan(max_noise: F64) -> Plan {
+  Plan { ..small_plan(), bands: [Band { low_hz: 10.0, high_hz: 100.0 }], max_noise }
+}
+
+pub fn probe_hissing<State: Owned + Copy>(take filter: Hissing<State>, plan: Plan) -> Report {
+  probe(filter, Hissing<State>.step, plan)
+}

@@ -126,6 +126,20 @@ pub fn strongest_frequency(samples: [F64]) -> F64 {
   F64(bin) / F64(size)
 }
 
+// Returns the transform's length in each bin from 0 Hz to half the sample rate. `size` is a power
+// of two.
+pub fn magnitudes(samples: [F64], size: Size) -> List<F64> {
+  transform(samples, size)[..=size / 2].map(value => value.length())
+}
+
+// Given the `magnitudes` of some samples, returns for each lag the sum of each sample times the one
+// that many later.
+pub fn autocorrelation(bins: [F64]) -> List<F64> {
+  size = 2 * (bins.size - 1)
+  powers = List.filled_by(size, bin => bins[min(bin, size - bin)].powi(2))
+  transform(powers, size)[..size / 2].map(value => value.real / F64(size))
+}
+
 pub fn power_of_two_from(least: Size) -> Size {
   var size = 1
   while size < least { size *= 2 }
