@@ -15,6 +15,12 @@ pub fn peak(samples: [F64]) -> F64 {
   largest
 }
 
+// The samples are scaled to about 1 first, so that their squares can't overflow or vanish.
+pub fn rms(samples: [F64]) -> F64 {
+  unit = max(peak(samples), F64.smallest_normal())
+  unit * (math.sum_of(samples, x => (x / unit) * (x / unit)) / F64(samples.size)).sqrt()
+}
+
 // Returns the largest difference between two stretches.
 pub fn distance(one: [F64], other: [F64]) -> F64 {
   require one.size == other.size

@@ -1,5 +1,8 @@
+import random
 import ./plan { Plan }
-import ./specimens { Biquad, bench_of, integrate, shape, small_plan, smooth, tone_at }
+import ./specimens {
+  Biquad, Hissing, bench_of, integrate, noisy_plan, shape, small_plan, smooth, tone_at,
+}
 
 fn scaling_of<State: Owned + Copy>(bench: Bench<State>) -> Check {
   check_scaling(bench, [tone_at(10.0), tone_at(100.0)], 2000)
@@ -70,4 +73,37 @@ test "a filter that changes with time breaks delaying, and not scaling" {
 test "output that overflows is inconclusive" {
   unstable = bench_of(0.0, smooth(_, _, 2.5))
   expect scaling_of(unstable) == :inconclusive and delaying_of(unstable) == :inconclusive
+}
+
+fn hissing(take curve: fn(F64) -> F64, rms: F64, plan: Plan) -> Bench<Hissing<fn(F64) -> F64>> {
+  bench_of(Hissing<fn(F64) -> F64>.new(curve, shape, rms), Hissing<fn(F64) -> F64>.step, plan)
+}
+
+test "hiss breaks neither check, unless there's far more than is allowed" {
+  allowed = hissing(bias, 0.01, noisy_plan(0.01))
+  expect scaling_of(allowed) == :holds and delaying_of(allowed) == :holds
+
+  excessive = hissing(bias, 0.01, noisy_plan(0.003))
+  expect scaling_of(excessive) is :broken(_) and delaying_of(excessive) is :broken(_)
+}
+
+// Both kinds of noise have an RMS of 0.01. The second is a click in every 2,500 samples.
+fn add_noise(edit rng: random.Rng, x: F64, is_gaussian: Bool) -> F64 {
+  if x > 0.5 { _ = rng.next() }
+  x + if is_gaussian { 0.01 * rng.normal() } else if rng.chance(0.0004) { 0.5 } else { 0.0 }
+}
+
+test "nor does noise whose peaks are far above its RMS" {
+  bench = bench_of(random.new(1), add_noise(_, _, each(true, false)), noisy_plan(0.02))
+  expect scaling_of(bench) == :holds and delaying_of(bench) == :holds
+}
+
+test "a limiter that stands clear of the allowed noise breaks scaling" {
+  bench = hissing(limit, 0.0001, noisy_plan(each(0.001, 0.1)))
+  expect scaling_of(bench) is :broken(_) and delaying_of(bench) == :holds
+}
+
+test "a filter that changes with time still breaks delaying" {
+  bench = bench_of(Hissing.new(0, decimate, 0.001), Hissing<Int>.step, noisy_plan(0.01))
+  expect delaying_of(bench) is :broken(_) and scaling_of(bench) == :holds
 }
