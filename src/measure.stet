@@ -2,10 +2,11 @@ import math { pi, tau }
 import ./bench { Bench }
 import ./filter { Trial }
 import ./levels { are_within, distance, peak }
+import ./noise { Averaged }
 import ./plan { Plan, Settings }
 import ./reading { Reading }
 import ./response { Response, rounded_seconds }
-import ./settle { settled_window }
+import ./settle { averaged_window, first_length, has_noise, settled_window }
 import ./survey { Survey }
 import ./tone { Tone, shortest_window }
 import ./transfer { Prediction, shrinkage }
@@ -25,7 +26,7 @@ pub fn measure<State: Owned + Copy>(bench: Bench<State>, survey: Survey, tone: T
   // followed one for the longest.
   var response = if tone.is_constant() { survey.constant } else { play(bench, survey, tone) }
   plan = bench.settings.plan
-  if edit response is :settled(found) and found.phase is some(phase) {
+  if edit response is :settled(found) and found.phase is some(phase) and found.noise == 0.0 {
     prediction = survey.transfer?.at(tone.hz)
     if prediction is some(linear) and linear.explains(found, bench.settings) {
       found.delay = reported_delay(linear, tone.hz, plan)
@@ -96,21 +97,53 @@ pub fn play<State: Owned + Copy>(
   tone: Tone,
 ) -> Reading<Response> {
   // What's analyzed is the window that this same tone settled to.
-  claim before Response.to_tone(analyzed, _, window, _, _) {
+  claim before Response.to_tone(analyzed, _, window, _, _, _) {
     identical(analyzed, tone)
-      and last settled_window<State>(_, tone, _, _) returned :settled(output)
-      and identical(output[..], window)
+      and last output_of<State>(_, _, tone) returned :settled(output)
+      and identical(output.window[..], window)
+  }
+
+  claim if result is :settled(_) { output_of<State> returned :settled(_) }
+
+  match output_of(bench, survey, tone) {
+    :inconclusive(doubt) => :inconclusive(doubt)
+    :settled(Averaged { window, noise }) => {
+      // Steady noise is no fading ring, so it isn't excused as one.
+      leftover = if noise.is_lasting() { 0.0 } else { survey.leftover.in_window_of(tone) }
+      floor = bench.settings.noise_floor()
+      :settled(Response.to_tone(tone, survey.amplitude, window, floor, leftover, noise))
+    }
+  }
+}
+
+fn output_of<State: Owned + Copy>(
+  bench: Bench<State>,
+  survey: Survey,
+  tone: Tone,
+) -> Reading<Averaged> {
+  claim if result is :settled(output) {
+    (last settled_window<State>(_, tone, _, _) returned :settled(window)
+        and identical(window, output.window))
+      or (last averaged_window<State>(_, tone, _, _, _) returned :settled(averaged)
+        and identical(averaged, output))
   }
 
   claim before settled_window(_, _, amplitude, _) { identical(amplitude, survey.amplitude) }
-  claim if result is :settled(_) { settled_window<State> returned :settled(_) }
+  claim before averaged_window(_, _, amplitude, _, _) { identical(amplitude, survey.amplitude) }
+
+  plan = bench.settings.plan
+  if plan.max_noise is some(most) {
+    reading = averaged_window(bench, tone, survey.amplitude, first_length(survey.wait, plan), most)
+
+    // A filter that has no noise is measured just as if none were allowed.
+    if survey.is_noisy or has_noise(reading) or reading is :inconclusive(:not_finite) {
+      return reading
+    }
+  }
 
   match settled_window(bench, tone, survey.amplitude, survey.wait) {
     :inconclusive(doubt) => :inconclusive(doubt)
-    :settled(output) => {
-      (floor, leftover) = (bench.settings.noise_floor(), survey.leftover.in_window_of(tone))
-      :settled(Response.to_tone(tone, survey.amplitude, output, floor, leftover))
-    }
+    :settled(window) => :settled(Averaged { window })
   }
 }
 

@@ -6,9 +6,12 @@
 
 import math
 import ./levels { mean, peak, range }
+import ./tone { Tone }
 
 pub data Noise {
   rms: F64 = 0.0,
+  // The RMS of the part that isn't in the mean. A mean of few windows keeps much of their noise.
+  removed: F64 = 0.0,
   // How far off the mean may be. That's the amplitude of a tone in it, or else its level.
   uncertainty: F64 = 0.0,
   // How far the level or the tone has clearly moved, or 0 if noise would explain that.
@@ -19,6 +22,9 @@ pub data Noise {
   is_brief: Bool = true,
 }
 
+// The mean of some whole windows of output, and the noise about it.
+pub data Averaged { window: List<F64>, noise: Noise = Noise {} }
+
 const block_count = 32
 
 // An uncertainty is this many standard errors. With 32 blocks, that's exceeded once in a million.
@@ -28,34 +34,84 @@ const standard_errors = 6.0
 const chance_likeness = 2.0
 
 // Returns the noise about the mean level of some finite samples.
-pub fn Noise.about_level(samples: [F64]) -> Noise { Noise.about([mean(samples)], samples, [[1.0]]) }
+pub fn Noise.about_level(samples: [F64]) -> Noise {
+  Noise.about(mean_window(samples, 1), samples, [[1.0]])
+}
 
-// `samples` are whole windows, and `window` is their mean. Each shape is as long as that, and is
-// something to be read from it, such as its level or a tone. The uncertainty is the worst of
-// theirs.
+// `samples` are two or more whole windows of a tone's output, and are finite.
+pub fn Averaged.of(samples: [F64], tone: Tone) -> Averaged {
+  claim result.window.size == tone.window
+
+  // A change in the gain is along the output's own tone, and one in the phase is across it.
+  window = mean_window(samples, tone.window)
+  phase = (-math.dot(window, tone.sines())).atan2(math.dot(window, tone.cosines()))
+  noise = if tone.is_nyquist() {
+    Noise.about(window, samples, [tone.cosines()])
+  } else {
+    along = List.filled_by(tone.window, n => (tone.phase_at(n) + phase).cos())
+    across = List.filled_by(tone.window, n => (tone.phase_at(n) + phase).sin())
+    Noise.about(window, samples, [along, across])
+  }
+
+  Averaged { window, noise }
+}
+
+// Only the differences from the first window are added up, so one that repeats comes out exactly.
+fn mean_window(samples: [F64], size: Size) -> List<F64> {
+  require 0 < size <= samples.size
+  claim result.size == size
+
+  share = F64(size) / F64(samples.size)
+  var shifts = List.filled(size, 0.0)
+  for window in samples.chunks(size) {
+    for n, x in window { shifts[n] += share * x - share * samples[n] }
+  }
+
+  List.filled_by(size, n => samples[n] + shifts[n])
+}
+
+// `window` is the mean of the samples' windows. Each shape is a part of it that's to be read, and
+// the uncertainty is the worst of theirs.
 fn Noise.about(window: [F64], samples: [F64], shapes: [List<F64>]) -> Noise {
   // The rest is scaled to about 1, so that its squares can't overflow or vanish.
   unit = max(peak(samples), F64.smallest_normal())
-  rest = List.filled_by(samples.size, n => samples[n] / unit - window[n % window.size] / unit)
-  blocks = List.filled_by(block_count, at => (block_start(at, rest), block_start(at + 1, rest)))
-  powers = blocks.map(((start, end)) => power_of(rest[start..end]))
+  var rest = samples.map(x => x / unit)
+  scaled = window.map(x => x / unit)
+  for start in 0..rest.size / window.size {
+    for n, x in scaled { rest[start * window.size + n] -= x }
+  }
+
   power = power_of(rest)
   if power == 0.0 { return Noise {} }
 
+  blocks = List.filled_by(block_count, at => (block_start(at, rest), block_start(at + 1, rest)))
+  powers = blocks.map(((start, end)) => power_of(rest[start..end]))
+  var watched = shapes.map(shape => Wander.of(rest, shape, blocks))
+  variance = peak(watched.map(wander => wander.variance))
+
+  // A tone's offset is no part of a reading, but mustn't drift either.
+  if window.size > 1 { watched.push(Wander.of(rest, [1.0], blocks)) }
+
   // Each window is a part of the mean, which takes a share of its noise with it.
   windows = samples.size / window.size
-  var noise = Noise { rms: unit * (power / share_left(windows)).sqrt(), is_even: is_even(powers) }
-  noise.is_brief = likeness(powers) <= chance_likeness
-  for shape in shapes {
-    wander = Wander.of(rest, shape, blocks)
-    error = (wander.variance / share_left(min(windows, block_count))).sqrt()
-    noise.uncertainty = max(noise.uncertainty, unit * standard_errors * error)
-    noise.drift = max(noise.drift, unit * wander.drift)
-    noise.is_brief = noise.is_brief and wander.likeness <= chance_likeness
+  Noise {
+    rms: unit * (power / share_left(windows)).sqrt(),
+    removed: unit * power.sqrt(),
+    uncertainty: unit * standard_errors * (variance / share_left(min(windows, block_count))).sqrt(),
+    drift: unit * peak(watched.map(wander => wander.drift)),
+    is_even: is_even(powers),
+    is_brief: likeness(powers) <= chance_likeness
+      and watched.all(wander => wander.likeness <= chance_likeness),
   }
-
-  noise
 }
+
+// Noise that's no larger than `least` is taken for none at all.
+pub fn Noise.above(self, least: F64) -> Noise {
+  if @rms <= least { Noise {} } else { self }
+}
+
+// What fades, or only comes from a drift, isn't noise.
+pub fn Noise.is_lasting(self) -> Bool { @rms > 0.0 and @is_even }
 
 // A drift of up to `allowance` is one that an output with no noise could have as well.
 pub fn Noise.is_steady(self, allowance: F64) -> Bool { @is_even and @drift <= allowance }

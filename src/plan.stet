@@ -1,6 +1,6 @@
 // What the developer asks for, and the check that it can be measured.
 
-import ./levels { from_decibels }
+import ./levels { from_decibels, peak, range }
 import ./tone { Tone }
 
 // The limits from `low_hz` to `high_hz`, both included. A limit that's left out isn't checked.
@@ -140,6 +140,13 @@ pub fn Settings.noise_floor(self) -> F64 { from_decibels(@plan.noise_floor_db) }
 // Returns how far two outputs of this size may differ and still count as the same.
 pub fn Settings.allowance(self, output_size: F64, amplitude: F64) -> F64 {
   @plan.tolerance * output_size + @noise_floor() * amplitude.abs()
+}
+
+// Returns the RMS up to which what doesn't repeat in an output is only a double's own rounding,
+// even if feedback has magnified it.
+pub fn Settings.least_noise(self, output: [F64], amplitude: F64) -> F64 {
+  size = max(range(output).swing(), amplitude.abs())
+  min(1e-10, 1e-4 * @noise_floor()) * size + 1e-14 * peak(output)
 }
 
 // Returns how far two delays of this many seconds may differ and still count as the same.

@@ -2,6 +2,7 @@
 
 import math { pi }
 import ./levels { mean, peak }
+import ./noise { Noise }
 import ./tone { Tone }
 
 pub data Response {
@@ -9,7 +10,8 @@ pub data Response {
   gain: F64,
   // The same in decibels. It's rounded to four places, so that a gain of 1 meets a limit of 0 dB.
   gain_db: F64,
-  // In radians, from -pi to pi, and negative for a lag. It's none below the noise floor.
+  // In radians, from -pi to pi, and negative for a lag. It's none below the noise floor, or if the
+  // gain is within its uncertainty of 0.
   phase: F64?,
   // The group delay in seconds, rounded to a thousandth of a sample. It's none below the noise
   // floor, or if it couldn't be measured well enough.
@@ -19,6 +21,12 @@ pub data Response {
   distortion: F64,
   // The same, counting those too. It's 0 only for a double's own rounding.
   raw_distortion: F64,
+  // The RMS of what doesn't repeat, in the output's own units. It's 0 unless the plan has a
+  // `max_noise`, and so are the uncertainties.
+  noise: F64 = 0.0,
+  // How far `gain` and `delay` may be from what an endless trial would average to, in their units.
+  gain_uncertainty: F64 = 0.0,
+  delay_uncertainty: F64 = 0.0,
 }
 
 // A fraction of a signal that's this small is in the last few digits of a double.
@@ -26,13 +34,14 @@ const last_digits = 1e-13
 
 // Splits one window of settled output into an offset, the tone and the rest. The window holds whole
 // cycles, so none of the three leaks into another. `leftover` is how much of it may be a ring, as a
-// fraction of the amplitude.
+// fraction of the amplitude. If the window is a mean, `noise` is what there was about it.
 internal fn Response.to_tone(
   tone: Tone,
   amplitude: F64,
   output: [F64],
   noise_floor: F64,
   leftover: F64,
+  noise: Noise,
 ) -> Response {
   proved require output.size == tone.window
 
@@ -49,7 +58,9 @@ internal fn Response.to_tone(
   leading = if tone.is_nyquist() { 0.0 } else { -math.dot(wave, sines) / energy }
 
   rest = List.filled_by(wave.size, n => wave[n] - in_phase * cosines[n] + leading * sines[n])
-  rest_rms = (math.dot(rest, rest) / F64(rest.size)).sqrt()
+
+  // A listener hears the noise that averaging took out.
+  rest_rms = (math.dot(rest, rest) / F64(rest.size) + (noise.removed / unit).powi(2)).sqrt()
   size = in_phase.hypot(leading)
   is_faint = rest_rms * unit <= (noise_floor + leftover) * amplitude
   is_rounding = is_faint and rest_rms * unit <= last_digits * max(amplitude, unit)
@@ -58,7 +69,13 @@ internal fn Response.to_tone(
     ..Response.clean(size * unit / amplitude, leading.atan2(in_phase), noise_floor),
     distortion: if is_faint { 0.0 } else { raw_distortion },
     raw_distortion,
-  }
+  }.with_noise(noise, amplitude)
+}
+
+internal fn Response.with_noise(self, noise: Noise, amplitude: F64) -> Response {
+  gain_uncertainty = noise.uncertainty / amplitude
+  phase = if @gain <= gain_uncertainty { none } else { @phase }
+  Response { ..self, phase, noise: noise.rms, gain_uncertainty }
 }
 
 // `level` is how far a constant input of 1 moves the output.

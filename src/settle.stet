@@ -1,6 +1,8 @@
 import ./bench { Bench }
 import ./filter { Filter, Trial }
 import ./levels { are_finite, are_within, range }
+import ./noise { Averaged }
+import ./plan { Plan }
 import ./reading { Reading }
 import ./signal { Signal }
 import ./tone { Tone }
@@ -48,6 +50,56 @@ pub fn settled_window<State: Owned + Copy>(
   }
 
   :inconclusive(:unsettled)
+}
+
+// Each trial that doesn't settle the matter is followed by one that's this many times as long.
+pub const lengthening = 4
+
+// Plays a tone in longer and longer trials, until what doesn't repeat through the second half of
+// one is steady noise within `max_noise`. Returns the mean of that half's windows. Each trial is at
+// least `length` samples long, if the plan allows.
+pub fn averaged_window<State: Owned + Copy>(
+  bench: Bench<State>,
+  tone: Tone,
+  amplitude: F64,
+  length: Size,
+  max_noise: F64,
+) -> Reading<Averaged> {
+  claim if result is :settled(averaged) { averaged.window.size == tone.window }
+  claim before Trial.feed(_, samples, _) { are_within(samples, amplitude) }
+
+  settings = bench.settings
+  most_windows = settings.plan.max_samples / tone.window
+  var windows = min(max(length.ceil_div(tone.window), 8), most_windows)
+  loop {
+    output = bench.filter.respond(Signal.tone(tone).samples(amplitude, windows * tone.window))
+    if not are_finite(output) { return :inconclusive(:not_finite) }
+
+    half = output.last_items(windows / 2 * tone.window)
+    var averaged = Averaged.of(half, tone)
+    averaged.noise = averaged.noise.above(settings.least_noise(averaged.window, amplitude))
+    noise = averaged.noise
+
+    // If it repeats to within the tolerance, it has settled whatever the noise.
+    allowance = settings.allowance(range(averaged.window).swing(), amplitude)
+    is_settled = (noise.rms <= max_noise and noise.is_steady(allowance))
+      or half.chunks(tone.window).all(window => matches(window, half[..tone.window], allowance))
+    if is_settled and noise.is_even and noise.is_brief { return :settled(averaged) }
+    if windows == most_windows {
+      return if is_settled { :settled(averaged) } else { :inconclusive(:unsettled) }
+    }
+
+    windows = min(lengthening * windows, most_windows)
+  }
+}
+
+pub fn has_noise(reading: Reading<Averaged>) -> Bool {
+  reading is :settled(averaged) and averaged.noise.is_lasting()
+}
+
+// Returns the length of a trial whose second half begins after `wait`.
+pub fn first_length(wait: Size, plan: Plan) -> Size {
+  min(max(2 * wait, plan.shortest_trial()), plan.max_samples)
 }
 
 fn matches(output: [F64], pattern: [F64], allowance: F64) -> Bool {

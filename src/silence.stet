@@ -121,7 +121,9 @@ fn ending_of(output: [F64], amplitude: F64, settings: Settings) -> Ending {
 // Only the first test goes by `max_noise`, so raising that can't hide a drift or a limit cycle.
 fn is_only_noise(tail: [F64], max_noise: F64, floor: F64) -> Bool {
   claim if result { Noise.about_level(tail).rms <= max_noise }
-  claim if result { Noise.about_level(tail).is_steady(floor) and not has_hum(wave_in(tail)) }
+  claim if result {
+    Noise.about_level(tail).is_steady(floor) and not has_hum(wave_in(tail))
+  }
 
   noise = Noise.about_level(tail)
   noise.rms <= max_noise and noise.is_steady(floor) and not has_hum(wave_in(tail))

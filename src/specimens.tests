@@ -134,7 +134,8 @@ fn polynomial_at(c0: F64, c1: F64, c2: F64, angle: F64) -> Exact {
 // A filter with no state, which applies a function to each sample.
 pub fn shape(edit curve: fn(F64) -> F64, x: F64) -> F64 { curve(x) }
 
-// White, uniform noise. Each input sample stirs it, so trials with different input hiss differently.
+// White, uniform noise. Each input sample stirs it, so trials with different input hiss
+// differently.
 pub data Hiss { rms: F64, seed: u64 = 1 }
 
 pub fn Hiss.next(edit self, x: F64) -> F64 {
@@ -144,7 +145,11 @@ pub fn Hiss.next(edit self, x: F64) -> F64 {
 }
 
 // Any filter, with hiss added to its output.
-pub data Hissing<State: Owned + Copy> { state: State, inner: fn(edit State, F64) -> F64, hiss: Hiss }
+pub data Hissing<State: Owned + Copy> {
+  state: State,
+  inner: fn(edit State, F64) -> F64,
+  hiss: Hiss,
+}
 
 pub fn Hissing.new(
   take state: State,

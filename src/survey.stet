@@ -10,9 +10,12 @@ import ./levels {
   are_finite, are_within, changes, fades_steadily, last_quarter, mean, peak, range, second_half,
   second_quarter,
 }
+import ./noise { Noise }
 import ./plan { Settings }
 import ./reading { Reading }
 import ./response { Response }
+import ./settle { averaged_window, first_length, has_noise }
+import ./sweep { first_tones }
 import ./tone { Tone }
 import ./transfer { Transfer, transfer_of }
 
@@ -25,6 +28,8 @@ pub data Impulse {
 
 pub data Survey {
   amplitude: F64,
+  // Whether the plan allows noise, and the filter has some.
+  is_noisy: Bool,
   // For how many samples a change in the input goes on changing the output.
   memory: Size,
   // A tone that changes after it would have been measured, or stops being finite.
@@ -67,6 +72,7 @@ pub fn survey<State: Owned + Copy>(bench: Bench<State>, amplitude: F64) -> Surve
   impulse_memory = memory_of(impulse, noise)
   step_memory = memory_of(changes(step), noise)
   memory = max(impulse_memory, step_memory)
+  is_noisy = finds_noise(bench, amplitude, memory)
   ringing = ringing_of(impulse, noise).map(x => x / amplitude)
   drifting = drifting_tone(bench, amplitude, memory, ringing)
   transfer = transfer_of(bench, amplitude, impulse)
@@ -78,6 +84,7 @@ pub fn survey<State: Owned + Copy>(bench: Bench<State>, amplitude: F64) -> Surve
 
   Survey {
     amplitude,
+    is_noisy,
     memory,
     drifting,
     wait: if drifting is none { memory } else { length },
@@ -87,6 +94,33 @@ pub fn survey<State: Owned + Copy>(bench: Bench<State>, amplitude: F64) -> Surve
     transfer,
     leftover,
   }
+}
+
+// Rounding needs a signal, and may repeat exactly with all but a few tones.
+fn finds_noise<State: Owned + Copy>(bench: Bench<State>, amplitude: F64, memory: Size) -> Bool {
+  claim before Trial.feed(_, input, _) { are_within(input, amplitude) }
+
+  most = bench.settings.plan.max_noise else return false
+  if hisses(bench, amplitude) { return true }
+
+  length = first_length(memory, bench.settings.plan)
+  for tone in first_tones(bench.settings) {
+    if tone.is_constant() { continue }
+    if has_noise(averaged_window(bench, tone, amplitude, length, most)) { return true }
+  }
+
+  false
+}
+
+// Whether there's noise even with no input.
+fn hisses<State: Owned + Copy>(bench: Bench<State>, amplitude: F64) -> Bool {
+  are_finite(bench.idle) and noise_in(bench.idle, amplitude, bench.settings).is_lasting()
+}
+
+// Returns the noise through the second half of a trial that should end at one level.
+fn noise_in(output: [F64], amplitude: F64, settings: Settings) -> Noise {
+  half = second_half(output)
+  Noise.about_level(half).above(settings.least_noise(half, amplitude))
 }
 
 fn memory_of(response: [F64], noise: F64) -> Size {

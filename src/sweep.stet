@@ -37,7 +37,7 @@ pub fn sweep<State: Owned + Copy>(bench: Bench<State>, survey: Survey) -> Curve 
   claim identical(result.amplitude, survey.amplitude)
   claim before Trial.feed(_, input, _) { are_within(input, survey.amplitude) }
 
-  var tones = bench.settings.edges + grid(bench.settings)
+  var tones = first_tones(bench.settings)
   if survey.drifting is some(tone) { tones.push(tone) }
   var points = in_order(tones).map(tone => measure(bench, survey, tone))
   refine(bench, survey, edit points)
@@ -46,6 +46,9 @@ pub fn sweep<State: Owned + Copy>(bench: Bench<State>, survey: Survey) -> Curve 
   peaks = prominent_peaks(gains, gain => bench.settings.allowance(gain, 1.0)).map(at => points[at])
   Curve { amplitude: survey.amplitude, points, peaks, impulse: survey.impulse }
 }
+
+// The tones that every curve starts with.
+pub fn first_tones(settings: Settings) -> List<Tone> { settings.edges + grid(settings) }
 
 fn in_order(tones: [Tone]) -> List<Tone> {
   var sorted = tones.sorted_by(tone => tone.hz)
