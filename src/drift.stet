@@ -3,7 +3,8 @@
 
 import ./bench { Bench }
 import ./filter { Trial }
-import ./levels { are_finite, are_within, distance, mean, range }
+import ./levels { are_finite, are_within, distance, mean, range, rms }
+import ./noise { Averaged }
 import ./plan { Settings }
 import ./spectrum { strongest_frequency }
 import ./tone { Tone }
@@ -62,7 +63,27 @@ fn changes_late<State: Owned + Copy>(
   // count as settled may be an allowance to either side.
   early = without_offset(output[start..start + tone.window])
   late = without_offset(output.last_items(tone.window))
-  distance(early, late) > 2.0 * bench.settings.allowance(range(late).swing(), amplitude)
+  allowance = 2.0 * bench.settings.allowance(range(late).swing(), amplitude)
+  distance(early, late) > allowance
+    and (plan.max_noise is none or not is_only_noise(output[start..], tone, start, allowance))
+}
+
+// Whether steady noise is all that sets the end of some whole windows apart from their start. A
+// tone would have been measured over about `length` samples.
+fn is_only_noise(output: [F64], tone: Tone, length: Size, allowance: F64) -> Bool {
+  half = output.size / tone.window / 2
+  if half < 2 { return false }
+
+  early =
+    Averaged.of(output.first_items(min(max(length / tone.window, 4), half) * tone.window), tone)
+  late = Averaged.of(output.last_items(half * tone.window), tone)
+  if [early.noise, late.noise].any(noise => noise.drift > allowance) { return false }
+  if not early.noise.is_lasting() or late.noise.rms > 2.0 * early.noise.rms { return false }
+
+  // Far less noise is left in the tone itself than in the rest of a window.
+  change = without_offset(List.filled_by(tone.window, n => late.window[n] - early.window[n]))
+  tone.amplitude_in(change) <= allowance + early.noise.uncertainty + late.noise.uncertainty
+    and rms(change) <= allowance + 2.0 * early.noise.rms
 }
 
 fn without_offset(samples: [F64]) -> List<F64> {

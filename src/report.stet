@@ -25,6 +25,9 @@ pub data Report {
   // The smallest amplitude of any trial in which the filter put out a sample that wasn't finite.
   // It's 0 if that took no input at all.
   not_finite_at: F64?,
+  // The largest noise of any point, even on a curve that's left out. It's none unless the plan has
+  // a `max_noise`, and some point settled.
+  noise: F64? = none,
 }
 
 Report is Shown {

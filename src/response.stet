@@ -72,7 +72,7 @@ internal fn Response.to_tone(
   }.with_noise(noise, amplitude)
 }
 
-internal fn Response.with_noise(self, noise: Noise, amplitude: F64) -> Response {
+fn Response.with_noise(self, noise: Noise, amplitude: F64) -> Response {
   gain_uncertainty = noise.uncertainty / amplitude
   phase = if @gain <= gain_uncertainty { none } else { @phase }
   Response { ..self, phase, noise: noise.rms, gain_uncertainty }
@@ -81,6 +81,21 @@ internal fn Response.with_noise(self, noise: Noise, amplitude: F64) -> Response 
 // `level` is how far a constant input of 1 moves the output.
 internal fn Response.to_constant(level: F64, noise_floor: F64) -> Response {
   Response.clean(level.abs(), if level < 0.0 { pi } else { 0.0 }, noise_floor)
+}
+
+// `level` is how far a constant input of `amplitude` moves the output's mean.
+internal fn Response.to_noisy_constant(
+  level: F64,
+  amplitude: F64,
+  noise_floor: F64,
+  noise: Noise,
+) -> Response {
+  raw_distortion = noise.rms / level.abs()
+  Response {
+    ..Response.to_constant(level / amplitude, noise_floor),
+    distortion: if noise.rms <= noise_floor * amplitude { 0.0 } else { raw_distortion },
+    raw_distortion,
+  }.with_noise(noise, amplitude)
 }
 
 internal fn Response.with_delay(self, samples: F64, sample_rate: F64) -> Response {

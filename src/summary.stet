@@ -16,6 +16,7 @@ pub fn summarize(report: Report) -> Text {
   lines.push("scaling {describe_check(report.scaling)}")
   lines.push("delaying {describe_check(report.delaying)}")
   for curve in report.curves { lines.append(describe_curve(curve)) }
+  lines.append(describe_noise(report))
   lines.append(report.clipping.map(describe_clipping))
   lines.append(report.silences.filter_map(describe_silence))
   "{report.verdict.name}\n  {lines.join("\n  ")}"
@@ -96,6 +97,19 @@ fn describe_curve(curve: Curve) -> List<Text> {
   }
 
   lines.map(line => "amplitude {curve.amplitude}: {line}")
+}
+
+// A curve that stands for the others may have less noise than they do, which has to be allowed too.
+fn describe_noise(report: Report) -> List<Text> {
+  largest = report.noise else return []
+  noises = report.curves.filter_map(curve => (curve.amplitude, try curve.largest_noise()))
+  var lines =
+    noises.map(((amplitude, rms)) => "amplitude {amplitude}: noise is up to {number(rms)} RMS")
+  if noises.all(((_, rms)) => 1.1 * rms < largest) {
+    lines.push("at a smaller amplitude, noise is up to {number(largest)} RMS")
+  }
+
+  lines
 }
 
 fn describe_clipping(clipping: Clipping) -> Text {

@@ -21,6 +21,7 @@ import ./transfer { Transfer, transfer_of }
 
 pub data Impulse {
   // The response to an impulse, divided by its amplitude. It stays at the last sample's level.
+  // Any noise is left in, up to where the response sinks into it.
   samples: List<F64>,
   // The time from the impulse to the largest sample, in seconds.
   peak_delay: F64,
@@ -73,9 +74,14 @@ pub fn survey<State: Owned + Copy>(bench: Bench<State>, amplitude: F64) -> Surve
   step_memory = memory_of(changes(step), noise)
   memory = max(impulse_memory, step_memory)
   is_noisy = finds_noise(bench, amplitude, memory)
-  ringing = ringing_of(impulse, noise).map(x => x / amplitude)
+  ringing = (if is_noisy {
+    impulse.first_items(memory + 1)
+  } else {
+    ringing_of(impulse, noise)
+  }).map(x => x / amplitude)
+
   drifting = drifting_tone(bench, amplitude, memory, ringing)
-  transfer = transfer_of(bench, amplitude, impulse)
+  transfer = if is_noisy { none } else { transfer_of(bench, amplitude, impulse) }
   start = min(max(memory, settings.plan.shortest_trial()), length / 2)
   leftover = Leftover {
     of_impulse: ring_from(start, impulse, noise, transfer is not none) / amplitude,
@@ -88,9 +94,9 @@ pub fn survey<State: Owned + Copy>(bench: Bench<State>, amplitude: F64) -> Surve
     memory,
     drifting,
     wait: if drifting is none { memory } else { length },
-    impulse: read_impulse(impulse, impulse_memory, amplitude, settings),
+    impulse: read_impulse(bench, impulse, impulse_memory, amplitude, is_noisy),
     ringing,
-    constant: read_step(step, step_memory, amplitude, settings),
+    constant: read_step(bench, step, step_memory, amplitude, is_noisy),
     transfer,
     leftover,
   }
@@ -160,35 +166,70 @@ fn time_to_rest(response: [F64], noise: F64, ignoring: F64 = 0.0) -> Size {
   0
 }
 
-fn read_impulse(
+fn read_impulse<State: Owned + Copy>(
+  bench: Bench<State>,
   response: [F64],
   memory: Size,
   amplitude: F64,
-  settings: Settings,
+  is_noisy: Bool,
 ) -> Reading<Impulse> {
   if not are_finite(response) { return :inconclusive(:not_finite) }
-  if not is_steady(response, amplitude, settings) { return :inconclusive(:unsettled) }
+  noise = settled_noise(bench, response, amplitude, is_noisy) else return :inconclusive(:unsettled)
 
-  samples = response.first_items(memory + 1).map(x => x / amplitude)
+  var samples = response.first_items(memory + 1).map(x => x / amplitude)
+  if noise.rms > 0.0 {
+    level = mean(second_half(response))
+    samples.push(if level.abs() > noise.uncertainty { level / amplitude } else { 0.0 })
+  }
+
   height = peak(samples)
   peak_at = samples.find_where(x => x.abs() == height) else panic("a sample is the largest")
-  :settled(Impulse { samples, peak_delay: F64(peak_at) / settings.plan.sample_rate })
+  :settled(Impulse { samples, peak_delay: F64(peak_at) / bench.settings.plan.sample_rate })
 }
 
-fn read_step(
+fn read_step<State: Owned + Copy>(
+  bench: Bench<State>,
   response: [F64],
   memory: Size,
   amplitude: F64,
-  settings: Settings,
+  is_noisy: Bool,
 ) -> Reading<Response> {
   if not are_finite(response) { return :inconclusive(:not_finite) }
-  if not is_steady(response, amplitude, settings) { return :inconclusive(:unsettled) }
+  noise = settled_noise(bench, response, amplitude, is_noisy) else return :inconclusive(:unsettled)
+
+  settings = bench.settings
+  if noise.rms > 0.0 {
+    level = mean(second_half(response))
+    return :settled(Response.to_noisy_constant(level, amplitude, settings.noise_floor(), noise))
+  }
 
   // The delay at 0 Hz is the area between the step response and its final level.
   level = mean(last_quarter(response))
   lag = math.sum_of(response.first_items(memory), x => 1.0 - x / level)
   constant = Response.to_constant(level / amplitude, settings.noise_floor())
   :settled(constant.with_delay(lag, settings.plan.sample_rate))
+}
+
+// Returns the noise about the level that a response has settled at, or none if it hasn't.
+fn settled_noise<State: Owned + Copy>(
+  bench: Bench<State>,
+  response: [F64],
+  amplitude: F64,
+  is_noisy: Bool,
+) -> Noise? {
+  settings = bench.settings
+  is_level = is_steady(response, amplitude, settings)
+  if is_level and not is_noisy { return Noise {} }
+
+  // Taking away the idle output added its noise, which counts against the level but isn't heard.
+  most = try settings.plan.max_noise
+  noise = noise_in(response, amplitude, settings)
+  heard =
+    noise_in(List.filled_by(response.size, n => response[n] + bench.idle[n]), amplitude, settings)
+  allowance = settings.allowance(mean(second_half(response)).abs(), amplitude)
+  if not (is_level or (heard.rms <= most and noise.is_steady(allowance))) { return none }
+
+  Noise { ..noise, rms: if heard.is_even { heard.rms } else { noise.rms } }
 }
 
 // Whether the output holds one level through the second half of a trial.

@@ -23,6 +23,11 @@ pub fn Curve.nearest(self, hz: F64) -> Point {
   @points.min_by(point => (point.tone.hz - hz).abs()) else panic("a sweep has points")
 }
 
+// Returns the largest RMS of any settled point's noise.
+pub fn Curve.largest_noise(self) -> F64? {
+  @points.filter_map(point => point.response.value()?.noise).max()
+}
+
 // Returns the settled tone with the highest gain in a range, leaving out 0 Hz.
 internal fn Curve.strongest_tone(self, low_hz: F64 = 0.0, high_hz: F64 = F64.infinity()) -> Tone? {
   gains = @points.filter_map(point => {

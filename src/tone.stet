@@ -89,6 +89,12 @@ internal fn Tone.cosines(self) -> List<F64> {
   })
 }
 
+// Returns how much of the tone there is in one window.
+internal fn Tone.amplitude_in(self, window: [F64]) -> F64 {
+  overlap = math.dot(window, @cosines()).hypot(math.dot(window, @sines()))
+  overlap / F64(@window) * if @is_nyquist() { 1.0 } else { 2.0 }
+}
+
 internal fn Tone.sines(self) -> List<F64> {
   claim result.size == @window
 
