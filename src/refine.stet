@@ -7,6 +7,7 @@ import ./measure { Point, measure }
 import ./peaks { Bracket, Rated, prominent_peaks, summit }
 import ./plan { Limit, Plan, Settings }
 import ./reading { Doubt }
+import ./response { Response }
 import ./scan { Bound, Quantity, Scan, scan, tone_at_peak, tones_toward }
 import ./spectrum { Spectrum, power_of_two_from }
 import ./survey { Survey }
@@ -35,14 +36,14 @@ pub fn refine<State: Owned + Copy>(bench: Bench<State>, survey: Survey, edit poi
       _ = add_point(bench, survey, edit points, tone)
     }
 
-    for (end, next) in strained_ends(rate_all(points, search)) {
+    for (end, next) in strained_ends(rate_all(points, search, survey.amplitude)) {
       tone = tone_toward(bench.settings.plan, end, next, 0.02, 0.04)
         else tone_toward(bench.settings.plan, end, next, 0.04, 0.5)
         else continue
       _ = add_point(bench, survey, edit points, tone)
     }
 
-    rated = rate_all(points, search)
+    rated = rate_all(points, search, survey.amplitude)
     for at in 1..rated.size - 1 {
       if rated[at].strain >= max(rated[at - 1].strain, rated[at + 1].strain) {
         bracket = Bracket { left: rated[at - 1], top: rated[at], right: rated[at + 1] }
@@ -197,22 +198,31 @@ fn follow_delay<State: Owned + Copy>(
   doubt_if_linear(edit points, doubted_hz, transfer, limit, settings)
 }
 
-fn rate(point: Point, limit: Limit) -> Rated? {
+fn rate(point: Point, limit: Limit, amplitude: F64) -> Rated? {
   response = try point.response.value()
-  strain = match limit {
-    :min_gain_db => -response.gain
-    :max_gain_db => response.gain
-    :min_delay => -(try response.delay)
-    :max_delay => try response.delay
-    :max_distortion => response.raw_distortion
+  (strain, error) = match limit {
+    :min_gain_db => (-response.gain, response.gain_uncertainty)
+    :max_gain_db => (response.gain, response.gain_uncertainty)
+    :min_delay => (-(try response.delay), response.delay_uncertainty)
+    :max_delay => (try response.delay, response.delay_uncertainty)
+    :max_distortion => (response.raw_distortion, distortion_error(response, amplitude))
   }
 
-  Rated { hz: point.tone.hz, strain }
+  Rated { hz: point.tone.hz, strain, error }
 }
 
-fn rate_all(points: [Point], search: Search) -> List<Rated> {
+// The noise's RMS is taken to vary by a twentieth from one trial to the next.
+fn distortion_error(response: Response, amplitude: F64) -> F64 {
+  Response { gain, raw_distortion, noise, gain_uncertainty, .. } = response
+  if noise == 0.0 or raw_distortion == 0.0 { return 0.0 }
+
+  from_noise = (2.0).sqrt() * noise / (gain * amplitude)
+  raw_distortion * gain_uncertainty / gain + 0.05 * from_noise * (from_noise / raw_distortion)
+}
+
+fn rate_all(points: [Point], search: Search, amplitude: F64) -> List<Rated> {
   inside = points.filter(point => search.low_hz <= point.tone.hz <= search.high_hz)
-  inside.filter_map(point => rate(point, search.limit))
+  inside.filter_map(point => rate(point, search.limit, amplitude))
 }
 
 // Returns how much two strains of this size may differ and still count as level.
@@ -277,7 +287,8 @@ fn tone_toward(plan: Plan, from: Rated, to: Rated, least: F64, most: F64) -> Ton
   if tone.hz == from.hz or tone.hz == to.hz { none } else { tone }
 }
 
-// Narrows a bracket until it has no headroom to speak of, or a tone in it gives no reading.
+// Narrows a bracket until it has no headroom to speak of, or is level but for noise, or a tone in it
+// gives no reading.
 fn climb<State: Owned + Copy>(
   bench: Bench<State>,
   survey: Survey,
@@ -287,6 +298,8 @@ fn climb<State: Owned + Copy>(
 ) {
   var bracket = start
   while bracket.headroom() > margin(bench.settings, search, bracket.top.strain) {
+    if bracket.is_level() { return }
+
     // A null has no rounded bottom to find, and nothing is lower than the noise floor.
     if search.limit == :min_gain_db and -bracket.top.strain <= bench.settings.noise_floor() {
       return
@@ -298,7 +311,7 @@ fn climb<State: Owned + Copy>(
     }
 
     point = add_point(bench, survey, edit points, tone)
-    bracket.narrow(rate(point, search.limit) else return)
+    bracket.narrow(rate(point, search.limit, survey.amplitude) else return)
   }
 }
 

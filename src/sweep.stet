@@ -4,7 +4,7 @@ import ./bench { Bench }
 import ./filter { Trial }
 import ./levels { are_within }
 import ./measure { Point, measure }
-import ./peaks { prominent_peaks }
+import ./peaks { clear_peaks }
 import ./plan { Plan, Settings }
 import ./reading { Reading }
 import ./refine { refine }
@@ -48,7 +48,9 @@ pub fn sweep<State: Owned + Copy>(bench: Bench<State>, survey: Survey) -> Curve 
   refine(bench, survey, edit points)
 
   gains = points.map(point => point.response.value()?.gain else F64.nan())
-  peaks = prominent_peaks(gains, gain => bench.settings.allowance(gain, 1.0)).map(at => points[at])
+  errors = points.map(point => point.response.value()?.gain_uncertainty else 0.0)
+  peaks = clear_peaks(gains, at => errors[at], gain => bench.settings.allowance(gain, 1.0))
+    .map(at => points[at])
   Curve { amplitude: survey.amplitude, points, peaks, impulse: survey.impulse }
 }
 
