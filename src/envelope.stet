@@ -1,5 +1,6 @@
 // Compares response curves with the limits of each band.
 
+import ./levels { to_decibels }
 import ./measure { Point }
 import ./plan { Band, Limit }
 import ./reading { Doubt }
@@ -57,7 +58,7 @@ fn worst_violation(curve: Curve, band: Band, limit: Limit) -> Violation? {
     if not band.covers(point.tone.hz) { continue }
     :settled(response) = point.response else continue
     measured = value_of(response, limit) else continue
-    if is_within(limit, measured, bound) { continue }
+    if is_within(limit, measured, bound) or is_too_close(response, limit, bound) { continue }
     if worst is some(other) and is_within(limit, measured, other.measured) { continue }
 
     // Nothing compares with a NaN, so any later point would take its place.
@@ -83,6 +84,40 @@ pub fn breaks(point: Point, band: Band, limit: Limit) -> Bool {
     and band.bound(limit) is some(bound)
     and value_of(response, limit) is some(measured)
     and not is_within(limit, measured, bound)
+    and not is_too_close(response, limit, bound)
+}
+
+// Whether a reading's uncertainty reaches the bound, so that it neither keeps nor breaks it.
+fn is_too_close(response: Response, limit: Limit, bound: F64) -> Bool {
+  match limit {
+    :min_gain_db | :max_gain_db => {
+      Response { gain, gain_db, gain_uncertainty: error, .. } = response
+      error > 0.0
+        and not (bound < gain_db and bound < to_decibels(max(gain - error, 0.0)))
+        and not (bound > gain_db and bound > to_decibels(gain + error))
+    }
+    :min_delay | :max_delay => {
+      error = response.delay_uncertainty
+      response.delay is some(delay)
+        and error > 0.0
+        and not (bound < delay - error or bound > delay + error)
+    }
+    :max_distortion => false
+  }
+}
+
+// Whether noise leaves one of a point's limits undecided, so that longer trials are worth running.
+pub fn is_undecided(point: Point, bands: [Band]) -> Bool {
+  claim if result { point.response is :settled(_) }
+
+  :settled(response) = point.response else return false
+  bands.any(band => band.covers(point.tone.hz) and is_left_open(response, band))
+}
+
+// A tone that's lost in the noise has no phase, and so no delay.
+fn is_left_open(response: Response, band: Band) -> Bool {
+  (band.limits_delay() and response.delay is none and response.gain < response.gain_uncertainty)
+    or Limit.all.any(limit => band.bound(limit) is some(bound) and is_too_close(response, limit, bound))
 }
 
 fn value_of(response: Response, limit: Limit) -> F64? {
@@ -128,6 +163,7 @@ fn first_gap(curve: Curve, band: Band) -> Gap? {
 fn doubt_about(point: Point, band: Band) -> Doubt? {
   match point.response {
     :inconclusive(doubt) => doubt
+    :settled(response) if is_left_open(response, band) => :too_close
     :settled(response) if band.limits_delay() and response.delay is none => :no_delay
     :settled(response) if hides_distortion(response, band) => :too_faint
     :settled(_) => none
@@ -149,16 +185,43 @@ spec fn is_inside(point: Point, band: Band) -> Bool {
   band.low_hz * (1.0 - 1e-12) <= point.tone.hz <= band.high_hz * (1.0 + 1e-12)
 }
 
-// The point doesn't break this limit, which it can only do if it's in the band and has settled.
+// The point doesn't break this limit, which it can only do if it's in the band and has settled, and
+// by more than its uncertainty.
 pub spec fn keeps(point: Point, band: Band, limit: Limit) -> Bool {
   :settled(response) = point.response else return true
-  not is_inside(point, band) or match limit {
+  not is_inside(point, band) or is_in_doubt(response, band, limit) or match limit {
     :min_gain_db => is_ordered(band.min_gain_db, response.gain_db)
     :max_gain_db => is_ordered(response.gain_db, band.max_gain_db)
     :min_delay => is_ordered(band.min_delay, response.delay)
     :max_delay => is_ordered(response.delay, band.max_delay)
     :max_distortion => is_ordered(response.distortion, band.max_distortion)
   }
+}
+
+// The reading has an uncertainty, and the limit isn't beyond it on either side.
+spec fn is_in_doubt(response: Response, band: Band, limit: Limit) -> Bool {
+  match limit {
+    :min_gain_db => band.min_gain_db is some(bound) and gain_may_be(bound, response)
+    :max_gain_db => band.max_gain_db is some(bound) and gain_may_be(bound, response)
+    :min_delay => band.min_delay is some(bound) and delay_may_be(bound, response)
+    :max_delay => band.max_delay is some(bound) and delay_may_be(bound, response)
+    :max_distortion => false
+  }
+}
+
+spec fn gain_may_be(db: F64, response: Response) -> Bool {
+  least_db = 20.0 * max(response.gain - response.gain_uncertainty, 0.0).log10()
+  most_db = 20.0 * (response.gain + response.gain_uncertainty).log10()
+  is_below = db < least_db and db < response.gain_db
+  is_above = db > most_db and db > response.gain_db
+  response.gain_uncertainty > 0.0 and not is_below and not is_above
+}
+
+spec fn delay_may_be(seconds: F64, response: Response) -> Bool {
+  delay = response.delay else return false
+  is_below = seconds < delay - response.delay_uncertainty
+  is_above = seconds > delay + response.delay_uncertainty
+  response.delay_uncertainty > 0.0 and not is_below and not is_above
 }
 
 spec fn is_ordered(lower: F64?, upper: F64?) -> Bool {
@@ -172,7 +235,7 @@ pub spec fn is_never_broken(curve: Curve, band: Band) -> Bool {
 }
 
 // The band has points, they all settled, and each has a delay if the band limits it. None keeps a
-// distortion limit only because of the noise floor.
+// distortion limit only because of the noise floor, or has a limit within its uncertainty.
 pub spec fn is_fully_read(curve: Curve, band: Band) -> Bool {
   (any point in curve.points { is_inside(point, band) }) and every point in curve.points {
     if is_inside(point, band) {
@@ -180,6 +243,7 @@ pub spec fn is_fully_read(curve: Curve, band: Band) -> Bool {
         and (response.delay is not none or (band.min_delay is none and band.max_delay is none))
         and (is_ordered(response.raw_distortion, band.max_distortion)
           or not is_ordered(response.distortion, band.max_distortion))
+        and every limit: Limit { not is_in_doubt(response, band, limit) }
     }
   }
 }
@@ -188,8 +252,8 @@ pub spec fn is_clear(curve: Curve, bands: [Band]) -> Bool {
   every band in bands { is_fully_read(curve, band) and is_never_broken(curve, band) }
 }
 
-// The violation is a settled reading on the curve, inside its band and outside its limit. No
-// other reading there is further outside.
+// The violation is a settled reading on the curve, inside its band and outside its limit by more
+// than its uncertainty. No other such reading there is further outside.
 pub spec fn shows(curve: Curve, violation: Violation) -> Bool {
   identical(curve.amplitude, violation.amplitude)
     and has_reading(curve, violation)
@@ -199,7 +263,7 @@ pub spec fn shows(curve: Curve, violation: Violation) -> Bool {
 spec fn is_worse(point: Point, violation: Violation) -> Bool {
   :settled(response) = point.response else return false
   measured = violation.measured
-  is_inside(point, violation.band) and match violation.limit {
+  is_inside(point, violation.band) and not is_in_doubt(response, violation.band, violation.limit) and match violation.limit {
     :min_gain_db => response.gain_db < measured
     :max_gain_db => response.gain_db > measured
     :min_delay => response.delay is some(delay) and delay < measured
@@ -227,7 +291,10 @@ spec fn is_breach(response: Response, violation: Violation) -> Bool {
     :max_distortion => (band.max_distortion, some(response.distortion), measured <= bound)
   }
 
-  identical(limit, some(bound)) and identical(reading, some(measured)) and not is_kept
+  identical(limit, some(bound))
+    and identical(reading, some(measured))
+    and not is_kept
+    and not is_in_doubt(response, band, violation.limit)
 }
 
 pub spec fn is_among(band: Band, bands: [Band]) -> Bool {

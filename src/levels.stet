@@ -4,6 +4,8 @@ import math
 
 pub fn from_decibels(db: F64) -> F64 { (10.0).pow(db / 20.0) }
 
+pub fn to_decibels(gain: F64) -> F64 { 20.0 * gain.log10() }
+
 pub fn are_finite(samples: [F64]) -> Bool { samples.all(x => x.is_finite()) }
 
 // Each sample is divided first, since their plain sum could overflow.

@@ -1,30 +1,58 @@
 import math { pi, tau }
 import ./bench { Bench }
+import ./envelope { is_undecided }
 import ./filter { Trial }
 import ./levels { are_within, distance, peak }
 import ./noise { Averaged }
 import ./plan { Plan, Settings }
 import ./reading { Reading }
 import ./response { Response, rounded_seconds }
-import ./settle { averaged_window, first_length, has_noise, settled_window }
+import ./settle { averaged_window, first_length, has_noise, lengthening, settled_window }
 import ./survey { Survey }
 import ./tone { Tone, shortest_window }
 import ./transfer { Prediction, shrinkage }
 
 pub data Point { tone: Tone, response: Reading<Response> }
 
-// Measures one tone, at the survey's amplitude.
+// Measures one tone, at the survey's amplitude. While noise leaves one of its limits undecided, it
+// does so again with longer trials.
 pub fn measure<State: Owned + Copy>(bench: Bench<State>, survey: Survey, tone: Tone) -> Point {
+  claim identical(result.tone, tone)
+  claim every measure_once<State>(_, _, _, _) returned point {
+    point.response is not :inconclusive(:not_finite) or result.response is :inconclusive(:not_finite)
+  }
+
+  // A limit is only left undecided after the longest trial.
+  claim if is_undecided(result, bench.settings.plan.bands) {
+    measure_once<State>(_, _, _, bench.settings.plan.max_samples) called
+  }
+
+  plan = bench.settings.plan
+  var length = first_length(survey.wait, plan)
+  loop {
+    point = measure_once(bench, survey, tone, length)
+    if length == plan.max_samples or not is_undecided(point, plan.bands) { return point }
+    length = min(lengthening * length, plan.max_samples)
+  }
+}
+
+// A noisy tone is played for at least `length` samples.
+fn measure_once<State: Owned + Copy>(
+  bench: Bench<State>,
+  survey: Survey,
+  tone: Tone,
+  length: Size,
+) -> Point {
   claim identical(result.tone, tone)
 
   // Output that isn't finite shows in the point, whichever of the tones for it that came from.
-  claim every play<State>(_, _, _) returned reading {
+  claim every play<State>(_, _, _, _) returned reading {
     reading is not :inconclusive(:not_finite) or result.response is :inconclusive(:not_finite)
   }
 
   // A constant can't be told from an offset or a slow drift in a short trial, but the survey has
   // followed one for the longest.
-  var response = if tone.is_constant() { survey.constant } else { play(bench, survey, tone) }
+  var response = if tone.is_constant() { survey.constant } else { play(bench, survey, tone, length) }
   plan = bench.settings.plan
   if edit response is :settled(found) and found.phase is some(phase) and found.noise == 0.0 {
     prediction = survey.transfer?.at(tone.hz)
@@ -95,17 +123,18 @@ pub fn play<State: Owned + Copy>(
   bench: Bench<State>,
   survey: Survey,
   tone: Tone,
+  length: Size,
 ) -> Reading<Response> {
   // What's analyzed is the window that this same tone settled to.
   claim before Response.to_tone(analyzed, _, window, _, _, _) {
     identical(analyzed, tone)
-      and last output_of<State>(_, _, tone) returned :settled(output)
+      and last output_of<State>(_, _, tone, _) returned :settled(output)
       and identical(output.window[..], window)
   }
 
   claim if result is :settled(_) { output_of<State> returned :settled(_) }
 
-  match output_of(bench, survey, tone) {
+  match output_of(bench, survey, tone, length) {
     :inconclusive(doubt) => :inconclusive(doubt)
     :settled(Averaged { window, noise }) => {
       // Steady noise is no fading ring, so it isn't excused as one.
@@ -120,6 +149,7 @@ fn output_of<State: Owned + Copy>(
   bench: Bench<State>,
   survey: Survey,
   tone: Tone,
+  length: Size,
 ) -> Reading<Averaged> {
   claim if result is :settled(output) {
     (last settled_window<State>(_, tone, _, _) returned :settled(window)
@@ -131,9 +161,8 @@ fn output_of<State: Owned + Copy>(
   claim before settled_window(_, _, amplitude, _) { identical(amplitude, survey.amplitude) }
   claim before averaged_window(_, _, amplitude, _, _) { identical(amplitude, survey.amplitude) }
 
-  plan = bench.settings.plan
-  if plan.max_noise is some(most) {
-    reading = averaged_window(bench, tone, survey.amplitude, first_length(survey.wait, plan), most)
+  if bench.settings.plan.max_noise is some(most) {
+    reading = averaged_window(bench, tone, survey.amplitude, length, most)
 
     // A filter that has no noise is measured just as if none were allowed.
     if survey.is_noisy or has_noise(reading) or reading is :inconclusive(:not_finite) {
@@ -155,7 +184,7 @@ data Phasor { hz: F64, gain: F64, phase: F64 }
 // all there is to go by in a nonlinear filter. If one side can't be measured, the center stands in.
 fn group_delay<State: Owned + Copy>(bench: Bench<State>, survey: Survey, center: Phasor) -> F64?
     fails NotFinite {
-  claim every play<State>(_, _, _) returned reading {
+  claim every play<State>(_, _, _, _) returned reading {
     reading is not :inconclusive(:not_finite) or fails
   }
 
@@ -205,7 +234,7 @@ fn neighbor<State: Owned + Copy>(
 ) -> Phasor? fails NotFinite {
   (near, far) = (hz + 0.9 * offset_hz, hz + offset_hz)
   tone = try bench.settings.plan.tone_between(min(near, far), max(near, far))
-  reading = play(bench, survey, tone)
+  reading = play(bench, survey, tone, first_length(survey.wait, bench.settings.plan))
   if reading is :inconclusive(:not_finite) { fail NotFinite {} }
 
   found = try reading.value()

@@ -5,6 +5,7 @@ pub table Doubt | message: Str {
   no_delay      | "the delay couldn't be measured"
   too_narrow    | "a peak near the limit is too narrow to find its top"
   too_faint     | "the distortion is over the limit, but may be only rounding or a fading ring"
+  too_close     | "the noise leaves it too close to call"
 }
 
 // A measurement only has a value once the output has settled.

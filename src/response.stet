@@ -1,7 +1,7 @@
 // The gain, phase, delay and distortion at one frequency.
 
 import math { pi }
-import ./levels { mean, peak }
+import ./levels { mean, peak, to_decibels }
 import ./noise { Noise }
 import ./tone { Tone }
 
@@ -109,7 +109,7 @@ pub fn rounded_seconds(samples: F64, sample_rate: F64) -> F64 { rounded(samples,
 fn Response.clean(gain: F64, phase: F64, noise_floor: F64) -> Response {
   Response {
     gain,
-    gain_db: rounded(20.0 * gain.log10(), 4),
+    gain_db: rounded(to_decibels(gain), 4),
     phase: if gain > noise_floor { phase } else { none },
     distortion: 0.0,
     raw_distortion: 0.0,
