@@ -117,7 +117,9 @@ pub fn is_undecided(point: Point, bands: [Band]) -> Bool {
 // A tone that's lost in the noise has no phase, and so no delay.
 fn is_left_open(response: Response, band: Band) -> Bool {
   (band.limits_delay() and response.delay is none and response.gain < response.gain_uncertainty)
-    or Limit.all.any(limit => band.bound(limit) is some(bound) and is_too_close(response, limit, bound))
+    or Limit.all.any(
+      limit => band.bound(limit) is some(bound) and is_too_close(response, limit, bound)
+    )
 }
 
 fn value_of(response: Response, limit: Limit) -> F64? {
@@ -263,13 +265,15 @@ pub spec fn shows(curve: Curve, violation: Violation) -> Bool {
 spec fn is_worse(point: Point, violation: Violation) -> Bool {
   :settled(response) = point.response else return false
   measured = violation.measured
-  is_inside(point, violation.band) and not is_in_doubt(response, violation.band, violation.limit) and match violation.limit {
-    :min_gain_db => response.gain_db < measured
-    :max_gain_db => response.gain_db > measured
-    :min_delay => response.delay is some(delay) and delay < measured
-    :max_delay => response.delay is some(delay) and delay > measured
-    :max_distortion => response.distortion > measured
-  }
+  is_inside(point, violation.band)
+    and not is_in_doubt(response, violation.band, violation.limit)
+    and match violation.limit {
+      :min_gain_db => response.gain_db < measured
+      :max_gain_db => response.gain_db > measured
+      :min_delay => response.delay is some(delay) and delay < measured
+      :max_delay => response.delay is some(delay) and delay > measured
+      :max_distortion => response.distortion > measured
+    }
 }
 
 spec fn has_reading(curve: Curve, violation: Violation) -> Bool {

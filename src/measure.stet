@@ -19,7 +19,8 @@ pub data Point { tone: Tone, response: Reading<Response> }
 pub fn measure<State: Owned + Copy>(bench: Bench<State>, survey: Survey, tone: Tone) -> Point {
   claim identical(result.tone, tone)
   claim every measure_once<State>(_, _, _, _) returned point {
-    point.response is not :inconclusive(:not_finite) or result.response is :inconclusive(:not_finite)
+    point.response is not :inconclusive(:not_finite)
+      or result.response is :inconclusive(:not_finite)
   }
 
   // A limit is only left undecided after the longest trial.
@@ -52,7 +53,12 @@ fn measure_once<State: Owned + Copy>(
 
   // A constant can't be told from an offset or a slow drift in a short trial, but the survey has
   // followed one for the longest.
-  var response = if tone.is_constant() { survey.constant } else { play(bench, survey, tone, length) }
+  var response = if tone.is_constant() {
+    survey.constant
+  } else {
+    play(bench, survey, tone, length)
+  }
+
   plan = bench.settings.plan
   if edit response is :settled(found) and found.phase is some(phase) and found.noise == 0.0 {
     prediction = survey.transfer?.at(tone.hz)

@@ -149,7 +149,7 @@ fn Wander.of(rest: [F64], shape: [F64], blocks: [(Size, Size)]) -> Wander {
   // Noise that's mostly as slow as a block makes neighbors alike too, so a drift has to be plainer.
   found = likeness(amounts)
   is_slow = F64(blocks.size) * scatter / energy > 0.2 * math.dot(rest, rest)
-  is_drifting = found > if is_slow { 12.0 } else { 4.0 }
+  is_drifting = found > (if is_slow { 12.0 } else { 4.0 }) or ends_apart(amounts)
   Wander {
     // Blocks that are alike count as fewer.
     variance: scatter / (energy * energy) * max(1.0, 2.0 * found - 1.0),
@@ -165,6 +165,13 @@ fn likeness(values: [F64]) -> F64 {
   overall = math.sum_of(values, x => (x - middle).powi(2))
   stepwise = math.sum_of_pairs(values[1..], values[..values.size - 1], (a, b) => (a - b).powi(2))
   if stepwise > 0.0 { 2.0 * overall / stepwise } else { 0.0 }
+}
+
+// A jump in the last few blocks leaves too few of them alike for that to show it.
+fn ends_apart(values: [F64]) -> Bool {
+  earlier = range(values[..values.size - 4])
+  middle = earlier.lowest + earlier.swing()
+  (values[values.size - 1] - middle).abs() > 4.0 * earlier.swing()
 }
 
 // A sudden change has to double or halve the RMS, and a gradual one to move it by a fifth.

@@ -4,7 +4,7 @@ import ./bench { Bench }
 import ./doubt { cast_doubt }
 import ./levels { changes, from_decibels, range }
 import ./measure { Point, measure }
-import ./peaks { Bracket, Rated, prominent_peaks, summit }
+import ./peaks { Bracket, Rated, clear_peaks, prominent_peaks, summit }
 import ./plan { Limit, Plan, Settings }
 import ./reading { Doubt }
 import ./response { Response }
@@ -32,7 +32,7 @@ pub fn refine<State: Owned + Copy>(bench: Bench<State>, survey: Survey, edit poi
       if points.all(point => is_linear_at(point, transfer, bench.settings)) { continue }
     }
 
-    for tone in suggestions(spectrum, search, bench.settings) {
+    for tone in suggestions(spectrum, survey, search, bench.settings) {
       _ = add_point(bench, survey, edit points, tone)
     }
 
@@ -240,7 +240,12 @@ fn margin(settings: Settings, search: Search, strain: F64) -> F64 {
 
 // Returns tones at the worst peaks in the spectrum, which shows those that are too narrow for the
 // grid to notice.
-fn suggestions(spectrum: Spectrum, search: Search, settings: Settings) -> List<Tone> {
+fn suggestions(
+  spectrum: Spectrum,
+  survey: Survey,
+  search: Search,
+  settings: Settings,
+) -> List<Tone> {
   plan = settings.plan
   strains = match search.limit {
     :min_gain_db => spectrum.gains.map(gain => -gain)
@@ -251,7 +256,12 @@ fn suggestions(spectrum: Spectrum, search: Search, settings: Settings) -> List<T
   }
 
   bin_hz = plan.sample_rate / F64(2 * (strains.size - 1))
-  bins = prominent_peaks(strains, strain => margin(settings, search, strain))
+  bins = clear_peaks(
+    strains,
+    bin => noise_in_spectrum(survey, search, F64(bin) * bin_hz, plan),
+    strain => margin(settings, search, strain),
+  )
+
   var peaks = bins.map(bin => Rated { hz: F64(bin) * bin_hz, strain: summit(strains, bin) })
   peaks.retain(peak => search.low_hz <= peak.hz <= search.high_hz)
   peaks.sort_by(peak => -peak.strain)
@@ -259,6 +269,18 @@ fn suggestions(spectrum: Spectrum, search: Search, settings: Settings) -> List<T
     slack = bin_hz / peak.hz
     plan.nearest_tone(peak.hz, search.low_hz, search.high_hz, [slack / 4.0, slack, 4.0 * slack])
   })
+}
+
+// Returns how far noise may have moved the spectrum's strain at a frequency.
+fn noise_in_spectrum(survey: Survey, search: Search, hz: F64, plan: Plan) -> F64 {
+  if not survey.is_noisy { return 0.0 }
+
+  found = survey.transfer?.at(hz) else return 0.0
+  if search.limit is :min_delay | :max_delay {
+    found.delay_error / plan.sample_rate
+  } else {
+    found.gain_error
+  }
 }
 
 // Returns each end that's worse than the point next to it, with that point. A peak between the two
@@ -287,8 +309,8 @@ fn tone_toward(plan: Plan, from: Rated, to: Rated, least: F64, most: F64) -> Ton
   if tone.hz == from.hz or tone.hz == to.hz { none } else { tone }
 }
 
-// Narrows a bracket until it has no headroom to speak of, or is level but for noise, or a tone in it
-// gives no reading.
+// Narrows a bracket until it has no headroom to speak of, or is level but for noise, or a tone in
+// it gives no reading.
 fn climb<State: Owned + Copy>(
   bench: Bench<State>,
   survey: Survey,

@@ -6,6 +6,7 @@ import math
 import ./bench { Bench }
 import ./drift { drifting_tone }
 import ./filter { Trial }
+import ./golay { decode }
 import ./levels {
   are_finite, are_within, changes, fades_steadily, last_quarter, mean, peak, range, second_half,
   second_quarter,
@@ -17,7 +18,7 @@ import ./response { Response }
 import ./settle { averaged_window, first_length, has_noise }
 import ./sweep { first_tones }
 import ./tone { Tone }
-import ./transfer { Transfer, transfer_of }
+import ./transfer { Transfer, noisy_transfer, transfer_of }
 
 pub data Impulse {
   // The response to an impulse, divided by its amplitude. It stays at the last sample's level.
@@ -43,7 +44,7 @@ pub data Survey {
   ringing: List<F64>,
   // The response at 0 Hz, which is where the step ends up.
   constant: Reading<Response>,
-  // It's none unless the filter is linear, and computed in floating point.
+  // It's none unless the filter is linear and computed in floating point, or is noisy.
   transfer: Transfer?,
   leftover: Leftover,
 }
@@ -72,19 +73,22 @@ pub fn survey<State: Owned + Copy>(bench: Bench<State>, amplitude: F64) -> Surve
   noise = settings.noise_floor() * amplitude
   impulse_memory = memory_of(impulse, noise)
   step_memory = memory_of(changes(step), noise)
-  memory = max(impulse_memory, step_memory)
-  is_noisy = finds_noise(bench, amplitude, memory)
-  ringing = (if is_noisy {
-    impulse.first_items(memory + 1)
+  plain_memory = max(impulse_memory, step_memory)
+  is_noisy = finds_noise(bench, amplitude, plain_memory)
+  Model { memory, ringing, transfer } = if is_noisy {
+    model_in_noise(bench, amplitude, plain_memory)
   } else {
-    ringing_of(impulse, noise)
-  }).map(x => x / amplitude)
+    Model {
+      memory: plain_memory,
+      ringing: ringing_of(impulse, noise).map(x => x / amplitude),
+      transfer: transfer_of(bench, amplitude, impulse),
+    }
+  }
 
   drifting = drifting_tone(bench, amplitude, memory, ringing)
-  transfer = if is_noisy { none } else { transfer_of(bench, amplitude, impulse) }
   start = min(max(memory, settings.plan.shortest_trial()), length / 2)
   leftover = Leftover {
-    of_impulse: ring_from(start, impulse, noise, transfer is not none) / amplitude,
+    of_impulse: ring_from(start, impulse, noise, transfer is not none and not is_noisy) / amplitude,
     of_initial_state: ring_from(start, bench.idle, noise) / amplitude,
   }
 
@@ -100,6 +104,28 @@ pub fn survey<State: Owned + Copy>(bench: Bench<State>, amplitude: F64) -> Surve
     transfer,
     leftover,
   }
+}
+
+// What the impulse response shows. Each part is as in a Survey.
+data Model { memory: Size, ringing: List<F64>, transfer: Transfer? }
+
+// The ring of a narrow peak is faint, and would be lost in the noise after a plain impulse.
+fn model_in_noise<State: Owned + Copy>(
+  bench: Bench<State>,
+  amplitude: F64,
+  plain_memory: Size,
+) -> Model {
+  claim before Trial.feed(_, input, _) { are_within(input, amplitude) }
+
+  decoded = decode(bench, amplitude)
+    else return Model { memory: plain_memory, ringing: [], transfer: none }
+  (ended, length) = decoded.ended()
+
+  // Only an integrator stays at its last sample's level.
+  var ringing = copy decoded.response[..length]
+  if ended.differences == 0 { ringing.push(0.0) }
+  transfer = noisy_transfer(ended, length, bench.settings)
+  Model { memory: max(plain_memory, length), ringing, transfer }
 }
 
 // Rounding needs a signal, and may repeat exactly with all but a few tones.

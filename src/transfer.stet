@@ -7,6 +7,7 @@ import math { pi, tau }
 import ./average { batch_means, highest_angle }
 import ./bench { Bench }
 import ./filter { Trial }
+import ./golay { Decoded }
 import ./levels { are_finite, are_within, changes, distance, last_quarter, peak }
 import ./plan { Settings }
 import ./response { Response }
@@ -102,6 +103,27 @@ pub fn transfer_of<State: Owned + Copy>(
         and batch_means(bench, amplitude, transfer.length) is some(means) {
       transfer.average = transfer.average_of(means, responses.second.size)
     }
+  }
+
+  transfer
+}
+
+// Returns a noisy filter's transfer, from the first `length` samples of its response. The noise is
+// treated as a single's rounding is. A filter that isn't linear gets one too, with large errors.
+pub fn noisy_transfer(decoded: Decoded, length: Size, settings: Settings) -> Transfer? {
+  Decoded { response, error, differences } = decoded
+  if not (peak(response) * F64(response.size).powi(3)).is_finite() { return none }
+
+  // The last quarter stands for what the ending loses.
+  share = batch_caution / caution
+  first = response[..length]
+  second =
+    List.filled_by(length, n => first[n] * if 4 * n < 3 * length { 1.0 } else { 1.0 - share })
+  var transfer = Transfer.new(Responses { first, second, differences }, :single, settings)
+
+  // Each stretch of the error is a new sample of the noise, as a batch of trials is.
+  for stretch in error.first_items(16 * length).chunks(length) {
+    raise(edit transfer.disagreements, transfer.ceilings_of(stretch.map(x => x * share)))
   }
 
   transfer
@@ -349,7 +371,7 @@ fn Transfer.error_at(self, frequency: F64, disagreements: [Ceiling], times: F64)
 pub fn Prediction.explains(self, response: Response, settings: Settings) -> Bool {
   turn = (response.phase else @phase) - @phase
   miss = (response.gain * turn.cos() - @gain).hypot(response.gain * turn.sin())
-  not (miss > 2.0 * settings.allowance(@gain, 1.0) + @gain_error)
+  not (miss > 2.0 * settings.allowance(@gain, 1.0) + @gain_error + response.gain_uncertainty)
 }
 
 // Whether the error is well inside the accuracy that's promised for a delay of this many samples.

@@ -71,7 +71,8 @@ fn tire(edit state: (Int, F64), x: F64, stamina: Int) -> F64 {
   if state.0 > stamina { 0.98 * x } else { x }
 }
 
-type Stamina = Int where 1 <= it <= 15_000
+// A trial ends with a whole window, which may be an eighth short of the 16,000 samples.
+type Stamina = Int where 1 <= it <= 13_900
 
 test "a gain that drops late is never read from before the drop" (stamina: Stamina, seed: u64) {
   plan = Plan { ..plan_from_0_hz(1.0), bands: [Band { low_hz: 20.0, high_hz: 100.0 }] }

@@ -70,6 +70,6 @@ fn round_in_turns(edit count: Int, x: F64) -> F64 {
 
 test "what repeats only every few windows is noise" {
   expect reading_of(Hissing.new(0, round_in_turns, 0.0), 100.0, 0.002) is :settled(found)
-    and found.gain.is_near(1.0, 1e-9)
+    and found.gain.is_near(1.0, found.gain_uncertainty)
     and found.noise.is_near(0.002 * (2.0 / 3.0).sqrt(), 2e-4)
 }
