@@ -114,12 +114,25 @@ pub fn is_undecided(point: Point, bands: [Band]) -> Bool {
   bands.any(band => band.covers(point.tone.hz) and is_left_open(response, band))
 }
 
-// A tone that's lost in the noise has no phase, and so no delay.
+pub fn leaves_delay_open(response: Response, hz: F64, bands: [Band]) -> Bool {
+  bands.any(band => band.covers(hz) and is_delay_open(response, band))
+}
+
 fn is_left_open(response: Response, band: Band) -> Bool {
-  (band.limits_delay() and response.delay is none and response.gain < response.gain_uncertainty)
-    or Limit.all.any(
-      limit => band.bound(limit) is some(bound) and is_too_close(response, limit, bound)
-    )
+  is_open(response, band, :min_gain_db)
+    or is_open(response, band, :max_gain_db)
+    or is_delay_open(response, band)
+}
+
+// Noise can also leave a tone with no delay at all.
+fn is_delay_open(response: Response, band: Band) -> Bool {
+  is_open(response, band, :min_delay)
+    or is_open(response, band, :max_delay)
+    or (band.limits_delay() and response.delay is none and response.noise > 0.0)
+}
+
+fn is_open(response: Response, band: Band, limit: Limit) -> Bool {
+  band.bound(limit) is some(bound) and is_too_close(response, limit, bound)
 }
 
 fn value_of(response: Response, limit: Limit) -> F64? {

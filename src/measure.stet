@@ -4,6 +4,7 @@ import ./envelope { is_undecided }
 import ./filter { Trial }
 import ./levels { are_within, distance, peak }
 import ./noise { Averaged }
+import ./noisy_delay { with_noisy_delay }
 import ./plan { Plan, Settings }
 import ./reading { Reading }
 import ./response { Response, rounded_seconds }
@@ -60,9 +61,13 @@ fn measure_once<State: Owned + Copy>(
   }
 
   plan = bench.settings.plan
-  if edit response is :settled(found) and found.phase is some(phase) and found.noise == 0.0 {
+  if edit response is :settled(found) and found.phase is some(phase) {
     prediction = survey.transfer?.at(tone.hz)
-    if prediction is some(linear) and linear.explains(found, bench.settings) {
+    if survey.is_noisy or found.noise > 0.0 {
+      found = with_noisy_delay(bench, survey, tone, found, length) catch _ {
+        return Point { tone, response: :inconclusive(:not_finite) }
+      }
+    } else if prediction is some(linear) and linear.explains(found, bench.settings) {
       found.delay = reported_delay(linear, tone.hz, plan)
     } else if prediction is some(linear) and is_spoiled_by_rounding(bench, survey, tone, linear) {
       // It would spoil the tone's neighbors too.
@@ -182,7 +187,7 @@ fn output_of<State: Owned + Copy>(
   }
 }
 
-type NotFinite {}
+pub type NotFinite {}
 
 data Phasor { hz: F64, gain: F64, phase: F64 }
 
@@ -231,18 +236,39 @@ fn aperture(hz: F64, memory: Size, settings: Settings) -> F64 {
   min(widest, fraction * hz)
 }
 
-// Measures a tone that's nearly `offset_hz` away from a frequency.
 fn neighbor<State: Owned + Copy>(
   bench: Bench<State>,
   survey: Survey,
   hz: F64,
   offset_hz: F64,
 ) -> Phasor? fails NotFinite {
+  length = first_length(survey.wait, bench.settings.plan)
+  (tone, found) = try play_beside(bench, survey, hz, offset_hz, length)
+
+  // This slope has no uncertainty, so noise mustn't get into it.
+  if found.noise > 0.0 { return none }
+
+  Phasor { hz: tone.hz, gain: found.gain, phase: try found.phase }
+}
+
+// Measures a tone that's nearly `offset_hz` away from a frequency.
+pub fn play_beside<State: Owned + Copy>(
+  bench: Bench<State>,
+  survey: Survey,
+  hz: F64,
+  offset_hz: F64,
+  length: Size,
+) -> (Tone, Response)? fails NotFinite {
+  claim every play<State>(_, _, _, _) returned reading {
+    reading is not :inconclusive(:not_finite) or fails
+  }
+
   (near, far) = (hz + 0.9 * offset_hz, hz + offset_hz)
   tone = try bench.settings.plan.tone_between(min(near, far), max(near, far))
-  reading = play(bench, survey, tone, first_length(survey.wait, bench.settings.plan))
+  if tone.is_constant() { return none }
+
+  reading = play(bench, survey, tone, length)
   if reading is :inconclusive(:not_finite) { fail NotFinite {} }
 
-  found = try reading.value()
-  Phasor { hz: tone.hz, gain: found.gain, phase: try found.phase }
+  (tone, try reading.value())
 }

@@ -29,7 +29,10 @@ pub fn refine<State: Owned + Copy>(bench: Bench<State>, survey: Survey, edit poi
   for search in searches(bench.settings) {
     if survey.transfer is some(transfer) and search.bound_on(:delay) is some(limit) {
       follow_delay(bench, survey, edit points, transfer, limit)
-      if points.all(point => is_linear_at(point, transfer, bench.settings)) { continue }
+
+      // In noise, the tones may show more than the transfer does.
+      is_linear = points.all(point => is_linear_at(point, transfer, bench.settings))
+      if is_linear and not survey.is_noisy { continue }
     }
 
     for tone in suggestions(spectrum, survey, search, bench.settings) {
@@ -171,7 +174,7 @@ fn follow_delay<State: Owned + Copy>(
   limit: Bound,
 ) {
   settings = bench.settings
-  Scan { profile, blind_hz } = scan(transfer, limit, settings)
+  Scan { profile, blind_hz, least_sure } = scan(transfer, limit, settings)
   strains = profile.map(rated => rated.strain)
   var peaks =
     prominent_peaks(strains, strain => settings.delay_allowance(strain)).map(at => profile[at])
@@ -190,10 +193,13 @@ fn follow_delay<State: Owned + Copy>(
 
   if points.any(point => shows_breach(point, limit)) { return }
 
-  doubted_hz = breach?.hz else blind_hz else return
+  doubted_hz = breach?.hz else (if survey.is_noisy { least_sure?.hz } else { blind_hz }) else return
   if tones_toward(doubted_hz, limit, settings.plan).last() is some(tone) {
     _ = add_point(bench, survey, edit points, tone)
   }
+
+  // A noisy point leaves its own gap if it can't tell either. But a notch could hide beside it.
+  if survey.is_noisy and breach is none and least_sure?.may_be_null != true { return }
 
   doubt_if_linear(edit points, doubted_hz, transfer, limit, settings)
 }

@@ -104,6 +104,19 @@ internal fn Response.with_delay(self, samples: F64, sample_rate: F64) -> Respons
   Response { ..self, delay: rounded_seconds(samples, sample_rate) }
 }
 
+// Both are in samples. The uncertainty also covers the delay's own rounding.
+internal fn Response.with_uncertain_delay(
+  self,
+  samples: F64,
+  uncertainty: F64,
+  sample_rate: F64,
+) -> Response {
+  Response {
+    ..@with_delay(samples, sample_rate),
+    delay_uncertainty: (uncertainty + 0.0005) / sample_rate,
+  }
+}
+
 pub fn rounded_seconds(samples: F64, sample_rate: F64) -> F64 { rounded(samples, 3) / sample_rate }
 
 fn Response.clean(gain: F64, phase: F64, noise_floor: F64) -> Response {

@@ -28,10 +28,12 @@ pub data Scan {
   profile: List<Rated>,
   // A frequency at which there's no telling whether a delay limit is kept, other than at a null.
   blind_hz: F64?,
+  // Where the delay may be furthest past its limit, of all the places where there's no telling.
+  least_sure: Prediction?,
 }
 
 pub fn scan(transfer: Transfer, limit: Bound, settings: Settings) -> Scan {
-  var profile = List<Rated>(), blind_hz: F64? = none
+  var profile = List<Rated>(), blind_hz: F64? = none, least_sure: Prediction? = none
   var unread_from: F64? = none, has_null = false
   var hz = limit.low_hz, step = 0.0
   loop {
@@ -41,6 +43,10 @@ pub fn scan(transfer: Transfer, limit: Bound, settings: Settings) -> Scan {
       profile.push(point)
     } else {
       unread_from = unread_from else hz
+      if least_sure is not some(other) or limit.worst_delay(found) > limit.worst_delay(other) {
+        least_sure = found
+      }
+
       has_null = has_null or found.gain + found.gain_error <= settings.noise_floor()
 
       // Rough delays reach a long way from a null, and it can't excuse what they point to.
@@ -71,7 +77,7 @@ pub fn scan(transfer: Transfer, limit: Bound, settings: Settings) -> Scan {
     }
   }
 
-  Scan { profile, blind_hz }
+  Scan { profile, blind_hz, least_sure }
 }
 
 // Returns none if the gain or delay isn't known well enough to compare with the limit.
@@ -85,6 +91,10 @@ pub fn Bound.rate(self, found: Prediction, settings: Settings) -> Rated? {
   if not found.can_judge(@sign * @most_strain * rate) { return none }
 
   Rated { hz: found.hz, strain: (@sign * found.delay - found.delay_error) / rate }
+}
+
+fn Bound.worst_delay(self, found: Prediction) -> F64 {
+  if found.may_be_null { F64.infinity() } else { @sign * found.delay + found.delay_error }
 }
 
 fn Bound.is_likely_broken(self, found: Prediction, settings: Settings) -> Bool {

@@ -32,6 +32,8 @@ pub data Survey {
   amplitude: F64,
   // Whether the plan allows noise, and the filter has some.
   is_noisy: Bool,
+  // Whether it has some even with no input, as it does with dither, and not with rounding alone.
+  hisses: Bool,
   // For how many samples a change in the input goes on changing the output.
   memory: Size,
   // A tone that changes after it would have been measured, or stops being finite.
@@ -74,7 +76,8 @@ pub fn survey<State: Owned + Copy>(bench: Bench<State>, amplitude: F64) -> Surve
   impulse_memory = memory_of(impulse, noise)
   step_memory = memory_of(changes(step), noise)
   plain_memory = max(impulse_memory, step_memory)
-  is_noisy = finds_noise(bench, amplitude, plain_memory)
+  hisses = hisses_when_idle(bench, amplitude)
+  is_noisy = hisses or has_noisy_tone(bench, amplitude, plain_memory)
   Model { memory, ringing, transfer } = if is_noisy {
     model_in_noise(bench, amplitude, plain_memory)
   } else {
@@ -95,6 +98,7 @@ pub fn survey<State: Owned + Copy>(bench: Bench<State>, amplitude: F64) -> Surve
   Survey {
     amplitude,
     is_noisy,
+    hisses,
     memory,
     drifting,
     wait: if drifting is none { memory } else { length },
@@ -129,12 +133,10 @@ fn model_in_noise<State: Owned + Copy>(
 }
 
 // Rounding needs a signal, and may repeat exactly with all but a few tones.
-fn finds_noise<State: Owned + Copy>(bench: Bench<State>, amplitude: F64, memory: Size) -> Bool {
+fn has_noisy_tone<State: Owned + Copy>(bench: Bench<State>, amplitude: F64, memory: Size) -> Bool {
   claim before Trial.feed(_, input, _) { are_within(input, amplitude) }
 
   most = bench.settings.plan.max_noise else return false
-  if hisses(bench, amplitude) { return true }
-
   length = first_length(memory, bench.settings.plan)
   for tone in first_tones(bench.settings) {
     if tone.is_constant() { continue }
@@ -144,9 +146,10 @@ fn finds_noise<State: Owned + Copy>(bench: Bench<State>, amplitude: F64, memory:
   false
 }
 
-// Whether there's noise even with no input.
-fn hisses<State: Owned + Copy>(bench: Bench<State>, amplitude: F64) -> Bool {
-  are_finite(bench.idle) and noise_in(bench.idle, amplitude, bench.settings).is_lasting()
+fn hisses_when_idle<State: Owned + Copy>(bench: Bench<State>, amplitude: F64) -> Bool {
+  bench.settings.plan.max_noise is not none
+    and are_finite(bench.idle)
+    and noise_in(bench.idle, amplitude, bench.settings).is_lasting()
 }
 
 // Returns the noise through the second half of a trial that should end at one level.
