@@ -177,7 +177,12 @@ pub fn probe<State: Owned + Copy>(
   violations = envelope.find_violations(curves, plan.bands)
   gaps = envelope.find_gaps(curves, plan.bands)
   verdict = reports.verdict_on(violations, gaps, curves, silences, scaling, delaying, not_finite_at)
-  noise = if plan.max_noise is none { none } else { swept.filter_map(curve => curve.largest_noise()).max() }
+  noise = if plan.max_noise is none {
+    none
+  } else {
+    swept.filter_map(curve => curve.largest_noise()).max()
+  }
+
   Report {
     verdict,
     violations,

@@ -8,9 +8,10 @@ import ./levels { Range, are_within, range }
 import ./peaks { prominent_peaks }
 import ./plan { Band, Settings }
 import ./reading { Doubt }
-import ./settle { settled_window }
+import ./settle { averaged_window, first_length, settled_window }
 import ./sweep { Curve }
 import ./tone { Tone }
+import ./waveform { clean_range }
 
 // The output has begun to clip when its swing is down to this fraction of what it should be.
 const sag = 0.99
@@ -66,15 +67,42 @@ pub fn find_clipping<State: Owned + Copy>(
 
   tone = try curve.strongest_tone(band.lowest_hz(), band.highest_hz())
   plays_inverted = misses_trough(tone) and not keeps_offset(curve, bench.settings)
-  headroom = search(
-    bench.settings,
-    amplitude => output_range(bench, tone, amplitude, wait),
-    amplitude => swing_of(bench, tone, amplitude, wait, plays_inverted) / amplitude,
-  ) catch doubt {
-    Headroom.inconclusive(doubt)
+  plan = bench.settings.plan
+  if not (curve.largest_noise() is some(rms) and rms > 0.0) {
+    headroom = headroom_of(bench, Drive { tone, plays_inverted, wait })
+
+    // There may be noise at other amplitudes than the curve's.
+    if plan.max_noise is none or headroom is not :inconclusive(:unsettled) {
+      return Clipping { band, hz: tone.hz, headroom }
+    }
+  }
+
+  // A soft limit's level depends on the gain of a far smaller signal, which takes the longest
+  // trials to measure well enough.
+  blur = curve.amplitude * (curve.nearest(tone.hz).response.value()?.gain_uncertainty else 0.0)
+  var headroom = headroom_of(bench, Drive { tone, plays_inverted, wait, blur })
+  if headroom is :clips(clip) and clip.input > 0.0 {
+    drive = Drive { tone, plays_inverted, wait: plan.max_samples, blur }
+    headroom = headroom_of(bench, drive)
   }
 
   Clipping { band, hz: tone.hz, headroom }
+}
+
+// How the tone is played at each amplitude. If it's averaged, noise may move its swing by `blur`.
+data Drive { tone: Tone, plays_inverted: Bool, wait: Size, blur: F64? = none }
+
+fn headroom_of<State: Owned + Copy>(bench: Bench<State>, drive: Drive) -> Headroom {
+  claim before Trial.feed(_, input, _) { are_within(input, bench.settings.hardest()) }
+
+  search(
+    bench.settings,
+    drive.blur,
+    amplitude => output_range(bench, drive, amplitude),
+    amplitude => swing_of(bench, drive, amplitude) / amplitude,
+  ) catch doubt {
+    Headroom.inconclusive(doubt)
+  }
 }
 
 // With a few samples to its period, and an odd number of them, a tone drives one side less than the
@@ -91,45 +119,62 @@ fn keeps_offset(curve: Curve, settings: Settings) -> Bool {
   impulse.samples.last() is some(level) and level.abs() > settings.noise_floor()
 }
 
-fn output_range<State: Owned + Copy>(
-  bench: Bench<State>,
-  tone: Tone,
-  amplitude: F64,
-  wait: Size,
-) -> Range fails Doubt {
+fn output_range<State: Owned + Copy>(bench: Bench<State>, drive: Drive, amplitude: F64) -> Range
+    fails Doubt {
   claim before Trial.feed(_, input, _) { are_within(input, amplitude) }
 
-  match settled_window(bench, tone, amplitude, wait) {
+  plan = bench.settings.plan
+  if drive.blur is not none and plan.max_noise is some(most) {
+    return match averaged_window(
+      bench,
+      drive.tone,
+      amplitude,
+      first_length(drive.wait, plan),
+      most,
+    ) {
+      :settled(averaged) => clean_range(averaged, drive.tone)
+      :inconclusive(doubt) => fail doubt
+    }
+  }
+
+  match settled_window(bench, drive.tone, amplitude, drive.wait) {
     :settled(output) => range(output)
     :inconclusive(doubt) => fail doubt
   }
 }
 
-fn swing_of<State: Owned + Copy>(
-  bench: Bench<State>,
-  tone: Tone,
-  amplitude: F64,
-  wait: Size,
-  plays_inverted: Bool,
-) -> F64 fails Doubt {
+fn swing_of<State: Owned + Copy>(bench: Bench<State>, drive: Drive, amplitude: F64) -> F64
+    fails Doubt {
   claim before Trial.feed(_, input, _) { are_within(input, amplitude) }
 
-  upright = output_range(bench, tone, amplitude, wait)
-  if not plays_inverted { return upright.swing() }
+  upright = output_range(bench, drive, amplitude)
+  if not drive.plays_inverted { return upright.swing() }
 
-  inverted = output_range(bench, tone, -amplitude, wait)
+  // If the tone is lost in the noise, that's all there is between the two trials' levels.
+  if drive.blur is not none and upright.swing() == 0.0 { return 0.0 }
+
+  inverted = output_range(bench, drive, -amplitude)
   range([upright.lowest, upright.highest, inverted.lowest, inverted.highest]).swing()
 }
 
 // Finds the lowest amplitude at which the gain falls short of the highest gain at any lower one.
 fn search(
   settings: Settings,
+  blur: F64?,
   output_at: fn(F64) -> Range fails Doubt,
   gain_at: fn(F64) -> F64 fails Doubt,
 ) -> Headroom fails Doubt {
   top = settings.hardest()
   extremes = output_at(top)
-  input = onset(settings, top, gain_at) else return :clean_up_to(top)
+
+  // Like coarse rounding, noise hides the smallest signals, and makes the gain go up and down.
+  found = if blur is none {
+    onset(settings, top, gain_at)
+  } else {
+    onset_on_ladder(settings, top, 0.0, gain_at, blur)
+  }
+
+  input = found else return :clean_up_to(top)
   :clips(Clip { input, lowest_output: extremes.lowest, highest_output: extremes.highest })
 }
 
@@ -226,6 +271,7 @@ fn onset_past_crests(
   top: F64,
   small_gain: F64,
   gain_at: fn(F64) -> F64 fails Doubt,
+  blur: F64 = 0.0,
 ) -> F64? fails Doubt {
   var highest_gain = max(small_gain, settings.noise_floor()), first: F64? = none
   for at, rung in rungs {
@@ -233,7 +279,7 @@ fn onset_past_crests(
     if rung.gain() <= (1.0 + slight) * highest_gain { continue }
 
     // As on the ladder, it's rounding that keeps the odd tone from settling.
-    found = summit_near(rungs, at, amplitude => {
+    found = summit_near(rungs, at, blur, amplitude => {
       Rung { amplitude, swing: gain_at(within(amplitude, top)) * amplitude }
     }) catch _ {
       none
@@ -310,9 +356,13 @@ fn onset_on_ladder(
   top: F64,
   small_gain: F64,
   gain_at: fn(F64) -> F64 fails Doubt,
+  blur: F64? = none,
 ) -> F64? fails Doubt {
   bottom = min(faintest(settings), top)
   least_swing = (gain_at(bottom) * bottom) catch _ { 0.0 }
+
+  // Two noisy swings can be close by chance.
+  sameness = if blur is none { exact } else { 0.0 }
   var rungs = List<Rung>(), number = 0, misses = 0
   loop {
     amplitude = amplitude_at(top, number)
@@ -331,7 +381,7 @@ fn onset_on_ladder(
     swing = gain * amplitude
     rungs.push(Rung { amplitude, swing })
     if amplitude <= bottom { break }
-    if not swing.is_near(least_swing, exact * least_swing) { continue }
+    if not swing.is_near(least_swing, sameness * least_swing) { continue }
 
     // A relay's output is as large for the faintest tone as for any.
     if rungs.size == 1 and swing > settings.noise_floor() * settings.amplitudes[0] { return 0.0 }
@@ -343,7 +393,7 @@ fn onset_on_ladder(
 
   rungs.reverse()
   earliest([
-    onset_past_crests(settings, rungs, top, small_gain, gain_at),
+    onset_past_crests(settings, rungs, top, small_gain, gain_at, blur else 0.0),
     onset_through_rounding(settings, rungs, top, gain_at),
   ])
 }

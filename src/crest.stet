@@ -31,11 +31,18 @@ data Crest { below: Rung, top: Rung, above: Rung }
 pub data Summit { amplitude: F64, gain: F64, sure_gain: F64 }
 
 // If the gain has grown to a crest at this rung, returns its very top. It's none if rounding may be
-// all that there is to it. `rungs` rise in amplitude, and nothing is tried above the last.
-pub fn summit_near(rungs: [Rung], at: Size, rung_at: fn(F64) -> Rung fails Doubt) -> Summit?
-    fails Doubt {
+// all that there is to it. `rungs` rise in amplitude, and nothing is tried above the last. Noise
+// may move a swing by `noise`, and the search for a top seeks that out.
+pub fn summit_near(
+  rungs: [Rung],
+  at: Size,
+  noise: F64,
+  rung_at: fn(F64) -> Rung fails Doubt,
+) -> Summit? fails Doubt {
   crest = try crest_at(rungs, at)
-  if is_ragged(rungs, crest.top, 16.0 * crest.top.amplitude) { return none }
+  if noise > fine * crest.top.swing or is_ragged(rungs, crest.top, 16.0 * crest.top.amplitude) {
+    return none
+  }
 
   Crest { below, top, above } = crest.narrowed(rung_at)
   room = rungs[rungs.size - 1].amplitude / above.amplitude - 1.0
@@ -44,7 +51,7 @@ pub fn summit_near(rungs: [Rung], at: Size, rung_at: fn(F64) -> Rung fails Doubt
 
   // A side on which the output keeps up with the input would show any rounding by itself.
   rising = [before, after].filter(side => side.slope > top.gain() / 2.0)
-  error = rising.map(side => side.dent).min() else max(before.dent, after.dent)
+  error = noise + (rising.map(side => side.dent).min() else max(before.dent, after.dent))
   if not (error <= fine * top.swing) { return none }
 
   // After a step of rounding, unlike a gate that opens, the output goes on as before, or there are

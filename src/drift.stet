@@ -3,7 +3,7 @@
 
 import ./bench { Bench }
 import ./filter { Trial }
-import ./levels { are_finite, are_within, distance, mean, range, rms }
+import ./levels { are_finite, are_within, distance, mean, peak, range, rms }
 import ./noise { Averaged }
 import ./plan { Settings }
 import ./spectrum { strongest_frequency }
@@ -82,7 +82,7 @@ fn is_only_noise(output: [F64], tone: Tone, length: Size, allowance: F64) -> Boo
 
   // Far less noise is left in the tone itself than in the rest of a window.
   change = without_offset(List.filled_by(tone.window, n => late.window[n] - early.window[n]))
-  tone.amplitude_in(change) <= allowance + early.noise.uncertainty + late.noise.uncertainty
+  peak(tone.part_of(change)) <= allowance + early.noise.uncertainty + late.noise.uncertainty
     and rms(change) <= allowance + 2.0 * early.noise.rms
 }
 

@@ -147,7 +147,7 @@ pub fn play<State: Owned + Copy>(
 
   match output_of(bench, survey, tone, length) {
     :inconclusive(doubt) => :inconclusive(doubt)
-    :settled(Averaged { window, noise }) => {
+    :settled(Averaged { window, noise, .. }) => {
       // Steady noise is no fading ring, so it isn't excused as one.
       leftover = if noise.is_lasting() { 0.0 } else { survey.leftover.in_window_of(tone) }
       floor = bench.settings.noise_floor()

@@ -22,8 +22,8 @@ pub data Noise {
   is_brief: Bool = true,
 }
 
-// The mean of some whole windows of output, and the noise about it.
-pub data Averaged { window: List<F64>, noise: Noise = Noise {} }
+// The mean of `count` whole windows of output, and the noise about it.
+pub data Averaged { window: List<F64>, count: Size = 1, noise: Noise = Noise {} }
 
 const block_count = 32
 
@@ -53,7 +53,12 @@ pub fn Averaged.of(samples: [F64], tone: Tone) -> Averaged {
     Noise.about(window, samples, [along, across])
   }
 
-  Averaged { window, noise }
+  Averaged { window, count: samples.size / tone.window, noise }
+}
+
+// Returns the amplitude that noise could give another frequency, if it's white or like the tone's.
+pub fn Averaged.least_harmonic(self) -> F64 {
+  max(@noise.uncertainty, standard_errors * @noise.rms * (2.0 / F64(@count * @window.size)).sqrt())
 }
 
 // Only the differences from the first window are added up, so one that repeats comes out exactly.

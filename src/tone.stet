@@ -89,10 +89,13 @@ internal fn Tone.cosines(self) -> List<F64> {
   })
 }
 
-// Returns how much of the tone there is in one window.
-internal fn Tone.amplitude_in(self, window: [F64]) -> F64 {
-  overlap = math.dot(window, @cosines()).hypot(math.dot(window, @sines()))
-  overlap / F64(@window) * if @is_nyquist() { 1.0 } else { 2.0 }
+// Returns the part of one window that's at the tone's frequency.
+internal fn Tone.part_of(self, window: [F64]) -> List<F64> {
+  (cosines, sines) = (@cosines(), @sines())
+  share = (if @is_nyquist() { 1.0 } else { 2.0 }) / F64(@window)
+  even = math.sum_of_pairs(window, cosines, (x, cosine) => share * x * cosine)
+  odd = math.sum_of_pairs(window, sines, (x, sine) => share * x * sine)
+  List.filled_by(@window, n => even * cosines[n] + odd * sines[n])
 }
 
 internal fn Tone.sines(self) -> List<F64> {

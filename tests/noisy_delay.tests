@@ -20,6 +20,8 @@ test "a hissing smoother passes if its hiss is allowed" {
   report = probe_smoother(0.012, -15.0, 0.001)
   expect report.verdict == :passed and report.scaling == :holds and report.delaying == :holds
   expect report.curves is [curve] and curve.peaks.is_empty()
+  expect report.clipping.map(clipping => clipping.headroom)
+    == [:clean_up_to(1.0), :clean_up_to(1.0)]
   for point in report.curves[0].points {
     expect point.response is :settled(found) and found.noise.is_near(0.0001, 0.00001)
   }

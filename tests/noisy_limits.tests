@@ -123,6 +123,7 @@ test "a low-pass with rounded feedback only gets a verdict if its noise is allow
   }
 
   expect report.verdict == :passed and report.scaling == :holds and report.delaying == :holds
+  expect report.clipping.all(clipping => clipping.headroom == :clean_up_to(1.0))
   for curve in report.curves {
     expect curve.nearest(1000.0).response is :settled(found) and found.gain_db.is_near(-36.15, 0.1)
   }
