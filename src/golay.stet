@@ -6,7 +6,7 @@
 
 import ./bench { Bench }
 import ./filter { Trial }
-import ./levels { are_finite, are_within, changes, peak, rms }
+import ./levels { are_finite, are_within, changes, last_quarter, mean, peak, rms }
 import ./spectrum { ceilings, power_of_two_from }
 
 // The mean of two measurements, and half of their difference. That has as much noise as the mean,
@@ -14,6 +14,9 @@ import ./spectrum { ceilings, power_of_two_from }
 pub data Decoded {
   response: List<F64>,
   error: List<F64>,
+  // If the output stops dead soon after a run, as it does with rounding alone, then whatever the
+  // response has past this length is only that rounding.
+  reach: Size,
   // How many times both were replaced by their changes, to make the response come to an end.
   differences: Int = 0,
 }
@@ -24,46 +27,68 @@ const clearance = 2.5
 const shortest_stretch = 4
 
 // Returns the response through half of the longest trial, or none if the output wasn't finite.
-pub fn decode<State: Owned + Copy>(bench: Bench<State>, amplitude: F64) -> Decoded? {
+// `is_bounded` says that a step settles, so that the filter doesn't integrate.
+pub fn decode<State: Owned + Copy>(
+  bench: Bench<State>,
+  amplitude: F64,
+  is_bounded: Bool,
+) -> Decoded? {
   claim before Trial.feed(_, input, _) { are_within(input, amplitude) }
 
   // A run overshoots where no tone would, so a filter with little headroom needs a gentler one.
-  full = try decode_at(bench, amplitude)
-  gentle = try decode_at(bench, amplitude / 4.0)
+  full = try decode_at(bench, amplitude, is_bounded)
+  gentle = try decode_at(bench, amplitude / 4.0, is_bounded)
   if rms(gentle.error) < rms(full.error) { gentle } else { full }
 }
 
-// The two measurements differ in their size, sign and runs, so that they share no distortion.
-fn decode_at<State: Owned + Copy>(bench: Bench<State>, amplitude: F64) -> Decoded? {
+// The two measurements differ in their size and their runs, so that they share no distortion.
+fn decode_at<State: Owned + Copy>(
+  bench: Bench<State>,
+  amplitude: F64,
+  is_bounded: Bool,
+) -> Decoded? {
   claim before Trial.feed(_, input, _) { are_within(input, amplitude) }
 
-  var lags: List<Size> = [1]
-  while 8 * lags[lags.size - 1] <= bench.settings.plan.max_samples {
-    lags.push(2 * lags[lags.size - 1])
-  }
+  var count = 1
+  while 4 << count <= bench.settings.plan.max_samples { count += 1 }
 
-  first = response_to_pair(bench, amplitude, lags)
-  second = response_to_pair(bench, amplitude * -0.7, lags.sorted_by(lag => lag % 3))
-  if not (are_finite(first) and are_finite(second)) { return none }
+  // Short and long lags take turns. In their plain order, a run is a few stretches over and over,
+  // which would each be rounded in the same way.
+  inward = List.filled_by(count, at => if at % 2 == 0 { at / 2 } else { count - 1 - at / 2 })
+  upward = List.filled_by(count, at => if at % 2 == 0 { count / 2 + at / 2 } else { at / 2 })
+  first = response_to_pair(bench, amplitude, inward.map(power => 1 << power), is_bounded)
+  second = response_to_pair(bench, amplitude * 0.7, upward.map(power => 1 << power), is_bounded)
+  (one, other) = (first.samples, second.samples)
+  if not (are_finite(one) and are_finite(other)) { return none }
 
   Decoded {
-    response: List.filled_by(first.size, n => first[n] / 2.0 + second[n] / 2.0),
-    error: List.filled_by(first.size, n => first[n] / 2.0 - second[n] / 2.0),
+    response: List.filled_by(one.size, n => one[n] / 2.0 + other[n] / 2.0),
+    error: List.filled_by(one.size, n => one[n] / 2.0 - other[n] / 2.0),
+    reach: max(first.reach, second.reach),
   }
 }
+
+data Response { samples: List<F64>, reach: Size }
 
 // `lags` are the first few powers of two, and each order of them makes a different pair.
 fn response_to_pair<State: Owned + Copy>(
   bench: Bench<State>,
   amplitude: F64,
   lags: [Size],
-) -> List<F64> {
+  is_bounded: Bool,
+) -> Response {
   claim before Trial.feed(_, input, _) { are_within(input, amplitude) }
 
   (first_run, second_run) = pair_for(lags)
   length = bench.settings.plan.max_samples / 2
-  var one = effect_of_run(bench, amplitude, first_run, length)
-  var other = effect_of_run(bench, amplitude, second_run, length)
+  var one = effect_of_run(bench, amplitude, first_run, length, is_bounded)
+  var other = effect_of_run(bench, amplitude, second_run, length, is_bounded)
+
+  reach = if is_bounded {
+    2 * max(time_to_stop(one, length), time_to_stop(other, length))
+  } else {
+    length
+  }
 
   // This undoes the steps that made the pair.
   for lag in reverse lags {
@@ -72,7 +97,13 @@ fn response_to_pair<State: Owned + Copy>(
     }
   }
 
-  List.filled_by(length, n => (one[n] + other[n]) / 2.0)
+  Response { samples: List.filled_by(length, n => (one[n] + other[n]) / 2.0), reach }
+}
+
+// Returns for how long the output goes on changing in its last `tail` samples.
+fn time_to_stop(output: [F64], tail: Size) -> Size {
+  (last, least) = (output[output.size - 1], 1e-11 * peak(output))
+  output.last_items(tail).find_last_where(x => (x - last).abs() > least).map(at => at + 1) else 1
 }
 
 // Each step makes the sum and the difference of one run and a late copy of the other.
@@ -91,20 +122,35 @@ fn pair_for(lags: [Size]) -> (List<i8>, List<i8>) {
 }
 
 // Returns the difference that a run makes to the output, until `tail` samples after it has ended.
+// It's played both ways up, which cancels an offset, a warm start and the bias of truncation.
 fn effect_of_run<State: Owned + Copy>(
   bench: Bench<State>,
   amplitude: F64,
   run: [i8],
   tail: Size,
+  is_bounded: Bool,
 ) -> List<F64> {
   claim before Trial.feed(_, input, _) { are_within(input, amplitude) }
 
-  input = List.filled_by(run.size + tail, n => {
+  upright = bench.filter.respond(samples_of(run, amplitude, tail))
+  inverted = bench.filter.respond(samples_of(run, -amplitude, tail))
+  var effect = List.filled_by(upright.size, n => (upright[n] / 2.0 - inverted[n] / 2.0) / amplitude)
+
+  // Rounded feedback sticks a little way from rest, which would look like a very slow tail.
+  stuck_at = mean(last_quarter(effect))
+  if is_bounded and stuck_at.abs() > rms(last_quarter(effect)) / 2.0 {
+    for n in run.size..effect.size { effect[n] -= stuck_at }
+  }
+
+  effect
+}
+
+fn samples_of(run: [i8], amplitude: F64, tail: Size) -> List<F64> {
+  claim are_within(result, amplitude)
+
+  List.filled_by(run.size + tail, n => {
     if n >= run.size { 0.0 } else if run[n] > 0 { amplitude } else { -amplitude }
   })
-
-  output = bench.filter.respond(input)
-  List.filled_by(output.size, n => (output[n] - bench.idle[n]) / amplitude)
 }
 
 // Returns the response in a form that comes to an end, and a length after which it's lost in the
@@ -114,6 +160,7 @@ pub fn Decoded.ended(self) -> (Decoded, Size) {
   while form.differences <= 2 {
     if form.length() is some(length) { return (form, length) }
     form = Decoded {
+      ..form,
       response: changes(form.response),
       error: changes(form.error),
       differences: form.differences + 1,
@@ -132,15 +179,25 @@ fn Decoded.length(self) -> Size? {
 
 // An echo shows best in the samples, and a faint ring in their transform.
 fn Decoded.stands_clear(self, start: Size, end: Size) -> Bool {
+  if start >= @reach { return false }
+
   (response, error) = (@response[start..end], @error[start..end])
   if peak(response) > clearance * peak(error) { return true }
 
   size = power_of_two_from(max(end - start, 256))
-  (found, noise) = (ceilings(response, size, 64), ceilings(error, size, 64))
+  (found, noise) = (ceilings(tapered(response), size, 64), ceilings(tapered(error), size, 64))
   for at, group in found {
     nearby = noise[max(at - 1, 0)..min(at + 2, noise.size)]
     if nearby.all(other => group.length > clearance * other.length) { return true }
   }
 
   false
+}
+
+// Slow noise with sudden ends would spread over every frequency, by as much as chance made those.
+fn tapered(samples: [F64]) -> List<F64> {
+  List.filled_by(samples.size, n => {
+    ramp = min(8.0 * F64(min(n + 1, samples.size - n)) / F64(samples.size), 1.0)
+    samples[n] * ramp * ramp * (3.0 - 2.0 * ramp)
+  })
 }

@@ -78,8 +78,9 @@ pub fn survey<State: Owned + Copy>(bench: Bench<State>, amplitude: F64) -> Surve
   plain_memory = max(impulse_memory, step_memory)
   hisses = hisses_when_idle(bench, amplitude)
   is_noisy = hisses or has_noisy_tone(bench, amplitude, plain_memory)
+  constant = read_step(bench, step, step_memory, amplitude, is_noisy)
   Model { memory, ringing, transfer } = if is_noisy {
-    model_in_noise(bench, amplitude, plain_memory)
+    model_in_noise(bench, amplitude, plain_memory, constant is :settled(_))
   } else {
     Model {
       memory: plain_memory,
@@ -104,7 +105,7 @@ pub fn survey<State: Owned + Copy>(bench: Bench<State>, amplitude: F64) -> Surve
     wait: if drifting is none { memory } else { length },
     impulse: read_impulse(bench, impulse, impulse_memory, amplitude, is_noisy),
     ringing,
-    constant: read_step(bench, step, step_memory, amplitude, is_noisy),
+    constant,
     transfer,
     leftover,
   }
@@ -118,10 +119,11 @@ fn model_in_noise<State: Owned + Copy>(
   bench: Bench<State>,
   amplitude: F64,
   plain_memory: Size,
+  is_bounded: Bool,
 ) -> Model {
   claim before Trial.feed(_, input, _) { are_within(input, amplitude) }
 
-  decoded = decode(bench, amplitude)
+  decoded = decode(bench, amplitude, is_bounded)
     else return Model { memory: plain_memory, ringing: [], transfer: none }
   (ended, length) = decoded.ended()
 

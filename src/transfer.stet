@@ -111,7 +111,7 @@ pub fn transfer_of<State: Owned + Copy>(
 // Returns a noisy filter's transfer, from the first `length` samples of its response. The noise is
 // treated as a single's rounding is. A filter that isn't linear gets one too, with large errors.
 pub fn noisy_transfer(decoded: Decoded, length: Size, settings: Settings) -> Transfer? {
-  Decoded { response, error, differences } = decoded
+  Decoded { response, error, differences, .. } = decoded
   if not (peak(response) * F64(response.size).powi(3)).is_finite() { return none }
 
   // The last quarter stands for what the ending loses.
