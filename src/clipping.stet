@@ -9,7 +9,7 @@ import ./peaks { prominent_peaks }
 import ./plan { Band, Settings }
 import ./reading { Doubt }
 import ./settle { averaged_window, first_length, settled_window }
-import ./sweep { Curve }
+import ./sweep { Curve, rounding_in }
 import ./tone { Tone }
 import ./waveform { clean_range }
 
@@ -80,6 +80,7 @@ pub fn find_clipping<State: Owned + Copy>(
   // A soft limit's level depends on the gain of a far smaller signal, which takes the longest
   // trials to measure well enough.
   blur = curve.amplitude * (curve.nearest(tone.hz).response.value()?.gain_uncertainty else 0.0)
+    + rounding_in(curve.points, curve.amplitude)
   var headroom = headroom_of(bench, Drive { tone, plays_inverted, wait, blur })
   if headroom is :clips(clip) and clip.input > 0.0 {
     drive = Drive { tone, plays_inverted, wait: plan.max_samples, blur }

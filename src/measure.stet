@@ -3,15 +3,16 @@ import ./bench { Bench }
 import ./envelope { is_undecided }
 import ./filter { Trial }
 import ./levels { are_within, distance, peak }
-import ./noise { Averaged }
+import ./noise { Averaged, Noise }
 import ./noisy_delay { with_noisy_delay }
 import ./plan { Plan, Settings }
 import ./reading { Reading }
 import ./response { Response, rounded_seconds }
-import ./settle { averaged_window, first_length, has_noise, lengthening, settled_window }
+import ./settle { averaged_window, first_length, lengthening, settled_window }
 import ./survey { Survey }
 import ./tone { Tone, shortest_window }
 import ./transfer { Prediction, shrinkage }
+import ./waveform { rounding_near }
 
 pub data Point { tone: Tone, response: Reading<Response> }
 
@@ -57,7 +58,7 @@ fn measure_once<State: Owned + Copy>(
   var response = if tone.is_constant() {
     survey.constant
   } else {
-    play(bench, survey, tone, length)
+    play(bench, survey, tone, Averaging { length })
   }
 
   plan = bench.settings.plan
@@ -130,11 +131,15 @@ fn reported_delay(linear: Prediction, hz: F64, plan: Plan) -> F64? {
   delay
 }
 
+// How a tone is measured if it's noisy. Rounding that repeats is part of what an endless trial
+// averages to, so it only counts toward the uncertainty if that's asked for.
+pub data Averaging { length: Size, counts_rounding: Bool = false }
+
 pub fn play<State: Owned + Copy>(
   bench: Bench<State>,
   survey: Survey,
   tone: Tone,
-  length: Size,
+  averaging: Averaging,
 ) -> Reading<Response> {
   // What's analyzed is the window that this same tone settled to.
   claim before Response.to_tone(analyzed, _, window, _, _, _) {
@@ -145,13 +150,15 @@ pub fn play<State: Owned + Copy>(
 
   claim if result is :settled(_) { output_of<State> returned :settled(_) }
 
-  match output_of(bench, survey, tone, length) {
+  match output_of(bench, survey, tone, averaging.length) {
     :inconclusive(doubt) => :inconclusive(doubt)
     :settled(Averaged { window, noise, .. }) => {
       // Steady noise is no fading ring, so it isn't excused as one.
       leftover = if noise.is_lasting() { 0.0 } else { survey.leftover.in_window_of(tone) }
       floor = bench.settings.noise_floor()
-      :settled(Response.to_tone(tone, survey.amplitude, window, floor, leftover, noise))
+      rounding = if averaging.counts_rounding { rounding_near(window, tone) } else { 0.0 }
+      counted = Noise { ..noise, uncertainty: max(noise.uncertainty, rounding) }
+      :settled(Response.to_tone(tone, survey.amplitude, window, floor, leftover, counted))
     }
   }
 }
@@ -176,9 +183,8 @@ fn output_of<State: Owned + Copy>(
     reading = averaged_window(bench, tone, survey.amplitude, length, most)
 
     // A filter that has no noise is measured just as if none were allowed.
-    if survey.is_noisy or has_noise(reading) or reading is :inconclusive(:not_finite) {
-      return reading
-    }
+    has_noise = reading is :settled(averaged) and averaged.noise.is_lasting()
+    if survey.is_noisy or has_noise or reading is :inconclusive(:not_finite) { return reading }
   }
 
   match settled_window(bench, tone, survey.amplitude, survey.wait) {
@@ -187,7 +193,7 @@ fn output_of<State: Owned + Copy>(
   }
 }
 
-pub type NotFinite {}
+pub data NotFinite {}
 
 data Phasor { hz: F64, gain: F64, phase: F64 }
 
@@ -236,39 +242,22 @@ fn aperture(hz: F64, memory: Size, settings: Settings) -> F64 {
   min(widest, fraction * hz)
 }
 
+// Measures a tone that's nearly `offset_hz` away from a frequency.
 fn neighbor<State: Owned + Copy>(
   bench: Bench<State>,
   survey: Survey,
   hz: F64,
   offset_hz: F64,
 ) -> Phasor? fails NotFinite {
-  length = first_length(survey.wait, bench.settings.plan)
-  (tone, found) = try play_beside(bench, survey, hz, offset_hz, length)
+  (near, far) = (hz + 0.9 * offset_hz, hz + offset_hz)
+  tone = try bench.settings.plan.tone_between(min(near, far), max(near, far))
+  reading =
+    play(bench, survey, tone, Averaging { length: first_length(survey.wait, bench.settings.plan) })
+  if reading is :inconclusive(:not_finite) { fail NotFinite {} }
 
   // This slope has no uncertainty, so noise mustn't get into it.
+  found = try reading.value()
   if found.noise > 0.0 { return none }
 
   Phasor { hz: tone.hz, gain: found.gain, phase: try found.phase }
-}
-
-// Measures a tone that's nearly `offset_hz` away from a frequency.
-pub fn play_beside<State: Owned + Copy>(
-  bench: Bench<State>,
-  survey: Survey,
-  hz: F64,
-  offset_hz: F64,
-  length: Size,
-) -> (Tone, Response)? fails NotFinite {
-  claim every play<State>(_, _, _, _) returned reading {
-    reading is not :inconclusive(:not_finite) or fails
-  }
-
-  (near, far) = (hz + 0.9 * offset_hz, hz + offset_hz)
-  tone = try bench.settings.plan.tone_between(min(near, far), max(near, far))
-  if tone.is_constant() { return none }
-
-  reading = play(bench, survey, tone, length)
-  if reading is :inconclusive(:not_finite) { fail NotFinite {} }
-
-  (tone, try reading.value())
 }

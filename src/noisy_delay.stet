@@ -3,14 +3,17 @@
 import math { tau }
 import ./bench { Bench }
 import ./envelope { leaves_delay_open }
-import ./measure { NotFinite, play, play_beside }
+import ./measure { Averaging, NotFinite, play }
 import ./response { Response }
 import ./slope { Sample, Slope }
 import ./survey { Survey }
 import ./tone { Tone }
 
+// Rounded feedback can move a slow tone by this many times the RMS of its noise.
+const deadband = 30.0
+
 // The delay is the transfer's, if that explains the tone. The slope between neighboring tones can
-// be surer, but takes at least four more trials of `length` samples.
+// be surer, but takes at least five more trials of `length` samples.
 pub fn with_noisy_delay<State: Owned + Copy>(
   bench: Bench<State>,
   survey: Survey,
@@ -25,12 +28,16 @@ pub fn with_noisy_delay<State: Owned + Copy>(
   plan = bench.settings.plan
   var best = Response { ..found, delay: none }
   prediction = survey.transfer?.at(tone.hz)
-  is_linear = prediction?.explains(found, bench.settings) else true
-  if is_linear and prediction is some(linear) and not linear.may_be_null {
-    best = best.with_uncertain_delay(linear.delay, linear.delay_error, plan.sample_rate)
+  slack = deadband * survey.rounding / survey.amplitude
+  is_linear = prediction?.explains(found, bench.settings, slack) else true
+  if is_linear and prediction is some(linear) {
+    if not linear.may_be_null {
+      best = best.with_uncertain_delay(linear.delay, linear.delay_error, plan.sample_rate)
+      if not leaves_delay_open(best, tone.hz, plan.bands) { return best }
+    }
 
-    // Rounding that repeats bends the slope between tones, and isn't in their uncertainty.
-    if not (survey.hisses and leaves_delay_open(best, tone.hz, plan.bands)) { return best }
+    // Rounded feedback follows a slow tone, which makes the phase jagged however long the trial.
+    if survey.rounding > 0.0 { return best }
   }
 
   slope = slope_at(bench, survey, found, Search { hz: tone.hz, length, is_linear }) else return best
@@ -39,6 +46,7 @@ pub fn with_noisy_delay<State: Owned + Copy>(
 }
 
 // The center's frequency, the least length of a trial, and whether the filter is linear there.
+// Angles are in radians a sample, and count from that frequency.
 data Search { hz: F64, length: Size, is_linear: Bool }
 
 fn slope_at<State: Owned + Copy>(
@@ -51,13 +59,13 @@ fn slope_at<State: Owned + Copy>(
     reading is not :inconclusive(:not_finite) or fails
   }
 
-  center = try search.sample_of(found, 0.0)
-
   // A delay as long as the whole memory turns the phase by a sixth of a cycle at the outer ones.
   var reach = tau / (12.0 * F64(max(survey.memory, 16))), slope: Slope? = none
-  var outer = samples_beside(bench, survey, search, 2.0 * reach)
+  center = sample_between(bench, survey, search, -reach / 200.0, reach / 200.0)
+    else try search.sample_of(found, 0.0)
+  var outer = samples_beside(bench, survey, search, center.angle, 2.0 * reach)
   while not outer.is_empty() {
-    inner = samples_beside(bench, survey, search, reach)
+    inner = samples_beside(bench, survey, search, center.angle, reach)
     if inner.is_empty() { break }
 
     closer = Slope.new(center, inner, outer)
@@ -69,38 +77,59 @@ fn slope_at<State: Owned + Copy>(
   slope
 }
 
-// Measures a tone on each side that has one, nearly `reach` radians a sample away.
+// Measures a tone on each side of `center` that has one, nearly `reach` away.
 fn samples_beside<State: Owned + Copy>(
   bench: Bench<State>,
   survey: Survey,
   search: Search,
+  center: F64,
   reach: F64,
 ) -> List<Sample> fails NotFinite {
   claim every play<State>(_, _, _, _) returned reading {
     reading is not :inconclusive(:not_finite) or fails
   }
 
-  Search { hz, length, .. } = search
-  hz_per_radian = bench.settings.plan.sample_rate / tau
-  var samples = List<Sample>()
-  for offset in [-reach, reach] {
-    (tone, found) = play_beside(bench, survey, hz, offset * hz_per_radian, length) else continue
-    if tone.hz == hz { continue }
-    samples.push(search.sample_of(found, (tone.hz - hz) / hz_per_radian) else continue)
-  }
-
-  samples
+  below = sample_between(bench, survey, search, center - reach, center - 0.9 * reach)
+  above = sample_between(bench, survey, search, center + 0.9 * reach, center + reach)
+  [below, above].filter_map(sample => sample).filter(sample => sample.angle != center)
 }
 
-fn Search.sample_of(self, found: Response, offset: F64) -> Sample? {
+// Measures a tone between two angles. Rounding that repeats with a short period is all at the tone
+// and its harmonics, where it can't be told from them, so this one has a long period.
+fn sample_between<State: Owned + Copy>(
+  bench: Bench<State>,
+  survey: Survey,
+  search: Search,
+  low: F64,
+  high: F64,
+) -> Sample? fails NotFinite {
+  claim every play<State>(_, _, _, _) returned reading {
+    reading is not :inconclusive(:not_finite) or fails
+  }
+
+  plan = bench.settings.plan
+  hz_per_radian = plan.sample_rate / tau
+  (low_hz, high_hz) = (search.hz + low * hz_per_radian, search.hz + high * hz_per_radian)
+  tone = try plan.long_tone_between(low_hz, high_hz, max(search.length / 8, survey.memory))
+  if tone.is_constant() { return none }
+
+  // A limiter's harmonics would be taken for rounding.
+  averaging = Averaging { length: search.length, counts_rounding: search.is_linear }
+  reading = play(bench, survey, tone, averaging)
+  if reading is :inconclusive(:not_finite) { fail NotFinite {} }
+
+  search.sample_of(try reading.value(), (tone.hz - search.hz) / hz_per_radian)
+}
+
+fn Search.sample_of(self, found: Response, angle: F64) -> Sample? {
   Response { gain, gain_uncertainty: error, .. } = found
 
   // A limiter's gain jumps at each tone that has only a few different samples, so it's left out.
   if not @is_linear {
-    return Sample { offset, gain: 1.0, phase: try found.phase, error: error / gain }
+    return Sample { angle, gain: 1.0, phase: try found.phase, error: error / gain }
   }
 
   // A tone with no phase may be anywhere within its own gain of 0.
-  phase = found.phase else return Sample { offset, gain: 0.0, phase: 0.0, error: gain + error }
-  Sample { offset, gain, phase, error }
+  phase = found.phase else return Sample { angle, gain: 0.0, phase: 0.0, error: gain + error }
+  Sample { angle, gain, phase, error }
 }

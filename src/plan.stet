@@ -169,6 +169,19 @@ internal fn Plan.tone_between(self, low_hz: F64, high_hz: F64) -> Tone? {
   Tone.between(low_hz, high_hz, @sample_rate, @longest_period())
 }
 
+// Returns a tone from `low_hz` to `high_hz` whose period is at least `period`, or half of the
+// longest if that's less. If there's none, it's any tone there.
+internal fn Plan.long_tone_between(self, low_hz: F64, high_hz: F64, period: Size) -> Tone? {
+  simplest = try @tone_between(low_hz, high_hz)
+  for samples in min(period, @longest_period() / 2)..=@longest_period() {
+    cycles = (high_hz / @sample_rate * F64(samples)).floor().to_int_clamped(0, samples / 2)
+    hz = @sample_rate * F64(cycles) / F64(samples)
+    if low_hz <= hz <= high_hz and cycles.gcd(samples) == 1 { return @tone_between(hz, hz) }
+  }
+
+  simplest
+}
+
 // Tries the edge itself first, and then moves into the band by as little as it can.
 fn Plan.tone_at_edge(self, band: Band, edge_hz: F64) -> Tone? {
   @nearest_tone(edge_hz, band.lowest_hz(), band.highest_hz(), [0.0, hair, 1e-6, 1e-5, 1e-4, 1e-3])

@@ -93,10 +93,6 @@ pub fn averaged_window<State: Owned + Copy>(
   }
 }
 
-pub fn has_noise(reading: Reading<Averaged>) -> Bool {
-  reading is :settled(averaged) and averaged.noise.is_lasting()
-}
-
 // Returns the length of a trial whose second half begins after `wait`.
 pub fn first_length(wait: Size, plan: Plan) -> Size {
   min(max(2 * wait, plan.shortest_trial()), plan.max_samples)

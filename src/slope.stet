@@ -5,9 +5,9 @@
 
 import math { pi }
 
-// A tone's gain and phase, and how far off the two together may be. `offset` is its distance from
-// the center, in radians a sample.
-pub data Sample { offset: F64, gain: F64, phase: F64, error: F64 }
+// A tone's gain and phase, and how far off the two together may be. `angle` is its frequency in
+// radians a sample, counted from anywhere.
+pub data Sample { angle: F64, gain: F64, phase: F64, error: F64 }
 
 // A delay in samples, and the two parts of its uncertainty.
 pub data Slope { delay: F64, from_noise: F64, from_bend: F64 }
@@ -22,7 +22,7 @@ pub fn Slope.new(center: Sample, inner: [Sample], outer: [Sample]) -> Slope {
   // as well as whole ones, since the sign flips at a null in the gain.
   (first, last) = (inner[0], if inner.size > 1 { inner[1] } else { center })
   turn = (last.phase - first.phase + pi / 2.0).floor_mod(pi) - pi / 2.0
-  bulk = -turn / (last.offset - first.offset)
+  bulk = -turn / (last.angle - first.angle)
 
   rough = derivative(center, inner, bulk)
   fine = derivative(center, inner + outer, bulk)
@@ -50,12 +50,15 @@ data Derivative { real: F64, imaginary: F64, error: F64 }
 fn derivative(center: Sample, neighbors: [Sample], bulk: F64) -> Derivative {
   var real = 0.0, imaginary = 0.0, weights = 0.0, error = 0.0
   for at, sample in neighbors {
-    var weight = 1.0 / sample.offset
+    offset = sample.angle - center.angle
+    var weight = 1.0 / offset
     for other_at, other in neighbors {
-      if other_at != at { weight *= other.offset / (other.offset - sample.offset) }
+      if other_at != at {
+        weight *= (other.angle - center.angle) / (other.angle - sample.angle)
+      }
     }
 
-    turn = sample.phase - center.phase + bulk * sample.offset
+    turn = sample.phase - center.phase + bulk * offset
     real += weight * sample.gain / center.gain * turn.cos()
     imaginary += weight * sample.gain / center.gain * turn.sin()
     weights += weight

@@ -15,7 +15,7 @@ import ./noise { Noise }
 import ./plan { Settings }
 import ./reading { Reading }
 import ./response { Response }
-import ./settle { averaged_window, first_length, has_noise }
+import ./settle { averaged_window, first_length }
 import ./sweep { first_tones }
 import ./tone { Tone }
 import ./transfer { Transfer, noisy_transfer, transfer_of }
@@ -32,8 +32,8 @@ pub data Survey {
   amplitude: F64,
   // Whether the plan allows noise, and the filter has some.
   is_noisy: Bool,
-  // Whether it has some even with no input, as it does with dither, and not with rounding alone.
-  hisses: Bool,
+  // The RMS of any noise that only comes with a signal, as rounding's does.
+  rounding: F64,
   // For how many samples a change in the input goes on changing the output.
   memory: Size,
   // A tone that changes after it would have been measured, or stops being finite.
@@ -76,8 +76,9 @@ pub fn survey<State: Owned + Copy>(bench: Bench<State>, amplitude: F64) -> Surve
   impulse_memory = memory_of(impulse, noise)
   step_memory = memory_of(changes(step), noise)
   plain_memory = max(impulse_memory, step_memory)
-  hisses = hisses_when_idle(bench, amplitude)
-  is_noisy = hisses or has_noisy_tone(bench, amplitude, plain_memory)
+  (hiss, tone_noise) =
+    (idle_noise(bench, amplitude), noise_of_tones(bench, amplitude, plain_memory))
+  is_noisy = hiss > 0.0 or tone_noise > 0.0
   constant = read_step(bench, step, step_memory, amplitude, is_noisy)
   Model { memory, ringing, transfer } = if is_noisy {
     model_in_noise(bench, amplitude, plain_memory, constant is :settled(_))
@@ -99,7 +100,7 @@ pub fn survey<State: Owned + Copy>(bench: Bench<State>, amplitude: F64) -> Surve
   Survey {
     amplitude,
     is_noisy,
-    hisses,
+    rounding: if tone_noise > 2.0 * hiss { tone_noise } else { 0.0 },
     memory,
     drifting,
     wait: if drifting is none { memory } else { length },
@@ -134,24 +135,28 @@ fn model_in_noise<State: Owned + Copy>(
   Model { memory: max(plain_memory, length), ringing, transfer }
 }
 
-// Rounding needs a signal, and may repeat exactly with all but a few tones.
-fn has_noisy_tone<State: Owned + Copy>(bench: Bench<State>, amplitude: F64, memory: Size) -> Bool {
+// Returns the largest RMS of any of the first tones' noise. Rounding may repeat with all but a few.
+fn noise_of_tones<State: Owned + Copy>(bench: Bench<State>, amplitude: F64, memory: Size) -> F64 {
   claim before Trial.feed(_, input, _) { are_within(input, amplitude) }
 
-  most = bench.settings.plan.max_noise else return false
+  most = bench.settings.plan.max_noise else return 0.0
   length = first_length(memory, bench.settings.plan)
+  var largest = 0.0
   for tone in first_tones(bench.settings) {
     if tone.is_constant() { continue }
-    if has_noise(averaged_window(bench, tone, amplitude, length, most)) { return true }
+    :settled(averaged) = averaged_window(bench, tone, amplitude, length, most) else continue
+    if averaged.noise.is_lasting() { largest = max(largest, averaged.noise.rms) }
   }
 
-  false
+  largest
 }
 
-fn hisses_when_idle<State: Owned + Copy>(bench: Bench<State>, amplitude: F64) -> Bool {
-  bench.settings.plan.max_noise is not none
-    and are_finite(bench.idle)
-    and noise_in(bench.idle, amplitude, bench.settings).is_lasting()
+// Returns the RMS of the noise that there is with no input, if the plan allows any.
+fn idle_noise<State: Owned + Copy>(bench: Bench<State>, amplitude: F64) -> F64 {
+  if bench.settings.plan.max_noise is none or not are_finite(bench.idle) { return 0.0 }
+
+  noise = noise_in(bench.idle, amplitude, bench.settings)
+  if noise.is_lasting() { noise.rms } else { 0.0 }
 }
 
 // Returns the noise through the second half of a trial that should end at one level.

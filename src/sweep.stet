@@ -48,10 +48,27 @@ pub fn sweep<State: Owned + Copy>(bench: Bench<State>, survey: Survey) -> Curve 
   refine(bench, survey, edit points)
 
   gains = points.map(point => point.response.value()?.gain else F64.nan())
-  errors = points.map(point => point.response.value()?.gain_uncertainty else 0.0)
+  rounding = rounding_in(points, survey.amplitude) / survey.amplitude
+  errors = points.map(point => rounding + (point.response.value()?.gain_uncertainty else 0.0))
   peaks = clear_peaks(gains, at => errors[at], gain => bench.settings.allowance(gain, 1.0))
     .map(at => points[at])
   Curve { amplitude: survey.amplitude, points, peaks, impulse: survey.impulse }
+}
+
+// Returns how far rounding may move a noisy filter's tone, where it repeats and so doesn't average
+// out. It's in the output's own units. Any distortion that repeats may be that, up to a few times
+// the noise of the tones where it doesn't.
+pub fn rounding_in(points: [Point], amplitude: F64) -> F64 {
+  var noise = 0.0, repeating = 0.0
+  for point in points {
+    found = point.response.value() else continue
+    rest = found.raw_distortion * found.gain * amplitude / (2.0).sqrt()
+    noise = max(noise, found.noise)
+    repeating =
+      repeating.max_ignoring_nan((rest - found.noise).sqrt() * (rest + found.noise).sqrt())
+  }
+
+  min(3.0 * repeating, 6.0 * noise)
 }
 
 // The tones that every curve starts with.

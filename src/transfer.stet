@@ -368,10 +368,11 @@ fn Transfer.error_at(self, frequency: F64, disagreements: [Ceiling], times: F64)
 }
 
 // Whether a tone came out as predicted. If it didn't, the filter isn't linear for that tone.
-pub fn Prediction.explains(self, response: Response, settings: Settings) -> Bool {
+pub fn Prediction.explains(self, response: Response, settings: Settings, slack: F64 = 0.0) -> Bool {
   turn = (response.phase else @phase) - @phase
   miss = (response.gain * turn.cos() - @gain).hypot(response.gain * turn.sin())
-  not (miss > 2.0 * settings.allowance(@gain, 1.0) + @gain_error + response.gain_uncertainty)
+  errors = @gain_error + response.gain_uncertainty + slack
+  not (miss > 2.0 * settings.allowance(@gain, 1.0) + errors)
 }
 
 // Whether the error is well inside the accuracy that's promised for a delay of this many samples.

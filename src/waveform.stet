@@ -1,8 +1,4 @@
-// How far a noisy tone's output swings.
-//
-// The highest and lowest samples of a mean are still pushed apart by its noise, and most of all for
-// a small signal, which would make every larger one seem to sag. So the cycle is rebuilt from just
-// those harmonics that stand clear of the noise.
+// What the shape of a noisy tone's output shows.
 
 import math { tau }
 import ./levels { Range, mean, peak, range }
@@ -14,6 +10,10 @@ const most_phases = 256
 
 // Returns the range that the output would have with no noise. It has no swing if the tone itself is
 // lost in the noise.
+//
+// The highest and lowest samples of a mean are still pushed apart by its noise, and most of all for
+// a small signal, which would make every larger one seem to sag. So the cycle is rebuilt from just
+// those harmonics that stand clear of the noise.
 pub fn clean_range(averaged: Averaged, tone: Tone) -> Range {
   window = averaged.window
   level = mean(window)
@@ -62,4 +62,31 @@ fn one_cycle(window: [F64], tone: Tone) -> List<F64> {
   }
 
   List.filled_by(size, at => sums[at] / F64(counts[at]))
+}
+
+// Returns how far rounding that repeats with a window may have moved the tone in it. If the tone's
+// period is long, that's as strong in the bins beside the tone's own. The largest of 12 is
+// exceeded three times over only three times in a million.
+pub fn rounding_near(window: [F64], tone: Tone) -> F64 {
+  (size, share) = (tone.window, 2.0 / F64(tone.window))
+  cosines = List.filled_by(size, at => share * (tau * F64(at) / F64(size)).cos())
+  sines = List.filled_by(size, at => share * (tau * F64(at) / F64(size)).sin())
+
+  // The harmonics are left out, unless there's nothing else.
+  bins = List
+    .filled_by(49, at => tone.cycles - 24 + at)
+    .filter(bin => 0 < bin and 2 * bin <= size and bin != tone.cycles)
+    .sorted_by(bin => (bin % tone.cycles == 0, (bin - tone.cycles).abs()))
+  amplitudes = bins.first_items(12).map(bin => {
+    var even = 0.0, odd = 0.0, at = 0
+    for x in window {
+      even += x * cosines[at]
+      odd += x * sines[at]
+      at = if at + bin < size { at + bin } else { at + bin - size }
+    }
+
+    even.hypot(odd)
+  })
+
+  3.0 * peak(amplitudes)
 }

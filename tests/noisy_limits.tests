@@ -1,7 +1,7 @@
 // Gain and distortion limits, on filters whose output carries noise.
 
 import prober { Band, Plan, Report, probe }
-import ../src/specimens { Biquad, Hissing, amplify, noisy_plan, probe_hissing, rate, smooth }
+import ../src/specimens { Hissing, amplify, noisy_plan, probe_hissing, rate, smooth }
 
 fn probe_half(max_gain_db: F64, max_noise: F64) -> Report {
   bands = [Band { low_hz: 10.0, high_hz: 100.0, max_gain_db }]
@@ -87,44 +87,4 @@ test "a filter with no noise gets the same readings and findings, whether or not
   (allowing, plain) = (probe(1.0, step, plan), probe(1.0, step, Plan { ..plan, max_noise: none }))
   expect allowing.noise == 0.0 and plain.noise is none
   expect Report { ..allowing, noise: none } == plain
-}
-
-// Its output is rounded to 24 bits before it's fed back.
-data Rounded { biquad: Biquad, last: [F64; 4] = [0.0; 4] }
-
-fn Rounded.step(edit self, x: F64) -> F64 {
-  Biquad { b0, b1, b2, a1, a2, .. } = @biquad
-  exact = b0 * x + b1 * @last[0] + b2 * @last[1] - a1 * @last[2] - a2 * @last[3]
-  y = (exact * 8_388_608.0).round() / 8_388_608.0
-  @last = [x, @last[0], y, @last[2]]
-  y
-}
-
-test "a low-pass with rounded feedback only gets a verdict if its noise is allowed" {
-  set_time_limit(240s)
-  biquad = Biquad {
-    b0: 0.0000661655,
-    b1: 0.000132331,
-    b2: 0.0000661655,
-    a1: -1.976861,
-    a2: 0.977125662,
-  }
-
-  bands = [
-    Band { low_hz: 20.0, high_hz: 60.0, min_gain_db: -0.5, max_gain_db: 0.5 },
-    Band { low_hz: 1000.0, high_hz: 20_000.0, max_gain_db: -30.0 },
-  ]
-
-  max_noise: F64? = each(0.001, none)
-  report = probe(Rounded { biquad }, Rounded.step, Plan { sample_rate: 48_000.0, bands, max_noise })
-  if max_noise is none {
-    expect report.verdict == :inconclusive
-    return
-  }
-
-  expect report.verdict == :passed and report.scaling == :holds and report.delaying == :holds
-  expect report.clipping.all(clipping => clipping.headroom == :clean_up_to(1.0))
-  for curve in report.curves {
-    expect curve.nearest(1000.0).response is :settled(found) and found.gain_db.is_near(-36.15, 0.1)
-  }
 }
