@@ -13,7 +13,7 @@ import ./tone { Tone }
 const deadband = 30.0
 
 // The delay is the transfer's, if that explains the tone. The slope between neighboring tones can
-// be surer, but takes at least five more trials of `length` samples.
+// be surer, but takes at least four more trials of `length` samples.
 pub fn with_noisy_delay<State: Owned + Copy>(
   bench: Bench<State>,
   survey: Survey,
@@ -59,13 +59,23 @@ fn slope_at<State: Owned + Copy>(
     reading is not :inconclusive(:not_finite) or fails
   }
 
+  rounding = if search.is_linear {
+    found.repeating_rest(survey.amplitude) / survey.amplitude
+  } else {
+    0.0
+  }
+
+  center = try search.sample_of(
+    Response { ..found, gain_uncertainty: found.gain_uncertainty + rounding },
+    0.0,
+  )
+  if not (center.error < center.gain) { return none }
+
   // A delay as long as the whole memory turns the phase by a sixth of a cycle at the outer ones.
   var reach = tau / (12.0 * F64(max(survey.memory, 16))), slope: Slope? = none
-  center = sample_between(bench, survey, search, -reach / 200.0, reach / 200.0)
-    else try search.sample_of(found, 0.0)
-  var outer = samples_beside(bench, survey, search, center.angle, 2.0 * reach)
+  var outer = samples_beside(bench, survey, search, 2.0 * reach)
   while not outer.is_empty() {
-    inner = samples_beside(bench, survey, search, center.angle, reach)
+    inner = samples_beside(bench, survey, search, reach)
     if inner.is_empty() { break }
 
     closer = Slope.new(center, inner, outer)
@@ -77,21 +87,20 @@ fn slope_at<State: Owned + Copy>(
   slope
 }
 
-// Measures a tone on each side of `center` that has one, nearly `reach` away.
+// Measures a tone on each side that has one, nearly `reach` away.
 fn samples_beside<State: Owned + Copy>(
   bench: Bench<State>,
   survey: Survey,
   search: Search,
-  center: F64,
   reach: F64,
 ) -> List<Sample> fails NotFinite {
   claim every play<State>(_, _, _, _) returned reading {
     reading is not :inconclusive(:not_finite) or fails
   }
 
-  below = sample_between(bench, survey, search, center - reach, center - 0.9 * reach)
-  above = sample_between(bench, survey, search, center + 0.9 * reach, center + reach)
-  [below, above].filter_map(sample => sample).filter(sample => sample.angle != center)
+  below = sample_between(bench, survey, search, -reach, -0.9 * reach)
+  above = sample_between(bench, survey, search, 0.9 * reach, reach)
+  [below, above].filter_map(sample => sample).filter(sample => sample.angle != 0.0)
 }
 
 // Measures a tone between two angles. Rounding that repeats with a short period is all at the tone

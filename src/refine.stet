@@ -326,7 +326,7 @@ fn climb<State: Owned + Copy>(
 ) {
   var bracket = start
   while bracket.headroom() > margin(bench.settings, search, bracket.top.strain) {
-    if bracket.is_level() { return }
+    if bracket.is_level() and not may_hide_breach(bracket, search) { return }
 
     // A null has no rounded bottom to find, and nothing is lower than the noise floor.
     if search.limit == :min_gain_db and -bracket.top.strain <= bench.settings.noise_floor() {
@@ -341,6 +341,13 @@ fn climb<State: Owned + Copy>(
     point = add_point(bench, survey, edit points, tone)
     bracket.narrow(rate(point, search.limit, survey.amplitude) else return)
   }
+}
+
+// Whether the top clearly keeps a limit that's within the bracket's headroom of it.
+fn may_hide_breach(bracket: Bracket, search: Search) -> Bool {
+  top = bracket.top
+  search.most_strain is some(most)
+    and top.strain + top.error < most < top.strain + bracket.headroom()
 }
 
 // The tones have run out short of the very top. If the limit is within the bracket's headroom of

@@ -98,6 +98,12 @@ internal fn Response.to_noisy_constant(
   }.with_noise(noise, amplitude)
 }
 
+// Returns the RMS of the distortion that repeats, in the output's own units.
+internal fn Response.repeating_rest(self, amplitude: F64) -> F64 {
+  rest = @raw_distortion * @gain * amplitude / (2.0).sqrt()
+  if rest > @noise { (rest - @noise).sqrt() * (rest + @noise).sqrt() } else { 0.0 }
+}
+
 internal fn Response.with_delay(self, samples: F64, sample_rate: F64) -> Response {
   if @phase is none or not samples.is_finite() { return self }
 

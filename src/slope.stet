@@ -5,8 +5,8 @@
 
 import math { pi }
 
-// A tone's gain and phase, and how far off the two together may be. `angle` is its frequency in
-// radians a sample, counted from anywhere.
+// A tone's gain and phase, and how far off the two together may be. `angle` is its distance from
+// the center, in radians a sample.
 pub data Sample { angle: F64, gain: F64, phase: F64, error: F64 }
 
 // A delay in samples, and the two parts of its uncertainty.
@@ -50,15 +50,12 @@ data Derivative { real: F64, imaginary: F64, error: F64 }
 fn derivative(center: Sample, neighbors: [Sample], bulk: F64) -> Derivative {
   var real = 0.0, imaginary = 0.0, weights = 0.0, error = 0.0
   for at, sample in neighbors {
-    offset = sample.angle - center.angle
-    var weight = 1.0 / offset
+    var weight = 1.0 / sample.angle
     for other_at, other in neighbors {
-      if other_at != at {
-        weight *= (other.angle - center.angle) / (other.angle - sample.angle)
-      }
+      if other_at != at { weight *= other.angle / (other.angle - sample.angle) }
     }
 
-    turn = sample.phase - center.phase + bulk * offset
+    turn = sample.phase - center.phase + bulk * sample.angle
     real += weight * sample.gain / center.gain * turn.cos()
     imaginary += weight * sample.gain / center.gain * turn.sin()
     weights += weight

@@ -2,7 +2,7 @@
 
 import ./bench { Bench }
 import ./filter { Trial }
-import ./levels { are_within }
+import ./levels { are_within, peak }
 import ./measure { Point, measure }
 import ./peaks { clear_peaks }
 import ./plan { Plan, Settings }
@@ -59,16 +59,9 @@ pub fn sweep<State: Owned + Copy>(bench: Bench<State>, survey: Survey) -> Curve 
 // out. It's in the output's own units. Any distortion that repeats may be that, up to a few times
 // the noise of the tones where it doesn't.
 pub fn rounding_in(points: [Point], amplitude: F64) -> F64 {
-  var noise = 0.0, repeating = 0.0
-  for point in points {
-    found = point.response.value() else continue
-    rest = found.raw_distortion * found.gain * amplitude / (2.0).sqrt()
-    noise = max(noise, found.noise)
-    repeating =
-      repeating.max_ignoring_nan((rest - found.noise).sqrt() * (rest + found.noise).sqrt())
-  }
-
-  min(3.0 * repeating, 6.0 * noise)
+  settled = points.filter_map(point => point.response.value())
+  repeating = peak(settled.map(found => found.repeating_rest(amplitude)))
+  min(3.0 * repeating, 6.0 * peak(settled.map(found => found.noise)))
 }
 
 // The tones that every curve starts with.

@@ -129,3 +129,10 @@ test "an integrator leads by half a sample" {
   expect report.verdict == :passed
   expect_true_delays(report, _ => -0.0005)
 }
+
+test "the delay on the flank of a narrow notch is that of the tone itself" {
+  notch = Biquad.new(0.6, 164.2689, 0.99972, 164.2689)
+  band = Band { low_hz: 100.0, high_hz: 200.0, min_delay: F64(each(-70..-60)) / 18.0 }
+  report = probe_hissing(Hissing.new(notch, Biquad.step, 1e-4), plan_for(band))
+  expect_true_delays(report, hz => notch.exact(hz).delay)
+}
