@@ -263,6 +263,32 @@ pub spec fn is_fully_read(curve: Curve, band: Band) -> Bool {
   }
 }
 
+// No point in the band would break a limit if its reading were off by all of its uncertainty.
+pub spec fn is_safe_from_noise(curve: Curve, band: Band) -> Bool {
+  every point in curve.points {
+    if is_inside(point, band) and point.response is :settled(response) {
+      (not (response.gain_uncertainty > 0.0)
+          or (is_ordered(
+            20.0 * (response.gain + response.gain_uncertainty).log10(),
+            band.max_gain_db,
+          )
+            and is_ordered(
+              band.min_gain_db,
+              20.0 * max(response.gain - response.gain_uncertainty, 0.0).log10(),
+            )))
+        and if response.delay is some(delay) and response.delay_uncertainty > 0.0 {
+          is_ordered(delay + response.delay_uncertainty, band.max_delay)
+            and is_ordered(band.min_delay, delay - response.delay_uncertainty)
+        }
+    }
+  }
+}
+
+pub proof fn noise_never_passes(curve: Curve, bands: [Band]) {
+  require is_clear(curve, bands)
+  claim every band in bands { is_safe_from_noise(curve, band) }
+}
+
 pub spec fn is_clear(curve: Curve, bands: [Band]) -> Bool {
   every band in bands { is_fully_read(curve, band) and is_never_broken(curve, band) }
 }

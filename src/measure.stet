@@ -20,6 +20,7 @@ pub data Point { tone: Tone, response: Reading<Response> }
 // does so again with longer trials.
 pub fn measure<State: Owned + Copy>(bench: Bench<State>, survey: Survey, tone: Tone) -> Point {
   claim identical(result.tone, tone)
+  claim before Trial.feed(_, input, _) { are_within(input, survey.amplitude) }
   claim every measure_once<State>(_, _, _, _) returned point {
     point.response is not :inconclusive(:not_finite)
       or result.response is :inconclusive(:not_finite)
@@ -47,6 +48,7 @@ fn measure_once<State: Owned + Copy>(
   length: Size,
 ) -> Point {
   claim identical(result.tone, tone)
+  claim before Trial.feed(_, input, _) { are_within(input, survey.amplitude) }
 
   // Output that isn't finite shows in the point, whichever of the tones for it that came from.
   claim every play<State>(_, _, _, _) returned reading {
@@ -149,6 +151,7 @@ pub fn play<State: Owned + Copy>(
   }
 
   claim if result is :settled(_) { output_of<State> returned :settled(_) }
+  claim before Trial.feed(_, input, _) { are_within(input, survey.amplitude) }
 
   match output_of(bench, survey, tone, averaging.length) {
     :inconclusive(doubt) => :inconclusive(doubt)

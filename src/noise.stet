@@ -40,6 +40,7 @@ pub fn Noise.about_level(samples: [F64]) -> Noise {
 
 // `samples` are two or more whole windows of a tone's output, and are finite.
 pub fn Averaged.of(samples: [F64], tone: Tone) -> Averaged {
+  proved require samples.size % tone.window == 0
   claim result.window.size == tone.window
 
   // A change in the gain is along the output's own tone, and one in the phase is across it.

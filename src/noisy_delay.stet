@@ -3,6 +3,8 @@
 import math { tau }
 import ./bench { Bench }
 import ./envelope { leaves_delay_open }
+import ./filter { Trial }
+import ./levels { are_within }
 import ./measure { Averaging, NotFinite, play }
 import ./response { Response }
 import ./slope { Sample, Slope }
@@ -21,6 +23,7 @@ pub fn with_noisy_delay<State: Owned + Copy>(
   found: Response,
   length: Size,
 ) -> Response fails NotFinite {
+  claim before Trial.feed(_, input, _) { are_within(input, survey.amplitude) }
   claim every play<State>(_, _, _, _) returned reading {
     reading is not :inconclusive(:not_finite) or fails
   }

@@ -68,6 +68,16 @@ pub fn averaged_window<State: Owned + Copy>(
   claim if result is :settled(averaged) { averaged.window.size == tone.window }
   claim before Trial.feed(_, samples, _) { are_within(samples, amplitude) }
 
+  // What's averaged is this tone's own finite output.
+  claim before Signal.samples(signal, _, _) { identical(signal, Signal.tone(tone)) }
+  claim before Averaged.of(half, analyzed) {
+    identical(analyzed, tone)
+      and last Filter<State>.respond(_, _) returned output
+      and are_finite(output)
+      and half.size <= output.size
+      and identical(half, output[output.size - half.size..])
+  }
+
   settings = bench.settings
   most_windows = settings.plan.max_samples / tone.window
   var windows = min(max(length.ceil_div(tone.window), 8), most_windows)
