@@ -6,6 +6,9 @@ import ./spectrum { autocorrelation, magnitudes, power_of_two_from }
 // A pattern that takes longer than this to repeat is noise, as a short dither table's is.
 const longest_period = 4096
 
+// It takes this many samples to see a pattern of that length begin again.
+pub const pattern_length = longest_period * 3 / 2
+
 // Whether over half of a wave's power repeats, or is at one frequency. The wave's mean is 0, and
 // its size is about 1.
 pub fn has_hum(wave: [F64]) -> Bool {
@@ -13,6 +16,11 @@ pub fn has_hum(wave: [F64]) -> Bool {
   bins = magnitudes(wave, power_of_two_from(2 * wave.size))
   overlaps = autocorrelation(bins)
   strongest_power(bins) / F64(wave.size) > overlaps[0] / 2.0 or repeats(overlaps, wave.size)
+}
+
+// The same, for just a pattern that repeats.
+pub fn has_pattern(wave: [F64]) -> Bool {
+  repeats(autocorrelation(magnitudes(wave, power_of_two_from(2 * wave.size))), wave.size)
 }
 
 // A tone's power is split between two mirrored bins, except at the two ends.

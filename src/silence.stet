@@ -2,7 +2,7 @@
 
 import ./bench { Bench }
 import ./filter { Filter, Trial }
-import ./hum { has_hum }
+import ./hum { has_hum, has_pattern, pattern_length }
 import ./levels {
   are_finite, are_within, fades_steadily, last_quarter, mean, range, second_quarter,
 }
@@ -97,7 +97,7 @@ fn ending_of(output: [F64], amplitude: F64, settings: Settings) -> Ending {
     == (are_finite(output)
       and (range(last_quarter(output)).swing() <= settings.noise_floor() * amplitude
         or (settings.plan.max_noise is some(most)
-          and is_only_noise(last_quarter(output), most, settings.noise_floor() * amplitude))))
+          and is_only_noise(output, most, settings.noise_floor() * amplitude))))
 
   if not are_finite(output) { return :not_finite }
 
@@ -105,7 +105,7 @@ fn ending_of(output: [F64], amplitude: F64, settings: Settings) -> Ending {
   swing = range(tail).swing()
   floor = settings.noise_floor() * amplitude
   if swing <= floor { return :rests(tail[tail.size - 1]) }
-  if settings.plan.max_noise is some(most) and is_only_noise(tail, most, floor) {
+  if settings.plan.max_noise is some(most) and is_only_noise(output, most, floor) {
     return :rests(mean(tail))
   }
 
@@ -119,14 +119,23 @@ fn ending_of(output: [F64], amplitude: F64, settings: Settings) -> Ending {
 }
 
 // Only the first test goes by `max_noise`, so raising that can't hide a drift or a limit cycle.
-fn is_only_noise(tail: [F64], max_noise: F64, floor: F64) -> Bool {
-  claim if result { Noise.about_level(tail).rms <= max_noise }
+fn is_only_noise(output: [F64], max_noise: F64, floor: F64) -> Bool {
+  spec end = last_quarter(output)
+
+  claim if result { Noise.about_level(end).rms <= max_noise }
   claim if result {
-    Noise.about_level(tail).is_steady(floor) and not has_hum(wave_in(tail))
+    Noise.about_level(end).is_steady(floor) and not has_hum(wave_in(end))
   }
 
+  tail = last_quarter(output)
   noise = Noise.about_level(tail)
-  noise.rms <= max_noise and noise.is_steady(floor) and not has_hum(wave_in(tail))
+  if not (noise.rms <= max_noise and noise.is_steady(floor)) or has_hum(wave_in(tail)) {
+    return false
+  }
+
+  // The last quarter of a short trial has no room for a long pattern.
+  longer = output.last_items(min(pattern_length, output.size - output.size / 8))
+  longer.size <= tail.size or not has_pattern(wave_in(longer))
 }
 
 // Returns the samples about their mean, with a swing of 1.

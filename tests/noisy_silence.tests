@@ -92,3 +92,9 @@ test "a level that drifts isn't at rest, however much noise is allowed" (seed: u
   expect ending_of(Hissing.new(0.0, creep, 0.0, seed), 1000.0) == :unsettled
   expect ending_of(Hissing.new(0.0, creep, 0.005, seed), 1000.0) is not :rests(_)
 }
+
+test "a limit cycle is found even if it's longer than the last quarter of a short trial" {
+  (period, max_samples) = each((4096, 10_000), (4096, 20_000), (1500, 4096))
+  bench = bench_of(looped_hiss(period, 1), Looped.step, Plan { ..noisy_plan(1.0), max_samples })
+  expect ending_after(bench, :impulse, 1.0) is :oscillates(_)
+}
