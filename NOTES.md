@@ -1,7 +1,9 @@
 # Notes
 
 ## Open questions about the spec
-None.
+- **Should two or three steady hums count as noise after silence?** If none has over half of the power,
+  and together they don't repeat within 4096 samples, the rule for `max_noise` puts them at rest. So
+  they are, though they may stand clear of any hiss, which is against the spirit of rule 13.
 
 ## Rules that must always hold
 1. Every trial starts from the initial state that I supplied.
@@ -38,8 +40,8 @@ straight onto its rails, which counts as rounding until it's driven about three 
   half of its trial. So most tones are inconclusive in a sample-and-hold or a tremolo, unless
   `max_noise` allows for what doesn't repeat.
 - An integrator is inconclusive at 0 Hz. Start its first band above that.
-- Limits include their bounds, and are compared with the reported numbers. Those are rounded to
-  0.0001 dB and 0.001 samples, so a gain of exactly 1 meets a limit of 0 dB.
+- Without noise, limits include their bounds, and are compared with the reported numbers. Those are
+  rounded to 0.0001 dB and 0.001 samples, so a gain of exactly 1 meets a limit of 0 dB.
 - If only rounding would take a linear filter's delay past a limit, it's reported as on that limit.
 - If a filter has an offset or a warm start, and its step doesn't end where its impulse response
   predicts, there's no delay at 0 Hz.
@@ -74,16 +76,20 @@ straight onto its rails, which counts as rounding until it's driven about three 
   that swells. One that's still fading is inconclusive.
 
 With `max_noise`, which has to be positive and finite:
-- A tone, step or impulse has also settled if what doesn't repeat, through the second half of its
-  trial, is steady noise within `max_noise`. Rounding that repeats only every few cycles counts as
-  noise. A gain or level that's clearly drifting is inconclusive, even by less than `max_noise`.
-- Gain, phase and delay are what an endless trial would average to. Each settled point gives its
-  noise's RMS, and uncertainties that go by the noise that's measured.
-- A noisy reading keeps or breaks a gain or delay limit only by more than its uncertainty. Otherwise
-  the trials get longer, up to `max_samples`, and then the band has a gap that's too close to call.
-- Distortion counts the noise in full.
-- After silence, the output is also at rest if its RMS about its level is within `max_noise`, unless
-  it's clearly drifting, repeats within 4096 samples, or has over half of that power at one frequency.
-- Scaling and delaying aren't broken by differences that the allowed noise accounts for.
-- Noise makes no peaks, and isn't clipping.
-- The printed report gives each curve's largest noise.
+- Rounding that repeats only every few windows counts as noise, and a window is at least 256 samples.
+- A drift within the tolerance still counts as settled, and so does noise within it, even if it's over
+  `max_noise`. Such a reading has its uncertainty all the same.
+- Noise that clearly swells or fades isn't steady, and after silence it's judged as without `max_noise`.
+- A limit cycle under hiss "repeats" if the part that repeats has over half of the power.
+- What doesn't repeat is no noise at all if it's 200 dB below the signal, and 80 dB below the floor.
+- A noisy gain's limit is compared with the ends of its uncertainty, which aren't rounded.
+- A tone whose gain is within its uncertainty of 0 has no phase or delay.
+- On a curve that has noise, every delay has an uncertainty, even at a tone whose own output repeats.
+- With rounded feedback, the delay is the one that the filter has for a broad signal, and not the
+  slope between two tones, which rounding makes jagged.
+- At 0 Hz, the distortion is the noise's RMS over the level. Noise below the floor still reads as 0.
+- The scaling check always tries half of the largest amplitude too.
+- A peak is only listed if it's clear of the uncertainties, and of any rounding that repeats.
+- An impulse response is one trial's, with its noise, and ends where it sinks into that.
+- Each curve's largest noise is printed, even if it's 0. If a curve that's left out has over a tenth
+  more, that's printed too.

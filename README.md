@@ -38,7 +38,8 @@ A `Band` has its two edges, and any of `min_gain_db`, `max_gain_db`, `min_delay`
 | `points_per_octave` | 6 | The grid of tones, before it's refined. |
 | `max_samples` | 1,000,000 | The longest trial. A response has to settle in half of it, and a tone's period has to fit in an eighth. Raise it for a slow filter, or lower it to save time. |
 | `tolerance` | 0.001 | The relative difference within which two outputs count as the same. |
-| `noise_floor_db` | -120 | Output this far below the test signal is put down to rounding. Raise it for a fixed-point or dithered filter. |
+| `noise_floor_db` | -120 | Output this far below the test signal is put down to rounding. Raise it for a coarse fixed-point filter. |
+| `max_noise` | None | The RMS of the noise that you allow, in the output's own units, at every amplitude. Set it for dither or rounded feedback, as under "Noisy filters". |
 
 With the defaults, an audio biquad takes under a second, and a 255-tap FIR about eight. An echo of a second or two can take a minute if a wide band limits its gain.
 
@@ -48,13 +49,70 @@ With the defaults, an audio biquad takes under a second, and a 255-tap FIR about
 | `verdict` | `:failed` if a limit is broken, or the output keeps oscillating or stops being finite. Otherwise `:inconclusive` if a band has a gap, or the output hadn't come to rest. Otherwise `:passed`. |
 | `violations` | The worst point for each broken limit of each band, on each curve. |
 | `gaps` | Where a band couldn't be judged, and why. |
-| `curves` | Each has an `amplitude`, `points`, `peaks`, the `impulse` response and `nearest(hz)`. A point's `response` is `:settled(…)`, with its gain, phase, delay and distortion (`raw_distortion` also counts what's under the noise floor, or may be a fading ring), or `:inconclusive(why)`. There's normally one curve, and one for each amplitude if scaling doesn't hold. |
+| `curves` | Each has an `amplitude`, `points`, `peaks`, the `impulse` response and `nearest(hz)`. A point's `response` is `:settled(…)`, with its gain, phase, delay and distortion (`raw_distortion` also counts what's under the noise floor, or may be a fading ring), or `:inconclusive(why)`. With a `max_noise` it also has its `noise`, `gain_uncertainty` and `delay_uncertainty`, and a curve has `largest_noise()`. There's normally one curve, and one for each amplitude if scaling doesn't hold. |
 | `scaling`, `delaying` | Whether scaling or delaying the input did the same to the output, or the first sample where it didn't. |
 | `clipping` | For each band, the lowest input level at which its strongest tone's gain is 1% short of its highest gain at any lower level, to within 2%, and how far the output gets. A gain that only grows doesn't clip. |
 | `silences` | For each amplitude, whether the output came to rest after the input stopped, or the size and frequency of its oscillation. |
 | `not_finite_at` | The smallest amplitude at which the filter put out a sample that wasn't finite, in any trial at all. That includes the search for clipping, and the extra trials that are quieter than the plan's amplitudes. |
+| `noise` | With a `max_noise`, the largest noise of any settled point, at any amplitude. |
+
+## Noisy filters
+Dither and rounded feedback seldom repeat with a tone, so by default they're inconclusive, or fail as an oscillation. Give the plan a `max_noise`, and the noise is averaged out and measured:
+
+```stet
+import dsp/prober { Band, Plan }
+import random
+
+// A smoother whose output is dithered and rounded to 12 bits.
+data Smoother { level: F64 = 0.0, rng: random.Rng = random.new(1) }
+
+fn Smoother.step(edit self, x: F64) -> F64 {
+  @level += 0.1 * (x - @level)
+  (@level * 2048.0 + @rng.float() - @rng.float()).round() / 2048.0
+}
+
+fn main() {
+  slow = Band { low_hz: 1.0, high_hz: 5.0, min_gain_db: -1.0, max_delay: 0.010 }
+  fast = Band { low_hz: 100.0, high_hz: 500.0, max_gain_db: -15.0 }
+  plan = Plan { sample_rate: 1000.0, bands: [slow, fast], max_noise: 0.0003 }
+  Console.print("{prober.probe(Smoother {}, Smoother.step, plan)}")
+}
+```
+```text
+passed
+  scaling holds
+  delaying holds
+  amplitude 1: noise is up to 0.00024698 RMS
+  1 to 5 Hz: at 1.002 Hz, no clipping up to amplitude 1
+  100 to 500 Hz: at 100 Hz, no clipping up to amplitude 1
+```
+To see what to allow, probe once with a generous `max_noise`, and then set it somewhat above the noise that's printed. A generous one widens no uncertainty, and hides no drift or limit cycle. It does blunt the scaling and delay checks, which let pass a difference of two to four times `max_noise`.
+
+- A tone, step or impulse has settled if what doesn't repeat is steady noise within `max_noise`. More noise is inconclusive, and so is a gain or level that clearly drifts by more than the tolerance.
+- A reading keeps or breaks a gain or delay limit only by more than its uncertainty. Until then its trials get longer, up to `max_samples`, and after that the band has a gap that's too close to call. So a noisy gain of exactly 1 doesn't meet a limit of 0 dB.
+- Distortion counts the noise in full.
+- After silence, steady noise within `max_noise` is rest, unless it drifts, repeats within 4096 samples, or has over half of its power at one frequency.
+
+**How sure the uncertainty is.** It's how far a reading may be from what an endless trial would average to. `gain_uncertainty` is in the units of `gain`, and `delay_uncertainty` in seconds.
+- A gain's is six or more standard errors, taken from the noise that's measured near the tone. So noise that's stronger at some frequencies is allowed for, and chance should exceed it about once in a million readings. In white noise, the longest trial makes it about 1.5% of the noise's RMS divided by the amplitude. It takes four times `max_samples` to halve that.
+- A delay's is as cautious, and also covers the curve of the response. It grows with how long the filter rings.
+- Of 118,000 readings of 3,600 random biquads, with six kinds of noise, no gain with noise was outside its uncertainty. Four delays were, each at a faint resonance that was hidden by noise of over a tenth of the amplitude.
+- Rounding that repeats exactly isn't noise, since no trial averages it out. It's part of the gain, which can then be further from the textbook's than its uncertainty. A curve with no noise at all is measured and judged as without `max_noise`.
+
+**What noise can hide.**
+- A narrow peak or dip that's faint enough, and the delay that comes with it. They're located by long runs of random-looking samples, which go far deeper than an impulse. At 48 kHz, a 6 dB bell that's 6 Hz wide is found under hiss of half the amplitude.
+- A drift of under about a tenth of the noise's RMS, and a hum or a limit cycle with under half of the power. With a `max_samples` under 10,000, so can a limit cycle of over 1,500 samples.
+- A tremolo, which counts as noise unless it takes about a quarter of the longest trial or more.
+- The bottom of a notch, or the far end of a stop band. A delay limit has a gap there. With rounded feedback, that can reach well into a high-pass's slope at a quiet amplitude.
+- The start of clipping. A hard limit's level is right to within 2% under hiss of a fifth of that level, and a tanh's under a twentieth.
+
+Noise that takes more than about a 300th of `max_samples` to change may be taken for a drift or a hum, so raise `max_samples` for that.
+
+**How long it takes.** With the defaults, a noisy audio biquad takes 3 to 6 seconds, and a limiter up to 10. A limit that's too close to call at every tone can make it 20 or 30. The time goes up with `max_samples`.
 
 ## How accurate the delay is
+This is for a curve with no noise. A noisy delay has its own uncertainty.
+
 For a linear filter that's computed in double precision, with the default tolerance and noise floor:
 - Each delay is within 1% of the true group delay, or 0.02 samples if that's more. It's worked out from the impulse response, and used if the tone's gain and phase agree with that.
 - Where it can't be measured that well, the point has no delay, and a band that limits delay has a gap.
@@ -87,16 +145,17 @@ The proofs are checked with the demo's state type, and hold for a step function 
 **How the filter is driven**
 - Each measurement runs one new trial, which begins with an exact copy of the state that you supplied. Nothing else runs the filter.
 - Every sample is finite, and none is larger than `max_amplitude`, or without that, than the largest amplitude. The tones on a curve, and the signals before a silence, are played at no more than their own amplitude.
-- A tone's window holds a whole number of cycles of the frequency that it reports. It's played a whole window at a time, and only a window of its own finite output is analyzed.
+- A tone's window holds a whole number of cycles of the frequency that it reports. Only a window of its own finite output is analyzed, or with `max_noise`, an average that's taken from a whole number of its last windows. Working out that average is only tested.
 
 These stop at the one line that hands each sample to your step function. That a cosine is from -1 to 1 is checked on every call, and that a tone's samples are the right cosine is only tested.
 
 **How the report follows from its readings**
-- A filter fails just when a point in a band breaks a limit, a silence oscillates, or `not_finite_at`, a point, an impulse response, a silence or a check says that the output wasn't finite.
-- Otherwise it passes just when every point in a band has settled and has the readings that its limits need, and every impulse response and silence has settled too. So no point keeps a distortion limit only because of the noise floor. That each band has a point is checked on every call.
-- Every limit that a curve breaks has a violation. Each violation is in one of the plan's bands, is a settled point outside that limit, and is that curve's worst for it.
+- A filter fails just when a point in a band breaks a limit by more than its uncertainty, a silence oscillates, or `not_finite_at`, a point, an impulse response, a silence or a check says that the output wasn't finite.
+- Otherwise it passes just when every point in a band has settled and has the readings that its limits need, and every impulse response and silence has settled too. So no point keeps a distortion limit only because of the noise floor, and none would break a gain or delay limit if it were off by all of its uncertainty. That each band has a point is checked on every call.
+- Every limit that a curve breaks has a violation. Each violation is in one of the plan's bands, is a settled point outside that limit by more than its uncertainty, and is that curve's worst such point.
+- A tone's measurement only ends with a limit undecided after it has asked for the longest trial.
 - Every amplitude has a silence, and unless scaling holds, a curve of its own. Merging the curves into one never loses a fault or a doubt, and leaving a gap for a narrow peak never erases a reading that breaks a limit.
-- A silence is at rest only if, after each signal that was tried, the output was finite and its last quarter swung by no more than the noise floor, which is relative to the amplitude that the signal was played at. If it oscillated or wasn't finite after any of them, the silence says one of those. Working out the last quarter and the floor is only tested.
+- A silence is at rest only if, after each signal that was tried, the output was finite and its last quarter swung by no more than the noise floor, which is relative to the amplitude that the signal was played at. With `max_noise`, that quarter may instead have been measured as steady noise within it, with no hum. If it oscillated or wasn't finite after any of them, the silence says one of those. Working out the last quarter, the floor and the noise is only tested.
 
 A point says that the output wasn't finite if that happened in its own tone, or in a neighboring one for its delay. The one function that runs your filter raises an alarm just when it gets such a sample, in any trial, and an alarm is never taken back. That the alarm ends up in `not_finite_at`, with the right amplitude, is only tested.
 
@@ -109,4 +168,5 @@ The measurements themselves, and so whether a filter's real behavior gets into t
 - Telling an oscillation, or distortion, from a ring that's still fading.
 - Clipping levels, against the formulas of generated limiters, alone and behind gates and expanders. With rounding or a dead zone, that the level is the same at two amplitudes, and that neither clips by itself, even where only a biquad's state is rounded.
 - That output that isn't finite fails a filter, on generated filters that only go wrong at one size of sample.
+- All that's measured about noise: its size, the uncertainties, and telling it from a drift, a limit cycle, a peak or clipping. That's on generated biquads, limiters and patterns with hiss, and on a few filters with rounded feedback. So it's only tested that noise never decides a limit, and never hides a drift or a limit cycle. The figures under "Noisy filters" were measured by hand.
 - The scaling and delay checks, and which plans are refused.

@@ -11,6 +11,7 @@ stet add "$package" dsp/prober >/dev/null
 
 cat >src/main.stet <<'END'
 import dsp/prober { Band, Plan }
+import random
 
 fn smooth(edit level: F64, x: F64) -> F64 {
   level += 0.1 * (x - level)
@@ -23,7 +24,17 @@ fn main() {
   curve = report.curves[0]
   are_comparable = report.scaling == :holds and curve.nearest(100.0) == curve.points[0]
   Console.print("{report.verdict.name} {are_comparable}")
+
+  // This one has the default length of trial.
+  noisy = prober.probe((0.0, random.new(1)), hiss, Plan { sample_rate: 1000.0, bands, max_noise: 0.001 })
+  noise = noisy.curves[0].largest_noise() else 0.0
+  Console.print("{noisy.verdict.name} {noise.to_fixed(4)}")
+}
+
+fn hiss(edit state: (F64, random.Rng), x: F64) -> F64 {
+  smooth(edit state.0, x) + 0.001 * (state.1.float() - 0.5)
 }
 END
 
-test "$(stet run src/main.stet)" = "passed true"
+test "$(stet run src/main.stet)" = "passed true
+passed 0.0003"
