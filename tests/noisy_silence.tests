@@ -3,10 +3,14 @@
 import math { tau }
 import prober { Ending, Oscillation, Plan, probe }
 import ../src/silence { ending_after }
-import ../src/specimens { Hiss, Hissing, bench_of, noisy_plan, rate, smooth }
+import ../src/specimens { Hiss, Hissing, bench_of, noisy_plan, rate, small_plan, smooth }
 
-fn ending_of<State: Owned + Copy>(take filter: Hissing<State>, max_noise: F64) -> Ending {
-  ending_after(bench_of(filter, Hissing<State>.step, noisy_plan(max_noise)), :step, 1.0)
+fn ending_of<State: Owned + Copy>(take filter: Hissing<State>, max_noise: F64?) -> Ending {
+  ending_after(
+    bench_of(filter, Hissing<State>.step, Plan { ..small_plan(), max_noise }),
+    :step,
+    1.0,
+  )
 }
 
 fn add_offset(edit offset: F64, x: F64) -> F64 { x + offset }
@@ -14,7 +18,8 @@ fn add_offset(edit offset: F64, x: F64) -> F64 { x + offset }
 test "hiss is at rest just if it's within max_noise" (seed: u64) {
   filter = Hissing.new(3.0, add_offset, 0.01, seed)
   expect ending_of(filter, 0.0105) is :rests(level) and level.is_near(3.0, 0.001)
-  expect ending_of(filter, 0.0095) is :oscillates(_)
+  expect ending_of(filter, 0.0095) is not :rests(_)
+  expect ending_of(filter, 0.0095) == ending_of(filter, none)
 }
 
 fn hiss_and_smooth(edit state: (Hiss, F64), x: F64) -> F64 {
@@ -60,7 +65,13 @@ test "a limit cycle of any shape isn't hidden by hiss that it stands clear of" (
   seed: u64,
 ) {
   filter = Hissing.new(looped_hiss(period, seed), Looped.step, 0.001)
-  expect ending_of(filter, 1000.0) is :oscillates(_)
+  ending = ending_of(filter, 1000.0)
+  expect ending is not :rests(_) and ending == ending_of(filter, none)
+}
+
+test "hiss on a limit cycle can seem to fade by chance, whether or not noise is allowed" {
+  filter = Hissing.new(looped_hiss(651, 9_102_877_533_006_963_127), Looped.step, 0.001)
+  expect ending_of(filter, 1000.0) == :unsettled and ending_of(filter, none) == :unsettled
 }
 
 test "a pattern is noise if it takes more than 4096 samples to repeat" {
