@@ -64,8 +64,12 @@ fn changes_late<State: Owned + Copy>(
   early = without_offset(output[start..start + tone.window])
   late = without_offset(output.last_items(tone.window))
   allowance = 2.0 * bench.settings.allowance(range(late).swing(), amplitude)
-  distance(early, late) > allowance
-    and (plan.max_noise is none or not is_only_noise(output[start..], tone, start, allowance))
+  if not (distance(early, late) > allowance) { return false }
+  if plan.max_noise is none { return true }
+
+  // A noisy tone would have been measured from halfway through its trial.
+  earlier = (start - max(memory, start / 2)) / tone.window * tone.window
+  not is_only_noise(output[start - earlier..], tone, start / 2, allowance)
 }
 
 // Whether steady noise is all that sets the end of some whole windows apart from their start. A

@@ -5,7 +5,7 @@
 // shows that. In steady noise a block is no more like its neighbors than like any other.
 
 import math
-import ./levels { mean, peak, range }
+import ./levels { Range, mean, peak, range }
 import ./tone { Tone }
 
 pub data Noise {
@@ -173,11 +173,15 @@ fn likeness(values: [F64]) -> F64 {
   if stepwise > 0.0 { 2.0 * overall / stepwise } else { 0.0 }
 }
 
-// A jump in the last few blocks leaves too few of them alike for that to show it.
+// A jump near either end leaves too few blocks alike for that to show it.
 fn ends_apart(values: [F64]) -> Bool {
-  earlier = range(values[..values.size - 4])
-  middle = earlier.lowest + earlier.swing()
-  (values[values.size - 1] - middle).abs() > 4.0 * earlier.swing()
+  middle = values.size / 2
+  is_far_from(values[0], range(values[middle..]))
+    or is_far_from(values[values.size - 1], range(values[..middle]))
+}
+
+fn is_far_from(value: F64, others: Range) -> Bool {
+  (value - (others.lowest + others.swing())).abs() > 6.0 * others.swing()
 }
 
 // A sudden change has to double or halve the RMS, and a gradual one to move it by a fifth.

@@ -44,9 +44,9 @@ test "the size of the noise doesn't matter" {
   expect noise.is_steady(0.0) and noise.rms.is_near(size, 0.02 * size)
 }
 
-test "a jump isn't steady even if it comes at the very end" {
+test "a jump isn't steady even if it comes at the very start or end" {
   hiss = slow_hiss(1, 1.0)
-  jump_at = each(18_000, 19_000, 19_700)
+  jump_at = each(400, 1000, 3000, 4000, 16_000, 18_000, 19_000, 19_700)
   samples = List.filled_by(hiss.size, n => hiss[n] + if n < jump_at { 0.0 } else { 2.0 })
   expect not Noise.about_level(samples).is_steady(0.1)
 }

@@ -74,13 +74,21 @@ fn tire(edit state: (Int, F64), x: F64, stamina: Int) -> F64 {
 // A trial ends with a whole window, which may be an eighth short of the 16,000 samples.
 type Stamina = Int where 1 <= it <= 13_900
 
-test "a gain that drops late is never read from before the drop" (stamina: Stamina, seed: u64) {
+fn expect_final_gains(stamina: Stamina, seed: u64) {
   plan = Plan { ..plan_from_0_hz(1.0), bands: [Band { low_hz: 20.0, high_hz: 100.0 }] }
   report = probe_hissing(Hissing.new((0, 0.0), tire(_, _, stamina), 0.005, seed), plan)
   for point in report.curves[0].points {
     found = point.response.value() else continue
     expect found.gain.is_near(0.98, 0.001 + found.gain_uncertainty)
   }
+}
+
+test "a gain that drops late is never read from before the drop" (stamina: Stamina, seed: u64) {
+  expect_final_gains(stamina, seed)
+}
+
+test "nor is one that drops just after the middle of the longest trial" {
+  expect_final_gains(8990, 2)
 }
 
 // Its hiss is ten times as strong in a quiet trial.
