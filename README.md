@@ -86,7 +86,7 @@ passed
   1 to 5 Hz: at 1.002 Hz, no clipping up to amplitude 1
   100 to 500 Hz: at 100 Hz, no clipping up to amplitude 1
 ```
-To see what to allow, probe once with a generous `max_noise`, and then set it somewhat above the noise that's printed. A generous one widens no uncertainty, and hides no drift or limit cycle. It does blunt the scaling and delay checks, which let pass a difference of two to four times `max_noise`.
+To see what to allow, probe once with a generous `max_noise`, and then set it somewhat above the noise that's printed. A generous one widens no uncertainty, and hides no drift or limit cycle. It does blunt the scaling and delay checks, which let pass a difference of two to four times `max_noise`. Rounded feedback can stick 20 times its noise away from rest, and breaks scaling if that's more.
 
 - A tone, step or impulse has settled if what doesn't repeat is steady noise within `max_noise`. More noise is inconclusive, and so is a gain or level that clearly drifts by more than the tolerance.
 - A reading keeps or breaks a gain or delay limit only by more than its uncertainty. Until then its trials get longer, up to `max_samples`, and after that the band has a gap that's too close to call. So a noisy gain of exactly 1 doesn't meet a limit of 0 dB.
@@ -108,7 +108,7 @@ To see what to allow, probe once with a generous `max_noise`, and then set it so
 
 Noise that takes more than about a 300th of `max_samples` to change may be taken for a drift or a hum, so raise `max_samples` for that.
 
-**How long it takes.** With the defaults, a noisy audio biquad takes 3 to 6 seconds, and a limiter up to 10. A limit that's too close to call at every tone can make it 20 or 30. The time goes up with `max_samples`.
+**How long it takes.** With the defaults, a noisy audio biquad or a limiter takes 3 to 12 seconds. A limit that's too close to call at every tone can make it 20 or 30. The time goes up with `max_samples`.
 
 ## How accurate the delay is
 This is for a curve with no noise. A noisy delay has its own uncertainty.
