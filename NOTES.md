@@ -1,9 +1,10 @@
 # Notes
 
 ## Open questions about the spec
-- **Should two or three steady hums count as noise after silence?** If none has over half of the power,
-  and together they don't repeat within 4096 samples, the rule for `max_noise` puts them at rest. So
-  they are, though they may stand clear of any hiss, which is against the spirit of rule 13.
+- **Should a recording be allowed to be louder than `max_amplitude`?** A recording isn't scaled, and
+  rule 7 says that no sample is larger than `max_amplitude`, or without that, than the largest of
+  `amplitudes`. So a louder one is refused. Raising `max_amplitude` lets it in, but also lets the
+  search for clipping drive the filter that hard.
 
 ## Rules that must always hold
 1. Every trial starts from the initial state that I supplied.
@@ -22,7 +23,9 @@
     is one that it really has, and it doesn't pass a limit that it breaks by clearly more than the
     noise could hide.
 13. Allowing noise, however much, never hides a drift or a limit cycle that stands clear of the noise
-    that's really there.
+    that's really there. The exception is several steady hums, which are at rest if none has over half
+    of the power and they don't repeat within 4096 samples.
+14. A filter that any of my recordings leaves oscillating never passes.
 
 For rules 6, 8 and 9, fixed point isn't linear, unless its rounding is about as fine as single
 precision's. Rule 10 has the exceptions under "What it can't see" in README.md. The main one is
@@ -74,6 +77,15 @@ straight onto its rails, which counts as rounding until it's driven about three 
   clipping, unless the filter integrates. So a limit on either side shows at the same level.
 - Lasting noise above the floor counts as oscillation unless `max_noise` allows it, and so does a ring
   that swells. One that's still fading is inconclusive.
+
+With `recordings`:
+- Each is played once, as it is, in a trial of its own, and silence fills the rest of `max_samples`.
+  That silence is judged like any other, with the noise floor relative to the largest absolute sample.
+- Each has an entry in `silences`, in the plan's order, after those for the amplitudes. It's named by
+  its position, from 0, and its samples are never printed.
+- One is refused if it's empty, all zeros, or longer than a quarter of `max_samples`. For rules 7 and
+  11, so is one with a sample that's too large or isn't finite. The error names the first such one.
+- They play no part in the curves, the clipping levels, or the scaling and delay checks.
 
 With `max_noise`, which has to be positive and finite:
 - Rounding that repeats only every few windows counts as noise, and a window is at least 256 samples.
