@@ -1,6 +1,6 @@
 // What the developer asks for, and the check that it can be measured.
 
-import ./levels { from_decibels, peak, range }
+import ./levels { are_finite, from_decibels, peak, range }
 import ./tone { Tone }
 
 // The limits from `low_hz` to `high_hz`, both included. A limit that's left out isn't checked.
@@ -54,6 +54,8 @@ pub data Plan {
   noise_floor_db: F64 = -120.0,
   // The RMS of the noise that's allowed, in the output's own units, at every amplitude.
   max_noise: F64? = none,
+  // Inputs that may start an oscillation. Each is played once, as it is, and followed by silence.
+  recordings: List<List<F64>> = [],
 }
 
 const fewest_samples = 4096
@@ -72,13 +74,19 @@ pub table Flaw      | message: Str {
   below_noise_floor | "a gain limit can't be below noise_floor_db"
   edge_out_of_reach | "no tone fits its edge, so raise max_samples or widen the band"
   max_noise         | "max_noise has to be a positive, finite number"
+  empty_recording   | "a recording has to have at least one sample"
+  long_recording    | "a recording can't be longer than a quarter of max_samples"
+  recorded_sample   | "each sample has to be a finite number"
+  silent_recording  | "a recording can't be all zeros"
+  loud_recording    | "no sample can be larger than max_amplitude, which by default is the largest amplitude"
 }
 
-// `band` is a position in the plan's bands, if the flaw is in one of them.
-pub data PlanError { flaw: Flaw, band: Int? = none }
+// `band` or `recording` is a position in the plan's list of those, if the flaw is in one of them.
+pub data PlanError { flaw: Flaw, band: Int? = none, recording: Int? = none }
 
 PlanError is Shown {
   fn text(self) -> Text {
+    if @recording is some(recording) { return "recordings[{recording}]: {@flaw.message}" }
     if @band is some(band) { "bands[{band}]: {@flaw.message}" } else { @flaw.message }
   }
 }
@@ -122,12 +130,17 @@ pub fn Settings.new(plan: Plan) -> Settings fails PlanError {
 
   var amplitudes = List<F64>()
   for amplitude in plan.amplitudes.sorted() { amplitudes.push_unique(amplitude) }
-  Settings { plan, amplitudes, edges }
+  settings = Settings { plan, amplitudes, edges }
+  for at, recording in plan.recordings {
+    if settings.flaw_in(recording) is some(flaw) { fail PlanError { flaw, recording: at } }
+  }
+
+  settings
 }
 
 pub fn Settings.loudest(self) -> F64 { @amplitudes[@amplitudes.size - 1] }
 
-// The largest amplitude that the search for clipping may use.
+// The largest amplitude that the search for clipping may use, or that a recording may have.
 pub fn Settings.hardest(self) -> F64 {
   claim result.is_finite() and result > 0.0
 
@@ -162,6 +175,9 @@ internal fn Plan.slowest_hz(self) -> F64 { @sample_rate / F64(@longest_period())
 // A tone plays for this long even in a filter with no memory, so that a slow drift has time to
 // show.
 internal fn Plan.shortest_trial(self) -> Int { @max_samples / 16 }
+
+// The input that comes before a silence has to leave the output time to come to rest.
+internal fn Plan.longest_burst(self) -> Int { @max_samples / 4 }
 
 internal fn Plan.tone_between(self, low_hz: F64, high_hz: F64) -> Tone? {
   claim before Tone.between(_, _, rate, _) { identical(rate, @sample_rate) }
@@ -245,6 +261,17 @@ fn Band.flaw(self, plan: Plan) -> Flaw? {
     return :below_noise_floor
   }
 
+  none
+}
+
+fn Settings.flaw_in(self, recording: [F64]) -> Flaw? {
+  if recording.is_empty() { return :empty_recording }
+  if recording.size > @plan.longest_burst() { return :long_recording }
+  if not are_finite(recording) { return :recorded_sample }
+  if peak(recording) == 0.0 { return :silent_recording }
+
+  // It's never scaled, so playing it would drive the filter harder than the plan allows.
+  if peak(recording) > @hardest() { return :loud_recording }
   none
 }
 

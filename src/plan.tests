@@ -57,6 +57,45 @@ test "a band that can't be measured or met is refused" {
 
 test "an error says which band is at fault" {
   plan = Plan { ..good_plan(), bands: [good_band(), Band { low_hz: 2.0, high_hz: 1.0 }] }
-  expect Settings.new(plan) fails PlanError { flaw: :edges, band: 1 }
+  expect Settings.new(plan) fails PlanError { flaw: :edges, band: 1, recording: none }
   expect "{PlanError { flaw: :edges, band: 1 }}".starts_with("bands[1]: the edges")
+}
+
+fn flaw_of_recording(recording: [F64], plan: Plan = good_plan()) -> Flaw? {
+  flaw_of(Plan { ..plan, recordings: [[1e-3], recording] })
+}
+
+test "a recording with nothing to play is refused" {
+  expect flaw_of_recording([]) == :empty_recording
+  expect flaw_of_recording([0.0, -0.0, 0.0]) == :silent_recording
+  expect flaw_of_recording([0.0, -5e-324, 0.0]) is none
+}
+
+test "a recording may take up to a quarter of a trial" {
+  plan = Plan { ..good_plan(), sample_rate: 2000.0, max_samples: each(4096, 4099) }
+  expect flaw_of_recording(List.filled(1024, 0.5), plan) is none
+  expect flaw_of_recording(List.filled(1025, 0.5), plan) == :long_recording
+}
+
+test "a recording with a sample that isn't finite is refused" {
+  var recording: List<F64> = [0.5, 0.5, 0.5]
+  recording[each(0..3)] = each(F64.nan(), F64.infinity(), -F64.infinity())
+  expect flaw_of_recording(recording) == :recorded_sample
+}
+
+test "a recording may be as loud as the plan allows, and no louder" {
+  (plan, top) = each(
+    (Plan { ..good_plan(), amplitudes: [0.5, 0.25] }, 0.5),
+    (Plan { ..good_plan(), max_amplitude: 4.0 }, 4.0),
+  )
+  sign = each(1.0, -1.0)
+  expect flaw_of_recording([0.1, sign * top], plan) is none
+  expect flaw_of_recording([0.1, sign * top * (1.0 + F64.epsilon())], plan) == :loud_recording
+}
+
+test "an error says which recording is at fault" {
+  plan = Plan { ..good_plan(), recordings: [[1.0], [0.0], []] }
+  expect Settings.new(plan) fails PlanError { flaw: :silent_recording, band: none, recording: 1 }
+  expect "{PlanError { flaw: :silent_recording, recording: 1 }}"
+    == "recordings[1]: a recording can't be all zeros"
 }

@@ -69,7 +69,7 @@ pub fn ending_after<State: Owned + Copy>(
   claim before Trial<State>.feed(fed, _, _) { Trial.feed called or bench.filter.is_start_of(fed) }
 
   plan = bench.settings.plan
-  burst_length = plan.max_samples / 4
+  burst_length = plan.longest_burst()
   var trial = bench.filter.start()
   burst = trial.respond(signal.samples(amplitude, burst_length))
   output = trial.respond(silence(plan.max_samples - burst_length))

@@ -23,7 +23,7 @@ test "the tone at such an edge is judged as part of the band" {
 }
 
 test "a band that really goes past half the rate is refused" {
-  expect smoother_in([up_to(25_001.0)]) fails PlanError { flaw: :edges, band: 0 }
+  expect smoother_in([up_to(25_001.0)]) fails PlanError { flaw: :edges, band: 0, recording: none }
 }
 
 // A tone with a short period, at a rate that's given by its own period.
@@ -64,15 +64,27 @@ test "an edge that's a hair from a tone is on it" (spot: Spot, low: Near, high: 
 
 test "an edge that's any further isn't" (spot: Spot, miss: Far) {
   above: Flaw = if spot.period == 2 { :edges } else { :edge_out_of_reach }
-  expect spot.probed(spot.hz(miss), spot.hz(miss)) fails PlanError { flaw: above, band: 0 }
+  expect spot.probed(spot.hz(miss), spot.hz(miss)) fails PlanError {
+    flaw: above,
+    band: 0,
+    recording: none,
+  }
+
   expect spot.probed(spot.hz(-miss), spot.hz(-miss)) fails PlanError {
     flaw: :edge_out_of_reach,
     band: 0,
+    recording: none,
   }
 
-  expect spot.probed(spot.hz(), spot.hz(-miss)) fails PlanError { flaw: :edges, band: 0 }
+  expect spot.probed(spot.hz(), spot.hz(-miss)) fails PlanError {
+    flaw: :edges,
+    band: 0,
+    recording: none,
+  }
+
   expect spot.probed(spot.hz(1 - miss), spot.hz(-miss - 1)) fails PlanError {
     flaw: :edges,
     band: 0,
+    recording: none,
   }
 }

@@ -15,7 +15,11 @@ test "a smoother's curve runs from 0 Hz to half the sample rate" {
 
 test "a bad plan is refused" {
   plan = Plan { sample_rate: 100.0, bands: [Band { low_hz: 0.0, high_hz: 60.0 }] }
-  expect probe(0.0, smooth(_, _, 0.1), plan) fails PlanError { flaw: :edges, band: 0 }
+  expect probe(0.0, smooth(_, _, 0.1), plan) fails PlanError {
+    flaw: :edges,
+    band: 0,
+    recording: none,
+  }
 }
 
 // The longest trial fills its count, so it panics if any trial carries on from another.
