@@ -66,7 +66,7 @@ pub fn probe<State: Owned + Copy>(
     Filter.respond,
     Bench.effect_of,
     settle.settled_window,
-    silence.ending_after,
+    silence.ending_after_burst,
   ]
   claim before Filter<State>.new(state, _) { identical(state, old initial) }
 
@@ -169,7 +169,8 @@ pub fn probe<State: Owned + Copy>(
     clipping = plan.bands.filter_map(band => clips.find_clipping(bench, swept[0], band, wait))
     silences = swept.map(curve => silence.listen(bench, curve))
     prove every at, found in silences { identical(found.amplitude, bench.settings.amplitudes[at]) }
-    (swept, scaling, delaying, clipping, silences)
+    replayed = List.filled_by(plan.recordings.size, at => silence.listen_after_recording(bench, at))
+    (swept, scaling, delaying, clipping, silences + replayed)
   }
 
   not_finite_at = watch.least_amplitude

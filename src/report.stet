@@ -21,7 +21,7 @@ pub data Report {
   scaling: Check,
   delaying: Check,
   clipping: List<Clipping>,  // One for each band that has a settled tone above 0 Hz.
-  silences: List<Silence>,   // One for each amplitude.
+  silences: List<Silence>,   // One for each amplitude, and then one for each recording.
   // The smallest amplitude of any trial in which the filter put out a sample that wasn't finite.
   // It's 0 if that took no input at all.
   not_finite_at: F64?,

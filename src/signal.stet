@@ -1,8 +1,9 @@
 import ./levels { are_within }
 import ./tone { Tone }
 
-// An input that a filter is tried with. A step jumps from 0 to its amplitude and stays there.
-pub type Signal = impulse | step | tone(Tone)
+// An input that a filter is tried with. A step jumps from 0 to its amplitude and stays there. A
+// recording is named by its position in the plan, which has its samples.
+pub type Signal = impulse | step | tone(Tone) | recording(Int)
 
 internal fn Signal.samples(self, amplitude: F64, length: Size) -> List<F64> {
   claim result.size == length
@@ -15,6 +16,7 @@ internal fn Signal.samples(self, amplitude: F64, length: Size) -> List<F64> {
       cosines = tone.cosines()
       List.filled_by(length, n => amplitude * cosines[n % cosines.size])
     }
+    :recording(_) => panic("a recording is only ever played as it is")
   }
 }
 

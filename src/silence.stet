@@ -4,7 +4,7 @@ import ./bench { Bench }
 import ./filter { Filter, Trial }
 import ./hum { has_hum, has_pattern, pattern_length }
 import ./levels {
-  are_finite, are_within, fades_steadily, last_quarter, mean, range, second_quarter,
+  are_finite, are_within, fades_steadily, last_quarter, mean, peak, range, second_quarter,
 }
 import ./noise { Noise }
 import ./plan { Settings }
@@ -20,7 +20,7 @@ pub type Ending =
 
 pub data Oscillation { amplitude: F64, hz: F64 }
 
-// The worst ending at one amplitude, and the signal that led to it.
+// The worst ending at one amplitude, or a recording's ending, and the signal that led to it.
 pub data Silence { amplitude: F64, after: Signal, ending: Ending }
 
 table severity(ending: Ending) -> Int {
@@ -50,14 +50,24 @@ pub fn listen<State: Owned + Copy>(bench: Bench<State>, curve: Curve) -> Silence
   outcomes.max_by(outcome => severity(outcome.ending)) else panic("there's always an impulse")
 }
 
+// Plays one of the plan's recordings in a new trial, and then listens.
+pub fn listen_after_recording<State: Owned + Copy>(bench: Bench<State>, at: Size) -> Silence {
+  recording = bench.settings.plan.recordings[at]
+  amplitude = peak(recording)
+  Silence {
+    amplitude,
+    after: :recording(at),
+    ending: ending_after_burst(bench, recording, amplitude),
+  }
+}
+
 pub fn ending_after<State: Owned + Copy>(
   bench: Bench<State>,
   signal: Signal,
   amplitude: F64,
 ) -> Ending {
-  claim every Trial.respond(_, _) returned output { are_finite(output) or result is :not_finite }
-  claim result is :not_finite
-    or any ending_of(_, _, _) returned ending { identical(ending, result) }
+  claim every ending_after_burst(_, _, _) returned ending { identical(ending, result) }
+  claim ending_after_burst.calls.size == 1
 
   // It's judged against the noise floor of the amplitude that it was played at.
   claim before Signal.samples(_, played, _) { identical(played, amplitude) }
@@ -65,15 +75,32 @@ pub fn ending_after<State: Owned + Copy>(
     identical(judged, amplitude) and identical(settings, bench.settings)
   }
 
+  burst = signal.samples(amplitude, bench.settings.plan.longest_burst())
+  ending_after_burst(bench, burst, amplitude)
+}
+
+// Silence fills the rest of the longest trial.
+pub fn ending_after_burst<State: Owned + Copy>(
+  bench: Bench<State>,
+  burst: [F64],
+  amplitude: F64,
+) -> Ending {
+  require burst.size <= bench.settings.plan.longest_burst()
+  claim every Trial.respond(_, _) returned output { are_finite(output) or result is :not_finite }
+  claim result is :not_finite
+    or any ending_of(_, _, _) returned ending { identical(ending, result) }
+
+  claim before ending_of(_, judged, settings) {
+    identical(judged, amplitude) and identical(settings, bench.settings)
+  }
+
   claim Filter.start.calls.size == 1
   claim before Trial<State>.feed(fed, _, _) { Trial.feed called or bench.filter.is_start_of(fed) }
 
-  plan = bench.settings.plan
-  burst_length = plan.longest_burst()
   var trial = bench.filter.start()
-  burst = trial.respond(signal.samples(amplitude, burst_length))
-  output = trial.respond(silence(plan.max_samples - burst_length))
-  if are_finite(burst) { ending_of(output, amplitude, bench.settings) } else { :not_finite }
+  driven = trial.respond(burst)
+  output = trial.respond(silence(bench.settings.plan.max_samples - burst.size))
+  if are_finite(driven) { ending_of(output, amplitude, bench.settings) } else { :not_finite }
 }
 
 // An overflow is likeliest to start at the strongest tone, or at one that has already misbehaved.

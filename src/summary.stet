@@ -36,6 +36,7 @@ fn describe_signal(signal: Signal) -> Text {
     :impulse => "an impulse"
     :step => "a step"
     :tone(tone) => "a tone of {number(tone.hz)} Hz"
+    :recording(at) => "recording {at}"
   }
 }
 
