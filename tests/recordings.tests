@@ -114,3 +114,117 @@ test "a recording that's too long, empty or all zeros is refused" {
     recording: 1,
   }
 }
+
+// Short trials, for the tests that probe many times.
+fn short_plan_with(recordings: [List<F64>]) -> Plan {
+  Plan { ..plan_with(recordings), points_per_octave: 1, max_samples: 4096 }
+}
+
+// A recording that begins as the square does, since random samples seldom overflow the resonator.
+data Take {
+  eighths: Int where 1 <= it <= 16,
+  is_inverted: Bool,
+  length: Int where 1 <= it <= 120,
+  rest: List<i8>,
+}
+
+fn Take.samples(self) -> List<F64> {
+  size = F64(if @is_inverted { -@eighths } else { @eighths }) / 8.0
+  square(size, @length) + @rest.first_items(900).map(x => F64(x) / 128.0)
+}
+
+fn is_left_howling(recording: [F64]) -> Bool {
+  var resonator = Resonator { overflow: :wraps }
+  for x in recording { _ = resonator.step(x) }
+  for _ in 0..4000 { _ = resonator.step(0.0) }
+  resonator.last.0.abs() + resonator.last.1.abs() > 0.1
+}
+
+test "the resonator fails just when some recording leaves it howling, and nothing else changes" (
+  takes: List<Take>,
+) {
+  set_time_limit(120s)
+  recordings = takes.map(Take.samples)
+  plan = Plan { ..short_plan_with([]), max_amplitude: 2.0 }
+  without = probe_resonator(:wraps, plan)
+  report = probe_resonator(:wraps, Plan { ..plan, recordings })
+  expect report.verdict == if recordings.any(is_left_howling) { :failed } else { :passed }
+  expect Report { ..report, verdict: :passed, silences: report.silences[..3] } == without
+  expect report.silences.size == 3 + recordings.size
+  for at, found in report.silences[3..] {
+    expect found.after == :recording(at)
+    expect (found.ending is :oscillates(_)) == is_left_howling(recordings[at])
+  }
+}
+
+// Puts out a checksum of every sample that it has had, with its position, and of how many there
+// were.
+fn check_sum(edit state: (F64, F64), x: F64) -> F64 {
+  count = state.0 + 1.0
+  state = (count, state.1 + count * x)
+  state.1 + count * 1e-10
+}
+
+test "each recording is played once, as it is, from the initial state, in a whole trial" (
+  takes: List<Take>,
+) {
+  set_time_limit(120s)
+  recordings = takes.map(Take.samples)
+  report = probe((0.0, 7.0), check_sum, Plan {
+    ..short_plan_with(recordings),
+    amplitudes: [2.0],
+    noise_floor_db: -100.0,
+  })
+
+  for at, recording in recordings {
+    var state = (0.0, 7.0), last = 0.0
+    for n in 0..4096 { last = check_sum(edit state, recording.get(n) else 0.0) }
+    expect report.silences[1 + at].ending == :rests(last)
+    expect report.silences[1 + at].amplitude == recording.map(x => x.abs()).max()
+  }
+}
+
+fn hum(edit swing: F64, x: F64) -> F64 {
+  swing = -swing
+  0.5 * x + swing
+}
+
+test "the noise floor is relative to each recording's own amplitude" {
+  plan = Plan { ..short_plan_with([[0.1, -0.505], [0.1, -0.495]]), amplitudes: [1.0] }
+  report = probe(0.5e-6, hum, plan)
+  expect report.silences.map(found => found.ending is :rests(_)) == [true, true, false]
+  expect report.verdict == :failed
+}
+
+// Only two samples in a row of 0.3 and -0.7 set it off.
+data Trigger { last: F64 = 0.0, level: F64 = 0.0, decay: F64 }
+
+fn Trigger.step(edit self, x: F64) -> F64 {
+  @level = if (replace(edit @last, x), x) == (0.3, -0.7) { 1.0 } else { @decay * @level }
+  0.5 * x + @level
+}
+
+test "a ring that's still fading after a recording is inconclusive" {
+  report = probe(Trigger { decay: -0.999 }, Trigger.step, short_plan_with([[0.3, -0.7]]))
+  expect report.verdict == :inconclusive and report.gaps.is_empty()
+  expect "{report}".lines().last()
+    == "  amplitude 0.7: after recording 0 and silence, the output hadn't come to rest"
+}
+
+test "even the last sample of the longest recording can start an oscillation" {
+  recording = List.filled(1022, 0.0) + [0.3, -0.7]
+  plan = Plan { ..short_plan_with([recording]), max_noise: each(none, 1000.0) }
+  expect probe(Trigger { decay: -1.0 }, Trigger.step, plan).verdict == :failed
+}
+
+test "a recording of any size gets a report" {
+  size = each(5e-324, 1e-300, 1e300, F64.max_value())
+  plan = Plan {
+    ..short_plan_with([square(size)]),
+    max_amplitude: max(size, 1.0),
+    max_noise: each(none, 0.001),
+  }
+
+  report = probe_resonator(:harmless, plan)
+  expect report.silences[3].amplitude == size and "{report}".starts_with(report.verdict.name)
+}
