@@ -8,6 +8,7 @@ import ./src/bench { Bench }
 import ./src/clipping as clips
 import ./src/envelope
 import ./src/filter { Filter }
+import ./src/levels
 import ./src/linearity
 import ./src/measure
 import ./src/plan as plans
@@ -104,7 +105,9 @@ pub fn probe<State: Owned + Copy>(
   // Every amplitude is listened to afterward.
   claim if succeeds {
     every amplitude in plan.amplitudes {
-      any found in result.silences { found.amplitude == amplitude }
+      any found in result.silences {
+        found.amplitude == amplitude and found.after is not :recording(_)
+      }
     }
   }
 
@@ -112,6 +115,29 @@ pub fn probe<State: Owned + Copy>(
   claim if succeeds {
     every silence.listen(_, _) returned heard {
       any found in result.silences { identical(found, heard) }
+    }
+  }
+
+  claim if succeeds {
+    every silence.listen_after_recording(_, _) returned heard {
+      any found in result.silences { identical(found, heard) }
+    }
+  }
+
+  // The last silences are the recordings', in the plan's order.
+  claim if succeeds {
+    result.silences.size >= plan.recordings.size and every at, recording in plan.recordings {
+      found = result.silences[result.silences.size - plan.recordings.size + at]
+      found.after == :recording(at) and levels.is_peak_of(recording, found.amplitude)
+    }
+  }
+
+  // No filter passes unless each recording was played to it, and it then came to rest.
+  claim if succeeds and result.verdict == :passed {
+    every recording in plan.recordings {
+      any silence.ending_after_burst(_, burst, _) returned ending {
+        identical(burst, recording[..]) and ending is :rests(_)
+      }
     }
   }
 
@@ -169,7 +195,23 @@ pub fn probe<State: Owned + Copy>(
     clipping = plan.bands.filter_map(band => clips.find_clipping(bench, swept[0], band, wait))
     silences = swept.map(curve => silence.listen(bench, curve))
     prove every at, found in silences { identical(found.amplitude, bench.settings.amplitudes[at]) }
+    prove every amplitude in plan.amplitudes {
+      any found in silences {
+        found.amplitude == amplitude and found.after is not :recording(_)
+      }
+    }
+
     replayed = List.filled_by(plan.recordings.size, at => silence.listen_after_recording(bench, at))
+    prove every at, found in replayed {
+      found.after == :recording(at) and levels.is_peak_of(plan.recordings[at], found.amplitude)
+    }
+
+    prove every at, heard in replayed {
+      any silence.ending_after_burst(_, burst, _) returned ending {
+        identical(burst, plan.recordings[at][..]) and identical(ending, heard.ending)
+      }
+    }
+
     (swept, scaling, delaying, clipping, silences + replayed)
   }
 

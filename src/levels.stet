@@ -12,6 +12,8 @@ pub fn are_finite(samples: [F64]) -> Bool { samples.all(x => x.is_finite()) }
 pub fn mean(samples: [F64]) -> F64 { math.sum_of(samples, x => x / F64(samples.size)) }
 
 pub fn peak(samples: [F64]) -> F64 {
+  claim if are_finite(samples) { is_peak_of(samples, result) }
+
   var largest = 0.0
   for x in samples { largest = max(largest, x.abs()) }
   largest
@@ -75,4 +77,9 @@ pub spec fn are_within(samples: [F64], amplitude: F64) -> Bool {
   every x in samples {
     not (x.abs() > amplitude.abs()) and (x.is_finite() or not amplitude.is_finite())
   }
+}
+
+// It's the largest absolute value among the samples, or 0 if there are none.
+pub spec fn is_peak_of(samples: [F64], size: F64) -> Bool {
+  (every x in samples { x.abs() <= size }) and (size == 0.0 or any x in samples { x.abs() == size })
 }

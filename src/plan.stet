@@ -116,6 +116,15 @@ pub fn Settings.new(plan: Plan) -> Settings fails PlanError {
 
   claim if succeeds and plan.max_noise is some(most) { most > 0.0 and most.is_finite() }
 
+  claim if succeeds {
+    every recording in plan.recordings { is_playable(recording, plan) }
+  }
+
+  // A recording is only refused for a reason, and the error names the one that has it.
+  claim if fails PlanError { recording: some(at), .. } {
+    0 <= at < plan.recordings.size and not is_playable(plan.recordings[at], plan)
+  }
+
   if plan.flaw() is some(flaw) { fail PlanError { flaw } }
 
   var edges = List<Tone>()
@@ -128,19 +137,24 @@ pub fn Settings.new(plan: Plan) -> Settings fails PlanError {
     }
   }
 
-  var amplitudes = List<F64>()
-  for amplitude in plan.amplitudes.sorted() { amplitudes.push_unique(amplitude) }
-  settings = Settings { plan, amplitudes, edges }
   for at, recording in plan.recordings {
-    if settings.flaw_in(recording) is some(flaw) { fail PlanError { flaw, recording: at } }
+    if plan.flaw_in(recording) is some(flaw) { fail PlanError { flaw, recording: at } }
   }
 
-  settings
+  var amplitudes = List<F64>()
+  rising = plan.amplitudes.sorted()
+  for at, amplitude in rising {
+    invariant every done in rising[..at] { amplitudes.has(done) }
+
+    amplitudes.push_unique(amplitude)
+  }
+
+  Settings { plan, amplitudes, edges }
 }
 
 pub fn Settings.loudest(self) -> F64 { @amplitudes[@amplitudes.size - 1] }
 
-// The largest amplitude that the search for clipping may use, or that a recording may have.
+// The largest amplitude that the search for clipping may use.
 pub fn Settings.hardest(self) -> F64 {
   claim result.is_finite() and result > 0.0
 
@@ -264,14 +278,19 @@ fn Band.flaw(self, plan: Plan) -> Flaw? {
   none
 }
 
-fn Settings.flaw_in(self, recording: [F64]) -> Flaw? {
-  if recording.is_empty() { return :empty_recording }
-  if recording.size > @plan.longest_burst() { return :long_recording }
-  if not are_finite(recording) { return :recorded_sample }
-  if peak(recording) == 0.0 { return :silent_recording }
+fn Plan.flaw_in(self, recording: [F64]) -> Flaw? {
+  proved require @flaw() is none
+  claim (result is none) == is_playable(recording, self)
 
-  // It's never scaled, so playing it would drive the filter harder than the plan allows.
-  if peak(recording) > @hardest() { return :loud_recording }
+  if recording.is_empty() { return :empty_recording }
+  if recording.size > @longest_burst() { return :long_recording }
+  if not are_finite(recording) { return :recorded_sample }
+
+  amplitude = peak(recording)
+  if amplitude == 0.0 { return :silent_recording }
+
+  // It's never scaled, so playing a louder one would drive the filter harder than the plan allows.
+  if amplitude > (@max_amplitude else peak(@amplitudes)) { return :loud_recording }
   none
 }
 
@@ -286,4 +305,10 @@ pub spec fn is_too_large(x: F64, plan: Plan) -> Bool {
   } else {
     every amplitude in plan.amplitudes { x.abs() > amplitude }
   }
+}
+
+pub spec fn is_playable(recording: [F64], plan: Plan) -> Bool {
+  4 * recording.size <= plan.max_samples
+    and (any x in recording { x != 0.0 })
+    and every x in recording { x.is_finite() and not is_too_large(x, plan) }
 }

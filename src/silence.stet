@@ -4,7 +4,8 @@ import ./bench { Bench }
 import ./filter { Filter, Trial }
 import ./hum { has_hum, has_pattern, pattern_length }
 import ./levels {
-  are_finite, are_within, fades_steadily, last_quarter, mean, peak, range, second_quarter,
+  are_finite, are_within, fades_steadily, is_peak_of, last_quarter, mean, peak, range,
+  second_quarter,
 }
 import ./noise { Noise }
 import ./plan { Settings }
@@ -33,6 +34,7 @@ table severity(ending: Ending) -> Int {
 // Plays each of a few signals at the curve's amplitude, in a new trial, and then listens.
 pub fn listen<State: Owned + Copy>(bench: Bench<State>, curve: Curve) -> Silence {
   claim identical(result.amplitude, curve.amplitude)
+  claim result.after is not :recording(_)
   claim before Trial.feed(_, input, _) { are_within(input, curve.amplitude) }
   claim before ending_after(_, _, amplitude) { identical(amplitude, curve.amplitude) }
 
@@ -52,6 +54,20 @@ pub fn listen<State: Owned + Copy>(bench: Bench<State>, curve: Curve) -> Silence
 
 // Plays one of the plan's recordings in a new trial, and then listens.
 pub fn listen_after_recording<State: Owned + Copy>(bench: Bench<State>, at: Size) -> Silence {
+  spec recorded = bench.settings.plan.recordings[at]
+
+  require at < bench.settings.plan.recordings.size
+  claim result.after == :recording(at)
+  claim if are_finite(recorded) { is_peak_of(recorded, result.amplitude) }
+
+  // It's played once, as it is, and judged against the noise floor of its own amplitude.
+  claim ending_after_burst.calls.size == 1
+  claim every ending_after_burst(_, burst, judged) returned ending {
+    identical(burst, recorded[..])
+      and identical(judged, result.amplitude)
+      and identical(ending, result.ending)
+  }
+
   recording = bench.settings.plan.recordings[at]
   amplitude = peak(recording)
   Silence {
@@ -96,6 +112,16 @@ pub fn ending_after_burst<State: Owned + Copy>(
 
   claim Filter.start.calls.size == 1
   claim before Trial<State>.feed(fed, _, _) { Trial.feed called or bench.filter.is_start_of(fed) }
+
+  // The filter is given the burst, and then only zeros, up to `max_samples`.
+  claim Trial.feed.calls.size == 2
+  claim before Trial.feed(_, input, _) {
+    if Trial.feed called {
+      burst.size + input.size == bench.settings.plan.max_samples and every x in input { x == 0.0 }
+    } else {
+      identical(input, burst)
+    }
+  }
 
   var trial = bench.filter.start()
   driven = trial.respond(burst)
