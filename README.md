@@ -91,7 +91,7 @@ To see what to allow, probe once with a generous `max_noise`, and then set it so
 - A tone, step or impulse has settled if what doesn't repeat is steady noise within `max_noise`. More noise is inconclusive, and so is a gain or level that clearly drifts by more than the tolerance.
 - A reading keeps or breaks a gain or delay limit only by more than its uncertainty. Until then its trials get longer, up to `max_samples`, and after that the band has a gap that's too close to call. So a noisy gain of exactly 1 doesn't meet a limit of 0 dB.
 - Distortion counts the noise in full.
-- After silence, steady noise within `max_noise` is rest, unless it drifts, repeats within 4096 samples, or has over half of its power at one frequency.
+- After silence, steady noise within `max_noise` is rest, unless it drifts, repeats within 4096 samples, or has over half of its power at one frequency. So several steady hums are at rest if none has over half of the power and they don't repeat within 4096 samples.
 
 **How sure the uncertainty is.** It's how far a reading may be from what an endless trial would average to. `gain_uncertainty` is in the units of `gain`, and `delay_uncertainty` in seconds.
 - A gain's is six or more standard errors, taken from the noise that's measured near the tone. So noise that's stronger at some frequencies is allowed for, and chance should exceed it about once in a million readings. In white noise, the longest trial makes it about 1.5% of the noise's RMS divided by the amplitude. It takes four times `max_samples` to halve that.

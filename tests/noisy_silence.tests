@@ -94,6 +94,21 @@ test "a hum is an oscillation if it has over half of the power" (at: Millihertz,
   expect (ending_of(filter, 1.0) is :rests(_)) == rests
 }
 
+fn add_three_hums(edit count: Int, x: F64, hz: (F64, F64, F64)) -> F64 {
+  count += 1
+  x + [hz.0, hz.1, hz.2].sum(one => 0.01 * (tau * one / rate * F64(count)).cos())
+}
+
+test "several equal hums are at rest, unless together they repeat within 4096 samples" {
+  (hz, rests) = each(((50.0, 70.0, 110.0), false), ((51.4159, 72.7183, 114.1421), true))
+  filter = Hissing.new(0, add_three_hums(_, _, hz), 0.001)
+
+  // The second three nearly repeat after 1595 samples, and a short trial can't tell that they
+  // don't.
+  bench = bench_of(filter, Hissing<Int>.step, Plan { ..noisy_plan(1.0), max_samples: 1_000_000 })
+  expect (ending_after(bench, :step, 1.0) is :rests(_)) == rests
+}
+
 fn creep(edit level: F64, x: F64) -> F64 {
   level += 1e-6
   x + level
