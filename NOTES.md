@@ -27,6 +27,8 @@
     of the power and they don't repeat within 4096 samples.
 14. A filter that any of my recordings leaves oscillating never passes.
 
+For rule 14, a recording's silence is judged like any other, so rule 13's exception applies to it.
+
 For rules 6, 8 and 9, fixed point isn't linear, unless its rounding is about as fine as single
 precision's. Rule 10 has the exceptions under "What it can't see" in README.md. The main one is
 coarse rounding, which for a soft limit can mean 12 bits or more. Another is a gate that opens

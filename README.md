@@ -34,12 +34,13 @@ A `Band` has its two edges, and any of `min_gain_db`, `max_gain_db`, `min_delay`
 | `Plan` field | Default | What it's for |
 |-|-|-|
 | `amplitudes` | 0.01, 0.1 and 1 | The sizes of the test signals. |
-| `max_amplitude` | The largest of those | How hard the search for clipping may drive the filter. No sample is ever larger. |
+| `max_amplitude` | The largest of those | How hard the search for clipping may drive the filter. No sample is ever larger, so a louder recording is refused. |
 | `points_per_octave` | 6 | The grid of tones, before it's refined. |
 | `max_samples` | 1,000,000 | The longest trial. A response has to settle in half of it, and a tone's period has to fit in an eighth. Raise it for a slow filter, or lower it to save time. |
 | `tolerance` | 0.001 | The relative difference within which two outputs count as the same. |
 | `noise_floor_db` | -120 | Output this far below the test signal is put down to rounding. Raise it for a coarse fixed-point filter. |
 | `max_noise` | None | The RMS of the noise that you allow, in the output's own units, at every amplitude. Set it for dither or rounded feedback, as under "Noisy filters". |
+| `recordings` | None | Inputs of your own that may start an oscillation, each a list of samples. See "Recordings". |
 
 With the defaults, an audio biquad takes under a second, and a 255-tap FIR about eight. An echo of a second or two can take a minute if a wide band limits its gain.
 
@@ -52,9 +53,43 @@ With the defaults, an audio biquad takes under a second, and a 255-tap FIR about
 | `curves` | Each has an `amplitude`, `points`, `peaks`, the `impulse` response and `nearest(hz)`. A point's `response` is `:settled(…)`, with its gain, phase, delay and distortion (`raw_distortion` also counts what's under the noise floor, or may be a fading ring), or `:inconclusive(why)`. With a `max_noise` it also has its `noise`, `gain_uncertainty` and `delay_uncertainty`, and a curve has `largest_noise()`. There's normally one curve, and one for each amplitude if scaling doesn't hold. |
 | `scaling`, `delaying` | Whether scaling or delaying the input did the same to the output, or the first sample where it didn't. |
 | `clipping` | For each band, the lowest input level at which its strongest tone's gain is 1% short of its highest gain at any lower level, to within 2%, and how far the output gets. A gain that only grows doesn't clip. |
-| `silences` | For each amplitude, whether the output came to rest after the input stopped, or the size and frequency of its oscillation. |
+| `silences` | For each amplitude, whether the output came to rest after the input stopped, or the size and frequency of its oscillation. Then the same for each recording, in the plan's order, with an `after` of `:recording(n)`, counting from 0. |
 | `not_finite_at` | The smallest amplitude at which the filter put out a sample that wasn't finite, in any trial at all. That includes the search for clipping, and the extra trials that are quieter than the plan's amplitudes. |
 | `noise` | With a `max_noise`, the largest noise of any settled point, at any amplitude. |
+
+## Recordings
+An overflow oscillation often needs one particular input to start it. Once you've captured such an input, put it in the plan's `recordings`. This resonator passes without one:
+
+```stet
+import dsp/prober { Band, Plan }
+
+// Its sum wraps around, as a fixed-point one does.
+fn resonate(edit last: (F64, F64), x: F64) -> F64 {
+  y = (0.1 * x + 1.5 * last.0 - 0.8 * last.1 + 1.0).floor_mod(2.0) - 1.0
+  last = (y, last.0)
+  y
+}
+
+fn main() {
+  square = List.filled_by(50, n => if n % 10 < 5 { 1.0 } else { -1.0 })
+  bands = [Band { low_hz: 10.0, high_hz: 200.0, max_gain_db: 0.0 }]
+  plan = Plan { sample_rate: 1000.0, bands, recordings: [square] }
+  Console.print("{prober.probe((0.0, 0.0), resonate, plan)}")
+}
+```
+```text
+failed
+  scaling holds
+  delaying holds
+  amplitude 1: a peak of -0.7464 dB at 90.226 Hz
+  10 to 200 Hz: at 90.226 Hz, no clipping up to amplitude 1
+  amplitude 1: after recording 0 and silence, the output kept oscillating at 333.33 Hz, with amplitude 0.82902
+```
+- Each recording is played once, in a trial of its own, and isn't scaled. Silence fills the rest of `max_samples`.
+- Its amplitude is its largest absolute sample. The silence is judged like any other, with the noise floor relative to that amplitude, and with `max_noise` if there is one.
+- It plays no part in the curves, the clipping levels, or the scaling and delay checks.
+- It's refused if it's empty, all zeros, longer than a quarter of `max_samples`, or has a sample that isn't finite. So is one that's louder than `max_amplitude`, which by default is the largest of `amplitudes`, so raise that for a loud one. The `PlanError` has its position in `recording`.
+- Each takes one trial of `max_samples`, which for a biquad with the defaults is about 30 ms.
 
 ## Noisy filters
 Dither and rounded feedback seldom repeat with a tone, so by default they're inconclusive, or fail as an oscillation. Give the plan a `max_noise`, and the noise is averaged out and measured:
@@ -145,6 +180,7 @@ The proofs are checked with the demo's state type, and hold for a step function 
 **How the filter is driven**
 - Each measurement runs one new trial, which begins with an exact copy of the state that you supplied. Nothing else runs the filter.
 - Every sample is finite, and none is larger than `max_amplitude`, or without that, than the largest amplitude. The tones on a curve, and the signals before a silence, are played at no more than their own amplitude.
+- A recording's trial is given its samples as they are, and then zeros up to `max_samples`. A recording is accepted only if it's finite, not all zeros, and within the limits on its length and size. An error that names a recording names one that breaks those rules.
 - A tone's window holds a whole number of cycles of the frequency that it reports. Only a window of its own finite output is analyzed, or with `max_noise`, an average that's taken from a whole number of its last windows. Working out that average is only tested.
 
 These stop at the one line that hands each sample to your step function. That a cosine is from -1 to 1 is checked on every call, and that a tone's samples are the right cosine is only tested.
@@ -155,6 +191,7 @@ These stop at the one line that hands each sample to your step function. That a 
 - Every limit that a curve breaks has a violation. Each violation is in one of the plan's bands, is a settled point outside that limit by more than its uncertainty, and is that curve's worst such point.
 - A tone's measurement only ends with a limit undecided after it has asked for the longest trial.
 - Every amplitude has a silence, and unless scaling holds, a curve of its own. Merging the curves into one never loses a fault or a doubt, and leaving a gap for a narrow peak never erases a reading that breaks a limit.
+- Every recording has a silence too, at the end and in the plan's order, with its position and its largest absolute sample. A filter passes only if each recording was played to it and the silence after that was at rest.
 - A silence is at rest only if, after each signal that was tried, the output was finite and its last quarter swung by no more than the noise floor, which is relative to the amplitude that the signal was played at. With `max_noise`, that quarter may instead have been measured as steady noise within it, with no hum. If it oscillated or wasn't finite after any of them, the silence says one of those. Working out the last quarter, the floor and the noise is only tested.
 
 A point says that the output wasn't finite if that happened in its own tone, or in a neighboring one for its delay. The one function that runs your filter raises an alarm just when it gets such a sample, in any trial, and an alarm is never taken back. That the alarm ends up in `not_finite_at`, with the right amplitude, is only tested.
@@ -169,4 +206,5 @@ The measurements themselves, and so whether a filter's real behavior gets into t
 - Clipping levels, against the formulas of generated limiters, alone and behind gates and expanders. With rounding or a dead zone, that the level is the same at two amplitudes, and that neither clips by itself, even where only a biquad's state is rounded.
 - That output that isn't finite fails a filter, on generated filters that only go wrong at one size of sample.
 - All that's measured about noise: its size, the uncertainties, and telling it from a drift, a limit cycle, a peak or clipping. That's on generated biquads, limiters and patterns with hiss, and on a few filters with rounded feedback. So it's only tested that noise never decides a limit, and never hides a drift or a limit cycle. The figures under "Noisy filters" were measured by hand.
-- The scaling and delay checks, and which plans are refused.
+- The scaling and delay checks, and which plans are refused for anything but a recording.
+- That recordings change nothing in a report but its silences, `not_finite_at` and the verdict, on generated recordings.
