@@ -175,36 +175,42 @@ The clipping level doesn't depend on how hard the filter is driven, with these e
 Rounding can be taken for clipping where it's a large part of the output, because the filter is driven to only a few dozen steps or its feedback keeps up a limit cycle. So can truncation that's mixed with an unrounded signal, since it jumps at 0 as a relay does.
 
 ## What's proved
-The proofs are checked with the demo's state type, and hold for a step function that doesn't itself call the prober.
+The proofs cover what your filter is given, and how the verdict follows from the readings. That the readings are true of your filter is only tested. The proofs are checked with the demo's state type, and hold for a step function that doesn't itself call the prober.
 
-**How the filter is driven**
-- Each measurement runs one new trial, which begins with an exact copy of the state that you supplied. Nothing else runs the filter.
-- Every sample is finite, and none is larger than `max_amplitude`, or without that, than the largest amplitude. The tones on a curve, and the signals before a silence, are played at no more than their own amplitude.
-- A recording's trial is given its samples as they are, and then zeros up to `max_samples`. A recording is accepted only if it's finite, not all zeros, and within the limits on its length and size. An error that names a recording names one that breaks those rules.
-- A tone's window holds a whole number of cycles of the frequency that it reports. Only a window of its own finite output is analyzed, or with `max_noise`, an average that's taken from a whole number of its last windows. Working out that average is only tested.
+**What your filter is given**
+- It only runs in trials, and each trial begins with an exact copy of the state that you supplied.
+- Every sample is finite, and none is larger than `max_amplitude`, or without that, than the largest amplitude. The tones on a curve, and the signals before a silence, are no larger than their own amplitude.
+- A recording is played as it is, and followed by zeros up to `max_samples`.
+- A recording is accepted only if it's finite, not all zeros, and within the limits on its length and size. If an error names a recording, that one breaks these rules.
+- Each tone is analyzed over a whole number of cycles of the frequency that it reports.
 
 These stop at the one line that hands each sample to your step function. That a cosine is from -1 to 1 is checked on every call, and that a tone's samples are the right cosine is only tested.
 
-**How the report follows from its readings**
-- A filter fails just when a point in a band breaks a limit by more than its uncertainty, a silence oscillates, or `not_finite_at`, a point, an impulse response, a silence or a check says that the output wasn't finite.
-- Otherwise it passes just when every point in a band has settled and has the readings that its limits need, and every impulse response and silence has settled too. So no point keeps a distortion limit only because of the noise floor, and none would break a gain or delay limit if it were off by all of its uncertainty. That each band has a point is checked on every call.
-- Every limit that a curve breaks has a violation. Each violation is in one of the plan's bands, is a settled point outside that limit by more than its uncertainty, and is that curve's worst such point.
-- A tone's measurement only ends with a limit undecided after it has asked for the longest trial.
-- Every amplitude has a silence, and unless scaling holds, a curve of its own. Merging the curves into one never loses a fault or a doubt, and leaving a gap for a narrow peak never erases a reading that breaks a limit.
-- Every recording has a silence too, at the end and in the plan's order, with its position and its largest absolute sample. A filter passes only if each recording was played to it and the silence after that was at rest.
-- A silence is at rest only if, after each signal that was tried, the output was finite and its last quarter swung by no more than the noise floor, which is relative to the amplitude that the signal was played at. With `max_noise`, that quarter may instead have been measured as steady noise within it, with no hum. If it oscillated or wasn't finite after any of them, the silence says one of those. Working out the last quarter, the floor and the noise is only tested.
+**How the verdict follows from the readings**
+- A filter fails just when a point in a band breaks a limit by more than its uncertainty, a silence oscillates, or some part of the report says that the output wasn't finite.
+- Otherwise it passes just when every impulse response, every silence and every point in a band has settled, and each such point clearly keeps its limits. A point doesn't if it lacks a delay that the band limits, has a gain or delay limit within its uncertainty, or keeps a distortion limit only because of the noise floor.
+- Every limit that a curve breaks has a violation. Each violation is that curve's worst point among those in the band that break the limit by more than their uncertainty.
+- Unless scaling holds, every amplitude has a curve of its own. Merging the curves into one never changes the verdict. That it keeps each separate violation and gap is only tested.
+- Leaving a gap for a narrow peak never erases a reading that breaks a limit.
+- Every amplitude has a silence, which is at rest only if it was judged so after each signal that was tried. If any of them was judged to oscillate or not to be finite, the silence says one of those.
+- Every recording has a silence too, at the end and in the plan's order, with its position and its largest absolute sample. A filter passes only if each recording was played, and that trial was judged to end at rest.
+- Samples are judged at rest just when they're finite and their last quarter swings by no more than the noise floor, relative to the amplitude that was played. With `max_noise`, that quarter may instead be found to be steady noise within it.
+- Output that isn't finite raises an alarm, in any trial, and an alarm is never taken back. That the alarm then reaches the report and fails the filter is only tested.
 
-A point says that the output wasn't finite if that happened in its own tone, or in a neighboring one for its delay. The one function that runs your filter raises an alarm just when it gets such a sample, in any trial, and an alarm is never taken back. That the alarm ends up in `not_finite_at`, with the right amplitude, is only tested.
+That each band has at least one point is checked on every call.
 
 ## What's only tested
 The measurements themselves, and so whether a filter's real behavior gets into the readings:
+- That the samples which are analyzed for a tone, or judged for a silence, are the ones that your filter put out. So it's only tested that a filter which is left oscillating, by a recording or any other signal, never passes.
+- That a band's points cover it from edge to edge, and which signals are tried before a silence.
 - The numbers, against textbook formulas for generated biquads, notches, cubics and other known filters.
 - All that's said above about the delay's accuracy, on generated filters in double and in single precision, on generated audio equalizers in single precision, and on one notch in fixed point.
 - The decision that a tone has settled, and finding peaks, on generated resonances of every width in both precisions. Finding the worst of many peaks or dips, on generated combs.
 - Waiting for a late change, on generated filters that overheat behind a resonance.
-- Telling an oscillation, or distortion, from a ring that's still fading.
+- Working out a silence's last quarter and noise floor, and telling an oscillation, or distortion, from a ring that's still fading.
 - Clipping levels, against the formulas of generated limiters, alone and behind gates and expanders. With rounding or a dead zone, that the level is the same at two amplitudes, and that neither clips by itself, even where only a biquad's state is rounded.
 - That output that isn't finite fails a filter, on generated filters that only go wrong at one size of sample.
-- All that's measured about noise: its size, the uncertainties, and telling it from a drift, a limit cycle, a peak or clipping. That's on generated biquads, limiters and patterns with hiss, and on a few filters with rounded feedback. So it's only tested that noise never decides a limit, and never hides a drift or a limit cycle. The figures under "Noisy filters" were measured by hand.
+- All that's measured about noise: its size, the averages, the uncertainties, and telling it from a drift, a hum, a limit cycle, a peak or clipping. That's on generated biquads, limiters and patterns with hiss, and on a few filters with rounded feedback. So it's only tested that noise never decides a limit, and never hides a drift or a limit cycle. The figures under "Noisy filters" were measured by hand.
+- That a limit is only too close to call after the longest trial.
 - The scaling and delay checks, and which plans are refused for anything but a recording.
 - That recordings change nothing in a report but its silences, `not_finite_at` and the verdict, on generated recordings.
